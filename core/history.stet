@@ -1,0 +1,89 @@
+// Keeps the weighted sum of all earlier values, as the values arrive one at a time.
+//
+// Step n's sum is weights[n] * values[0] + … + weights[1] * values[n - 1]. Adding each block by a
+// Fourier transform makes n steps cost about n log² n, where plain sums would cost n².
+
+import ./blocks { Block }
+import ./transform { Signal, Transform }
+
+// Up to this size, it's quicker to add a block term by term.
+const max_direct_size = 32
+
+pub type History {
+  weights: List<F64>,
+  values: List<F64>,
+
+  // A step's sum is complete once all the steps before it have been pushed.
+  sums: List<F64>,
+  transform: Transform,
+
+  // The transformed weights, for each size of block that isn't added directly.
+  spectra: Map<Int, Signal>,
+}
+
+// Makes room for as many steps as there are weights. `weights[age]` is how much a value counts that
+// many steps later, so `weights[0]` isn't used.
+pub fn History.new(take weights: List<F64>) -> History {
+  var max_size = max_direct_size
+  while 2 * max_size < weights.size { max_size *= 2 }
+  transform = Transform.new(max_size)
+
+  var spectra = Map<Int, Signal>(), size = max_size
+  while size > max_direct_size {
+    spectra[size] = spectrum(weights, size, transform)
+    size /= 2
+  }
+
+  sums = List.filled(weights.size, 0.0)
+  History { weights, values: [], sums, transform, spectra }
+}
+
+// The sum for the step that will be pushed next.
+pub fn History.next_sum(self) -> F64 { @sums[@values.size] }
+
+pub fn History.push(edit self, value: F64) {
+  @values.push(value)
+  if @values.size == @sums.size { return }
+
+  block = blocks.due_after(@values.size)
+  values = @values[block.start..block.middle]
+  edit sums = @sums[block.middle..min(block.end, @sums.size)]
+  if values.size <= max_direct_size {
+    add_directly(edit sums, values, @weights)
+  } else {
+    weights = @spectra.get(values.size) else panic("each large block has a spectrum")
+    add_by_transform(edit sums, values, weights, @transform)
+  }
+}
+
+// Adds `values` to the sums of the steps that come straight after them.
+simd fn add_directly(edit sums: [F64], values: [F64], weights: [F64]) {
+  for at, value in values {
+    age = values.size - at
+    later_weights = weights[age..age + sums.size]
+    for i in 0..sums.size { sums[i] += later_weights[i] * value }
+  }
+}
+
+// Does the same by multiplying two polynomials. The sums are the upper half of the product, which
+// is its imaginary part. Terms beyond those wrap around into the lower half, which isn't needed.
+fn add_by_transform(edit sums: [F64], values: [F64], spectrum: Signal, transform: Transform) {
+  var product = Signal { real: values, imaginary: List.filled(values.size, 0.0) }
+  transform.forward(edit product)
+  product.multiply(spectrum)
+  transform.backward(edit product)
+  for i in 0..sums.size { sums[i] += product.imaginary[i] }
+}
+
+// Transforms the weights that a block of this size needs, which are those for ages below twice its
+// size. They're divided by the size here, so that `backward` returns the sums themselves.
+fn spectrum(weights: [F64], size: Size, transform: Transform) -> Signal {
+  var signal = Signal.zeros(size)
+  for age in 1..size { signal.real[age] = weights[age] / F64(size) }
+  for age in size..min(2 * size, weights.size) {
+    signal.imaginary[age - size] = weights[age] / F64(size)
+  }
+
+  transform.forward(edit signal)
+  signal
+}
