@@ -1,0 +1,78 @@
+// Integrates a kernel over a range of ages where it's finite, though perhaps not smooth.
+
+pub data NotFinite { age: F64, value: F64 }
+
+// What's known about the kernel between two ages.
+pub data Piece {
+  low: F64,
+  high: F64,
+
+  // The integral of the kernel.
+  mass: F64,
+
+  // The integral of the kernel times a ramp that rises from 0 at `low` to 1 at `high`.
+  moment: F64,
+
+  // The integral of the kernel's absolute value.
+  magnitude: F64,
+
+  // An estimate of the error in `mass` and `moment` together.
+  error: F64,
+}
+
+// Lobatto's rule of four points on 0..1, and Kronrod's extension of it to seven. They include both
+// ends, so that a jump in the kernel can't hide between the last point and the end.
+data Node { at: F64, kronrod: F64, lobatto: F64 }
+
+const outer = (1.0 / 6.0).sqrt()
+const inner = (1.0 / 20.0).sqrt()
+
+const nodes = [
+  Node { at: 0.0, kronrod: 11.0 / 420.0, lobatto: 1.0 / 12.0 },
+  Node { at: 0.5 - outer, kronrod: 36.0 / 245.0, lobatto: 0.0 },
+  Node { at: 0.5 - inner, kronrod: 125.0 / 588.0, lobatto: 5.0 / 12.0 },
+  Node { at: 0.5, kronrod: 8.0 / 35.0, lobatto: 0.0 },
+  Node { at: 0.5 + inner, kronrod: 125.0 / 588.0, lobatto: 5.0 / 12.0 },
+  Node { at: 0.5 + outer, kronrod: 36.0 / 245.0, lobatto: 0.0 },
+  Node { at: 1.0, kronrod: 11.0 / 420.0, lobatto: 1.0 / 12.0 },
+]
+
+// Makes a first estimate, from seven values of the kernel.
+pub fn measure(kernel: fn(F64) -> F64, low: F64, high: F64) -> Piece fails NotFinite {
+  width = high - low
+  var mass = 0.0, moment = 0.0, magnitude = 0.0, mass_error = 0.0, moment_error = 0.0
+  for node in nodes {
+    age = low + node.at * width
+    value = kernel(age)
+    if not value.is_finite() { fail NotFinite { age, value } }
+
+    area = value * width
+    mass += node.kronrod * area
+    moment += node.kronrod * node.at * area
+    magnitude += node.kronrod * area.abs()
+    mass_error += (node.kronrod - node.lobatto) * area
+    moment_error += (node.kronrod - node.lobatto) * node.at * area
+  }
+
+  Piece { low, high, mass, moment, magnitude, error: mass_error.abs() + moment_error.abs() }
+}
+
+// Splits a piece until each part's error is at most `goal`. Each split uses up one of `splits`. If
+// they run out, or a part is too narrow to split, the result's error shows it.
+pub fn refine(kernel: fn(F64) -> F64, piece: Piece, goal: F64, edit splits: Int) -> Piece
+    fails NotFinite {
+  middle = piece.low + (piece.high - piece.low) / 2.0
+  if piece.error <= goal or splits <= 0 or not (piece.low < middle < piece.high) { return piece }
+
+  splits -= 1
+  left = refine(kernel, measure(kernel, piece.low, middle), goal, edit splits)
+  right = refine(kernel, measure(kernel, middle, piece.high), goal, edit splits)
+  Piece {
+    low: piece.low,
+    high: piece.high,
+    mass: left.mass + right.mass,
+    moment: (left.moment + right.mass + right.moment) / 2.0,
+    magnitude: left.magnitude + right.magnitude,
+    error: left.error + right.error,
+  }
+}
