@@ -1,0 +1,92 @@
+// Integrates a kernel down to age zero, where it may be infinite, or finds that it can't be done.
+//
+// The ages are cut into shells, each half as old as the last. If the kernel behaves like a power of
+// the age, then the shells shrink by a constant ratio, and those that remain are a geometric
+// series. If they don't shrink, the kernel has no integral.
+
+import ./problem { Problem }
+import ./quadrature { Piece }
+
+// A kernel can look tame and still hide a spike or a singularity at a younger age, so at least this
+// many shells are measured. They reach 3e-39 of the first step.
+const min_shells = 128
+
+// The ratio is measured across this many shells.
+const baseline = 8
+
+pub data Descent {
+  // From the oldest to the youngest.
+  shells: List<Piece>,
+
+  // What lies below the last shell, as a multiple of that shell.
+  tail_factor: F64,
+}
+
+// Covers the ages from 0 to `step`. The tail's error is at most `accuracy` times the magnitude of
+// the whole kernel, of which `older_magnitude` lies beyond `step`.
+pub fn descend(kernel: fn(F64) -> F64, step: F64, older_magnitude: F64, accuracy: F64) -> Descent
+    fails Problem {
+  var shells = List<Piece>(), magnitude = older_magnitude, high = step
+
+  // A float can't be halved more often than this.
+  for _ in 0..2048 {
+    if high / 2.0 < F64.smallest_normal() { break }
+
+    shell = quadrature.measure(kernel, high / 2.0, high) catch e {
+      // Harmless formulas such as age / (exp(age) - 1) break down at tiny ages.
+      if has_died_away(shells, accuracy * magnitude) { return Descent { shells, tail_factor: 0.0 } }
+      fail if e.value.is_nan() { Problem.kernel_not_finite(e.age) } else { Problem.too_singular }
+    }
+
+    shells.push(shell)
+    magnitude += shell.magnitude
+    high = shell.low
+    if shells.size >= min_shells and extrapolate(shells, magnitude, accuracy) is some(tail_factor) {
+      return Descent { shells, tail_factor }
+    }
+  }
+
+  if not has_died_away(shells, accuracy * magnitude) { fail :too_singular }
+  Descent { shells, tail_factor: 0.0 }
+}
+
+// Whether the last few shells are negligible and shrinking fast, though perhaps not steadily.
+fn has_died_away(shells: [Piece], allowed_error: F64) -> Bool {
+  if shells.size < 2 * baseline { return false }
+
+  recent = shells.last_items(2 * baseline)
+  older = recent[..baseline].sum(shell => shell.magnitude)
+  younger = recent[baseline..].sum(shell => shell.magnitude)
+  younger <= allowed_error and younger <= older / 2.0
+}
+
+// Returns the tail's factor, if the shells shrink steadily enough to give it accurately.
+// `magnitude` is that of all the kernel but the tail.
+fn extrapolate(shells: [Piece], magnitude: F64, accuracy: F64) -> F64? {
+  require shells.size > 2 * baseline
+
+  last = shells.size - 1
+  decay = decay_before(shells, last)
+  if not (decay > 0.0 and decay.is_finite()) { return none }
+
+  // Two rates could agree by chance if the kernel oscillates, so several are compared.
+  rounding = F64.epsilon() / F64(baseline)
+  var drift = 0.0
+  for earlier in last - baseline..last {
+    drift = max(drift, (decay - decay_before(shells, earlier)).abs() - 8.0 * rounding)
+  }
+
+  // A rate that's drifting is taken to drift on for as long as the tail matters, which is about
+  // 1 / decay shells. That's what gives away 1 / (age · ln age), whose shells do shrink.
+  doubt = (rounding + drift * (1.0 + 1.0 / (F64(baseline) * decay))) / decay
+  factor = 1.0 / decay.expm1()
+  tail = factor * shells[last].magnitude
+  if doubt <= 0.25 and doubt * tail <= accuracy * (magnitude + tail) { factor } else { none }
+}
+
+// The logarithm of the ratio between neighboring shells, averaged over those that lead to `last`.
+fn decay_before(shells: [Piece], last: Int) -> F64 {
+  require baseline <= last < shells.size
+
+  (shells[last - baseline].magnitude / shells[last].magnitude).ln() / F64(baseline)
+}
