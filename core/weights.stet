@@ -1,0 +1,93 @@
+// Works out the weights for product integration.
+//
+// The response is taken to be a straight line between steps, and the kernel is integrated against
+// those lines as accurately as it can be. So the kernel needn't be smooth, or even finite at zero.
+
+import ./problem { Problem }
+import ./quadrature { Piece }
+import ./singularity
+
+// Enough splits to find a few hundred jumps in the kernel, and more as the steps get shorter. The
+// limit keeps a noisy kernel from being split forever.
+const base_splits = 20_000
+const splits_per_piece = 4
+
+// A kernel's weights, for an age of 0 up to `steps - 1` steps.
+pub data Weights {
+  // How much the response at that age counts, unless it's the response at time zero.
+  by_age: List<F64>,
+
+  // How much the response at time zero counts at an age of one step more. It has a line on only
+  // one side of it.
+  first: List<F64>,
+}
+
+// The time of a step. It's exactly the same as that of the matching step after a halving.
+pub fn time_of(step: Int, steps: Int, until: F64) -> F64 {
+  if step == steps { until } else { until * F64(step) / F64(steps) }
+}
+
+// The weights' errors add up to at most about `accuracy` times the integral of the kernel's
+// absolute value.
+pub fn weigh(kernel: fn(F64) -> F64, until: F64, steps: Size, accuracy: F64) -> Weights
+    fails Problem {
+  require steps >= 1
+
+  claim if succeeds { result.by_age.size == steps and result.first.size == steps }
+
+  // A cell is the range of ages between two steps. The first one is covered by shells instead.
+  var cells = List<Piece>()
+  for cell in 1..steps {
+    (low, high) = (time_of(cell, steps, until), time_of(cell + 1, steps, until))
+    cells.push(quadrature.measure(kernel, low, high) catch e { fail :kernel_not_finite(e.age) })
+  }
+
+  var descent = singularity.descend(kernel, time_of(1, steps, until), magnitude(cells), accuracy)
+  refine_all(kernel, edit descent.shells, edit cells, accuracy) catch quadrature.NotFinite(e) {
+    fail Problem.kernel_not_finite(e.age)
+  }
+
+  (mass, moment) = join(descent)
+  var by_age = List.filled(steps, mass - moment), first = List.filled(steps, moment)
+  for at, cell in cells {
+    by_age[at + 1] = first[at] + (cell.mass - cell.moment)
+    first[at + 1] = cell.moment
+  }
+
+  Weights { by_age, first }
+}
+
+// Shares the allowed error among the pieces, and splits those that exceed their share.
+fn refine_all(kernel: fn(F64) -> F64, edit shells: [Piece], edit cells: [Piece], accuracy: F64) {
+  pieces = shells.size + cells.size
+
+  // The share leaves room for the parts that splitting adds.
+  goal = accuracy * (magnitude(shells) + magnitude(cells)) / (16.0 * F64(pieces))
+  var splits = base_splits + splits_per_piece * pieces
+  for edit shell in shells { shell = quadrature.refine(kernel, shell, goal, edit splits) }
+  for edit cell in cells { cell = quadrature.refine(kernel, cell, goal, edit splits) }
+
+  // The magnitude is added up again, since a pole or a spike makes the first estimate far too
+  // large.
+  if not (error(shells) + error(cells) <= accuracy * (magnitude(shells) + magnitude(cells))) {
+    worst = (shells + cells).max_by(piece => piece.error) else panic("there's always a shell")
+    fail Problem.kernel_too_rough((worst.low + worst.high) / 2.0)
+  }
+}
+
+// Returns the mass and the moment of the first cell.
+fn join(descent: singularity.Descent) -> (F64, F64) {
+  youngest = descent.shells.last() else panic("there's always a shell")
+
+  // The tail is so young that it has no moment to speak of.
+  var mass = descent.tail_factor * youngest.mass, moment = 0.0
+  for shell in reverse descent.shells {
+    mass += shell.mass
+    moment = (moment + shell.mass + shell.moment) / 2.0
+  }
+
+  (mass, moment)
+}
+
+fn magnitude(pieces: [Piece]) -> F64 { pieces.sum(piece => piece.magnitude) }
+fn error(pieces: [Piece]) -> F64 { pieces.sum(piece => piece.error) }
