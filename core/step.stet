@@ -1,0 +1,108 @@
+// Solves for one new value, which appears on both sides of y = known + weight * response(y).
+//
+// Only a root where y - known - weight * response(y) rises through zero is looked for. That's the
+// kind that tends to `known` as the step shrinks. The others are artifacts of a step that's too
+// long, and would carry a solution on past the time at which it blows up.
+
+// Enough to cross the whole range of floats and back by doubling and halving.
+const max_trials = 10_000
+
+pub data Step { known: F64, weight: F64 }
+
+// A value that's been tried, with its response and how far it is from solving the step.
+pub data Trial { value: F64, response: F64, residual: F64 }
+
+// Returns a root near `guess`, or none if there's none to be found.
+pub fn Step.solve(self, response: fn(F64) -> F64, guess: F64) -> Trial? {
+  claim if result is some(root) { root.value.is_finite() }
+
+  var here = try (@try_value(response, guess) else @try_value(response, @known))
+  if @is_solved_by(here) { return here }
+
+  var stride = @first_stride(here)
+  for _ in 0..max_trials {
+    next = @try_value(response, here.value + stride) else {
+      // The stride left the response's domain.
+      stride /= 2.0
+      if here.value + stride == here.value { return none }
+      continue
+    }
+
+    if @is_solved_by(next) { return next }
+    if here.residual < 0.0 < next.residual { return @narrow(response, here, next) }
+    if next.residual < 0.0 < here.residual { return @narrow(response, next, here) }
+
+    // Follow the secant if it leads on toward zero, and otherwise look farther.
+    left = next.residual / here.residual
+    stride *= if left < 1.0 { min(left / (1.0 - left), 4.0) } else { 2.0 }
+    stride = max(stride.abs(), resolution(next.value)).copysign(stride)
+    here = next
+  }
+
+  none
+}
+
+// A stiff response makes the residual far larger than the distance to the root, so the stride
+// starts short, or it could leap over the nearest roots.
+fn Step.first_stride(self, here: Trial) -> F64 {
+  size = max(here.value.abs(), @known.abs())
+  length = if size > 0.0 { min(here.residual.abs(), size / 16.0) } else { here.residual.abs() }
+  max(length, resolution(here.value)).copysign(-here.residual)
+}
+
+// Closes in on a root that lies between two trials. It uses false position, and bisects whenever
+// two trials haven't halved the gap.
+fn Step.narrow(self, response: fn(F64) -> F64, below: Trial, above: Trial) -> Trial? {
+  claim if result is some(root) { root.value.is_finite() }
+
+  var low = copy below, high = copy above, checked_gap = F64.infinity()
+  for count in 0..max_trials {
+    gap = high.value - low.value
+    margin = resolution(max(low.value.abs(), high.value.abs()))
+    if gap <= 2.0 * margin {
+      // The residual changes sign at a pole too, but there it grows as the gap closes.
+      largest = max(-below.residual, above.residual) + @known.abs()
+      root = blend(low, high)
+      is_root = min(-low.residual, high.residual) <= 2.0 * largest and root.value.is_finite()
+      return if is_root { root } else { none }
+    }
+
+    is_slow = count % 3 == 2 and gap > checked_gap / 2.0
+    if count % 3 == 0 { checked_gap = gap }
+    proposed = if is_slow { low.value + gap / 2.0 } else { blend(low, high).value }
+
+    next = try @try_value(response, min(max(proposed, low.value + margin), high.value - margin))
+    if @is_solved_by(next) { return next }
+    if next.residual < 0.0 { low = next } else { high = next }
+  }
+
+  none
+}
+
+// The point on the line between two trials where the residual is zero. If the response jumps
+// between them, as dry friction does, this gives the response that holds the value at the jump.
+fn blend(low: Trial, high: Trial) -> Trial {
+  share = 1.0 / (1.0 - high.residual / low.residual)
+  Trial {
+    value: low.value + share * (high.value - low.value),
+    response: low.response + share * (high.response - low.response),
+    residual: 0.0,
+  }
+}
+
+fn Step.try_value(self, response: fn(F64) -> F64, value: F64) -> Trial? {
+  claim if result is some(trial) { trial.value.is_finite() }
+
+  if not value.is_finite() { return none }
+  answer = response(value)
+  residual = value - @known - @weight * answer
+  if residual.is_finite() { Trial { value, response: answer, residual } } else { none }
+}
+
+// Whether the residual is no more than the rounding in its own terms.
+fn Step.is_solved_by(self, trial: Trial) -> Bool {
+  trial.residual.abs() <= 2.0 * resolution(max(trial.value.abs(), @known.abs()))
+}
+
+// A distance that's just large enough to move this value to another float.
+fn resolution(value: F64) -> F64 { F64.epsilon() * max(value.abs(), F64.smallest_normal()) }

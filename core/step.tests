@@ -1,0 +1,59 @@
+fn root(known: F64, weight: F64, guess: F64, response: fn(F64) -> F64) -> F64 {
+  (Step { known, weight }.solve(response, guess) else panic("there's no root")).value
+}
+
+test "a linear step is solved at any scale and stiffness" {
+  known = each(1.0, -3.0, 1e-200, 1e200)
+  rate = each(0.0, 0.5, 0.999, -1.0, -1e6, -1e15)
+  guess = known * each(0.0, 1.0, -7.0)
+  expect (root(known, 1.0, guess, y => rate * y) * (1.0 - rate) / known).is_near(1.0, 1e-11)
+}
+
+test "a steep response is solved from far away" {
+  y = root(0.0, 1.0, each(-50.0, 0.0, 300.0), y => -y.exp())
+  expect y.is_near(-0.567_143_290_409_784, 1e-15)
+}
+
+test "of several roots, the one beside the guess is chosen" {
+  expect root(0.9, 0.1, 1.0, y => y * y).is_near(1.0, 1e-15)
+  expect root(1.6, 0.1, 1.0, y => y * y).is_near(2.0, 1e-14)
+  expect root(7.0, 1e9, 7.0, y => -y.sin()).is_near(6.283_185_307, 1e-8)
+}
+
+test "a step past a blow-up has no root, though one lies on the far side" {
+  expect Step { known: 3.0, weight: 0.1 }.solve(y => y * y, 3.0) is none
+  expect Step { known: 3.0, weight: 0.1 }.solve(y => y * y * y, 3.0) is none
+  expect Step { known: 1.0, weight: 1.0 }.solve(y => 2.0 * y, 1.0) is none
+}
+
+test "the search stays inside the response's domain" {
+  expect root(1e-6 + 1e-3, 1.0, each(1.0, -1.0), y => -y.sqrt()).is_near(1e-6, 1e-18)
+  expect Step { known: -1.0, weight: 1.0 }.solve(y => -y.sqrt(), 1.0) is none
+  expect Step { known: 1.0, weight: 1.0 }.solve(_ => F64.nan(), 1.0) is none
+}
+
+test "a jump holds the value, with the response that it takes" {
+  held = Step { known: 2.25, weight: 1.0 }.solve(y => if y < 2.0 { 1.0 } else { -1.0 }, 3.0)
+  expect held is some(trial)
+    and trial.value.is_near(2.0, 1e-14)
+    and trial.response.is_near(-0.25, 1e-14)
+}
+
+test "a pole isn't a root" {
+  expect Step { known: 2.1, weight: 1.0 }.solve(y => -1.0 / (y - 2.0), 2.3) is none
+}
+
+test "a smooth step takes only a few trials" {
+  var trials = 0
+  _ = root(1.0, 1e-3, 0.999, y => {
+    trials += 1
+    -y * y * y
+  })
+
+  expect trials <= 5
+}
+
+test "a falling response always has its root found" (known: i16, guess: i16, stiffness: u16) {
+  y = root(F64(known), F64(stiffness), F64(guess), y => -y * y * y)
+  expect (y + F64(stiffness) * y * y * y).is_near(F64(known), 1e-10)
+}
