@@ -1,5 +1,8 @@
 // Why an equation wasn't solved.
 pub type Problem =
+  // The argument or option with this name is out of its range.
+  | out_of_range(Text)
+
   // The kernel's integral from age zero is infinite, or converges too slowly to be worked out.
   | too_singular
 
@@ -9,12 +12,22 @@ pub type Problem =
   // The kernel has a pole or noise near this age, or swings too fast for the step.
   | kernel_too_rough(F64)
 
+  // The forcing is infinite or NaN at this time.
+  | forcing_not_finite(F64)
+
+  // No finite value solves the step at this time. Usually the solution has blown up, or has left
+  // the response's domain.
+  | no_solution(F64)
+
 Problem is Shown {
   fn text(self) -> Text {
     match self {
+      :out_of_range(name) => "{name} is out of range"
       :too_singular => "the kernel is too singular at age 0 to integrate"
       :kernel_not_finite(age) => "the kernel isn't finite at age {age}"
       :kernel_too_rough(age) => "the kernel is too rough near age {age} to meet kernel_accuracy"
+      :forcing_not_finite(time) => "the forcing isn't finite at time {time}"
+      :no_solution(time) => "no finite value solves the equation at time {time}"
     }
   }
 }
