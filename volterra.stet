@@ -9,12 +9,11 @@
 pub module
 
 import ./core/march
+import ./core/options { check_kernel_accuracy, check_until, checked_count, default_kernel_accuracy }
 import ./core/problem
 import ./core/weights
 
 pub type Problem = problem.Problem
-
-const default_kernel_accuracy = 1e-10
 
 // Makes one pass with `steps` equal steps, and returns the `steps + 1` values from time 0 to
 // `until`. Nothing estimates their error.
@@ -32,20 +31,9 @@ pub fn solve_with_steps(
 
   check_until(until)
   check_kernel_accuracy(kernel_accuracy)
-  count = Size.of(steps) else fail :out_of_range("steps")
-  if count == 0 { fail :out_of_range("steps") }
+  count = checked_count(steps, "steps")
 
   pass = march.run(forcing, response, weights.weigh(kernel, until, count, kernel_accuracy), until)
   if pass.stopped_by is some(reason) { fail reason }
   pass.values
-}
-
-// Outside this range, the times and the youngest ages wouldn't all fit in a float.
-fn check_until(until: F64) fails Problem {
-  if not (1e-200 <= until <= 1e200) { fail :out_of_range("until") }
-}
-
-// Rounding alone would exceed anything tighter, and anything looser could let a pole through.
-fn check_kernel_accuracy(accuracy: F64) fails Problem {
-  if not (1e-14 <= accuracy <= 1e-4) { fail :out_of_range("kernel_accuracy") }
 }

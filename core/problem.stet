@@ -3,6 +3,9 @@ pub type Problem =
   // The argument or option with this name is out of its range.
   | out_of_range(Text)
 
+  // Two passes need a `max_steps` of at least this.
+  | budget_too_small(Int)
+
   // The kernel's integral from age zero is infinite, or converges too slowly to be worked out.
   | too_singular
 
@@ -23,6 +26,7 @@ Problem is Shown {
   fn text(self) -> Text {
     match self {
       :out_of_range(name) => "{name} is out of range"
+      :budget_too_small(steps) => "two passes need a max_steps of at least {steps}"
       :too_singular => "the kernel is too singular at age 0 to integrate"
       :kernel_not_finite(age) => "the kernel isn't finite at age {age}"
       :kernel_too_rough(age) => "the kernel is too rough near age {age} to meet kernel_accuracy"
