@@ -8,12 +8,32 @@
 
 pub module
 
+import ./core/halving
 import ./core/march
 import ./core/options { check_kernel_accuracy, check_until, checked_count, default_kernel_accuracy }
 import ./core/problem
+import ./core/solution
 import ./core/weights
 
+pub type Options = options.Options
 pub type Problem = problem.Problem
+pub type Solution = solution.Solution
+
+// Solves the equation from time 0 to `until`, halving the step until two solutions agree.
+pub fn solve(
+  forcing: fn(F64) -> F64,
+  kernel: fn(F64) -> F64,
+  response: fn(F64, F64) -> F64,
+  until: F64,
+  options: Options = Options {},
+) -> Solution fails Problem {
+  check_until(until)
+  halving.solve(
+    steps => attempt(forcing, kernel, response, until, steps, options.kernel_accuracy),
+    until,
+    options,
+  )
+}
 
 // Makes one pass with `steps` equal steps, and returns the `steps + 1` values from time 0 to
 // `until`. Nothing estimates their error.
@@ -36,4 +56,29 @@ pub fn solve_with_steps(
   pass = march.run(forcing, response, weights.weigh(kernel, until, count, kernel_accuracy), until)
   if pass.stopped_by is some(reason) { fail reason }
   pass.values
+}
+
+// Makes a pass for the halving. If a shorter step might get past what stopped it, the pass is
+// returned as far as it got. Anything else is a failure.
+fn attempt(
+  forcing: fn(F64) -> F64,
+  kernel: fn(F64) -> F64,
+  response: fn(F64, F64) -> F64,
+  until: F64,
+  steps: Size,
+  kernel_accuracy: F64,
+) -> march.Pass fails Problem {
+  kernel_weights = weights.weigh(
+    kernel, until, steps, kernel_accuracy,
+  ) catch :kernel_too_rough(age) {
+    return march.Pass { values: [], stopped_by: :kernel_too_rough(age) }
+  }
+
+  pass = march.run(forcing, response, kernel_weights, until)
+  if pass.stopped_by is some(reason)
+      and (reason is :forcing_not_finite(_) or pass.values.is_empty()) {
+    fail reason
+  }
+
+  pass
 }

@@ -1,3 +1,5 @@
+import ./solution { Solution }
+
 // Why an equation wasn't solved.
 pub type Problem =
   // The argument or option with this name is out of its range.
@@ -22,6 +24,14 @@ pub type Problem =
   // the response's domain.
   | no_solution(F64)
 
+  // No two passes within the budget agreed. This is the best solution so far, and its errors show
+  // where it falls short. An error is infinite where only the last pass found a value.
+  | out_of_budget(Solution)
+
+  // Two early passes agreed on the value at this time, but the last pass shows that both were
+  // wrong.
+  | missed_detail(F64)
+
 Problem is Shown {
   fn text(self) -> Text {
     match self {
@@ -32,6 +42,10 @@ Problem is Shown {
       :kernel_too_rough(age) => "the kernel is too rough near age {age} to meet kernel_accuracy"
       :forcing_not_finite(time) => "the forcing isn't finite at time {time}"
       :no_solution(time) => "no finite value solves the equation at time {time}"
+      :out_of_budget(best) =>
+        "no two solutions agreed by {best.steps} steps, the most that max_steps allows"
+      :missed_detail(time) =>
+        "the first passes missed a detail before time {time}, so raise min_steps"
     }
   }
 }
