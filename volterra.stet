@@ -8,6 +8,7 @@
 
 pub module
 
+import ./core/fractional
 import ./core/halving
 import ./core/march
 import ./core/options { check_kernel_accuracy, check_until, checked_count, default_kernel_accuracy }
@@ -33,6 +34,20 @@ pub fn solve(
     until,
     options,
   )
+}
+
+// Solves D^order y = response(t, y), where D is Caputo's derivative. `initial` holds y(0), y'(0)
+// and so on, as many as `order` rounded up. An order of 0 or less is refused as too singular.
+pub fn solve_fractional(
+  order: F64,
+  initial: [F64],
+  response: fn(F64, F64) -> F64,
+  until: F64,
+  options: Options = Options {},
+) -> Solution fails Problem {
+  fractional.check(order, initial)
+  kernel = fractional.Kernel.new(order)
+  solve(time => fractional.forcing(initial, time), age => kernel.at(age), response, until, options)
 }
 
 // Makes one pass with `steps` equal steps, and returns the `steps + 1` values from time 0 to

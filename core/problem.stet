@@ -5,6 +5,9 @@ pub type Problem =
   // The argument or option with this name is out of its range.
   | out_of_range(Text)
 
+  // A fractional equation needs as many initial values as its order, rounded up.
+  | wrong_initial_count
+
   // Two passes need a `max_steps` of at least this.
   | budget_too_small(Int)
 
@@ -36,6 +39,7 @@ Problem is Shown {
   fn text(self) -> Text {
     match self {
       :out_of_range(name) => "{name} is out of range"
+      :wrong_initial_count => "there must be as many initial values as the order, rounded up"
       :budget_too_small(steps) => "two passes need a max_steps of at least {steps}"
       :too_singular => "the kernel is too singular at age 0 to integrate"
       :kernel_not_finite(age) => "the kernel isn't finite at age {age}"
