@@ -20,6 +20,9 @@ pub data Piece {
   error: F64,
 }
 
+pub fn total_magnitude(pieces: [Piece]) -> F64 { pieces.sum(piece => piece.magnitude) }
+pub fn total_error(pieces: [Piece]) -> F64 { pieces.sum(piece => piece.error) }
+
 // Lobatto's rule of four points on 0..1, and Kronrod's extension of it to seven. They include both
 // ends, so that a jump in the kernel can't hide between the last point and the end.
 data Node { at: F64, kronrod: F64, lobatto: F64 }

@@ -5,7 +5,7 @@
 // series. If they don't shrink, the kernel has no integral.
 
 import ./problem { Problem }
-import ./quadrature { Piece }
+import ./quadrature { Piece, total_magnitude }
 
 // A kernel can look tame and still hide a spike or a singularity at a younger age, so at least this
 // many shells are measured. They reach 3e-39 of the first step.
@@ -33,8 +33,9 @@ pub fn descend(kernel: fn(F64) -> F64, step: F64, older_magnitude: F64, accuracy
     if high / 2.0 < F64.smallest_normal() { break }
 
     shell = quadrature.measure(kernel, high / 2.0, high) catch e {
-      // Harmless formulas such as age / (exp(age) - 1) break down at tiny ages.
-      if has_died_away(shells, accuracy * magnitude) { return Descent { shells, tail_factor: 0.0 } }
+      // Harmless formulas such as 1 / √(1 - exp(-age)) break down at tiny ages.
+      if salvage(shells, older_magnitude, accuracy) is some(descent) { return descent }
+
       fail if e.value.is_nan() { Problem.kernel_not_finite(e.age) } else { Problem.too_singular }
     }
 
@@ -50,13 +51,31 @@ pub fn descend(kernel: fn(F64) -> F64, step: F64, older_magnitude: F64, accuracy
   Descent { shells, tail_factor: 0.0 }
 }
 
+// Finds a way to do without the ages below the last shell, where the kernel isn't finite.
+fn salvage(shells: [Piece], older_magnitude: F64, accuracy: F64) -> Descent? {
+  if has_died_away(shells, accuracy * (older_magnitude + total_magnitude(shells))) {
+    return Descent { shells, tail_factor: 0.0 }
+  }
+
+  // A formula gets noisy before it breaks down, so the tail may have to start from an older shell.
+  // The shells that are dropped must be about as small as it predicts, or the kernel has blown up.
+  for count in reverse 2 * baseline + 1..shells.size {
+    kept = shells[..count]
+    tail_factor = extrapolate(kept, older_magnitude + total_magnitude(kept), accuracy) else continue
+    if total_magnitude(shells[count..]) > 1.25 * tail_factor * kept[count - 1].magnitude { break }
+    return Descent { shells: kept, tail_factor }
+  }
+
+  none
+}
+
 // Whether the last few shells are negligible and shrinking fast, though perhaps not steadily.
 fn has_died_away(shells: [Piece], allowed_error: F64) -> Bool {
   if shells.size < 2 * baseline { return false }
 
   recent = shells.last_items(2 * baseline)
-  older = recent[..baseline].sum(shell => shell.magnitude)
-  younger = recent[baseline..].sum(shell => shell.magnitude)
+  older = total_magnitude(recent[..baseline])
+  younger = total_magnitude(recent[baseline..])
   younger <= allowed_error and younger <= older / 2.0
 }
 

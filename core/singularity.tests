@@ -29,6 +29,11 @@ test "a formula may break down at ages that don't matter" {
   expect integrate(age => age.powi(-12) * (-1.0 / age).exp()).is_near(3_628_799.963_538_666, 1e-4)
 }
 
+test "a singular formula may lose its digits before it breaks down" {
+  exact = 2.0 * (1.0 - (-1.0).exp()).sqrt().atanh()
+  expect integrate(age => 1.0 / (1.0 - (-age).exp()).sqrt()).is_near(exact, 1e-9)
+}
+
 test "a power of -1 or below is refused, at any scale and beside any tame part" {
   power = each(-1.0, -1.000_001, -1.5, -2.0, -30.0)
   scale = each(1.0, -1.0, 1e-30, 1e30)

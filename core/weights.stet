@@ -4,7 +4,7 @@
 // those lines as accurately as it can be. So the kernel needn't be smooth, or even finite at zero.
 
 import ./problem { Problem }
-import ./quadrature { Piece }
+import ./quadrature { Piece, total_error, total_magnitude }
 import ./singularity
 
 // Enough splits to find a few hundred jumps in the kernel, and more as the steps get shorter. The
@@ -42,7 +42,8 @@ pub fn weigh(kernel: fn(F64) -> F64, until: F64, steps: Size, accuracy: F64) -> 
     cells.push(quadrature.measure(kernel, low, high) catch e { fail :kernel_not_finite(e.age) })
   }
 
-  var descent = singularity.descend(kernel, time_of(1, steps, until), magnitude(cells), accuracy)
+  var descent =
+    singularity.descend(kernel, time_of(1, steps, until), total_magnitude(cells), accuracy)
   refine_all(kernel, edit descent.shells, edit cells, accuracy) catch quadrature.NotFinite(e) {
     fail Problem.kernel_not_finite(e.age)
   }
@@ -62,14 +63,15 @@ fn refine_all(kernel: fn(F64) -> F64, edit shells: [Piece], edit cells: [Piece],
   pieces = shells.size + cells.size
 
   // The share leaves room for the parts that splitting adds.
-  goal = accuracy * (magnitude(shells) + magnitude(cells)) / (16.0 * F64(pieces))
+  goal = accuracy * (total_magnitude(shells) + total_magnitude(cells)) / (16.0 * F64(pieces))
   var splits = base_splits + splits_per_piece * pieces
   for edit shell in shells { shell = quadrature.refine(kernel, shell, goal, edit splits) }
   for edit cell in cells { cell = quadrature.refine(kernel, cell, goal, edit splits) }
 
   // The magnitude is added up again, since a pole or a spike makes the first estimate far too
   // large.
-  if not (error(shells) + error(cells) <= accuracy * (magnitude(shells) + magnitude(cells))) {
+  if not (total_error(shells) + total_error(cells)
+      <= accuracy * (total_magnitude(shells) + total_magnitude(cells))) {
     worst = (shells + cells).max_by(piece => piece.error) else panic("there's always a shell")
     fail Problem.kernel_too_rough((worst.low + worst.high) / 2.0)
   }
@@ -88,6 +90,3 @@ fn join(descent: singularity.Descent) -> (F64, F64) {
 
   (mass, moment)
 }
-
-fn magnitude(pieces: [Piece]) -> F64 { pieces.sum(piece => piece.magnitude) }
-fn error(pieces: [Piece]) -> F64 { pieces.sum(piece => piece.error) }
