@@ -28,12 +28,12 @@ pub fn solve(
   until: F64,
   options: Options = Options {},
 ) -> Solution fails Problem {
+  claim terminates
+  claim if fails :out_of_budget(best) { best.steps <= options.max_steps < 2 * best.steps }
+  claim if succeeds { halving.keeps_its_promise(result, options) }
+
   check_until(until)
-  halving.solve(
-    steps => attempt(forcing, kernel, response, until, steps, options.kernel_accuracy),
-    until,
-    options,
-  )
+  halving.solve(forcing, kernel, response, until, options)
 }
 
 // Solves D^order y = response(t, y), where D is Caputo's derivative. `initial` holds y(0), y'(0)
@@ -45,6 +45,9 @@ pub fn solve_fractional(
   until: F64,
   options: Options = Options {},
 ) -> Solution fails Problem {
+  claim if order <= 0.0 { fails }
+  claim if succeeds { halving.keeps_its_promise(result, options) }
+
   fractional.check(order, initial)
   kernel = fractional.Kernel.new(order)
   solve(time => fractional.forcing(initial, time), age => kernel.at(age), response, until, options)
@@ -71,29 +74,4 @@ pub fn solve_with_steps(
   pass = march.run(forcing, response, weights.weigh(kernel, until, count, kernel_accuracy), until)
   if pass.stopped_by is some(reason) { fail reason }
   pass.values
-}
-
-// Makes a pass for the halving. If a shorter step might get past what stopped it, the pass is
-// returned as far as it got. Anything else is a failure.
-fn attempt(
-  forcing: fn(F64) -> F64,
-  kernel: fn(F64) -> F64,
-  response: fn(F64, F64) -> F64,
-  until: F64,
-  steps: Size,
-  kernel_accuracy: F64,
-) -> march.Pass fails Problem {
-  kernel_weights = weights.weigh(
-    kernel, until, steps, kernel_accuracy,
-  ) catch :kernel_too_rough(age) {
-    return march.Pass { values: [], stopped_by: :kernel_too_rough(age) }
-  }
-
-  pass = march.run(forcing, response, kernel_weights, until)
-  if pass.stopped_by is some(reason)
-      and (reason is :forcing_not_finite(_) or pass.values.is_empty()) {
-    fail reason
-  }
-
-  pass
 }

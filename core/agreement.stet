@@ -19,24 +19,55 @@ pub fn Estimate.is_agreed(self, options: Options) -> Bool { @error <= options.to
 pub fn compare(coarse: [F64], fine: [F64], stride: Int) -> List<Estimate> {
   require stride >= 1
 
-  var estimates = List<Estimate>()
-  for last in 0..fine.size.ceil_div(2) by stride {
-    var error = 0.0
-    for step in max(last + 1 - compared_steps, 0)..=last {
-      error = if step < coarse.size {
-        max(error, (fine[2 * step] - coarse[step]).abs())
-      } else {
-        F64.infinity()
-      }
-    }
+  claim result.size == fine.size.ceil_div(2 * stride)
+  claim every at, estimate in result { is_honest(estimate, coarse, fine, at * stride) }
 
-    estimates.push(Estimate { value: fine[2 * last], error })
+  List.filled_by(fine.size.ceil_div(2 * stride), at => estimate_at(coarse, fine, at * stride))
+}
+
+fn estimate_at(coarse: [F64], fine: [F64], step: Int) -> Estimate {
+  require 0 <= 2 * step < fine.size
+
+  claim is_honest(result, coarse, fine, step)
+
+  value = fine[2 * step]
+  if step >= coarse.size { return Estimate { value, error: F64.infinity() } }
+
+  var earlier_error = 0.0
+  for earlier in max(step + 1 - compared_steps, 0)..step {
+    earlier_error = max(earlier_error, (fine[2 * earlier] - coarse[earlier]).abs())
   }
 
-  estimates
+  Estimate { value, error: max(earlier_error, (value - coarse[step]).abs()) }
 }
 
 // Adds the estimates that come next, up to the first that isn't within tolerance.
 pub fn settle(edit settled: List<Estimate>, latest: [Estimate], options: Options) {
+  spec before = old settled.size
+
+  // What's settled never changes, and nothing is settled without agreement.
+  claim settled.size >= before and identical(settled[..before], old settled[..])
+  claim every at in before..settled.size {
+    at < latest.size and identical(settled[at], latest[at]) and is_within(settled[at], options)
+  }
+
+  // Nothing that agrees is kept waiting.
+  claim settled.size >= latest.size or not is_within(latest[settled.size], options)
+
   while latest.get(settled.size) is some(next) and next.is_agreed(options) { settled.push(next) }
+}
+
+pub spec fn is_within(estimate: Estimate, options: Options) -> Bool {
+  estimate.error <= options.absolute_tolerance + options.relative_tolerance * estimate.value.abs()
+}
+
+// The value is the fine pass's, and the error isn't less than its distance from the coarse pass's.
+pub spec fn is_honest(estimate: Estimate, coarse: [F64], fine: [F64], step: Int) -> Bool {
+  0 <= 2 * step < fine.size
+    and identical(estimate.value, fine[2 * step])
+    and if step < coarse.size {
+      not (estimate.error < (estimate.value - coarse[step]).abs())
+    } else {
+      estimate.error == F64.infinity()
+    }
 }

@@ -11,15 +11,32 @@ import ./weights { time_of }
 // tolerances from a settled value, then the passes that settled it had missed something.
 pub const max_tolerances = 10.0
 
-// `run` makes a pass with the number of steps that it's given.
-pub fn solve(run: fn(Size) -> Pass fails Problem, until: F64, options: Options) -> Solution
-    fails Problem {
+pub fn solve(
+  forcing: fn(F64) -> F64,
+  kernel: fn(F64) -> F64,
+  response: fn(F64, F64) -> F64,
+  until: F64,
+  options: Options,
+) -> Solution fails Problem {
+  claim before attempt(steps: taken) { taken <= options.max_steps }
+  claim if succeeds { keeps_its_promise(result, options) }
+  claim if fails :out_of_budget(best) { best.steps <= options.max_steps < 2 * best.steps }
+
   var steps = first_steps(options)
-  var coarse = run(steps), settled = List<Estimate>()
+  var coarse = attempt(forcing, kernel, response, until, steps, options.kernel_accuracy)
+  var settled = List<Estimate>()
   loop {
+    invariant options.intervals <= steps and 2 * steps <= options.max_steps
+    invariant every estimate in settled {
+      estimate.value.is_finite() and agreement.is_within(estimate, options)
+    }
+
+    invariant steps % options.intervals == 0
+    decreases options.max_steps - steps
+
     stride = steps / options.intervals
     steps *= 2
-    fine = run(steps)
+    fine = attempt(forcing, kernel, response, until, steps, options.kernel_accuracy)
     latest = compare(coarse.values, fine.values, stride)
     settle(edit settled, latest, options)
 
@@ -37,9 +54,47 @@ pub fn solve(run: fn(Size) -> Pass fails Problem, until: F64, options: Options) 
   }
 }
 
+// Makes a pass for the halving. If a shorter step might get past what stopped it, the pass is
+// returned as far as it got. Anything else is a failure.
+fn attempt(
+  forcing: fn(F64) -> F64,
+  kernel: fn(F64) -> F64,
+  response: fn(F64, F64) -> F64,
+  until: F64,
+  steps: Size,
+  kernel_accuracy: F64,
+) -> Pass fails Problem {
+  require steps >= 1
+
+  claim if succeeds { result.values.size <= steps + 1 }
+  claim never fails :out_of_budget(_)
+  claim if succeeds { result.stopped_by is not some(:out_of_budget(_)) }
+  claim if succeeds and result.stopped_by is none { result.values.size == steps + 1 }
+
+  kernel_weights = weights.weigh(
+    kernel, until, steps, kernel_accuracy,
+  ) catch :kernel_too_rough(age) {
+    return Pass.not_started(:kernel_too_rough(age))
+  }
+
+  pass = march.run(forcing, response, kernel_weights, until)
+  if pass.stopped_by is some(reason)
+      and (reason is :forcing_not_finite(_) or pass.values.is_empty()) {
+    fail reason
+  }
+
+  pass
+}
+
 // Takes the settled values, and the last pass's for the rest. A settled value's error is raised if
 // the last pass shows it to be larger.
 fn best_solution(settled: [Estimate], latest: [Estimate], until: F64, steps: Int) -> Solution {
+  claim result.steps == steps and result.times.size == latest.size
+  claim result.values.size == latest.size and result.errors.size == latest.size
+  claim every at, value in result.values {
+    identical(value, if at < settled.size { settled[at].value } else { latest[at].value })
+  }
+
   var best = Solution { times: [], values: [], errors: [], steps }
   for at, newest in latest {
     chosen = if at < settled.size { settled[at] } else { newest }
@@ -57,4 +112,17 @@ fn check_against_last_pass(best: Solution, options: Options) fails Problem {
       fail :missed_detail(best.times[at])
     }
   }
+}
+
+// What's true of every solution that's returned.
+pub spec fn keeps_its_promise(solution: Solution, options: Options) -> Bool {
+  solution.steps <= options.max_steps
+    and solution.values.size == options.intervals + 1
+    and solution.times.size == solution.values.size
+    and solution.errors.size == solution.values.size
+    and every at, value in solution.values {
+      value.is_finite()
+        and solution.errors[at]
+          <= 10.0 * (options.absolute_tolerance + options.relative_tolerance * value.abs())
+    }
 }

@@ -6,7 +6,10 @@ import ./step { Step }
 import ./weights { Weights, time_of }
 
 // The values from time zero on. A pass that stops early keeps those that it had found.
-pub data Pass { values: List<F64>, stopped_by: Problem? }
+pub type Pass { pub readonly values: List<F64>, pub readonly stopped_by: Problem? }
+  claim every value in @values { value.is_finite() }
+
+pub fn Pass.not_started(take reason: Problem) -> Pass { Pass { values: [], stopped_by: reason } }
 
 pub fn run(
   forcing: fn(F64) -> F64,
@@ -16,16 +19,15 @@ pub fn run(
 ) -> Pass {
   require weights.by_age.size >= 1, weights.first.size == weights.by_age.size
 
-  claim every value in result.values { value.is_finite() }
+  claim result.values.size <= weights.by_age.size + 1
+  claim result.stopped_by is none | some(:forcing_not_finite(_) | :no_solution(_))
   claim (result.stopped_by is none) == (result.values.size == weights.by_age.size + 1)
 
   start = forcing(0.0)
-  if not start.is_finite() {
-    return Pass { values: [], stopped_by: :forcing_not_finite(0.0) }
-  }
+  if not start.is_finite() { return Pass.not_started(:forcing_not_finite(0.0)) }
 
   first_response = response(0.0, start)
-  if not first_response.is_finite() { return Pass { values: [], stopped_by: :no_solution(0.0) } }
+  if not first_response.is_finite() { return Pass.not_started(:no_solution(0.0)) }
 
   // The response at time zero has weights of its own, so the history begins with step 1.
   steps = weights.by_age.size

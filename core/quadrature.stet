@@ -64,10 +64,15 @@ pub fn measure(kernel: fn(F64) -> F64, low: F64, high: F64) -> Piece fails NotFi
 // they run out, or a part is too narrow to split, the result's error shows it.
 pub fn refine(kernel: fn(F64) -> F64, piece: Piece, goal: F64, edit splits: Int) -> Piece
     fails NotFinite {
+  claim splits <= old splits
+  decreases max(splits, 0)
+
   middle = piece.low + (piece.high - piece.low) / 2.0
   if piece.error <= goal or splits <= 0 or not (piece.low < middle < piece.high) { return piece }
 
   splits -= 1
+
+  // allow(deep-input): each level halves the piece, which a float allows only about 53 times.
   left = refine(kernel, measure(kernel, piece.low, middle), goal, edit splits)
   right = refine(kernel, measure(kernel, middle, piece.high), goal, edit splits)
   Piece {

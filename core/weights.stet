@@ -34,6 +34,7 @@ pub fn weigh(kernel: fn(F64) -> F64, until: F64, steps: Size, accuracy: F64) -> 
   require steps >= 1
 
   claim if succeeds { result.by_age.size == steps and result.first.size == steps }
+  claim succeeds or fails :too_singular | :kernel_not_finite(_) | :kernel_too_rough(_)
 
   // A cell is the range of ages between two steps. The first one is covered by shells instead.
   var cells = List<Piece>()
