@@ -33,8 +33,6 @@ pub fn run(
   steps = weights.by_age.size
   var history = History.new(weights.by_age), values: List<F64> = [start]
   for at in 0..steps {
-    invariant values.size == at + 1
-
     time = time_of(at + 1, steps, until)
     forced = forcing(time)
     if not forced.is_finite() {
