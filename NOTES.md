@@ -18,3 +18,20 @@
 4. I only get a solution if two step sizes agreed on it, within my tolerance.
 5. The step keeps halving until then, and never past my budget. If the budget runs out, I'm told.
 6. I never get an infinity or a NaN as a value.
+
+## Other rules
+- A kernel is judged by the values that it returns, at ages down to 3e-39 of a step, and further if
+  it hasn't yet settled into a power of the age. If its integral can't be found to `kernel_accuracy`,
+  it's refused as too singular even if it has one. By default that refuses `1 / (age · ln² age)`, and
+  fractional orders below about 4e-7.
+- A kernel may jump, but may be infinite only at age zero. The forcing has to be finite, at time zero
+  too.
+- A value's error is the largest difference between two passes over the last four coarse steps, or
+  its distance from the last pass if that's more. So it can exceed the tolerance, though rarely.
+  Beyond ten tolerances the call fails with `:missed_detail`, since replacing the value would break
+  rule 2.
+- Later forcing can change an earlier value's error, and whether the call succeeds.
+- If a step has several solutions, the one beside the previous value is taken. If it has none, or
+  the kernel swings too fast, the step is halved, and that's reported only when the budget runs out.
+- A response that jumps as y crosses some level, as dry friction does, can hold y at that level.
+- `until` has to be from 1e-200 to 1e200, so that the times and ages fit in a float.
