@@ -9,10 +9,10 @@ to say how singular it is. The package uses product integration and sums the his
 blocks, so a million steps take about a quarter of a second. It halves the step until two solutions
 agree.
 
-Add it to your project with `stet add DIR math/volterra`, where DIR is this folder.
+Add it to your project with `stet add DIR local/volterra`, where DIR is this folder.
 
 ```stet
-import math/volterra { Options }
+import local/volterra { Options }
 
 fn main() {
   // y(t) = 1 - ∫₀ᵗ y(s) / √(t - s) ds
