@@ -41,6 +41,9 @@ test "a jump holds the value, with the response that it takes" {
 
 test "a pole isn't a root" {
   expect Step { known: 2.1, weight: 1.0 }.solve(y => -1.0 / (y - 2.0), 2.3) is none
+
+  // No float is at this pole, so every trial is finite.
+  expect Step { known: 1.5, weight: 1.0 }.solve(y => -1.0 / (y * y - 2.0), 1.7) is none
 }
 
 test "a smooth step takes only a few trials" {
