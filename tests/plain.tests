@@ -1,0 +1,120 @@
+// A plain version of the solver, to compare the real one with. It integrates the kernel over every
+// step, sums the whole past for each value, finds one value at a time, and finishes every pass.
+
+import volterra { Options, Problem, Solution }
+import ../core/options { first_steps }
+import ../core/step { Step }
+import ../core/weights { time_of }
+
+pub data Pass { values: List<F64>, stopped_by: Problem? }
+
+pub fn pass(
+  forcing: fn(F64) -> F64,
+  kernel: fn(F64) -> F64,
+  response: fn(F64, F64) -> F64,
+  until: F64,
+  steps: Size,
+  accuracy: F64 = 1e-10,
+) -> Pass {
+  weighed = weights.weigh(kernel, until, steps, accuracy) catch reason {
+    return Pass { values: [], stopped_by: reason }
+  }
+
+  var values = List<F64>(), responses = List<F64>()
+  for at in 0..=steps {
+    time = time_of(at, steps, until)
+    forced = forcing(time)
+    if not forced.is_finite() {
+      return Pass { values, stopped_by: :forcing_not_finite(time) }
+    }
+
+    if at == 0 {
+      responses.push(response(time, forced))
+      if not responses[0].is_finite() { return Pass { values, stopped_by: :no_solution(time) } }
+      values.push(forced)
+      continue
+    }
+
+    var past = weighed.first[at - 1] * responses[0]
+    for earlier in 1..at { past += weighed.by_age[at - earlier] * responses[earlier] }
+    root = Step { known: forced + past, weight: weighed.by_age[0] }.solve(
+      value => response(time, value),
+      values[at - 1],
+    ) else return Pass { values, stopped_by: :no_solution(time) }
+
+    values.push(root.value)
+    responses.push(root.response)
+  }
+
+  Pass { values, stopped_by: none }
+}
+
+pub fn solve(
+  forcing: fn(F64) -> F64,
+  kernel: fn(F64) -> F64,
+  response: fn(F64, F64) -> F64,
+  until: F64,
+  options: Options,
+) -> Solution fails Problem {
+  var steps = first_steps(options), coarse: List<F64>? = none
+  var values = List<F64>(), errors = List<F64>()
+  loop {
+    fine = pass(forcing, kernel, response, until, steps, options.kernel_accuracy)
+    if fine.stopped_by is some(reason) and is_fatal(reason, fine.values) { fail reason }
+
+    stride = steps / options.intervals
+    if coarse is some(earlier) {
+      for at in values.size..fine.values.size.ceil_div(stride) {
+        value = fine.values[at * stride]
+        error = error_at(earlier, fine.values, at * stride / 2)
+        if not (error <= options.tolerance_at(value)) { break }
+        values.push(value)
+        errors.push(error)
+      }
+
+      is_settled = values.size == options.intervals + 1
+      if is_settled or 2 * steps > options.max_steps {
+        if fine.stopped_by is some(reason) { fail reason }
+
+        for at in values.size..=options.intervals {
+          values.push(fine.values[at * stride])
+          errors.push(error_at(earlier, fine.values, at * stride / 2))
+        }
+
+        for at, edit error in errors {
+          error = max(error, (values[at] - fine.values[at * stride]).abs())
+        }
+
+        times = List.filled_by(values.size, at => time_of(at, options.intervals, until))
+        best = Solution { times, values, errors, steps }
+        if not is_settled { fail :out_of_budget(best) }
+        for at, error in best.errors {
+          if error > 10.0 * options.tolerance_at(best.values[at]) {
+            fail :missed_detail(best.times[at])
+          }
+        }
+
+        return best
+      }
+    }
+
+    coarse = fine.values
+    steps *= 2
+  }
+}
+
+fn is_fatal(reason: Problem, values: [F64]) -> Bool {
+  match reason {
+    :kernel_too_rough(_) => false
+    :no_solution(_) => values.is_empty()
+    else => true
+  }
+}
+
+fn error_at(coarse: [F64], fine: [F64], step: Int) -> F64 {
+  if step >= coarse.size { return F64.infinity() }
+
+  var error = 0.0
+  for at in max(step - 3, 0)..=step { error = max(error, (fine[2 * at] - coarse[at]).abs()) }
+  error
+}

@@ -1,0 +1,226 @@
+// Compares the solver with its plain version, on equations of many kinds.
+
+import volterra { Options, Problem, Solution }
+import ./plain
+
+type Kernel = power | weibull | decay | growth | swing | logarithm | window | kink | bump | delay
+
+// Each kind has a parameter from 0 to 1.
+fn Kernel.at(self, parameter: F64, age: F64) -> F64 {
+  match self {
+    :power => 0.3 * age.pow(1.9 * parameter - 0.9)
+    :weibull => {
+      shape = 0.5 + 3.0 * parameter
+      shape * age.pow(shape - 1.0) * (-age.pow(shape)).exp()
+    }
+
+    :decay => (-200.0 * parameter * age).exp()
+    :growth => 0.1 * (parameter * age).exp()
+    :swing => (40.0 * parameter * age).cos()
+    :logarithm => -parameter * age.ln()
+    :window => if age < 2.0 * parameter { 0.5 } else { 0.0 }
+    :kink => 0.2 * (age - 2.0 * parameter).abs()
+    :bump => 0.3 / age.sqrt() + (-((age - 2.0 * parameter) / 0.02).powi(2)).exp()
+    :delay => (-parameter / age).exp() / (1.0 + age)
+  }
+}
+
+type Forcing = steady | wave | root | jump | cut_off
+
+fn Forcing.at(self, time: F64) -> F64 {
+  match self {
+    :steady => 1.0
+    :wave => (5.0 * time).sin()
+    :root => time.sqrt()
+    :jump => if time <= 0.7 { 0.5 } else { -2.0 }
+    :cut_off => (1.83 - time).sqrt()
+  }
+}
+
+type Response = linear | driven | cubic | logistic | sine | stiff | root | friction | relay | square
+
+fn Response.at(self, time: F64, y: F64) -> F64 {
+  match self {
+    :linear => y
+    :driven => time.sin() - 0.3 * y
+    :cubic => 1.0 + 0.5 * time.sin() - y - y * y * y
+    :logistic => y * (1.0 - y)
+    :sine => -3.0 * (2.0 * y).sin()
+    :stiff => -300.0 * (y - time.cos())
+    :root => -y.sqrt()
+    :friction => if y < 0.31 { 1.0 } else { -1.0 }
+    :relay => if y < 1.17 { 0.5 } else { 2.0 }
+    :square => y * y
+  }
+}
+
+data Equation { forcing: Forcing, kernel: Kernel, parameter: F64, response: Response }
+
+// Each value may differ by the rounding in the largest one so far, and its effects.
+fn expect_close(values: [F64], expected: [F64], tolerance: F64) {
+  expect values.size == expected.size
+  var largest = 1.0
+  for at, value in values {
+    largest = max(largest, expected[at].abs())
+    expect value == expected[at] or value.is_near(expected[at], tolerance * largest)
+  }
+}
+
+fn Equation.expect_same_pass(self, until: F64, steps: Size) {
+  expected = plain.pass(
+    time => @forcing.at(time),
+    age => @kernel.at(@parameter, age),
+    (time, y) => @response.at(time, y),
+    until,
+    steps,
+  )
+
+  values = volterra.solve_with_steps(
+    time => @forcing.at(time),
+    age => @kernel.at(@parameter, age),
+    (time, y) => @response.at(time, y),
+    until,
+    steps,
+  ) catch reason {
+    expect expected.stopped_by == reason
+    return
+  }
+
+  expect expected.stopped_by is none
+  expect_close(values, expected.values, 1e-10)
+}
+
+fn expect_same_solution(solution: Solution, expected: Solution) {
+  expect solution.steps == expected.steps and solution.times == expected.times
+  expect_close(solution.values, expected.values, 1e-10)
+  expect_close(solution.errors, expected.errors, 1e-10)
+}
+
+type Outcome = solved(Solution) | failed(Problem)
+
+fn outcome_of(solve: fn() -> Solution fails Problem) -> Outcome {
+  :solved(solve() catch reason { return :failed(reason) })
+}
+
+fn Equation.expect_same_halving(self, until: F64, options: Options) {
+  expected = outcome_of(
+    () => plain.solve(
+      time => @forcing.at(time),
+      age => @kernel.at(@parameter, age),
+      (time, y) => @response.at(time, y),
+      until,
+      options,
+    )
+  )
+
+  outcome = outcome_of(
+    () => volterra.solve(
+      time => @forcing.at(time),
+      age => @kernel.at(@parameter, age),
+      (time, y) => @response.at(time, y),
+      until,
+      options,
+    )
+  )
+
+  match (outcome, expected) {
+    (:solved(a), :solved(b)) => expect_same_solution(a, b)
+    (:failed(:out_of_budget(a)), :failed(:out_of_budget(b))) => expect_same_solution(a, b)
+    else => { expect outcome == expected }
+  }
+}
+
+test "a pass is the plain one for each kind of kernel" {
+  Equation {
+    forcing: :wave,
+    kernel: each(Kernel.all),
+    parameter: each(0.1, 0.95),
+    response: :cubic,
+  }.expect_same_pass(5.0, each(100, 1500))
+}
+
+test "a pass is the plain one for each kind of forcing and response" {
+  Equation {
+    forcing: each(Forcing.all),
+    kernel: :power,
+    parameter: 0.2,
+    response: each(Response.all),
+  }.expect_same_pass(2.0, 700)
+}
+
+test "a pass is the plain one for any number of steps" {
+  steps = each(1, 2, 31, 32, 33, 63, 64, 65, 96, 97, 128, 129, 160, 161, 255, 256, 257, 513, 4097)
+  Equation { forcing: :steady, kernel: :power, parameter: 0.1, response: :driven }.expect_same_pass(
+    3.0,
+    steps,
+  )
+}
+
+type Steps = Int where 1 <= it <= 1200
+type Intervals = Int where 1 <= it <= 40
+type Digits = Int where 2 <= it <= 6
+
+test "a generated pass is the plain one" (
+  forcing: Forcing,
+  kernel: Kernel,
+  parameter: u8,
+  response: Response,
+  steps: Steps,
+) {
+  Equation { forcing, kernel, parameter: F64(parameter) / 255.0, response }.expect_same_pass(
+    2.0,
+    steps,
+  )
+}
+
+test "a generated halving is the plain one" (
+  forcing: Forcing,
+  kernel: Kernel,
+  parameter: u8,
+  response: Response,
+  intervals: Intervals,
+  digits: Digits,
+) {
+  Equation { forcing, kernel, parameter: F64(parameter) / 255.0, response }.expect_same_halving(
+    2.0,
+    Options { intervals, absolute_tolerance: 0.1.powi(digits), min_steps: 20, max_steps: 1300 },
+  )
+}
+
+test "the benchmark's models get the plain answers" {
+  options = Options { absolute_tolerance: 1e-4, max_steps: 3200 }
+  Equation {
+    forcing: :steady,
+    kernel: :power,
+    parameter: each(0.1, 0.4),
+    response: :cubic,
+  }.expect_same_halving(100.0, options)
+
+  Equation {
+    forcing: :root,
+    kernel: :weibull,
+    parameter: each(0.0, 1.0),
+    response: :linear,
+  }.expect_same_halving(20.0, options)
+}
+
+test "a caller's functions may have effects of their own" {
+  var forcings = 0, kernels = 0, responses = 0
+  _ = volterra.solve(
+    _ => {
+      forcings += 1
+      1.0
+    },
+    _ => {
+      kernels += 1
+      1.0
+    },
+    (_, y) => {
+      responses += 1
+      -y
+    },
+    1.0,
+  )
+
+  expect forcings > 0 and kernels > 0 and responses > 0
+}
