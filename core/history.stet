@@ -1,19 +1,20 @@
-// Keeps the weighted sum of all earlier values, as the values arrive one at a time.
+// Keeps the weighted sum of all the values in earlier batches, as the batches arrive.
 //
-// Step n's sum is weights[n] * values[0] + … + weights[1] * values[n - 1]. Adding each block by a
-// Fourier transform makes n steps cost about n log² n, where plain sums would cost n².
+// Step n's sum is weights[n] * values[0] + weights[n - 1] * values[1] and so on. Adding each block
+// by a Fourier transform makes n steps cost about n log² n, where plain sums would cost n².
 
+import ./batch { Batch, batch_size }
 import ./blocks { Block }
 import ./transform { Signal, Transform }
 
 // Up to this size, it's quicker to add a block term by term.
-const max_direct_size = 32
+const max_direct_size = batch_size
 
 pub type History {
   weights: List<F64>,
   values: List<F64>,
 
-  // A step's sum is complete once all the steps before it have been pushed.
+  // A step's sum is complete once all the batches before it have been pushed.
   sums: List<F64>,
   transform: Transform,
 
@@ -22,8 +23,10 @@ pub type History {
 }
 
 // Makes room for as many steps as there are weights. `weights[age]` is how much a value counts that
-// many steps later, so `weights[0]` isn't used.
-pub fn History.new(take weights: List<F64>) -> History {
+// many steps later, so `weights[0]` isn't used. Each step's sum starts from its item of `sums`.
+pub fn History.new(take weights: List<F64>, take sums: List<F64>) -> History {
+  require sums.size == weights.size
+
   var max_size = max_direct_size
   while 2 * max_size < weights.size { max_size *= 2 }
   transform = Transform.new(max_size)
@@ -34,16 +37,18 @@ pub fn History.new(take weights: List<F64>) -> History {
     size /= 2
   }
 
-  sums = List.filled(weights.size, 0.0)
   History { weights, values: [], sums, transform, spectra }
 }
 
-// The sum for the step that will be pushed next.
-pub fn History.next_sum(self) -> F64 { @sums[@values.size] }
+// The sums for the batch that will be pushed next. Any beyond the last step are zero.
+pub fn History.next_sums(self) -> Batch {
+  sums = @sums[@values.size..]
+  batch.filled_by(place => if place < sums.size { sums[place] } else { 0.0 })
+}
 
-pub fn History.push(edit self, value: F64) {
-  @values.push(value)
-  if @values.size == @sums.size { return }
+pub fn History.push(edit self, latest: Batch) {
+  for row in latest { @values.extend(row) }
+  if @values.size >= @sums.size { return }
 
   block = blocks.due_after(@values.size)
   values = @values[block.start..block.middle]

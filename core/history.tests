@@ -1,10 +1,17 @@
 import random
 
 fn fast_sums(weights: [F64], values: [F64]) -> List<F64> {
-  var history = History.new(weights), sums = List<F64>()
-  for value in values {
-    sums.push(history.next_sum())
-    history.push(value)
+  var history = History.new(weights, List.filled(weights.size, 0.0)), sums = List<F64>()
+  within =
+    batch.Filter.new(batch.filled_by(age => if age == 0 { 0.0 } else { weights.get(age) else 0.0 }))
+  for chunk in values.chunks(batch_size) {
+    latest = batch.filled_by(place => chunk.get(place) else 0.0)
+    (earlier, own) = (history.next_sums(), within.apply(latest))
+    for place in 0..chunk.size {
+      sums.push(batch.item(earlier, place) + batch.item(own, place))
+    }
+
+    history.push(latest)
   }
 
   sums

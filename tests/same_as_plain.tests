@@ -56,63 +56,72 @@ fn Response.at(self, time: F64, y: F64) -> F64 {
 
 data Equation { forcing: Forcing, kernel: Kernel, parameter: F64, response: Response }
 
-// Each value may differ by the rounding in the largest one so far, and its effects.
-fn expect_close(values: [F64], expected: [F64], tolerance: F64) {
-  expect values.size == expected.size
+type Outcome = passed(List<F64>) | solved(Solution) | failed(Problem)
+
+// Each value may differ by the rounding in the largest of `sizes` so far, and its effects.
+fn is_close(values: [F64], expected: [F64], sizes: [F64]) -> Bool {
+  if values.size != expected.size { return false }
+
   var largest = 1.0
   for at, value in values {
-    largest = max(largest, expected[at].abs())
-    expect value == expected[at] or value.is_near(expected[at], tolerance * largest)
+    largest = max(largest, sizes[at].abs())
+    if not (value == expected[at] or value.is_near(expected[at], 1e-10 * largest)) { return false }
   }
+
+  true
+}
+
+fn is_same(outcome: Outcome, expected: Outcome) -> Bool {
+  match (outcome, expected) {
+    (:passed(a), :passed(b)) => is_close(a, b, b)
+    (:solved(a), :solved(b)) | (:failed(:out_of_budget(a)), :failed(:out_of_budget(b))) => a.steps
+        == b.steps
+      and a.times == b.times
+      and is_close(a.values, b.values, b.values)
+      and is_close(a.errors, b.errors, b.values)
+    else => outcome == expected
+  }
+}
+
+// `plainly` multiplies the forcing by its argument. Friction that holds y against a kernel that
+// starts from zero magnifies rounding without limit, so the plain version has no one answer there.
+fn Equation.expect_same(self, outcome: Outcome, plainly: fn(F64) -> Outcome) {
+  expected = plainly(1.0)
+  expect is_same(outcome, expected)
+    or (@response is :friction and not is_same(plainly(1.0 + 1e-13), expected))
 }
 
 fn Equation.expect_same_pass(self, until: F64, steps: Size) {
-  expected = plain.pass(
-    time => @forcing.at(time),
-    age => @kernel.at(@parameter, age),
-    (time, y) => @response.at(time, y),
-    until,
-    steps,
-  )
-
-  values = volterra.solve_with_steps(
-    time => @forcing.at(time),
-    age => @kernel.at(@parameter, age),
-    (time, y) => @response.at(time, y),
-    until,
-    steps,
+  outcome: Outcome = :passed(
+    volterra.solve_with_steps(
+      time => @forcing.at(time),
+      age => @kernel.at(@parameter, age),
+      (time, y) => @response.at(time, y),
+      until,
+      steps,
+    )
   ) catch reason {
-    expect expected.stopped_by == reason
-    return
+    :failed(reason)
   }
 
-  expect expected.stopped_by is none
-  expect_close(values, expected.values, 1e-10)
-}
+  @expect_same(outcome, scale => {
+    pass = plain.pass(
+      time => scale * @forcing.at(time),
+      age => @kernel.at(@parameter, age),
+      (time, y) => @response.at(time, y),
+      until,
+      steps,
+    )
 
-fn expect_same_solution(solution: Solution, expected: Solution) {
-  expect solution.steps == expected.steps and solution.times == expected.times
-  expect_close(solution.values, expected.values, 1e-10)
-  expect_close(solution.errors, expected.errors, 1e-10)
+    if pass.stopped_by is some(reason) { :failed(reason) } else { :passed(pass.values) }
+  })
 }
-
-type Outcome = solved(Solution) | failed(Problem)
 
 fn outcome_of(solve: fn() -> Solution fails Problem) -> Outcome {
   :solved(solve() catch reason { return :failed(reason) })
 }
 
 fn Equation.expect_same_halving(self, until: F64, options: Options) {
-  expected = outcome_of(
-    () => plain.solve(
-      time => @forcing.at(time),
-      age => @kernel.at(@parameter, age),
-      (time, y) => @response.at(time, y),
-      until,
-      options,
-    )
-  )
-
   outcome = outcome_of(
     () => volterra.solve(
       time => @forcing.at(time),
@@ -123,11 +132,18 @@ fn Equation.expect_same_halving(self, until: F64, options: Options) {
     )
   )
 
-  match (outcome, expected) {
-    (:solved(a), :solved(b)) => expect_same_solution(a, b)
-    (:failed(:out_of_budget(a)), :failed(:out_of_budget(b))) => expect_same_solution(a, b)
-    else => { expect outcome == expected }
-  }
+  @expect_same(
+    outcome,
+    scale => outcome_of(
+      () => plain.solve(
+        time => scale * @forcing.at(time),
+        age => @kernel.at(@parameter, age),
+        (time, y) => @response.at(time, y),
+        until,
+        options,
+      )
+    ),
+  )
 }
 
 test "a pass is the plain one for each kind of kernel" {
@@ -156,6 +172,10 @@ test "a pass is the plain one for any number of steps" {
   )
 }
 
+// y' = -√y comes down to zero at time 2. If a step ended just there, the sign of the rounding would
+// decide whether it has a solution.
+const odd_end = 2.012_345_678
+
 type Steps = Int where 1 <= it <= 1200
 type Intervals = Int where 1 <= it <= 40
 type Digits = Int where 2 <= it <= 6
@@ -168,8 +188,7 @@ test "a generated pass is the plain one" (
   steps: Steps,
 ) {
   Equation { forcing, kernel, parameter: F64(parameter) / 255.0, response }.expect_same_pass(
-    2.0,
-    steps,
+    odd_end, steps,
   )
 }
 
@@ -182,7 +201,7 @@ test "a generated halving is the plain one" (
   digits: Digits,
 ) {
   Equation { forcing, kernel, parameter: F64(parameter) / 255.0, response }.expect_same_halving(
-    2.0,
+    odd_end,
     Options { intervals, absolute_tolerance: 0.1.powi(digits), min_steps: 20, max_steps: 1300 },
   )
 }

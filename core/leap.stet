@@ -1,0 +1,228 @@
+// Solves a whole batch of steps at once, where the response is tame enough.
+//
+// The response is taken to be a straight line in y, which makes the batch a linear system that one
+// filter solves. What the line got wrong is fed through the same filter, until only rounding is
+// left. The steps that this doesn't settle are left to step.stet, which is slower but surer.
+//
+// Nothing that's decided about a step depends on a later one, so later forcing can't change a bit
+// of an earlier value. A round that only later steps need adds exactly zero to the earlier ones.
+
+import arrays
+import ./batch { Batch, Filter, batch_size, lanes, rows }
+
+const max_rounds = 10
+
+// After each failure in a row, twice as many batches go by before the next try, up to this many.
+const max_rest = 64
+
+// A stiffer response would magnify the rounding in a value by more than this.
+const max_stiffness = 32.0
+
+// The slope is renewed once its error leaves this share of a round's error for the next round.
+const max_drift = 0.004
+
+const rounding = 4.0 * F64.epsilon()
+
+// The first guess is a polynomial through the last values of this many batches.
+const trend_size = 8
+
+// Newton's backward formula: what each difference adds to each step of the next batch.
+const trend_weights: [Batch; trend_size] = arrays.map([0, 1, 2, 3, 4, 5, 6, 7], order => {
+  batch.filled_by(place => {
+    var weight = 1.0
+    for factor in 0..order {
+      weight *= (F64(place + 1) / F64(batch_size) + F64(factor)) / F64(factor + 1)
+    }
+
+    weight
+  })
+})
+
+// The steps of a batch, of which the first `solved` are known.
+pub data Steps { values: Batch, responses: Batch, solved: Int }
+
+pub type Leaper {
+  pub readonly weights: Filter,
+  line: Line? = none,
+
+  // The last value, and its backward differences from batch to batch.
+  trend: [F64; trend_size],
+  batches_to_rest: Int = 0,
+  next_rest: Int = 0,
+}
+
+// The response's slope in y, and the filter that solves a batch if that's right.
+type Line { slope: F64, solver: Filter, gain: F64 }
+
+pub fn Leaper.new(weights: Filter, start: F64) -> Leaper {
+  var trend = [0.0; trend_size]
+  trend[0] = start
+  Leaper { weights, trend }
+}
+
+pub fn Leaper.last_value(self) -> F64 { @trend[0] }
+
+// Solves as many as it can of the steps at these times. `past` is what earlier batches add to each.
+pub inline fn Leaper.solve(
+  edit self,
+  forcing: fn(F64) -> F64,
+  response: fn(F64, F64) -> F64,
+  times: Batch,
+  past: Batch,
+  edit steps: Steps,
+) {
+  steps.solved = 0
+  if @batches_to_rest > 0 {
+    @batches_to_rest -= 1
+    return
+  }
+
+  if @line is none {
+    @line = @line_with(slope_at(y => response(times[0][0], y), @trend[0]))
+  }
+
+  if @line is some(line) {
+    if line.iterate(forcing, response, times, past, @trend, edit steps) is some(slope) {
+      @line = @line_with(slope)
+    }
+  }
+
+  if steps.solved == batch_size {
+    @next_rest = 0
+  } else {
+    @line = none
+    @batches_to_rest = @next_rest
+    @next_rest = min(2 * @next_rest + 1, max_rest)
+  }
+}
+
+// Notes the last value of a batch, however it was found.
+pub inline fn Leaper.finish_batch(edit self, last_value: F64) {
+  var difference = last_value
+  for order in 0..trend_size { difference -= replace(edit @trend[order], difference) }
+}
+
+fn slope_at(response: fn(F64) -> F64, value: F64) -> F64 {
+  beside = if value == 0.0 { 1.0 / 4096.0 } else { value - value / 4096.0 }
+  (response(beside) - response(value)) / (beside - value)
+}
+
+// Returns none if the response is too steep. A root has to be well on the rising side.
+fn Leaper.line_with(self, slope: F64) -> Line? {
+  if not (slope * @weights.at(0) <= 0.5 and slope.abs() * @weights.gain() <= max_stiffness) {
+    return none
+  }
+
+  solver = @weights.with_feedback(slope)
+  gain = solver.gain()
+  if gain.is_finite() { Line { slope, solver, gain } } else { none }
+}
+
+// Sums the trend's terms up to the smallest, since the later ones are noise or diverge.
+inline fn guess(trend: [F64; trend_size]) -> Batch {
+  var last_order = 1, smallest = 2.0 * trend[1].abs()
+  for order in 2..trend_size {
+    size = trend[order - 1].abs() + trend[order].abs()
+    last_order = if size < smallest { order } else { last_order }
+    smallest = if size < smallest { size } else { smallest }
+  }
+
+  var values = batch.zeros
+  for order in 0..trend_size {
+    difference = if order <= last_order { trend[order] } else { 0.0 }
+    for row in 0..rows {
+      for lane in 0..lanes {
+        values[row][lane] += trend_weights[order][row][lane] * difference
+      }
+    }
+  }
+
+  values
+}
+
+inline fn finite_or(value: F64, fallback: F64) -> F64 {
+  if value.abs() < F64.infinity() { value } else { fallback }
+}
+
+// Fills in `steps`, and returns a better slope if the next batch should have one.
+simd fn Line.iterate(
+  self,
+  forcing: fn(F64) -> F64,
+  response: fn(F64, F64) -> F64,
+  batch_times: Batch,
+  past: Batch,
+  trend: [F64; trend_size],
+  edit steps: Steps,
+) -> F64? {
+  (times, slope, last) = (copy batch_times, @slope, trend[0])
+  per_value = min(rounding / @gain, 1.0) + rounding * slope.abs()
+
+  // The line at each step is offsets + slope * y. `errors` is what has yet to be fed through.
+  var values = guess(trend), offsets = batch.zeros, errors = batch.zeros, floors = batch.zeros
+  for row in 0..rows {
+    for lane in 0..lanes {
+      guessed = finite_or(values[row][lane], last)
+      known = forcing(times[row][lane]) + past[row][lane]
+      offsets[row][lane] = response(times[row][lane], guessed) - slope * guessed
+      errors[row][lane] = finite_or(offsets[row][lane] + slope * known, 0.0)
+      values[row][lane] = known
+      floors[row][lane] = per_value * known.abs() + F64.smallest_normal()
+    }
+  }
+
+  var responses = batch.zeros, excess = batch.zeros, rounds = 0
+  loop {
+    changes = @solver.apply(errors)
+    var pending: u64 = 0
+    for row in 0..rows {
+      for lane in 0..lanes {
+        value = values[row][lane] + changes[row][lane]
+        answer = response(times[row][lane], finite_or(value, last))
+        error = answer - slope * value - offsets[row][lane]
+        allowed = floors[row][lane] + per_value * value.abs() + rounding * answer.abs()
+        excess[row][lane] = error.abs() - allowed
+        errors[row][lane] = if error.abs() >= allowed { finite_or(error, 0.0) } else { 0.0 }
+        offsets[row][lane] += errors[row][lane]
+        values[row][lane] = value
+        responses[row][lane] = answer
+        pending |= if errors[row][lane] != 0.0 { u64(1) << (row * lanes + lane) } else { 0 }
+      }
+    }
+
+    rounds += 1
+    if pending == 0 or rounds == max_rounds { break }
+  }
+
+  // A root has to be the one beside the value before it. It's taken to be, if the response follows
+  // the line between them, so that it has no jump or swing there.
+  var shifted = [last; batch_size + lanes]
+  for row in 0..rows {
+    for lane in 0..lanes {
+      shifted[row * lanes + lane + 1] = finite_or(values[row][lane], last)
+    }
+  }
+
+  var unsolved: u64 = 1 << batch_size, rises = batch.zeros
+  for row in 0..rows {
+    for lane in 0..lanes {
+      before = shifted[row * lanes + lane]
+      rise = responses[row][lane] - response(times[row][lane], before)
+      expected = slope * (values[row][lane] - before)
+      noise = floors[row][lane] + rounding * responses[row][lane].abs()
+      is_solved =
+        (excess[row][lane] < 0.0) & ((rise - expected).abs() <= 0.5 * expected.abs() + noise)
+      unsolved |= if is_solved { 0 } else { u64(1) << (row * lanes + lane) }
+      rises[row][lane] = rise
+    }
+  }
+
+  steps.values = values
+  steps.responses = responses
+  steps.solved = unsolved.trailing_zeros()
+  if rounds == 1 { return none }
+
+  run = shifted[batch_size] - shifted[batch_size - 1]
+  latest = rises[rows - 1][lanes - 1] / run
+  has_drifted = (latest - slope).abs() > min(max_drift / @gain, 0.125 * slope.abs())
+  if has_drifted and run.abs() > 1e-10 * shifted[batch_size].abs() { latest } else { none }
+}
