@@ -1,5 +1,7 @@
 // Integrates a kernel over a range of ages where it's finite, though perhaps not smooth.
 
+import ./polynomial { Terms, mean_weights }
+
 pub data NotFinite { age: F64, value: F64 }
 
 // What's known about the kernel between two ages.
@@ -60,10 +62,69 @@ pub fn measure(kernel: fn(F64) -> F64, low: F64, high: F64) -> Piece fails NotFi
   Piece { low, high, mass, moment, magnitude, error: mass_error.abs() + moment_error.abs() }
 }
 
+// Makes an estimate from 16 values, which are found side by side. A smooth kernel then needs few
+// splits, or none.
+pub fn measure_closely(kernel: fn(F64) -> F64, low: F64, high: F64) -> Piece fails NotFinite {
+  ages = polynomial.nodes_between(low, high)
+  values = polynomial.sample(kernel, ages)
+  piece = piece_of(values, low, high)
+  if not piece.magnitude.is_finite()
+      and values.find_where(value => not value.is_finite()) is some(at) {
+    fail NotFinite { age: ages[at], value: values[at] }
+  }
+
+  piece
+}
+
+// What each of the 16 values adds to the mass, the moment and the last two terms of its series.
+const shares: [[F64; 4]; polynomial.size] = all_shares()
+
+fn all_shares() -> [[F64; 4]; polynomial.size] {
+  var all = [[0.0; 4]; polynomial.size]
+  for at, weight in mean_weights {
+    series = polynomial.values_to_series[at]
+    all[at] = [weight, weight * (0.5 + 0.5 * polynomial.nodes[at]), series[14], series[15]]
+  }
+
+  all
+}
+
+simd fn piece_of(values: Terms, low: F64, high: F64) -> Piece {
+  var sums = [0.0; 4], magnitude = 0.0
+  for at in 0..polynomial.size {
+    area = values[at] * (high - low)
+    for part in 0..4 { sums[part] += shares[at][part] * area }
+    magnitude += mean_weights[at] * area.abs()
+  }
+
+  Piece {
+    low,
+    high,
+    mass: sums[0],
+    moment: sums[1],
+    magnitude,
+    error: sums[2].abs() + sums[3].abs(),
+  }
+}
+
+pub type Rule = seven_points | sixteen_points
+
+pub fn Rule.measure(self, kernel: fn(F64) -> F64, low: F64, high: F64) -> Piece fails NotFinite {
+  match self {
+    :seven_points => measure(kernel, low, high)
+    :sixteen_points => measure_closely(kernel, low, high)
+  }
+}
+
 // Splits a piece until each part's error is at most `goal`. Each split uses up one of `splits`. If
 // they run out, or a part is too narrow to split, the result's error shows it.
-pub fn refine(kernel: fn(F64) -> F64, piece: Piece, goal: F64, edit splits: Int) -> Piece
-    fails NotFinite {
+pub fn refine(
+  kernel: fn(F64) -> F64,
+  piece: Piece,
+  goal: F64,
+  edit splits: Int,
+  rule: Rule = :seven_points,
+) -> Piece fails NotFinite {
   claim splits <= old splits
   decreases max(splits, 0)
 
@@ -73,8 +134,8 @@ pub fn refine(kernel: fn(F64) -> F64, piece: Piece, goal: F64, edit splits: Int)
   splits -= 1
 
   // allow(deep-input): each level halves the piece, which a float allows only about 53 times.
-  left = refine(kernel, measure(kernel, piece.low, middle), goal, edit splits)
-  right = refine(kernel, measure(kernel, middle, piece.high), goal, edit splits)
+  left = refine(kernel, rule.measure(kernel, piece.low, middle), goal, edit splits, rule)
+  right = refine(kernel, rule.measure(kernel, middle, piece.high), goal, edit splits, rule)
   Piece {
     low: piece.low,
     high: piece.high,

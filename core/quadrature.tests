@@ -1,11 +1,12 @@
 fn integrate(kernel: fn(F64) -> F64, low: F64, high: F64) -> Piece {
   var splits = 10_000
-  refine(kernel, measure(kernel, low, high), 1e-14, edit splits)
+  rule = each(Rule.all)
+  refine(kernel, rule.measure(kernel, low, high), 1e-14, edit splits, rule)
 }
 
 test "a first estimate is exact for a polynomial" {
   degree = each(0..=8)
-  piece = measure(age => age.powi(degree), 0.0, 2.0)
+  piece = each(Rule.all).measure(age => age.powi(degree), 0.0, 2.0)
   expect (piece.mass * F64(degree + 1) / 2.0.powi(degree + 1)).is_near(1.0, 1e-15)
   expect (piece.moment * F64(degree + 2) / 2.0.powi(degree + 1)).is_near(1.0, 1e-15)
 }
@@ -28,3 +29,4 @@ test "the error shows that the splits ran out" {
 }
 
 expect measure(age => 1.0 / (age - 1.5), 1.0, 2.0) fails NotFinite { .. }
+expect measure_closely(age => (1.5 - age).sqrt(), 1.0, 2.0) fails NotFinite { .. }
