@@ -1,5 +1,6 @@
 // Integrates a kernel over a range of ages where it's finite, though perhaps not smooth.
 
+import arrays
 import ./polynomial { Terms, mean_weights }
 
 pub data NotFinite { age: F64, value: F64 }
@@ -41,6 +42,9 @@ const nodes = [
   Node { at: 0.5 + outer, kronrod: 36.0 / 245.0, lobatto: 0.0 },
   Node { at: 1.0, kronrod: 11.0 / 420.0, lobatto: 1.0 / 12.0 },
 ]
+
+// Where the kernel is called for a first estimate, from 0 to 1.
+pub const places = arrays.map(nodes, node => node.at)
 
 // Makes a first estimate, from seven values of the kernel.
 pub fn measure(kernel: fn(F64) -> F64, low: F64, high: F64) -> Piece fails NotFinite {
