@@ -11,10 +11,10 @@ pub module
 import ./core/fractional
 import ./core/halving
 import ./core/march
+import ./core/memory { Memory }
 import ./core/options { check_kernel_accuracy, check_until, checked_count, default_kernel_accuracy }
 import ./core/problem
 import ./core/solution
-import ./core/weights
 
 pub type Options = options.Options
 pub type Problem = problem.Problem
@@ -71,7 +71,9 @@ pub fn solve_with_steps(
   check_kernel_accuracy(kernel_accuracy)
   count = checked_count(steps, "steps")
 
-  pass = march.run(forcing, response, weights.weigh(kernel, until, count, kernel_accuracy), until)
+  var prepared = Memory.new(until, kernel_accuracy)
+  plan = prepared.plan(kernel, count)
+  pass = march.run(forcing, response, prepared, plan)
   if pass.stopped_by is some(reason) { fail reason }
   pass.values
 }

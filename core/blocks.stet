@@ -68,3 +68,8 @@ proof fn only_at_meeting(step: Int, sum: Int, count: Int) {
 
   if count % 2 == 0 { only_at_meeting(step / 2, sum / 2, count / 2) }
 }
+
+// A smooth kernel's blocks are linked across a gap instead (outline.stet). This is how many blocks
+// of one width reach `block` through links of that width or more, if the shortest of its links
+// spans `nearest` blocks. They're the earliest ones. Each width adds those that wider ones haven't.
+pub fn linked_before(block: Int, nearest: Int) -> Int { max(block + 1 - nearest, 0) }

@@ -2,6 +2,7 @@
 
 import ./agreement { Estimate, compare, settle }
 import ./march { Pass }
+import ./memory { Memory }
 import ./options { Options, first_steps }
 import ./problem { Problem }
 import ./solution { Solution }
@@ -23,7 +24,8 @@ pub fn solve(
   claim if fails :out_of_budget(best) { best.steps <= options.max_steps < 2 * best.steps }
 
   var steps = first_steps(options)
-  var coarse = attempt(forcing, kernel, response, until, steps, options.kernel_accuracy)
+  var memory = Memory.new(until, options.kernel_accuracy)
+  var coarse = attempt(forcing, kernel, response, edit memory, steps)
   var settled = List<Estimate>()
   loop {
     invariant options.intervals <= steps and 2 * steps <= options.max_steps
@@ -36,7 +38,7 @@ pub fn solve(
 
     stride = steps / options.intervals
     steps *= 2
-    fine = attempt(forcing, kernel, response, until, steps, options.kernel_accuracy)
+    fine = attempt(forcing, kernel, response, edit memory, steps)
     latest = compare(coarse.values, fine.values, stride)
     settle(edit settled, latest, options)
 
@@ -60,9 +62,8 @@ fn attempt(
   forcing: fn(F64) -> F64,
   kernel: fn(F64) -> F64,
   response: fn(F64, F64) -> F64,
-  until: F64,
+  edit memory: Memory,
   steps: Size,
-  kernel_accuracy: F64,
 ) -> Pass fails Problem {
   require steps >= 1
 
@@ -71,13 +72,11 @@ fn attempt(
   claim if succeeds { result.stopped_by is not some(:out_of_budget(_)) }
   claim if succeeds and result.stopped_by is none { result.values.size == steps + 1 }
 
-  kernel_weights = weights.weigh(
-    kernel, until, steps, kernel_accuracy,
-  ) catch :kernel_too_rough(age) {
+  plan = memory.plan(kernel, steps) catch :kernel_too_rough(age) {
     return Pass.not_started(:kernel_too_rough(age))
   }
 
-  pass = march.run(forcing, response, kernel_weights, until)
+  pass = march.run(forcing, response, memory, plan)
   if pass.stopped_by is some(reason)
       and (reason is :forcing_not_finite(_) or pass.values.is_empty()) {
     fail reason

@@ -1,11 +1,10 @@
 // Steps through an equation once, with equal steps.
 
 import ./batch { Batch, Filter, batch_size, lanes, rows }
-import ./history { History }
 import ./leap { Leaper, Steps }
+import ./memory { Memory, Plan }
 import ./problem { Problem }
 import ./step { Step }
-import ./weights { Weights, time_of }
 
 // The values from time zero on. A pass that stops early keeps those that it had found.
 pub type Pass { pub readonly values: List<F64>, pub readonly stopped_by: Problem? }
@@ -16,14 +15,12 @@ pub fn Pass.not_started(take reason: Problem) -> Pass { Pass { values: [], stopp
 pub fn run(
   forcing: fn(F64) -> F64,
   response: fn(F64, F64) -> F64,
-  weights: Weights,
-  until: F64,
+  memory: Memory,
+  take plan: Plan,
 ) -> Pass {
-  require weights.by_age.size >= 1, weights.first.size == weights.by_age.size
-
-  tested claim result.values.size <= weights.by_age.size + 1
+  tested claim result.values.size <= plan.steps + 1
   tested claim result.stopped_by is none | some(:forcing_not_finite(_) | :no_solution(_))
-  tested claim (result.stopped_by is none) == (result.values.size == weights.by_age.size + 1)
+  tested claim (result.stopped_by is none) == (result.values.size == plan.steps + 1)
 
   start = forcing(0.0)
   if not start.is_finite() { return Pass.not_started(:forcing_not_finite(0.0)) }
@@ -31,16 +28,15 @@ pub fn run(
   first_response = response(0.0, start)
   if not first_response.is_finite() { return Pass.not_started(:no_solution(0.0)) }
 
-  // The response at time zero has weights of its own, so the history begins with step 1.
-  steps = weights.by_age.size
-  var history = History.new(weights.by_age, weights.first.map(weight => weight * first_response))
+  steps = plan.steps
   var leaper =
-    Leaper.new(Filter.new(batch.filled_by(age => weights.by_age.get(age) else 0.0)), start)
+    Leaper.new(Filter.new(batch.filled_by(age => plan.weights.by_age.get(age) else 0.0)), start)
+  var history = memory.begin(plan, first_response)
   var values: List<F64> = [start]
   var latest = Steps { values: batch.zeros, responses: batch.zeros, solved: 0 }
   for done in 0..steps by batch_size {
-    times = times_after(done, steps, until)
-    past = history.next_sums()
+    times = times_after(done, steps, memory.until)
+    past = history.next_sums(memory)
     wanted = min(steps - done, batch_size)
     leaper.solve(forcing, response, times, past, edit latest)
     stopped_by = solve_singly(forcing, response, times, past, leaper, wanted, edit latest)

@@ -4,7 +4,7 @@
 // those lines as accurately as it can be. So the kernel needn't be smooth, or even finite at zero.
 
 import ./problem { Problem }
-import ./quadrature { Piece, total_error, total_magnitude }
+import ./quadrature { Piece, Rule, total_error, total_magnitude }
 import ./singularity
 
 // Enough splits to find a few hundred jumps in the kernel, and more as the steps get shorter. The
@@ -36,21 +36,63 @@ pub fn weigh(kernel: fn(F64) -> F64, until: F64, steps: Size, accuracy: F64) -> 
   claim if succeeds { result.by_age.size == steps and result.first.size == steps }
   claim succeeds or fails :too_singular | :kernel_not_finite(_) | :kernel_too_rough(_)
 
+  weigh_cells(kernel, until, steps, steps, 0.0, accuracy, :seven_points)
+}
+
+// Returns only the weights for the first `count` ages. The kernel's magnitude at the others is
+// `older_magnitude`.
+pub fn weigh_youngest(
+  kernel: fn(F64) -> F64,
+  until: F64,
+  steps: Size,
+  count: Size,
+  older_magnitude: F64,
+  accuracy: F64,
+) -> Weights fails Problem {
+  require 1 <= count <= steps
+
+  weigh_cells(kernel, until, steps, count, older_magnitude, accuracy, :sixteen_points)
+}
+
+fn weigh_cells(
+  kernel: fn(F64) -> F64,
+  until: F64,
+  steps: Size,
+  count: Size,
+  older_magnitude: F64,
+  accuracy: F64,
+  rule: Rule,
+) -> Weights fails Problem {
+  require 1 <= count <= steps
+
+  claim if succeeds { result.by_age.size == count and result.first.size == count }
+  claim succeeds or fails :too_singular | :kernel_not_finite(_) | :kernel_too_rough(_)
+
   // A cell is the range of ages between two steps. The first one is covered by shells instead.
   var cells = List<Piece>()
-  for cell in 1..steps {
+  for cell in 1..count {
     (low, high) = (time_of(cell, steps, until), time_of(cell + 1, steps, until))
-    cells.push(quadrature.measure(kernel, low, high) catch e { fail :kernel_not_finite(e.age) })
+    cells.push(rule.measure(kernel, low, high) catch e { fail :kernel_not_finite(e.age) })
   }
 
-  var descent =
-    singularity.descend(kernel, time_of(1, steps, until), total_magnitude(cells), accuracy)
-  refine_all(kernel, edit descent.shells, edit cells, accuracy) catch quadrature.NotFinite(e) {
+  var descent = singularity.descend(
+    kernel,
+    time_of(1, steps, until),
+    older_magnitude + total_magnitude(cells),
+    accuracy,
+  )
+  refine_all(
+    kernel,
+    edit descent.shells,
+    edit cells,
+    accuracy,
+    rule,
+  ) catch quadrature.NotFinite(e) {
     fail Problem.kernel_not_finite(e.age)
   }
 
   (mass, moment) = join(descent)
-  var by_age = List.filled(steps, mass - moment), first = List.filled(steps, moment)
+  var by_age = List.filled(count, mass - moment), first = List.filled(count, moment)
   for at, cell in cells {
     by_age[at + 1] = first[at] + (cell.mass - cell.moment)
     first[at + 1] = cell.moment
@@ -60,14 +102,25 @@ pub fn weigh(kernel: fn(F64) -> F64, until: F64, steps: Size, accuracy: F64) -> 
 }
 
 // Shares the allowed error among the pieces, and splits those that exceed their share.
-fn refine_all(kernel: fn(F64) -> F64, edit shells: [Piece], edit cells: [Piece], accuracy: F64) {
+fn refine_all(
+  kernel: fn(F64) -> F64,
+  edit shells: [Piece],
+  edit cells: [Piece],
+  accuracy: F64,
+  rule: Rule,
+) {
   pieces = shells.size + cells.size
 
   // The share leaves room for the parts that splitting adds.
   goal = accuracy * (total_magnitude(shells) + total_magnitude(cells)) / (16.0 * F64(pieces))
   var splits = base_splits + splits_per_piece * pieces
-  for edit shell in shells { shell = quadrature.refine(kernel, shell, goal, edit splits) }
-  for edit cell in cells { cell = quadrature.refine(kernel, cell, goal, edit splits) }
+  for edit shell in shells {
+    shell = quadrature.refine(kernel, shell, goal, edit splits, rule)
+  }
+
+  for edit cell in cells {
+    cell = quadrature.refine(kernel, cell, goal, edit splits, rule)
+  }
 
   // The magnitude is added up again, since a pole or a spike makes the first estimate far too
   // large.
