@@ -33,7 +33,7 @@ pub fn solve(
   claim if succeeds { halving.keeps_its_promise(result, options) }
 
   check_until(until)
-  halving.solve(forcing, kernel, response, until, options)
+  halving.solve(forcing, kernel, response, until, options, :caller)
 }
 
 // Solves D^order y = response(t, y), where D is Caputo's derivative. `initial` holds y(0), y'(0)
@@ -45,12 +45,22 @@ pub fn solve_fractional(
   until: F64,
   options: Options = Options {},
 ) -> Solution fails Problem {
+  claim terminates
   claim if order <= 0.0 { fails }
+  claim if fails :out_of_budget(best) { best.steps <= options.max_steps < 2 * best.steps }
   claim if succeeds { halving.keeps_its_promise(result, options) }
 
   fractional.check(order, initial)
+  check_until(until)
   kernel = fractional.Kernel.new(order)
-  solve(time => fractional.forcing(initial, time), age => kernel.at(age), response, until, options)
+  halving.solve(
+    time => fractional.forcing(initial, time),
+    age => kernel.at(age),
+    response,
+    until,
+    options,
+    :package_power,
+  )
 }
 
 // Makes one pass with `steps` equal steps, and returns the `steps + 1` values from time 0 to

@@ -2,7 +2,7 @@
 
 import ./agreement { Estimate, compare, settle }
 import ./march { Pass }
-import ./memory { Memory }
+import ./memory { Memory, Origin }
 import ./options { Options, first_steps }
 import ./problem { Problem }
 import ./solution { Solution }
@@ -18,13 +18,14 @@ pub fn solve(
   response: fn(F64, F64) -> F64,
   until: F64,
   options: Options,
+  origin: Origin,
 ) -> Solution fails Problem {
   claim before attempt(steps: taken) { taken <= options.max_steps }
   claim if succeeds { keeps_its_promise(result, options) }
   claim if fails :out_of_budget(best) { best.steps <= options.max_steps < 2 * best.steps }
 
   var steps = first_steps(options)
-  var memory = Memory.new(until, options.kernel_accuracy)
+  var memory = Memory.new(until, options.kernel_accuracy, origin)
   var coarse = attempt(forcing, kernel, response, edit memory, steps)
   var settled = List<Estimate>()
   loop {

@@ -8,9 +8,20 @@ import ./history { History }
 import ./outline { Level, Outline }
 import ./problem { Problem }
 import ./summary { Summary }
-import ./weights { Weights }
+import ./weights { KeptShells, Weights }
 
-pub type Memory { pub readonly until: F64, accuracy: F64, outline: Outline, is_rough: Bool = false }
+pub type Memory {
+  pub readonly until: F64,
+  accuracy: F64,
+  origin: Origin,
+  outline: Outline,
+  shells: KeptShells,
+  is_rough: Bool = false,
+}
+
+// A caller's kernel may hide a spike anywhere, so its outline is checked at the ages of every step.
+// The package's own is a power of the age.
+pub type Origin = caller | package_power
 
 // A pass uses this many of the outline's levels, and has weights for the ages that they don't
 // cover.
@@ -18,8 +29,14 @@ pub data Plan { steps: Size, levels: Size, weights: Weights }
 
 pub fn Plan.is_outlined(self) -> Bool { @levels > 0 }
 
-pub fn Memory.new(until: F64, accuracy: F64) -> Memory {
-  Memory { until, accuracy, outline: Outline.new(until, accuracy) }
+pub fn Memory.new(until: F64, accuracy: F64, origin: Origin = :caller) -> Memory {
+  Memory {
+    until,
+    accuracy,
+    origin,
+    outline: Outline.new(until, accuracy),
+    shells: KeptShells.new(),
+  }
 }
 
 pub fn Memory.plan(edit self, kernel: fn(F64) -> F64, steps: Size) -> Plan fails Problem {
@@ -32,12 +49,18 @@ pub fn Memory.plan(edit self, kernel: fn(F64) -> F64, steps: Size) -> Plan fails
   if not @is_rough and @outline.levels.last() is some(narrowest) {
     cells = narrowest.nearest * batch_size
     youngest: Weights? = weights.weigh_youngest(
-      kernel, @until, steps, cells, @outline.magnitude, @accuracy,
+      kernel,
+      @until,
+      steps,
+      cells,
+      @outline.magnitude,
+      @accuracy,
+      edit @shells,
     ) catch _ {
       none
     }
 
-    if youngest is some(found) and @outline.check(kernel, steps) {
+    if youngest is some(found) and (@origin is :package_power or @outline.check(kernel, steps)) {
       return Plan { steps, levels: @outline.levels.size, weights: found }
     }
 

@@ -23,16 +23,22 @@ pub data Descent {
 }
 
 // Covers the ages from 0 to `step`. The tail's error is at most `accuracy` times the magnitude of
-// the whole kernel, of which `older_magnitude` lies beyond `step`.
-pub fn descend(kernel: fn(F64) -> F64, step: F64, older_magnitude: F64, accuracy: F64) -> Descent
-    fails Problem {
+// the whole kernel, of which `older_magnitude` lies beyond `step`. The first shells are taken from
+// `measured`, as far as it goes.
+pub fn descend(
+  kernel: fn(F64) -> F64,
+  step: F64,
+  older_magnitude: F64,
+  accuracy: F64,
+  measured: [Piece] = [],
+) -> Descent fails Problem {
   var shells = List<Piece>(), magnitude = older_magnitude, high = step
 
   // A float can't be halved more often than this.
   for _ in 0..2048 {
     if high / 2.0 < F64.smallest_normal() { break }
 
-    shell = quadrature.measure(kernel, high / 2.0, high) catch e {
+    shell = (measured.get(shells.size) else quadrature.measure(kernel, high / 2.0, high)) catch e {
       // Harmless formulas such as 1 / √(1 - exp(-age)) break down at tiny ages.
       if salvage(shells, older_magnitude, accuracy) is some(descent) { return descent }
 

@@ -36,8 +36,18 @@ pub fn weigh(kernel: fn(F64) -> F64, until: F64, steps: Size, accuracy: F64) -> 
   claim if succeeds { result.by_age.size == steps and result.first.size == steps }
   claim succeeds or fails :too_singular | :kernel_not_finite(_) | :kernel_too_rough(_)
 
-  weigh_cells(kernel, until, steps, steps, 0.0, accuracy, :seven_points)
+  var cells = measure_cells(kernel, until, steps, steps, :seven_points)
+  var descent =
+    singularity.descend(kernel, time_of(1, steps, until), total_magnitude(cells), accuracy)
+  refine_all(kernel, edit descent.shells, edit cells, accuracy, :seven_points)
+  assemble(descent, cells)
 }
+
+// The shells of the last pass, as they were first measured and as they were refined. After a
+// halving, all but the oldest are needed again.
+pub type KeptShells { measured: List<Piece> = [], refined: List<Piece> = [] }
+
+pub fn KeptShells.new() -> KeptShells { KeptShells {} }
 
 // Returns only the weights for the first `count` ages. The kernel's magnitude at the others is
 // `older_magnitude`.
@@ -48,49 +58,51 @@ pub fn weigh_youngest(
   count: Size,
   older_magnitude: F64,
   accuracy: F64,
+  edit kept: KeptShells,
 ) -> Weights fails Problem {
-  require 1 <= count <= steps
+  require count >= 1
 
-  weigh_cells(kernel, until, steps, count, older_magnitude, accuracy, :sixteen_points)
+  var cells = measure_cells(kernel, until, steps, count, :sixteen_points)
+  step = time_of(1, steps, until)
+  stale = kept.measured.find_where(shell => shell.high == step) else kept.measured.size
+  magnitude = older_magnitude + total_magnitude(cells)
+  var descent = singularity.descend(kernel, step, magnitude, accuracy, kept.measured[stale..])
+
+  kept.measured = descent.shells
+  refined = kept.refined[stale..].first_items(descent.shells.size)
+  descent.shells[..refined.size].copy_from(refined)
+  kept.refined = descent.shells
+  refine_all(kernel, edit kept.refined, edit cells, accuracy, :sixteen_points)
+  assemble(singularity.Descent { shells: kept.refined, tail_factor: descent.tail_factor }, cells)
 }
 
-fn weigh_cells(
+// A cell is the range of ages between two steps. The first one is covered by shells instead, so
+// this returns one fewer than `count`.
+fn measure_cells(
   kernel: fn(F64) -> F64,
   until: F64,
   steps: Size,
   count: Size,
-  older_magnitude: F64,
-  accuracy: F64,
   rule: Rule,
-) -> Weights fails Problem {
-  require 1 <= count <= steps
+) -> List<Piece> fails Problem {
+  require count >= 1
 
-  claim if succeeds { result.by_age.size == count and result.first.size == count }
-  claim succeeds or fails :too_singular | :kernel_not_finite(_) | :kernel_too_rough(_)
+  claim if succeeds { result.size == count - 1 }
+  claim succeeds or fails :kernel_not_finite(_)
 
-  // A cell is the range of ages between two steps. The first one is covered by shells instead.
   var cells = List<Piece>()
   for cell in 1..count {
     (low, high) = (time_of(cell, steps, until), time_of(cell + 1, steps, until))
     cells.push(rule.measure(kernel, low, high) catch e { fail :kernel_not_finite(e.age) })
   }
 
-  var descent = singularity.descend(
-    kernel,
-    time_of(1, steps, until),
-    older_magnitude + total_magnitude(cells),
-    accuracy,
-  )
-  refine_all(
-    kernel,
-    edit descent.shells,
-    edit cells,
-    accuracy,
-    rule,
-  ) catch quadrature.NotFinite(e) {
-    fail Problem.kernel_not_finite(e.age)
-  }
+  cells
+}
 
+fn assemble(descent: singularity.Descent, cells: [Piece]) -> Weights {
+  claim result.by_age.size == cells.size + 1 and result.first.size == cells.size + 1
+
+  count = cells.size + 1
   (mass, moment) = join(descent)
   var by_age = List.filled(count, mass - moment), first = List.filled(count, moment)
   for at, cell in cells {
@@ -108,18 +120,24 @@ fn refine_all(
   edit cells: [Piece],
   accuracy: F64,
   rule: Rule,
-) {
+) fails Problem {
+  claim succeeds or fails :kernel_not_finite(_) | :kernel_too_rough(_)
+
   pieces = shells.size + cells.size
 
   // The share leaves room for the parts that splitting adds.
   goal = accuracy * (total_magnitude(shells) + total_magnitude(cells)) / (16.0 * F64(pieces))
   var splits = base_splits + splits_per_piece * pieces
-  for edit shell in shells {
-    shell = quadrature.refine(kernel, shell, goal, edit splits, rule)
-  }
+  {
+    for edit shell in shells {
+      shell = quadrature.refine(kernel, shell, goal, edit splits, rule)
+    }
 
-  for edit cell in cells {
-    cell = quadrature.refine(kernel, cell, goal, edit splits, rule)
+    for edit cell in cells {
+      cell = quadrature.refine(kernel, cell, goal, edit splits, rule)
+    }
+  } catch e {
+    fail :kernel_not_finite(e.age)
   }
 
   // The magnitude is added up again, since a pole or a spike makes the first estimate far too

@@ -65,3 +65,18 @@ test "a noisy kernel needs a looser accuracy" {
   weights = weigh(age => F64(F32((-age).exp())), 1.0, 100, 1e-6)
   expect total(weights).is_near(1.0 - (-1.0).exp(), 1e-7)
 }
+
+test "the youngest weights are the same as a whole pass's, from one halving to the next" {
+  power = each(-0.999, -0.5, 0.3)
+  var kept = KeptShells.new()
+  for steps in [100, 200, 400] {
+    whole = weigh(age => age.pow(power) * (-age).exp(), 3.0, steps, 1e-10)
+    youngest =
+      weigh_youngest(age => age.pow(power) * (-age).exp(), 3.0, steps, 64, 0.0, 1e-10, edit kept)
+    expect kept.measured.size >= 128
+    for age in 0..64 {
+      expect (youngest.by_age[age] / whole.by_age[age]).is_near(1.0, 1e-12)
+      expect (youngest.first[age] / whole.first[age]).is_near(1.0, 1e-12)
+    }
+  }
+}

@@ -85,10 +85,10 @@ fn is_same(outcome: Outcome, expected: Outcome) -> Bool {
 
 // `plainly` multiplies the forcing by its argument. Friction that holds y against a kernel that
 // starts from zero magnifies rounding without limit, so the plain version has no one answer there.
-fn Equation.expect_same(self, outcome: Outcome, plainly: fn(F64) -> Outcome) {
+fn Response.expect_same(self, outcome: Outcome, plainly: fn(F64) -> Outcome) {
   expected = plainly(1.0)
   expect is_same(outcome, expected)
-    or (@response is :friction and not is_same(plainly(1.0 + 1e-13), expected))
+    or (self is :friction and not is_same(plainly(1.0 + 1e-13), expected))
 }
 
 fn Equation.expect_same_pass(self, until: F64, steps: Size) {
@@ -104,7 +104,7 @@ fn Equation.expect_same_pass(self, until: F64, steps: Size) {
     :failed(reason)
   }
 
-  @expect_same(outcome, scale => {
+  @response.expect_same(outcome, scale => {
     pass = plain.pass(
       time => scale * @forcing.at(time),
       age => @kernel.at(@parameter, age),
@@ -132,7 +132,7 @@ fn Equation.expect_same_halving(self, until: F64, options: Options) {
     )
   )
 
-  @expect_same(
+  @response.expect_same(
     outcome,
     scale => outcome_of(
       () => plain.solve(
@@ -242,4 +242,32 @@ test "a caller's functions may have effects of their own" {
   )
 
   expect forcings > 0 and kernels > 0 and responses > 0
+}
+
+test "a fractional equation gets the plain answer" (parameter: u8, response: Response) {
+  order = 0.01 + F64(parameter) / 90.0
+  initial = [0.9, -0.2, 0.1][..order.ceil().to_int_clamped(1, 3)]
+  options = Options { intervals: 10, absolute_tolerance: 1e-4, max_steps: 1300 }
+  outcome = outcome_of(
+    () => volterra.solve_fractional(
+      order,
+      initial,
+      (time, y) => response.at(time, y),
+      odd_end,
+      options,
+    )
+  )
+
+  response.expect_same(
+    outcome,
+    scale => outcome_of(
+      () => plain.solve(
+        time => scale * [0.9, -0.2 * time, 0.05 * time * time][..initial.size].sum(),
+        age => age.pow(order - 1.0) / order.gamma(),
+        (time, y) => response.at(time, y),
+        odd_end,
+        options,
+      )
+    ),
+  )
 }
