@@ -25,7 +25,7 @@ pub fn compare(coarse: [F64], fine: [F64], stride: Int) -> List<Estimate> {
   List.filled_by(fine.size.ceil_div(2 * stride), at => estimate_at(coarse, fine, at * stride))
 }
 
-fn estimate_at(coarse: [F64], fine: [F64], step: Int) -> Estimate {
+pub fn estimate_at(coarse: [F64], fine: [F64], step: Int) -> Estimate {
   require 0 <= 2 * step < fine.size
 
   claim is_honest(result, coarse, fine, step)

@@ -1,6 +1,6 @@
 // Halves the step until two passes agree, or the budget runs out.
 
-import ./agreement { Estimate, compare, settle }
+import ./agreement { Estimate, compare, estimate_at, settle }
 import ./march { Pass }
 import ./memory { Memory, Origin }
 import ./options { Options, first_steps }
@@ -20,13 +20,48 @@ pub fn solve(
   options: Options,
   origin: Origin,
 ) -> Solution fails Problem {
-  claim before attempt(steps: taken) { taken <= options.max_steps }
+  tested claim before attempt(steps: taken) { taken <= options.max_steps }
   claim if succeeds { keeps_its_promise(result, options) }
   claim if fails :out_of_budget(best) { best.steps <= options.max_steps < 2 * best.steps }
 
+  var has_put_off = false
+  halve(
+    forcing,
+    kernel,
+    response,
+    until,
+    options,
+    origin,
+    :as_needed,
+    edit has_put_off,
+  ) catch reason {
+    // The part of a pass that was put off could have met a bad forcing before this failure came.
+    if not has_put_off or reason is :out_of_budget(_) | :missed_detail(_) { fail reason }
+    halve(forcing, kernel, response, until, options, origin, :to_the_end, edit has_put_off)
+  }
+}
+
+// Values are settled in order, so two passes have nothing to say beyond their first disagreement.
+// Usually only the last two need to reach the end.
+type Pace = as_needed | to_the_end
+
+fn halve(
+  forcing: fn(F64) -> F64,
+  kernel: fn(F64) -> F64,
+  response: fn(F64, F64) -> F64,
+  until: F64,
+  options: Options,
+  origin: Origin,
+  pace: Pace,
+  edit has_put_off: Bool,
+) -> Solution fails Problem {
+  tested claim before attempt(steps: taken) { taken <= options.max_steps }
+  tested claim if succeeds { keeps_its_promise(result, options) }
+  tested claim if fails :out_of_budget(best) { best.steps <= options.max_steps < 2 * best.steps }
+
   var steps = first_steps(options)
   var memory = Memory.new(until, options.kernel_accuracy, origin)
-  var coarse = attempt(forcing, kernel, response, edit memory, steps)
+  var coarse = attempt(forcing, kernel, response, edit memory, steps, pace)
   var settled = List<Estimate>()
   loop {
     invariant options.intervals <= steps and 2 * steps <= options.max_steps
@@ -37,14 +72,32 @@ pub fn solve(
     invariant steps % options.intervals == 0
     decreases options.max_steps - steps
 
+    has_put_off = has_put_off or not coarse.is_over()
     stride = steps / options.intervals
     steps *= 2
-    fine = attempt(forcing, kernel, response, edit memory, steps)
+    var fine = attempt(forcing, kernel, response, edit memory, steps, pace)
+    has_put_off = has_put_off or not fine.is_over()
+
+    is_last = steps > options.max_steps / 2
+    for at in settled.size..=options.intervals {
+      coarse.reach(forcing, response, memory, at * stride)
+      fine.reach(forcing, response, memory, 2 * at * stride)
+      if 2 * at * stride >= fine.values.size { break }
+      if not estimate_at(coarse.values, fine.values, at * stride).is_agreed(options) { break }
+    }
+
+    if is_last {
+      coarse.finish(forcing, response, memory)
+      fine.finish(forcing, response, memory)
+    }
+
+    check_can_go_on(coarse)
+    check_can_go_on(fine)
     latest = compare(coarse.values, fine.values, stride)
     settle(edit settled, latest, options)
 
     is_settled = settled.size == options.intervals + 1
-    if is_settled or steps > options.max_steps / 2 {
+    if is_settled or is_last {
       if fine.stopped_by is some(reason) { fail reason }
 
       best = best_solution(settled, latest, until, steps)
@@ -57,33 +110,39 @@ pub fn solve(
   }
 }
 
-// Makes a pass for the halving. If a shorter step might get past what stopped it, the pass is
-// returned as far as it got. Anything else is a failure.
+// Starts a pass for the halving. One that has a weight for every step is finished at once, so that
+// only one such pass is in memory at a time.
 fn attempt(
   forcing: fn(F64) -> F64,
   kernel: fn(F64) -> F64,
   response: fn(F64, F64) -> F64,
   edit memory: Memory,
   steps: Size,
+  pace: Pace,
 ) -> Pass fails Problem {
   require steps >= 1
 
-  claim if succeeds { result.values.size <= steps + 1 }
-  claim never fails :out_of_budget(_)
-  claim if succeeds { result.stopped_by is not some(:out_of_budget(_)) }
-  claim if succeeds and result.stopped_by is none { result.values.size == steps + 1 }
+  tested claim if succeeds { result.steps == steps }
+  tested claim never fails :out_of_budget(_)
 
   plan = memory.plan(kernel, steps) catch :kernel_too_rough(age) {
-    return Pass.not_started(:kernel_too_rough(age))
+    return Pass.not_started(steps, :kernel_too_rough(age))
   }
 
-  pass = march.run(forcing, response, memory, plan)
-  if pass.stopped_by is some(reason)
-      and (reason is :forcing_not_finite(_) or pass.values.is_empty()) {
-    fail reason
-  }
-
+  can_wait = pace is :as_needed and plan.is_outlined()
+  var pass = Pass.start(forcing, response, memory, plan)
+  if not can_wait { pass.finish(forcing, response, memory) }
+  check_can_go_on(pass)
   pass
+}
+
+// Fails with what stopped a pass, unless a shorter step might get past it.
+fn check_can_go_on(pass: Pass) fails Problem {
+  match pass.stopped_by {
+    some(:forcing_not_finite(time)) => fail :forcing_not_finite(time)
+    some(:no_solution(time)) if pass.values.is_empty() => fail :no_solution(time)
+    else => {}
+  }
 }
 
 // Takes the settled values, and the last pass's for the rest. A settled value's error is raised if

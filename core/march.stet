@@ -1,58 +1,116 @@
-// Steps through an equation once, with equal steps.
+// Steps through an equation once, with equal steps. A pass can be put aside, and taken further
+// later.
 
 import ./batch { Batch, Filter, batch_size, lanes, rows }
 import ./leap { Leaper, Steps }
-import ./memory { Memory, Plan }
+import ./memory { Memory, Past, Plan }
 import ./problem { Problem }
 import ./step { Step }
 
-// The values from time zero on. A pass that stops early keeps those that it had found.
-pub type Pass { pub readonly values: List<F64>, pub readonly stopped_by: Problem? }
+// The values from time zero on, as far as the pass has been taken. A pass that stops early keeps
+// those that it had found.
+pub type Pass {
+  pub readonly steps: Size,
+  pub readonly values: List<F64>,
+  pub readonly stopped_by: Problem?,
+
+  // This is dropped once the pass has ended or stopped.
+  progress: Box<Progress>?,
+}
   tested claim every value in @values { value.is_finite() }
 
-pub fn Pass.not_started(take reason: Problem) -> Pass { Pass { values: [], stopped_by: reason } }
+type Progress { leaper: Leaper, past: Past }
 
-pub fn run(
+pub fn Pass.not_started(steps: Size, take reason: Problem) -> Pass {
+  Pass { steps, values: [], stopped_by: reason, progress: none }
+}
+
+pub fn Pass.start(
   forcing: fn(F64) -> F64,
   response: fn(F64, F64) -> F64,
   memory: Memory,
   take plan: Plan,
 ) -> Pass {
-  tested claim result.values.size <= plan.steps + 1
-  tested claim result.stopped_by is none | some(:forcing_not_finite(_) | :no_solution(_))
-  tested claim (result.stopped_by is none) == (result.values.size == plan.steps + 1)
-
+  steps = plan.steps
   start = forcing(0.0)
-  if not start.is_finite() { return Pass.not_started(:forcing_not_finite(0.0)) }
+  if not start.is_finite() { return Pass.not_started(steps, :forcing_not_finite(0.0)) }
 
   first_response = response(0.0, start)
-  if not first_response.is_finite() { return Pass.not_started(:no_solution(0.0)) }
+  if not first_response.is_finite() { return Pass.not_started(steps, :no_solution(0.0)) }
 
-  steps = plan.steps
-  var leaper =
-    Leaper.new(Filter.new(batch.filled_by(age => plan.weights.by_age.get(age) else 0.0)), start)
-  var history = memory.begin(plan, first_response)
-  var values: List<F64> = [start]
-  var latest = Steps { values: batch.zeros, responses: batch.zeros, solved: 0 }
-  for done in 0..steps by batch_size {
-    times = times_after(done, steps, memory.until)
-    past = history.next_sums(memory)
-    wanted = min(steps - done, batch_size)
-    leaper.solve(forcing, response, times, past, edit latest)
-    stopped_by = solve_singly(forcing, response, times, past, leaper, wanted, edit latest)
-    for place in 0..min(latest.solved, wanted) { values.push(batch.item(latest.values, place)) }
-    if stopped_by is not none { return Pass { values, stopped_by } }
-
-    leaper.finish_batch(latest.values[rows - 1][lanes - 1])
-    history.push(latest.responses)
+  weights = Filter.new(batch.filled_by(age => plan.weights.by_age.get(age) else 0.0))
+  progress = Progress {
+    leaper: Leaper.new(weights, start),
+    past: memory.begin(plan, first_response),
   }
 
-  Pass { values, stopped_by: none }
+  Pass { steps, values: [start], stopped_by: none, progress: Box.of(progress) }
+}
+
+// Goes on until the value at this step is known, or the pass stops.
+pub fn Pass.reach(
+  edit self,
+  forcing: fn(F64) -> F64,
+  response: fn(F64, F64) -> F64,
+  memory: Memory,
+  step: Int,
+) {
+  require step <= @steps
+
+  if @values.size > step { return }
+  if edit @progress is some(progress) {
+    if step == @steps { @values.reserve(step + 1 - @values.size) }
+    @stopped_by = progress.advance(forcing, response, memory, @steps, step, edit @values)
+  }
+
+  if @is_over() { @progress = none }
+}
+
+pub fn Pass.finish(
+  edit self,
+  forcing: fn(F64) -> F64,
+  response: fn(F64, F64) -> F64,
+  memory: Memory,
+) {
+  @reach(forcing, response, memory, @steps)
+}
+
+pub fn Pass.is_over(self) -> Bool { @stopped_by is not none or @values.size > @steps }
+
+simd fn Progress.advance(
+  edit self,
+  forcing: fn(F64) -> F64,
+  response: fn(F64, F64) -> F64,
+  memory: Memory,
+  steps: Int,
+  goal: Int,
+  edit values: List<F64>,
+) -> Problem? {
+  var latest = Steps { values: batch.zeros, responses: batch.zeros, solved: 0 }
+  while values.size <= goal {
+    done = values.size - 1
+    times = times_after(done, steps, memory.until)
+    past = @past.next_sums(memory)
+    @leaper.solve(forcing, response, times, past, edit latest)
+    if latest.solved == batch_size and batch_size <= steps - done {
+      for row in latest.values { values.extend(row) }
+    } else {
+      wanted = min(steps - done, batch_size)
+      stopped_by = solve_singly(forcing, response, times, past, @leaper, wanted, edit latest)
+      for place in 0..min(latest.solved, wanted) { values.push(batch.item(latest.values, place)) }
+      if stopped_by is not none { return stopped_by }
+    }
+
+    @leaper.finish_batch(latest.values[rows - 1][lanes - 1])
+    @past.push(latest.responses)
+  }
+
+  none
 }
 
 // The times of the batch that follows `done` steps, as `time_of` gives them. Any beyond the last
 // step are `until`.
-simd fn times_after(done: Int, steps: Int, until: F64) -> Batch {
+inline fn times_after(done: Int, steps: Int, until: F64) -> Batch {
   (first, last) = (F64(done + 1), F64(steps))
   var times = batch.zeros
   for row in 0..rows {

@@ -151,3 +151,29 @@ test "a kernel that's too singular is refused before the equation is touched" {
     1.0,
   ) fails :too_singular
 }
+
+test "a pass goes no further than it's needed" {
+  var late_calls = 0
+  solution = solve(
+    t => {
+      late_calls += Int(t > 5.0)
+      1.0
+    },
+    age => age.pow(-0.5),
+    (_, y) => -y,
+    10.0,
+    Options { absolute_tolerance: 1e-5 },
+  )
+
+  // Only the last two passes get past the slow start.
+  expect solution.steps >= 6400 and late_calls <= solution.steps * 3 / 4 + 200
+}
+
+test "a bad forcing is reported where the first pass would meet it" {
+  _ = solve(t => (9.01 - t).sqrt(), age => age.pow(-0.5), (_, y) => -y, 10.0) catch e {
+    expect e is :forcing_not_finite(time) and time == 9.025
+    return
+  }
+
+  expect false
+}
