@@ -53,6 +53,19 @@ pub fn solve_fractional(
   fractional.check(order, initial)
   check_until(until)
   kernel = fractional.Kernel.new(order)
+
+  // The usual forcing is a constant, which is then worked out for a whole batch of steps at once.
+  if initial is [start] {
+    return halving.solve(
+      _ => start,
+      age => kernel.at(age),
+      response,
+      until,
+      options,
+      :package_power,
+    )
+  }
+
   halving.solve(
     time => fractional.forcing(initial, time),
     age => kernel.at(age),

@@ -5,6 +5,7 @@
 // In the later block x runs from -1 to 1 with time, and in the earlier one y runs against it. For
 // blocks that are `distance` widths apart, the age is (distance + (x + y) / 2) widths.
 
+import ./batch { batch_size, lanes, rows }
 import ./polynomial { Matrix, Terms, combine, combine_both, nodes, sample, size, tail }
 
 pub type Link {
@@ -118,24 +119,37 @@ simd fn Link.follows(
 ) -> Bool {
   (cells, until, width, tolerance) = (F64(comb.cells), comb.until, @width, @tolerance)
   (cell_width, to_x, last) = (until / cells, 2.0 / width, F64(end - 1))
-  var misses = polynomial.zeros
-  for first in start..end by size {
-    var anchors = polynomial.zeros
-    for at in 0..size {
-      cell = F64(first) + counting[at]
-      anchors[at] = until * ((if cell < last { cell } else { last }) + comb.anchor) / cells
+  for first in start..end by batch_size {
+    var anchors = batch.zeros, misses: u64 = 0
+    for row in 0..rows {
+      for lane in 0..lanes {
+        cell = F64(first) + batch.places[row][lane]
+        anchors[row][lane] = until * ((if cell < last { cell } else { last }) + comb.anchor) / cells
+      }
     }
 
     for offset in comb.offsets {
-      for at in 0..size {
-        age = anchors[at] + offset * cell_width
-        error = kernel(age) * width - polynomial.evaluate(powers, age * to_x - middle)
-        misses[at] = if error.abs() <= tolerance { misses[at] } else { 1.0 }
+      var ages = [0.0; batch_size], xs = batch.zeros, values = [0.0; batch_size]
+      for row in 0..rows {
+        for lane in 0..lanes {
+          age = anchors[row][lane] + offset * cell_width
+          ages[row * lanes + lane] = age
+          xs[row][lane] = age * to_x - middle
+        }
+      }
+
+      for at in 0..batch_size { values[at] = kernel(ages[at]) }
+      expected = polynomial.evaluate_batch(powers, xs)
+      for row in 0..rows {
+        for lane in 0..lanes {
+          error = values[row * lanes + lane] * width - expected[row][lane]
+          misses |= if error.abs() <= tolerance { 0 } else { u64(1) << lane }
+        }
       }
     }
+
+    if misses != 0 { return false }
   }
 
-  misses.sum() == 0.0
+  true
 }
-
-const counting: Terms = polynomial.filled_by(at => F64(at))

@@ -2,6 +2,7 @@
 
 import hint
 import math { pi }
+import ./batch { Batch, lanes, rows }
 
 pub const size = 16
 
@@ -108,4 +109,35 @@ pub inline fn evaluate(powers: Terms, x: F64) -> F64 {
   var sum = powers[size - 1]
   for power in reverse 0..size - 1 { sum = sum * x + powers[power] }
   sum
+}
+
+// The even and the odd powers are summed apart, and the rows in turn, so that eight sums are under
+// way at once.
+pub inline fn evaluate_batch(powers: Terms, xs: Batch) -> Batch {
+  var squares = batch.zeros, evens = batch.zeros, odds = batch.zeros
+  for row in 0..rows {
+    for lane in 0..lanes {
+      squares[row][lane] = xs[row][lane] * xs[row][lane]
+      evens[row][lane] = powers[size - 2]
+      odds[row][lane] = powers[size - 1]
+    }
+  }
+
+  for pair in reverse 0..size / 2 - 1 {
+    for row in 0..rows {
+      for lane in 0..lanes {
+        evens[row][lane] = evens[row][lane] * squares[row][lane] + powers[2 * pair]
+        odds[row][lane] = odds[row][lane] * squares[row][lane] + powers[2 * pair + 1]
+      }
+    }
+  }
+
+  var sums = batch.zeros
+  for row in 0..rows {
+    for lane in 0..lanes {
+      sums[row][lane] = odds[row][lane] * xs[row][lane] + evens[row][lane]
+    }
+  }
+
+  sums
 }

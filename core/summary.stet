@@ -108,7 +108,7 @@ pub simd fn Summary.next_sums(edit self, levels: [Level]) -> Batch {
     @tiers[tier].inherited = inherited
   }
 
-  var sums = evaluate(@tiers[0].inherited), oldest = copy @last_response
+  var sums = polynomial.evaluate_batch(@tiers[0].inherited, step_xs), oldest = copy @last_response
   start = blocks.linked_before(@batches, @neighbors.size)
   for source in reverse start..@batches {
     stretch = @latest[slot(source, @latest.size)]
@@ -155,17 +155,6 @@ inline fn add_neighbor(edit sums: Batch, by_age: [F64; 2 * batch_size], response
 
 // The x of each step in a batch.
 const step_xs: Batch = batch.filled_by(place => 2.0 * F64(place + 1) / F64(batch_size) - 1.0)
-
-inline fn evaluate(powers: Terms) -> Batch {
-  var sums = batch.zeros
-  for row in 0..rows {
-    for lane in 0..lanes {
-      sums[row][lane] = polynomial.evaluate(powers, step_xs[row][lane])
-    }
-  }
-
-  sums
-}
 
 // What a response of 1 adds to a batch's moments, for the step before it and each of its own.
 const step_moments: [Terms; batch_size + 1] = all_step_moments()
