@@ -16,6 +16,10 @@ pub type Link {
 
   // How far the polynomial may be from the kernel times the width.
   tolerance: F64,
+
+  // This makes a link a whole number of cache lines, so that no row of a list's terms straddles
+  // two.
+  padding: [F64; 5] = [0.0; 5],
 }
 
 // Returns none if no polynomial fits. The allowed error is `accuracy` times the kernel's mean size
@@ -108,6 +112,7 @@ pub fn Link.is_followed(
 
 pub type Half = younger | older
 
+// A fit's error was only estimated, so this allows twice its tolerance.
 simd fn Link.follows(
   self,
   kernel: fn(F64) -> F64,
@@ -117,7 +122,7 @@ simd fn Link.follows(
   start: Int,
   end: Int,
 ) -> Bool {
-  (cells, until, width, tolerance) = (F64(comb.cells), comb.until, @width, @tolerance)
+  (cells, until, width, tolerance) = (F64(comb.cells), comb.until, @width, 2.0 * @tolerance)
   (cell_width, to_x, last) = (until / cells, 2.0 / width, F64(end - 1))
   for first in start..end by batch_size {
     var anchors = batch.zeros, misses: u64 = 0

@@ -30,7 +30,7 @@ fn smooth_kernel(kind: Int, age: F64) -> F64 {
   match kind {
     0 => 0.2 * age.pow(-0.8)
     1 => 4.0 * age.powi(3) * (-age.powi(4)).exp()
-    else => (3.0 * age).cos()
+    else => (2.0 * age).cos()
   }
 }
 
@@ -87,7 +87,10 @@ test "a jump at a young age doesn't keep a kernel from being outlined" {
   )
 }
 
-test "the tightest accuracy isn't left to an outline" {
-  var memory = Memory.new(1.0, 1e-14)
-  expect not memory.plan(age => age.pow(-0.5), 1000).is_outlined()
+test "a tighter accuracy gives closer sums" {
+  accuracy = each(1e-12, 1e-14)
+  var memory = Memory.new(1.0, accuracy), rng = random.new(1)
+  plan = memory.plan(age => age.pow(-0.5), 1000)
+  responses = List.filled_by(1032, _ => rng.float() - 0.5)
+  expect_plain_sums(age => age.pow(-0.5), memory, plan, responses, accuracy / 4.0)
 }

@@ -15,7 +15,7 @@ const max_nearest = 32
 
 // The errors of all the levels have to add up to less than the kernel's accuracy. A caller who
 // allows more than the default, as for a noisy kernel, still gets close fits or none.
-const share_of_accuracy = 1.0 / 40.0
+const share_of_accuracy = 1.0 / 25.0
 const loosest_accuracy = 1e-10
 
 // The links for blocks of one width, from the `nearest` distance on. Blocks that are farther apart

@@ -103,7 +103,7 @@ pub simd fn combine_both(matrix: Matrix, factors: Matrix) -> Matrix {
 
 // Estimates how far a series is from its function, if the terms fall as fast as a good fit's do.
 // The last term alone would be zero for an even function.
-pub inline fn tail(series: Terms) -> F64 { series[size - 1].abs() + series[size - 2].abs() / 16.0 }
+pub inline fn tail(series: Terms) -> F64 { series[size - 1].abs() + series[size - 2].abs() / 4.0 }
 
 pub inline fn evaluate(powers: Terms, x: F64) -> F64 {
   var sum = powers[size - 1]

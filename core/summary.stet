@@ -7,39 +7,32 @@
 //
 // A block stands for a stretch of time, over which the response is a straight line between steps.
 
-import arrays
 import ./batch { Batch, batch_size, lanes, rows }
 import ./blocks
 import ./outline { Level }
 import ./polynomial { Matrix, Terms, combine, size }
 import ./weights { Weights }
 
+// Each list's items are whole cache lines, since a vector that straddles two is slower to read.
 pub type Summary {
-  // One for each level of the outline, from the narrowest blocks to the widest.
-  tiers: List<Tier>,
+  // A ring of the latest blocks' moments for each level, from the narrowest blocks to the widest.
+  // Moment n is the mean of y^n times the response.
+  moments: List<List<Terms>>,
 
-  // The weights of the latest batches, from the one just before on.
+  // For each level, what the linked blocks of its width or more add to its current block's sums.
+  inherited: List<Terms>,
+
+  // The weights between batches that are too near to be linked, by their distance.
   neighbors: List<Neighbor>,
 
-  // A ring of the latest batches.
-  latest: List<Stretch>,
+  // A ring of the latest batches' responses. The one before the first ends with that at time zero.
+  latest: List<Batch>,
   batches: Size = 0,
-  last_response: F64,
 }
-
-type Tier {
-  // A ring of the latest blocks' moments, which are the means of y^n times the response.
-  moments: List<Terms>,
-
-  // What the linked blocks, of this width or more, add to the sums in the current block.
-  inherited: Terms = polynomial.zeros,
-}
-
-type Stretch { responses: Batch, response_before: F64 }
 
 type Neighbor {
-  // From an age of 32 steps less than the distance between the batches, to 31 more.
-  by_age: [F64; 2 * batch_size],
+  // The weights from the step at each place in a row, to each row from 3 before it to 3 after.
+  by_age: [[[F64; lanes]; 2 * rows - 1]; lanes],
 
   // The weights of the response just before the batch, if it's the oldest that's summed this way.
   first: Batch,
@@ -49,28 +42,29 @@ type Neighbor {
 pub fn Summary.new(levels: [Level], weights: Weights, first_response: F64) -> Summary {
   require levels.size >= 1
 
-  var tiers = List<Tier>()
+  var moments = List<List<Terms>>()
   for level in reverse levels {
-    tiers.push(Tier {
-      moments: List.filled(ring_size(level.nearest + level.links.size), polynomial.zeros),
-    })
+    moments.push(List.filled(ring_size(level.nearest + level.links.size), polynomial.zeros))
   }
 
   nearest = levels[levels.size - 1].nearest
-  neighbors = List.filled_by(nearest, distance => {
-    var by_age = [0.0; 2 * batch_size]
-    for at in 0..2 * batch_size {
-      by_age[at] = weights.by_age.get((distance - 1) * batch_size + at) else 0.0
-    }
+  neighbors = List.filled_by(nearest, distance => Neighbor.new(weights, distance))
+  latest = List.filled(ring_size(nearest), [[first_response; lanes]; rows])
+  Summary { moments, inherited: List.filled(levels.size, polynomial.zeros), neighbors, latest }
+}
 
-    Neighbor {
-      by_age,
-      first: batch.filled_by(place => weights.first[distance * batch_size + place]),
+fn Neighbor.new(weights: Weights, distance: Int) -> Neighbor {
+  var by_age = [[[0.0; lanes]; 2 * rows - 1]; lanes]
+  if distance > 0 {
+    for place in 0..lanes {
+      for row in 0..2 * rows - 1 {
+        age = distance * batch_size + (row + 1 - rows) * lanes - place
+        by_age[place][row].copy_from(weights.by_age[age..age + lanes])
+      }
     }
-  })
+  }
 
-  latest = List.filled(ring_size(nearest), Stretch { responses: batch.zeros, response_before: 0.0 })
-  Summary { tiers, neighbors, latest, last_response: first_response }
+  Neighbor { by_age, first: batch.filled_by(place => weights.first[distance * batch_size + place]) }
 }
 
 fn ring_size(count: Int) -> Size {
@@ -84,7 +78,7 @@ inline fn slot(index: Int, ring: Size) -> Int { index & (ring - 1) }
 // The sums for the batch that will be pushed next. It's called once for each batch, with the levels
 // that the summary was made for, or with more after them.
 pub simd fn Summary.next_sums(edit self, levels: [Level]) -> Batch {
-  count = @tiers.size
+  count = @moments.size
 
   // A block begins at each width that divides the steps so far.
   for tier in reverse 0..min(u64(@batches).trailing_zeros() + 1, count) {
@@ -92,11 +86,11 @@ pub simd fn Summary.next_sums(edit self, levels: [Level]) -> Batch {
     block = @batches >> tier
     var inherited = polynomial.zeros, start = 0
     if tier + 1 < count {
-      inherited = hand_down(@tiers[tier + 1].inherited, block % 2)
+      inherited = hand_down(@inherited[tier + 1], block % 2)
       start = 2 * blocks.linked_before(block / 2, levels[count - 2 - tier].nearest)
     }
 
-    moments = @tiers[tier].moments[..]
+    moments = @moments[tier][..]
     for source in start..blocks.linked_before(block, level.nearest) {
       part = combine(
         level.links[block - source - level.nearest].terms,
@@ -105,52 +99,52 @@ pub simd fn Summary.next_sums(edit self, levels: [Level]) -> Batch {
       for at in 0..size { inherited[at] += part[at] }
     }
 
-    @tiers[tier].inherited = inherited
+    @inherited[tier] = inherited
   }
 
-  var sums = polynomial.evaluate_batch(@tiers[0].inherited, step_xs), oldest = copy @last_response
   start = blocks.linked_before(@batches, @neighbors.size)
-  for source in reverse start..@batches {
-    stretch = @latest[slot(source, @latest.size)]
-    add_neighbor(edit sums, @neighbors[@batches - source].by_age, stretch.responses)
-    oldest = stretch.response_before
+  (first, oldest) = (@neighbors[@batches - start].first, @response_before(start))
+  var sums = batch.filled_by(place => batch.item(first, place) * oldest)
+  for source in start..@batches {
+    sums = @neighbors[@batches - source].added_to(sums, @latest[slot(source, @latest.size)])
   }
 
-  first = @neighbors[@batches - start].first
-  batch.filled_by(place => batch.item(sums, place) + batch.item(first, place) * oldest)
+  linked = polynomial.evaluate_batch(@inherited[0], step_xs)
+  batch.filled_by(place => batch.item(sums, place) + batch.item(linked, place))
 }
 
 pub simd fn Summary.push(edit self, responses: Batch) {
-  @latest[slot(@batches, @latest.size)] = Stretch { responses, response_before: @last_response }
-  var moments = moments_of(@last_response, responses), block = copy @batches
-  for edit tier in @tiers {
-    tier.moments[slot(block, tier.moments.size)] = moments
+  var moments = moments_of(@response_before(@batches), responses), block = copy @batches
+  @latest[slot(@batches, @latest.size)] = responses
+  @batches += 1
+  for edit ring in @moments {
+    ring[slot(block, ring.size)] = moments
     if block % 2 == 0 { break }
 
-    moments = join(tier.moments[slot(block - 1, tier.moments.size)], moments)
+    moments = join(ring[slot(block - 1, ring.size)], moments)
     block /= 2
   }
-
-  @last_response = responses[rows - 1][lanes - 1]
-  @batches += 1
 }
 
-inline fn add_neighbor(edit sums: Batch, by_age: [F64; 2 * batch_size], responses: Batch) {
-  var parts = [sums, batch.zeros]
+inline fn Summary.response_before(self, index: Int) -> F64 {
+  @latest[slot(index - 1, @latest.size)][rows - 1][lanes - 1]
+}
+
+inline fn Neighbor.added_to(self, sums: Batch, responses: Batch) -> Batch {
+  // Two sums are kept, so that the additions needn't wait for each other.
+  var even = sums, odd = batch.zeros
   for place in 0..lanes {
     for source in 0..rows {
       for row in 0..rows {
         for lane in 0..lanes {
-          weight = by_age[batch_size + (row - source) * lanes + lane - place]
-          parts[source % 2][row][lane] += weight * responses[source][place]
+          term = @by_age[place][rows - 1 + row - source][lane] * responses[source][place]
+          if source % 2 == 0 { even[row][lane] += term } else { odd[row][lane] += term }
         }
       }
     }
   }
 
-  for row in 0..rows {
-    for lane in 0..lanes { sums[row][lane] = parts[0][row][lane] + parts[1][row][lane] }
-  }
+  batch.filled_by(place => batch.item(even, place) + batch.item(odd, place))
 }
 
 // The x of each step in a batch.
@@ -191,29 +185,60 @@ inline fn moments_of(before: F64, responses: Batch) -> Terms {
   })
 }
 
-// Row n has the terms of ((z + side) / 2)^n, where z is the variable in one half of a block.
-fn halved_powers(side: F64) -> Matrix {
+// Row n has the terms of ((z + 1) / 2)^n, where z is the variable in one half of a block.
+fn halved_powers() -> Matrix {
   var matrix = [polynomial.zeros; size]
   matrix[0][0] = 1.0
   for power in 1..size {
     matrix[power] = polynomial.filled_by(at => {
-      (side * matrix[power - 1][at] + if at == 0 { 0.0 } else { matrix[power - 1][at - 1] }) / 2.0
+      (matrix[power - 1][at] + if at == 0 { 0.0 } else { matrix[power - 1][at - 1] }) / 2.0
     })
   }
 
   matrix
 }
 
-const to_halves = [halved_powers(-1.0), halved_powers(1.0)]
+// The powers for the later half. The earlier half's differ only in their signs.
+const to_later_half: Matrix = halved_powers()
 
-const from_halves =
-  arrays.map(to_halves, matrix => polynomial.matrix_by((row, column) => matrix[column][row] / 2.0))
+const from_later_half: Matrix =
+  polynomial.matrix_by((row, column) => to_later_half[column][row] / 2.0)
+
+// What turning a variable around does to each power, for each half of a block.
+const signs = [polynomial.filled_by(power => F64(1 - 2 * (power % 2))), [1.0; size]]
 
 // Restates a polynomial for the earlier half of its block, which is half 0, or for the later.
-inline fn hand_down(powers: Terms, half: Int) -> Terms { combine(to_halves[half], powers) }
+inline fn hand_down(powers: Terms, half: Int) -> Terms {
+  var even = polynomial.zeros, odd = polynomial.zeros
+  for power in 0..size {
+    for row in 0..=power / lanes {
+      for lane in 0..lanes {
+        term = to_later_half[power][row * lanes + lane] * powers[power]
+        if power % 2 == 0 {
+          even[row * lanes + lane] += term
+        } else {
+          odd[row * lanes + lane] += term
+        }
+      }
+    }
+  }
+
+  polynomial.filled_by(at => (even[at] + signs[half][1] * odd[at]) * signs[half][at])
+}
 
 // Returns the moments of two neighboring blocks together.
 inline fn join(earlier: Terms, later: Terms) -> Terms {
-  (older, younger) = (combine(from_halves[1], earlier), combine(from_halves[0], later))
-  polynomial.filled_by(at => older[at] + younger[at])
+  var older = polynomial.zeros, younger = polynomial.zeros
+  for power in 0..size {
+    for row in power / lanes..size / lanes {
+      for lane in 0..lanes {
+        at = row * lanes + lane
+        older[at] += from_later_half[power][at] * earlier[power]
+        term = from_later_half[power][at] * later[power]
+        younger[at] = if power % 2 == 0 { younger[at] + term } else { younger[at] - term }
+      }
+    }
+  }
+
+  polynomial.filled_by(at => older[at] + signs[0][at] * younger[at])
 }
