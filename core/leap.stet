@@ -19,7 +19,7 @@ const max_rest = 64
 const max_stiffness = 32.0
 
 // The slope is renewed once its error leaves this share of a round's error for the next round.
-const max_drift = 0.004
+const max_drift = 0.02
 
 const rounding = 4.0 * F64.epsilon()
 
@@ -145,7 +145,7 @@ inline fn finite_or(value: F64, fallback: F64) -> F64 {
 }
 
 // Fills in `steps`, and returns a better slope if the next batch should have one.
-simd fn Line.iterate(
+inline fn Line.iterate(
   self,
   forcing: fn(F64) -> F64,
   response: fn(F64, F64) -> F64,
@@ -156,69 +156,82 @@ simd fn Line.iterate(
 ) -> F64? {
   (times, slope, last) = (copy batch_times, @slope, trend[0])
   per_value = min(rounding / @gain, 1.0) + rounding * slope.abs()
+  floor = per_value * last.abs() + F64.smallest_normal()
 
   // The line at each step is offsets + slope * y. `errors` is what has yet to be fed through.
-  var values = guess(trend), offsets = batch.zeros, errors = batch.zeros, floors = batch.zeros
+  var values = batch.zeros, offsets = batch.zeros, errors = batch.zeros
+  for row in 0..rows {
+    for lane in 0..lanes { values[row][lane] = forcing(times[row][lane]) }
+  }
+
+  guesses = guess(trend)
   for row in 0..rows {
     for lane in 0..lanes {
-      guessed = finite_or(values[row][lane], last)
-      known = forcing(times[row][lane]) + past[row][lane]
+      guessed = finite_or(guesses[row][lane], last)
+      known = values[row][lane] + past[row][lane]
       offsets[row][lane] = response(times[row][lane], guessed) - slope * guessed
       errors[row][lane] = finite_or(offsets[row][lane] + slope * known, 0.0)
       values[row][lane] = known
-      floors[row][lane] = per_value * known.abs() + F64.smallest_normal()
     }
   }
 
-  var responses = batch.zeros, excess = batch.zeros, rounds = 0
+  // This has a bit for each step.
+  var unsolved: u64 = 0, responses = batch.zeros, rounds = 0
   loop {
     changes = @solver.apply(errors)
-    var pending: u64 = 0
+    unsolved = 0
     for row in 0..rows {
       for lane in 0..lanes {
         value = values[row][lane] + changes[row][lane]
         answer = response(times[row][lane], finite_or(value, last))
         error = answer - slope * value - offsets[row][lane]
-        allowed = floors[row][lane] + per_value * value.abs() + rounding * answer.abs()
-        excess[row][lane] = error.abs() - allowed
-        errors[row][lane] = if error.abs() >= allowed { finite_or(error, 0.0) } else { 0.0 }
-        offsets[row][lane] += errors[row][lane]
+        is_rounding = error.abs() < floor + per_value * value.abs() + rounding * answer.abs()
+        unsolved |= if is_rounding { 0 } else { u64(1) << (row * lanes + lane) }
+        errors[row][lane] = if is_rounding { 0.0 } else { error }
         values[row][lane] = value
         responses[row][lane] = answer
-        pending |= if errors[row][lane] != 0.0 { u64(1) << (row * lanes + lane) } else { 0 }
       }
     }
 
     rounds += 1
-    if pending == 0 or rounds == max_rounds { break }
+    if unsolved == 0 or rounds == max_rounds { break }
+
+    for row in 0..rows {
+      for lane in 0..lanes {
+        errors[row][lane] = finite_or(errors[row][lane], 0.0)
+        offsets[row][lane] += errors[row][lane]
+      }
+    }
   }
 
   // A root has to be the one beside the value before it. It's taken to be, if the response follows
   // the line between them, so that it has no jump or swing there.
-  var shifted = [last; batch_size + lanes]
+  var shifted = [last; batch_size + lanes], rises = batch.zeros
   for row in 0..rows {
     for lane in 0..lanes {
       shifted[row * lanes + lane + 1] = finite_or(values[row][lane], last)
     }
   }
 
-  var unsolved: u64 = 1 << batch_size, rises = batch.zeros
   for row in 0..rows {
     for lane in 0..lanes {
       before = shifted[row * lanes + lane]
       rise = responses[row][lane] - response(times[row][lane], before)
       expected = slope * (values[row][lane] - before)
-      noise = floors[row][lane] + rounding * responses[row][lane].abs()
-      is_solved =
-        (excess[row][lane] < 0.0) & ((rise - expected).abs() <= 0.5 * expected.abs() + noise)
-      unsolved |= if is_solved { 0 } else { u64(1) << (row * lanes + lane) }
+      allowed = floor + 0.5 * expected.abs() + rounding * responses[row][lane].abs()
+      unsolved |= if (rise - expected).abs() <= allowed {
+        0
+      } else {
+        u64(1) << (row * lanes + lane)
+      }
+
       rises[row][lane] = rise
     }
   }
 
   steps.values = values
   steps.responses = responses
-  steps.solved = unsolved.trailing_zeros()
+  steps.solved = (unsolved | 1 << batch_size).trailing_zeros()
   if rounds == 1 { return none }
 
   run = shifted[batch_size] - shifted[batch_size - 1]

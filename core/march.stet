@@ -44,7 +44,9 @@ pub fn Pass.start(
     past: memory.begin(plan, first_response),
   }
 
-  Pass { steps, values: [start], stopped_by: none, progress: Box.of(progress) }
+  var values: List<F64> = [start]
+  values.reserve(steps)
+  Pass { steps, values, stopped_by: none, progress: Box.of(progress) }
 }
 
 // Goes on until the value at this step is known, or the pass stops.
@@ -59,7 +61,6 @@ pub fn Pass.reach(
 
   if @values.size > step { return }
   if edit @progress is some(progress) {
-    if step == @steps { @values.reserve(step + 1 - @values.size) }
     @stopped_by = progress.advance(forcing, response, memory, @steps, step, edit @values)
   }
 
