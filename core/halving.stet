@@ -61,7 +61,9 @@ fn halve(
 
   var steps = first_steps(options)
   var memory = Memory.new(until, options.kernel_accuracy, origin)
-  var coarse = attempt(forcing, kernel, response, edit memory, steps, pace)
+
+  // The first pass is short, and finds most bad forcings at once.
+  var coarse = attempt(forcing, kernel, response, edit memory, steps, :to_the_end)
   var settled = List<Estimate>()
   loop {
     invariant options.intervals <= steps and 2 * steps <= options.max_steps
@@ -72,7 +74,6 @@ fn halve(
     invariant steps % options.intervals == 0
     decreases options.max_steps - steps
 
-    has_put_off = has_put_off or not coarse.is_over()
     stride = steps / options.intervals
     steps *= 2
     var fine = attempt(forcing, kernel, response, edit memory, steps, pace)

@@ -165,13 +165,19 @@ test "a pass goes no further than it's needed" {
     Options { absolute_tolerance: 1e-5 },
   )
 
-  // Only the last two passes get past the slow start.
-  expect solution.steps >= 6400 and late_calls <= solution.steps * 3 / 4 + 200
+  // Only the first pass and the last two get past the slow start.
+  expect solution.steps >= 6400 and late_calls <= solution.steps * 3 / 4 + 400
 }
 
-test "a bad forcing is reported where the first pass would meet it" {
-  _ = solve(t => (9.01 - t).sqrt(), age => age.pow(-0.5), (_, y) => -y, 10.0) catch e {
-    expect e is :forcing_not_finite(time) and time == 9.025
+test "a bad forcing is reported where the first pass to have that time would meet it" {
+  // The second pass's first bad time is 9.0125, and later passes have earlier ones.
+  _ = solve(
+    t => if 9.001 < t < 9.02 { F64.nan() } else { 1.0 },
+    age => age.pow(-0.5),
+    (_, y) => -y,
+    10.0,
+  ) catch e {
+    expect e is :forcing_not_finite(time) and time == 9.0125
     return
   }
 
