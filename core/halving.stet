@@ -20,7 +20,7 @@ pub fn solve(
   options: Options,
   origin: Origin,
 ) -> Solution fails Problem {
-  tested claim before attempt(steps: taken) { taken <= options.max_steps }
+  claim before attempt(steps: taken) { taken <= options.max_steps }
   claim if succeeds { keeps_its_promise(result, options) }
   claim if fails :out_of_budget(best) { best.steps <= options.max_steps < 2 * best.steps }
 
@@ -55,9 +55,9 @@ fn halve(
   pace: Pace,
   edit has_put_off: Bool,
 ) -> Solution fails Problem {
-  tested claim before attempt(steps: taken) { taken <= options.max_steps }
-  tested claim if succeeds { keeps_its_promise(result, options) }
-  tested claim if fails :out_of_budget(best) { best.steps <= options.max_steps < 2 * best.steps }
+  claim before attempt(steps: taken) { taken <= options.max_steps }
+  claim if succeeds { keeps_its_promise(result, options) }
+  claim if fails :out_of_budget(best) { best.steps <= options.max_steps < 2 * best.steps }
 
   var steps = first_steps(options)
   var memory = Memory.new(until, options.kernel_accuracy, origin)
@@ -67,11 +67,9 @@ fn halve(
   var settled = List<Estimate>()
   loop {
     invariant options.intervals <= steps and 2 * steps <= options.max_steps
-    invariant every estimate in settled {
-      estimate.value.is_finite() and agreement.is_within(estimate, options)
-    }
-
+    invariant are_sound(settled, options)
     invariant steps % options.intervals == 0
+    invariant coarse.steps == steps
     decreases options.max_steps - steps
 
     stride = steps / options.intervals
@@ -79,35 +77,88 @@ fn halve(
     var fine = attempt(forcing, kernel, response, edit memory, steps, pace)
     has_put_off = has_put_off or not fine.is_over()
 
-    is_last = steps > options.max_steps / 2
-    for at in settled.size..=options.intervals {
-      coarse.reach(forcing, response, memory, at * stride)
-      fine.reach(forcing, response, memory, 2 * at * stride)
-      if 2 * at * stride >= fine.values.size { break }
-      if not estimate_at(coarse.values, fine.values, at * stride).is_agreed(options) { break }
-    }
-
-    if is_last {
-      coarse.finish(forcing, response, memory)
-      fine.finish(forcing, response, memory)
-    }
-
+    advance_while_agreed(forcing, response, memory, edit coarse, edit fine, settled.size, options)
     check_can_go_on(coarse)
     check_can_go_on(fine)
-    latest = compare(coarse.values, fine.values, stride)
-    settle(edit settled, latest, options)
+    settle_passes(edit settled, coarse, fine, stride, options)
 
-    is_settled = settled.size == options.intervals + 1
-    if is_settled or is_last {
+    if settled.size == options.intervals + 1 or steps > options.max_steps / 2 {
+      coarse.finish(forcing, response, memory)
+      fine.finish(forcing, response, memory)
+      check_can_go_on(coarse)
       if fine.stopped_by is some(reason) { fail reason }
-
-      best = best_solution(settled, latest, until, steps)
-      if not is_settled { fail :out_of_budget(best) }
-      check_against_last_pass(best, options)
-      return best
+      return conclude(settled, compare(coarse.values, fine.values, stride), until, steps, options)
     }
 
     coarse = fine
+  }
+}
+
+spec fn are_sound(settled: [Estimate], options: Options) -> Bool {
+  every estimate in settled {
+    estimate.value.is_finite() and agreement.is_within(estimate, options)
+  }
+}
+
+fn settle_passes(
+  edit settled: List<Estimate>,
+  coarse: Pass,
+  fine: Pass,
+  stride: Int,
+  options: Options,
+) {
+  require stride >= 1
+
+  claim if are_sound(old settled, options) { are_sound(settled, options) }
+
+  settle(edit settled, compare(coarse.values, fine.values, stride), options)
+}
+
+// Returns the solution after the last pass, if all of its values were settled.
+fn conclude(
+  settled: [Estimate],
+  latest: [Estimate],
+  until: F64,
+  steps: Int,
+  options: Options,
+) -> Solution fails Problem {
+  require latest.size == options.intervals + 1
+
+  claim if succeeds and are_sound(settled, options) and steps <= options.max_steps {
+    keeps_its_promise(result, options)
+  }
+
+  claim if fails :out_of_budget(best) {
+    best.steps == steps and settled.size != options.intervals + 1
+  }
+
+  best = best_solution(settled, latest, until, steps)
+  if settled.size != options.intervals + 1 { fail :out_of_budget(best) }
+  check_against_last_pass(best, options)
+  best
+}
+
+// Takes two passes on to the first time, from number `first` on, at which they don't agree.
+fn advance_while_agreed(
+  forcing: fn(F64) -> F64,
+  response: fn(F64, F64) -> F64,
+  memory: Memory,
+  edit coarse: Pass,
+  edit fine: Pass,
+  first: Size,
+  options: Options,
+) {
+  claim coarse.steps == old coarse.steps and fine.steps == old fine.steps
+
+  stride = coarse.steps / options.intervals
+  for at in first..=options.intervals {
+    invariant coarse.steps == old coarse.steps and fine.steps == old fine.steps
+
+    step = at * stride
+    coarse.reach(forcing, response, memory, step)
+    fine.reach(forcing, response, memory, 2 * step)
+    if 2 * step >= fine.values.size { return }
+    if not estimate_at(coarse.values, fine.values, step).is_agreed(options) { return }
   }
 }
 
@@ -123,8 +174,8 @@ fn attempt(
 ) -> Pass fails Problem {
   require steps >= 1
 
-  tested claim if succeeds { result.steps == steps }
-  tested claim never fails :out_of_budget(_)
+  claim if succeeds { result.steps == steps }
+  claim never fails :out_of_budget(_)
 
   plan = memory.plan(kernel, steps) catch :kernel_too_rough(age) {
     return Pass.not_started(steps, :kernel_too_rough(age))
@@ -139,6 +190,8 @@ fn attempt(
 
 // Fails with what stopped a pass, unless a shorter step might get past it.
 fn check_can_go_on(pass: Pass) fails Problem {
+  claim never fails :out_of_budget(_)
+
   match pass.stopped_by {
     some(:forcing_not_finite(time)) => fail :forcing_not_finite(time)
     some(:no_solution(time)) if pass.values.is_empty() => fail :no_solution(time)

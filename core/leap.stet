@@ -60,8 +60,6 @@ pub fn Leaper.new(weights: Filter, start: F64) -> Leaper {
   Leaper { weights, trend }
 }
 
-pub fn Leaper.last_value(self) -> F64 { @trend[0] }
-
 // Solves as many as it can of the steps at these times. `past` is what earlier batches add to each.
 pub inline fn Leaper.solve(
   edit self,
@@ -178,6 +176,9 @@ inline fn Line.iterate(
   // This has a bit for each step.
   var unsolved: u64 = 0, responses = batch.zeros, rounds = 0
   loop {
+    invariant rounds < max_rounds
+    decreases max_rounds - rounds
+
     changes = @solver.apply(errors)
     unsolved = 0
     for row in 0..rows {

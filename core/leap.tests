@@ -71,3 +71,11 @@ test "later steps that take more rounds don't change a bit of an earlier one" (j
     expect batch.item(jolted.values, place) == batch.item(calm.values, place)
   }
 }
+
+// The sixth step also has a root just above the jump, which a search that overshoots would find.
+test "of two roots on either side of a jump, the one beside the value before is solved" {
+  below = first_batch(_ => 0.0, (_, y) => 1.0 - 100.0 * y)
+  jump = batch.item(below.values, 5) + 1e-6
+  steps = first_batch(_ => 0.0, (_, y) => 1.0 - 100.0 * y + if y > jump { 1.0 } else { 0.0 })
+  expect steps.solved == 6 and batch.item(steps.values, 5) < jump
+}

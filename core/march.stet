@@ -17,11 +17,20 @@ pub type Pass {
   // This is dropped once the pass has ended or stopped.
   progress: Box<Progress>?,
 }
-  tested claim every value in @values { value.is_finite() }
+  claim every value in @values { value.is_finite() }
+  claim @values.size <= @steps + 1
+  claim @stopped_by is not some(:out_of_budget(_))
+  claim if @stopped_by is none {
+    @values.size >= 1 and (@progress is not none or @values.size > @steps)
+  }
 
 type Progress { leaper: Leaper, past: Past }
 
 pub fn Pass.not_started(steps: Size, take reason: Problem) -> Pass {
+  require reason is not :out_of_budget(_)
+
+  claim result.steps == steps
+
   Pass { steps, values: [], stopped_by: reason, progress: none }
 }
 
@@ -31,6 +40,8 @@ pub fn Pass.start(
   memory: Memory,
   take plan: Plan,
 ) -> Pass {
+  claim result.steps == plan.steps
+
   steps = plan.steps
   start = forcing(0.0)
   if not start.is_finite() { return Pass.not_started(steps, :forcing_not_finite(0.0)) }
@@ -59,7 +70,10 @@ pub fn Pass.reach(
 ) {
   require step <= @steps
 
-  if @values.size > step { return }
+  claim @steps == old @steps
+  claim @stopped_by is not none or @values.size > step
+
+  if @stopped_by is not none or @values.size > step { return }
   if edit @progress is some(progress) {
     @stopped_by = progress.advance(forcing, response, memory, @steps, step, edit @values)
   }
@@ -73,6 +87,9 @@ pub fn Pass.finish(
   response: fn(F64, F64) -> F64,
   memory: Memory,
 ) {
+  claim @steps == old @steps
+  claim @stopped_by is not none or @values.size == @steps + 1
+
   @reach(forcing, response, memory, @steps)
 }
 
@@ -87,18 +104,30 @@ simd fn Progress.advance(
   goal: Int,
   edit values: List<F64>,
 ) -> Problem? {
+  require 1 <= values.size <= goal <= steps
+
+  claim old values.size <= values.size <= steps + 1
+  claim result is not none or values.size > goal
+  claim result is not some(:out_of_budget(_))
+  claim if are_finite(old values) { are_finite(values) }
+
   var latest = Steps { values: batch.zeros, responses: batch.zeros, solved: 0 }
   while values.size <= goal {
+    invariant old values.size <= values.size <= steps + 1
+    invariant if are_finite(old values) { are_finite(values) }
+    decreases steps + 1 - values.size
+
     done = values.size - 1
     times = times_after(done, steps, memory.until)
     past = @past.next_sums(memory)
     @leaper.solve(forcing, response, times, past, edit latest)
-    if latest.solved == batch_size and batch_size <= steps - done {
-      for row in latest.values { values.extend(row) }
-    } else {
-      wanted = min(steps - done, batch_size)
-      stopped_by = solve_singly(forcing, response, times, past, @leaper, wanted, edit latest)
-      for place in 0..min(latest.solved, wanted) { values.push(batch.item(latest.values, place)) }
+
+    wanted = min(steps - done, batch_size)
+    if not (wanted == batch_size
+        and latest.solved == batch_size
+        and push_all(edit values, latest.values)) {
+      stopped_by =
+        push_singly(forcing, response, times, past, @leaper, wanted, edit latest, edit values)
       if stopped_by is not none { return stopped_by }
     }
 
@@ -107,6 +136,22 @@ simd fn Progress.advance(
   }
 
   none
+}
+
+spec fn are_finite(values: [F64]) -> Bool {
+  every value in values { value.is_finite() }
+}
+
+// Adds a whole batch of values, unless one isn't finite.
+inline fn push_all(edit values: List<F64>, latest: Batch) -> Bool {
+  claim values.size == old values.size + if result { batch_size } else { 0 }
+  claim if are_finite(old values) { are_finite(values) }
+
+  var flat = [0.0; batch_size], is_finite = true
+  for place in 0..batch_size { flat[place] = batch.item(latest, place) }
+  for value in flat { is_finite = is_finite & value.is_finite() }
+  if is_finite { values.extend(flat) }
+  is_finite
 }
 
 // The times of the batch that follows `done` steps, as `time_of` gives them. Any beyond the last
@@ -124,8 +169,9 @@ inline fn times_after(done: Int, steps: Int, until: F64) -> Batch {
   times
 }
 
-// Solves the rest of a batch's first `wanted` steps one by one, and returns what stopped it.
-fn solve_singly(
+// Adds a batch's first `wanted` values one by one, solving those that aren't yet known. Returns
+// what stopped it.
+fn push_singly(
   forcing: fn(F64) -> F64,
   response: fn(F64, F64) -> F64,
   times: Batch,
@@ -133,10 +179,25 @@ fn solve_singly(
   leaper: Leaper,
   wanted: Int,
   edit steps: Steps,
+  edit values: List<F64>,
 ) -> Problem? {
-  require wanted <= batch_size
+  require 1 <= wanted <= batch_size, values.size >= 1
 
-  for place in steps.solved..wanted {
+  claim old values.size <= values.size <= old values.size + wanted
+  claim result is not none or values.size == old values.size + wanted
+  claim result is not some(:out_of_budget(_))
+  claim if are_finite(old values) { are_finite(values) }
+
+  for place in 0..wanted {
+    invariant values.size == old values.size + place
+    invariant if are_finite(old values) { are_finite(values) }
+
+    leapt = batch.item(steps.values, place)
+    if place < steps.solved and leapt.is_finite() {
+      values.push(leapt)
+      continue
+    }
+
     time = batch.item(times, place)
     forced = forcing(time)
     if not forced.is_finite() { return :forcing_not_finite(time) }
@@ -148,12 +209,13 @@ fn solve_singly(
 
     root = Step { known: forced + sum, weight: leaper.weights.at(0) }.solve(
       value => response(time, value),
-      if place == 0 { leaper.last_value() } else { batch.item(steps.values, place - 1) },
+      values[values.size - 1],
     ) else return :no_solution(time)
 
     steps.values[place / lanes][place % lanes] = root.value
     steps.responses[place / lanes][place % lanes] = root.response
     steps.solved = place + 1
+    values.push(root.value)
   }
 
   none
