@@ -69,7 +69,56 @@ proof fn only_at_meeting(step: Int, sum: Int, count: Int) {
   if count % 2 == 0 { only_at_meeting(step / 2, sum / 2, count / 2) }
 }
 
-// A smooth kernel's blocks are linked across a gap instead (outline.stet). This is how many blocks
-// of one width reach `block` through links of that width or more, if the shortest of its links
-// spans `nearest` blocks. They're the earliest ones. Each width adds those that wider ones haven't.
+// A smooth kernel's blocks are linked across a gap instead (outline.stet). The shortest link at
+// each width spans `nearest` blocks.
+
+// How many blocks reach `block` through links of its width or more. They're the earliest ones.
 pub fn linked_before(block: Int, nearest: Int) -> Int { max(block + 1 - nearest, 0) }
+
+// Returns the start and end of the blocks that are linked to `block` at its own width. `wider` is
+// the `nearest` of the next wider blocks, if there are any.
+pub fn linked_to(block: Size, nearest: Int, wider: Int?) -> (Int, Int) {
+  require nearest >= 1, wider is none or (wider is some(other) and nearest < 2 * other)
+
+  // Only blocks that are finished are read.
+  claim 0 <= result.0 <= result.1 <= block
+
+  start = if wider is some(other) { 2 * linked_before(block / 2, other) } else { 0 }
+  (start, linked_before(block, nearest))
+}
+
+// `levels` has the `nearest` of each width, from the narrowest on.
+spec fn are_nested(levels: [Int]) -> Bool {
+  decreases levels.size
+
+  levels.is_empty()
+    or (levels[0] >= 1
+      and (levels.size == 1 or levels[0] < 2 * levels[1])
+      and are_nested(levels[1..]))
+}
+
+// How many links carry the batch `source` to the batch `target`.
+spec fn links_between(source: Size, target: Size, levels: [Int]) -> Int {
+  decreases levels.size
+
+  if levels.is_empty() or not are_nested(levels) { return 0 }
+
+  (start, end) = linked_to(target, levels[0], levels.get(1))
+  Int(start <= source < end) + links_between(source / 2, target / 2, levels[1..])
+}
+
+// Every earlier batch enters each batch's sums exactly once, either by a link or as one of the
+// neighbors that follow the linked ones. No other batch does.
+pub proof fn each_earlier_batch_enters_once(source: Size, target: Size, levels: [Int]) {
+  require levels.size >= 1, are_nested(levels)
+
+  spec is_neighbor = linked_before(target, levels[0]) <= source < target
+
+  claim links_between(source, target, levels) + Int(is_neighbor) == Int(source < target)
+
+  decreases levels.size
+
+  if levels.size > 1 {
+    each_earlier_batch_enters_once(source / 2, target / 2, levels[1..])
+  }
+}

@@ -84,14 +84,15 @@ pub simd fn Summary.next_sums(edit self, levels: [Level]) -> Batch {
   for tier in reverse 0..min(u64(@batches).trailing_zeros() + 1, count) {
     level = levels[count - 1 - tier]
     block = @batches >> tier
-    var inherited = polynomial.zeros, start = 0
+    var inherited = polynomial.zeros, wider: Int? = none
     if tier + 1 < count {
       inherited = hand_down(@inherited[tier + 1], block % 2)
-      start = 2 * blocks.linked_before(block / 2, levels[count - 2 - tier].nearest)
+      wider = levels[count - 2 - tier].nearest
     }
 
+    (start, end) = blocks.linked_to(block, level.nearest, wider)
     moments = @moments[tier][..]
-    for source in start..blocks.linked_before(block, level.nearest) {
+    for source in start..end {
       part = combine(
         level.links[block - source - level.nearest].terms,
         moments[slot(source, moments.size)],

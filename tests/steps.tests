@@ -106,3 +106,32 @@ test "arguments that make no sense are refused" {
     "kernel_accuracy"
   )
 }
+
+test "nor does it with a nonlinear response, whose steps are solved in rounds" (
+  last_same: u16,
+  jolt: i8,
+) {
+  kept = last_same % 1000
+  calm = solve_with_steps(t => t.sin(), age => age.pow(-0.3), (_, y) => -y * y * y, 1.0, 1000)
+  jolted = solve_with_steps(
+    t => t.sin() + if t < (F64(kept) + 0.5) / 1000.0 { 0.0 } else { F64(jolt) / 20.0 },
+    age => age.pow(-0.3),
+    (_, y) => -y * y * y,
+    1.0,
+    1000,
+  )
+
+  expect jolted[..=kept] == calm[..=kept]
+}
+
+test "no function is called beyond the end" {
+  until = each(0.7, 3.3, 1e7 / 3.0)
+  steps = each(5, 161, 256, 1000)
+  expect solve_with_steps(
+    t => if 0.0 <= t <= until { 1.0 } else { panic("forcing") },
+    age => if 0.0 < age <= until { 1.0 / (until + age) } else { panic("kernel") },
+    (t, y) => if 0.0 <= t <= until { -y } else { panic("response") },
+    until,
+    steps,
+  ) succeeds
+}
