@@ -142,17 +142,23 @@ inline fn finite_or(value: F64, fallback: F64) -> F64 {
   if value.abs() < F64.infinity() { value } else { fallback }
 }
 
+inline fn bit_unless(is_fine: Bool, row: Int, lane: Int) -> u64 {
+  if is_fine { 0 } else { u64(1) << (row * lanes + lane) }
+}
+
 // Fills in `steps`, and returns a better slope if the next batch should have one.
 inline fn Line.iterate(
   self,
   forcing: fn(F64) -> F64,
   response: fn(F64, F64) -> F64,
-  batch_times: Batch,
+  times: Batch,
   past: Batch,
   trend: [F64; trend_size],
   edit steps: Steps,
 ) -> F64? {
-  (times, slope, last) = (copy batch_times, @slope, trend[0])
+  (slope, last) = (@slope, trend[0])
+
+  // An error in the response is rounding if it would change the values only in their last bits.
   per_value = min(rounding / @gain, 1.0) + rounding * slope.abs()
   floor = per_value * last.abs() + F64.smallest_normal()
 
@@ -173,7 +179,7 @@ inline fn Line.iterate(
     }
   }
 
-  // This has a bit for each step.
+  // `unsolved` has a bit for each step.
   var unsolved: u64 = 0, responses = batch.zeros, rounds = 0
   loop {
     invariant rounds < max_rounds
@@ -187,7 +193,7 @@ inline fn Line.iterate(
         answer = response(times[row][lane], finite_or(value, last))
         error = answer - slope * value - offsets[row][lane]
         is_rounding = error.abs() < floor + per_value * value.abs() + rounding * answer.abs()
-        unsolved |= if is_rounding { 0 } else { u64(1) << (row * lanes + lane) }
+        unsolved |= bit_unless(is_rounding, row, lane)
         errors[row][lane] = if is_rounding { 0.0 } else { error }
         values[row][lane] = value
         responses[row][lane] = answer
@@ -197,10 +203,14 @@ inline fn Line.iterate(
     rounds += 1
     if unsolved == 0 or rounds == max_rounds { break }
 
+    // A correction that's far larger than the values would leave its own rounding in them, which
+    // no later round could see. Such a step is given up, by an offset that nothing can match.
     for row in 0..rows {
       for lane in 0..lanes {
-        errors[row][lane] = finite_or(errors[row][lane], 0.0)
-        offsets[row][lane] += errors[row][lane]
+        error = errors[row][lane]
+        is_modest = rounding * error.abs() <= 4.0 * floor
+        errors[row][lane] = if is_modest { error } else { 0.0 }
+        offsets[row][lane] += if is_modest { error } else { F64.nan() }
       }
     }
   }
@@ -220,12 +230,7 @@ inline fn Line.iterate(
       rise = responses[row][lane] - response(times[row][lane], before)
       expected = slope * (values[row][lane] - before)
       allowed = floor + 0.5 * expected.abs() + rounding * responses[row][lane].abs()
-      unsolved |= if (rise - expected).abs() <= allowed {
-        0
-      } else {
-        u64(1) << (row * lanes + lane)
-      }
-
+      unsolved |= bit_unless((rise - expected).abs() <= allowed, row, lane)
       rises[row][lane] = rise
     }
   }
@@ -235,6 +240,7 @@ inline fn Line.iterate(
   steps.solved = (unsolved | 1 << batch_size).trailing_zeros()
   if rounds == 1 { return none }
 
+  // Two values that are very close give only noise for a slope.
   run = shifted[batch_size] - shifted[batch_size - 1]
   latest = rises[rows - 1][lanes - 1] / run
   has_drifted = (latest - slope).abs() > min(max_drift / @gain, 0.125 * slope.abs())

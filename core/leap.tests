@@ -79,3 +79,9 @@ test "of two roots on either side of a jump, the one beside the value before is 
   steps = first_batch(_ => 0.0, (_, y) => 1.0 - 100.0 * y + if y > jump { 1.0 } else { 0.0 })
   expect steps.solved == 6 and batch.item(steps.values, 5) < jump
 }
+
+test "a huge response at the first guess doesn't leave its rounding in a value" {
+  steps =
+    first_batch(_ => 1.0, (t, y) => if t > 0.0105 and y == 1.0 { 1e12 } else { -0.1 * y.tanh() })
+  expect steps.solved >= 10
+}
