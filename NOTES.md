@@ -10,6 +10,9 @@
   comparing every step would spend the budget on values that nobody asked for.
 - **May later forcing change earlier values by causing more halvings?** We say no. Each value is
   kept from the first halving at which it and all the earlier ones agreed.
+- **May a doubling block be summed approximately?** We say yes, within `kernel_accuracy`. A smooth
+  kernel's blocks are summed through polynomials that match it to about 12 digits, and any other
+  kernel's by Fourier transforms.
 
 ## Rules that must always hold
 1. Every earlier step enters each history sum exactly once.
@@ -24,6 +27,11 @@
   it hasn't yet settled into a power of the age. If its integral can't be found to `kernel_accuracy`,
   it's refused as too singular even if it has one. By default that refuses `1 / (age · ln² age)`, and
   fractional orders below about 4e-7.
+- Each pass looks at the kernel in places that are at most 0.224 of a step apart. A narrower spike
+  may be seen or missed.
+- Your functions are called on one thread, so they may have effects. They're never called beyond
+  `until`, but may be called up to 31 steps past the one at which a pass stops. The response is also
+  asked about guesses, which are finite but may be far from the solution.
 - A kernel may jump, but may be infinite only at age zero. The forcing has to be finite, at time zero
   too.
 - A value's error is the largest difference between two passes over the last four coarse steps, or

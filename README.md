@@ -6,8 +6,10 @@ for creep, renewals and slow diffusion:
 
 The kernel says how much the past counts at each age, and may be infinite at age zero. You don't have
 to say how singular it is. The package uses product integration and sums the history in doubling
-blocks, so a million steps take about a quarter of a second. It halves the step until two solutions
-agree.
+blocks. It halves the step until two solutions agree.
+
+A million steps take about 12 ms if the kernel is smooth beyond age zero, plus the time for six
+million calls of it. One that jumps, has a kink or is noisy takes about a tenth of a second.
 
 Add it to your project with `stet add DIR local/volterra`, where DIR is this folder.
 
@@ -32,7 +34,8 @@ fn main() {
 }
 ```
 
-demo/main.stet models a plastic, a pump and a gel, and bench/main.stet times the solver.
+demo/main.stet models a plastic, a pump and a gel. In bench/, main.stet times single passes,
+sweep.stet times a fit's 300 calls, and unusual.stet times equations that miss the fast paths.
 
 | Call | What it returns |
 |-|-|
@@ -45,7 +48,7 @@ demo/main.stet models a plastic, a pump and a gel, and bench/main.stet times the
 | `intervals` | 100 | The solution is returned at time 0 and at the end of each of this many equal intervals |
 | `absolute_tolerance`, `relative_tolerance` | 1e-6 | Two solutions agree if they differ by at most absolute + relative · \|y\|. Lower the first if your values are far below 1 |
 | `min_steps` | 256 | The fewest steps in the first pass |
-| `max_steps` | 2,000,000 | The budget, which is the most steps in any pass. A step takes about 100 bytes |
+| `max_steps` | 2,000,000 | The budget, which is the most steps in any pass. A step takes 12 bytes with a smooth kernel, and otherwise about 100 |
 | `kernel_accuracy` | 1e-10 | The relative error allowed in the kernel's integrals. Raise it for a noisy kernel |
 
 A call that can't give a solution fails with a `Problem` that says why (core/problem.stet), such as
@@ -62,18 +65,22 @@ A call that can't give a solution fails with a `Problem` that says why (core/pro
 
 ## What's proved
 - The schedule of blocks puts every earlier step in each history sum exactly once, before that sum
-  is used, and puts in no later step. The arithmetic that follows the schedule is only tested.
+  is used, and puts in no later step. A smooth kernel has a schedule of its own, in batches of 32
+  steps, and the same is proved of that. The arithmetic that follows either schedule is only tested,
+  and so are the sums within a batch.
 - A value is settled only if its distance from the pass before is within tolerance, and settling
   more values never changes those that are already settled.
 - `solve` ends if your functions do, and no pass takes more steps than the budget. It fails with
   `:out_of_budget` only when another halving would exceed the budget.
 - A solution that's returned has one finite value for each time that was asked for.
 
-The last two are proved for the functions that this package itself passes to `solve`, as
-`solve_fractional` does, and not for every function that you could pass.
+The last two are proved for the functions that this package's own code passes, and not for every
+function that you could pass.
 
 **Checked on every call:** no value that's returned is more than ten tolerances from the last pass.
+Your kernel is only treated as smooth if it matches its polynomials in at least five places in each
+step.
 
 **Only tested:** that equations do get solved, and how accurately, against closed forms and a plain
-version of the method; that later forcing doesn't change a bit of an earlier value; and which
-kernels are refused.
+version of the method; that later forcing doesn't change a bit of an earlier value; that a pass is
+taken far enough to settle all that it could; and which kernels are refused.
