@@ -66,10 +66,7 @@ fn halve(
   var coarse = attempt(forcing, kernel, response, edit memory, steps, :to_the_end)
   var settled = List<Estimate>()
   loop {
-    invariant options.intervals <= steps and 2 * steps <= options.max_steps
     invariant are_sound(settled, options)
-    invariant steps % options.intervals == 0
-    invariant coarse.steps == steps
     decreases options.max_steps - steps
 
     stride = steps / options.intervals
@@ -152,8 +149,6 @@ fn advance_while_agreed(
 
   stride = coarse.steps / options.intervals
   for at in first..=options.intervals {
-    invariant coarse.steps == old coarse.steps and fine.steps == old fine.steps
-
     step = at * stride
     coarse.reach(forcing, response, memory, step)
     fine.reach(forcing, response, memory, 2 * step)

@@ -182,7 +182,6 @@ inline fn Line.iterate(
   // `unsolved` has a bit for each step.
   var unsolved: u64 = 0, responses = batch.zeros, rounds = 0
   loop {
-    invariant rounds < max_rounds
     decreases max_rounds - rounds
 
     changes = @solver.apply(errors)

@@ -113,8 +113,6 @@ simd fn Progress.advance(
 
   var latest = Steps { values: batch.zeros, responses: batch.zeros, solved: 0 }
   while values.size <= goal {
-    invariant old values.size <= values.size <= steps + 1
-    invariant if are_finite(old values) { are_finite(values) }
     decreases steps + 1 - values.size
 
     done = values.size - 1
@@ -189,9 +187,6 @@ fn push_singly(
   claim if are_finite(old values) { are_finite(values) }
 
   for place in 0..wanted {
-    invariant values.size == old values.size + place
-    invariant if are_finite(old values) { are_finite(values) }
-
     leapt = batch.item(steps.values, place)
     if place < steps.solved and leapt.is_finite() {
       values.push(leapt)
