@@ -58,14 +58,16 @@ data Equation { forcing: Forcing, kernel: Kernel, parameter: F64, response: Resp
 
 type Outcome = passed(List<F64>) | solved(Solution) | failed(Problem)
 
-// Each value may differ by the rounding in the largest of `sizes` so far, and its effects.
+// Each value may differ by the rounding in itself or the largest of `sizes` so far, and its
+// effects.
 fn is_close(values: [F64], expected: [F64], sizes: [F64]) -> Bool {
   if values.size != expected.size { return false }
 
   var largest = 1.0
   for at, value in values {
     largest = max(largest, sizes[at].abs())
-    if not (value == expected[at] or value.is_near(expected[at], 1e-10 * largest)) { return false }
+    size = if expected[at].is_finite() { max(largest, expected[at].abs()) } else { largest }
+    if not (value == expected[at] or value.is_near(expected[at], 1e-10 * size)) { return false }
   }
 
   true
