@@ -7,7 +7,6 @@
 // Nothing that's decided about a step depends on a later one, so later forcing can't change a bit
 // of an earlier value. A round that only later steps need adds exactly zero to the earlier ones.
 
-import arrays
 import ./batch { Batch, Filter, batch_size, lanes, rows }
 
 const max_rounds = 10
@@ -27,16 +26,19 @@ const rounding = 4.0 * F64.epsilon()
 const trend_size = 8
 
 // Newton's backward formula: what each difference adds to each step of the next batch.
-const trend_weights: [Batch; trend_size] = arrays.map([0, 1, 2, 3, 4, 5, 6, 7], order => {
-  batch.filled_by(place => {
-    var weight = 1.0
-    for factor in 0..order {
-      weight *= (F64(place + 1) / F64(batch_size) + F64(factor)) / F64(factor + 1)
-    }
+const trend_weights: [Batch; trend_size] = backward_weights()
 
-    weight
-  })
-})
+fn backward_weights() -> [Batch; trend_size] {
+  var weights = [[[1.0; lanes]; rows]; trend_size]
+  for order in 1..trend_size {
+    lower = copy weights[order - 1]
+    weights[order] = batch.filled_by(place => {
+      batch.item(lower, place) * (F64(place + 1) / F64(batch_size) + F64(order - 1)) / F64(order)
+    })
+  }
+
+  weights
+}
 
 // The steps of a batch, of which the first `solved` are known.
 pub data Steps { values: Batch, responses: Batch, solved: Int }

@@ -1,6 +1,5 @@
 // Fits polynomials of 16 terms on -1..1 to values at Chebyshev's points.
 
-import hint
 import math { pi }
 import ./batch { Batch, lanes, rows }
 
@@ -65,10 +64,8 @@ pub fn matrix_by(term: fn(Int, Int) -> F64) -> Matrix {
   matrix
 }
 
-// Calls a function at 16 points side by side. There's one copy of this for each function.
+// Calls a function at 16 points side by side.
 pub simd fn sample(function: fn(F64) -> F64, points: Terms) -> Terms {
-  hint.no_inline()
-
   var values = zeros
   for at in 0..size { values[at] = function(points[at]) }
   values

@@ -1,6 +1,5 @@
 // Integrates a kernel over a range of ages where it's finite, though perhaps not smooth.
 
-import arrays
 import ./polynomial { Terms, mean_weights }
 
 pub data NotFinite { age: F64, value: F64 }
@@ -44,7 +43,7 @@ const nodes = [
 ]
 
 // Where the kernel is called for a first estimate, from 0 to 1.
-pub const places = arrays.map(nodes, node => node.at)
+pub const places: List<F64> = nodes.map(node => node.at)
 
 // Makes a first estimate, from seven values of the kernel.
 pub fn measure(kernel: fn(F64) -> F64, low: F64, high: F64) -> Piece fails NotFinite {
