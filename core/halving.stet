@@ -1,6 +1,7 @@
 // Halves the step until two passes agree, or the budget runs out.
 
 import ./agreement { Estimate, compare, estimate_at, settle }
+import ./doubt
 import ./march { Pass }
 import ./memory { Memory, Origin }
 import ./options { Options, first_steps }
@@ -77,14 +78,25 @@ fn halve(
     advance_while_agreed(forcing, response, memory, edit coarse, edit fine, settled.size, options)
     check_can_go_on(coarse)
     check_can_go_on(fine)
-    settle_passes(edit settled, coarse, fine, stride, options)
 
+    // The values before a doubtful one are settled first, so that it has no effect on them.
+    if doubt.first_doubtful(coarse, fine, settled.size, options) is some(doubtful) {
+      settle_passes(edit settled, coarse, fine, doubtful, options)
+      memory.give_up_outline()
+      coarse = attempt(forcing, kernel, response, edit memory, steps / 2, :to_the_end)
+      fine = attempt(forcing, kernel, response, edit memory, steps, :to_the_end)
+    }
+
+    settle_passes(edit settled, coarse, fine, options.intervals + 1, options)
     if settled.size == options.intervals + 1 or steps > options.max_steps / 2 {
       coarse.finish(forcing, response, memory)
       fine.finish(forcing, response, memory)
       check_can_go_on(coarse)
       if fine.stopped_by is some(reason) { fail reason }
-      return conclude(settled, compare(coarse.values, fine.values, stride), until, steps, options)
+
+      var latest = compare(coarse.values, fine.values, stride)
+      doubt.show_in_errors(edit latest, fine, options)
+      return conclude(settled, latest, until, steps, options)
     }
 
     coarse = fine
@@ -97,18 +109,20 @@ spec fn are_sound(settled: [Estimate], options: Options) -> Bool {
   }
 }
 
+// Settles what two passes agree on, among the first `count` values.
 fn settle_passes(
   edit settled: List<Estimate>,
   coarse: Pass,
   fine: Pass,
-  stride: Int,
+  count: Size,
   options: Options,
 ) {
-  require stride >= 1
+  require 1 <= options.intervals <= coarse.steps
 
   claim if are_sound(old settled, options) { are_sound(settled, options) }
 
-  settle(edit settled, compare(coarse.values, fine.values, stride), options)
+  latest = compare(coarse.values, fine.values, coarse.steps / options.intervals)
+  settle(edit settled, latest.first_items(count), options)
 }
 
 // Returns the solution after the last pass, if all of its values were settled.

@@ -114,7 +114,10 @@ pub fn Link.is_followed(
 
 pub type Half = younger | older
 
-// A fit's error was only estimated, so this allows twice its tolerance.
+// How far the link's share of a sum may be off, for a response of 1. A fit's error was only
+// estimated, so this allows twice its tolerance.
+pub inline fn Link.max_error(self) -> F64 { 2.0 * @tolerance }
+
 simd fn Link.follows(
   self,
   kernel: fn(F64) -> F64,
@@ -124,7 +127,7 @@ simd fn Link.follows(
   start: Int,
   end: Int,
 ) -> Bool {
-  (cells, until, width, tolerance) = (F64(comb.cells), comb.until, @width, 2.0 * @tolerance)
+  (cells, until, width, tolerance) = (F64(comb.cells), comb.until, @width, @max_error())
   (cell_width, to_x, last) = (until / cells, 2.0 / width, F64(end - 1))
   for first in start..end by batch_size {
     var anchors = batch.zeros, misses: u64 = 0

@@ -14,6 +14,9 @@ pub type Pass {
   pub readonly values: List<F64>,
   pub readonly stopped_by: Problem?,
 
+  // For each batch, how far the fit of the kernel could have put its sums off.
+  doubts: List<F64> = [],
+
   // This is dropped once the pass has ended or stopped.
   progress: Box<Progress>?,
 }
@@ -75,7 +78,8 @@ pub fn Pass.reach(
 
   if @stopped_by is not none or @values.size > step { return }
   if edit @progress is some(progress) {
-    @stopped_by = progress.advance(forcing, response, memory, @steps, step, edit @values)
+    @stopped_by =
+      progress.advance(forcing, response, memory, @steps, step, edit @values, edit @doubts)
   }
 
   if @is_over() { @progress = none }
@@ -95,6 +99,13 @@ pub fn Pass.finish(
 
 pub fn Pass.is_over(self) -> Bool { @stopped_by is not none or @values.size > @steps }
 
+// How far the fit of the kernel could have put this step's sum off.
+pub fn Pass.doubt_at(self, step: Int) -> F64 {
+  require 0 <= step < @values.size
+
+  if step == 0 { 0.0 } else { @doubts[(step - 1) / batch_size] }
+}
+
 simd fn Progress.advance(
   edit self,
   forcing: fn(F64) -> F64,
@@ -103,6 +114,7 @@ simd fn Progress.advance(
   steps: Int,
   goal: Int,
   edit values: List<F64>,
+  edit doubts: List<F64>,
 ) -> Problem? {
   require 1 <= values.size <= goal <= steps
 
@@ -118,6 +130,7 @@ simd fn Progress.advance(
     done = values.size - 1
     times = times_after(done, steps, memory.until)
     past = @past.next_sums(memory)
+    doubts.push(@past.doubt())
     @leaper.solve(forcing, response, times, past, edit latest)
 
     wanted = min(steps - done, batch_size)

@@ -70,6 +70,9 @@ pub fn Memory.plan(edit self, kernel: fn(F64) -> F64, steps: Size) -> Plan fails
   Plan { steps, levels: 0, weights: weights.weigh(kernel, @until, steps, @accuracy) }
 }
 
+// Has every later pass integrate the kernel for itself, so that no two share a fit.
+pub fn Memory.give_up_outline(edit self) { @is_rough = true }
+
 // What the earlier batches of a pass add to the later ones.
 pub type Past = summarized(Summary) | whole(History)
 
@@ -89,6 +92,14 @@ pub inline fn Past.next_sums(edit self, memory: Memory) -> Batch {
   match edit self {
     :summarized(summary) => summary.next_sums(memory.outline.levels)
     :whole(history) => history.next_sums()
+  }
+}
+
+// How far the fit of the kernel could have put the last `next_sums` off.
+pub inline fn Past.doubt(self) -> F64 {
+  match self {
+    :summarized(summary) => summary.doubt()
+    :whole(_) => 0.0
   }
 }
 

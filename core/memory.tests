@@ -94,3 +94,24 @@ test "a tighter accuracy gives closer sums" {
   responses = List.filled_by(1032, _ => rng.float() - 0.5)
   expect_plain_sums(age => age.pow(-0.5), memory, plan, responses, accuracy / 4.0)
 }
+
+test "a sum is within its doubt of the truth, even where it's far smaller than the fit's error" {
+  steps = each(200, 400, 1000)
+  var memory = Memory.new(40.0, 1e-10)
+  plan = memory.plan(age => (-age).exp(), steps)
+  whole = weights.weigh(age => (-age).exp(), 40.0, steps, 1e-10)
+
+  // The only response that isn't zero is at the end of a batch, or just after.
+  marked = each(1, 32, 33)
+  var past = memory.begin(plan, 0.0)
+  for done in 0..steps by batch_size {
+    sums = past.next_sums(memory)
+    for at in done..min(done + batch_size, steps) {
+      expected = if marked <= done { -whole.by_age[at + 1 - marked] } else { 0.0 }
+      expect batch.item(sums, at - done).is_near(expected, past.doubt() + 1e-13 * expected.abs())
+    }
+
+    expect past.doubt() <= 1e-12
+    past.push(batch.filled_by(place => -F64(Int(done + place + 1 == marked))))
+  }
+}

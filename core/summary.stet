@@ -9,18 +9,18 @@
 
 import ./batch { Batch, batch_size, lanes, rows }
 import ./blocks
+import ./link { Link }
 import ./outline { Level }
 import ./polynomial { Matrix, Terms, combine, size }
 import ./weights { Weights }
 
 // Each list's items are whole cache lines, since a vector that straddles two is slower to read.
 pub type Summary {
-  // A ring of the latest blocks' moments for each level, from the narrowest blocks to the widest.
-  // Moment n is the mean of y^n times the response.
-  moments: List<List<Terms>>,
+  // A ring of the latest blocks for each level, from the narrowest blocks to the widest.
+  finished: List<List<Finished>>,
 
   // For each level, what the linked blocks of its width or more add to its current block's sums.
-  inherited: List<Terms>,
+  inherited: List<Inherited>,
 
   // The weights between batches that are too near to be linked, by their distance.
   neighbors: List<Neighbor>,
@@ -28,6 +28,23 @@ pub type Summary {
   // A ring of the latest batches' responses. The one before the first ends with that at time zero.
   latest: List<Batch>,
   batches: Size = 0,
+}
+
+type Finished {
+  // Moment n is the mean of y^n times the response.
+  moments: Terms = polynomial.zeros,
+
+  // The mean of the response's absolute value, or a little more.
+  magnitude: F64 = 0.0,
+  padding: [F64; 7] = [0.0; 7],
+}
+
+type Inherited {
+  powers: Terms = polynomial.zeros,
+
+  // The most that the errors of the links could add up to.
+  doubt: F64 = 0.0,
+  padding: [F64; 7] = [0.0; 7],
 }
 
 type Neighbor {
@@ -42,15 +59,15 @@ type Neighbor {
 pub fn Summary.new(levels: [Level], weights: Weights, first_response: F64) -> Summary {
   require levels.size >= 1
 
-  var moments = List<List<Terms>>()
+  var finished = List<List<Finished>>()
   for level in reverse levels {
-    moments.push(List.filled(ring_size(level.nearest + level.links.size), polynomial.zeros))
+    finished.push(List.filled(ring_size(level.nearest + level.links.size), Finished {}))
   }
 
   nearest = levels[levels.size - 1].nearest
   neighbors = List.filled_by(nearest, distance => Neighbor.new(weights, distance))
   latest = List.filled(ring_size(nearest), [[first_response; lanes]; rows])
-  Summary { moments, inherited: List.filled(levels.size, polynomial.zeros), neighbors, latest }
+  Summary { finished, inherited: List.filled(levels.size, Inherited {}), neighbors, latest }
 }
 
 fn Neighbor.new(weights: Weights, distance: Int) -> Neighbor {
@@ -78,26 +95,22 @@ inline fn slot(index: Int, ring: Size) -> Int { index & (ring - 1) }
 // The sums for the batch that will be pushed next. It's called once for each batch, with the levels
 // that the summary was made for, or with more after them.
 pub simd fn Summary.next_sums(edit self, levels: [Level]) -> Batch {
-  count = @moments.size
+  count = @finished.size
 
   // A block begins at each width that divides the steps so far.
   for tier in reverse 0..min(u64(@batches).trailing_zeros() + 1, count) {
     level = levels[count - 1 - tier]
     block = @batches >> tier
-    var inherited = polynomial.zeros, wider: Int? = none
+    var inherited = Inherited {}, wider: Int? = none
     if tier + 1 < count {
-      inherited = hand_down(@inherited[tier + 1], block % 2)
+      inherited = @inherited[tier + 1].for_half(block % 2)
       wider = levels[count - 2 - tier].nearest
     }
 
     (start, end) = blocks.linked_to(block, level.nearest, wider)
-    moments = @moments[tier][..]
+    ring = @finished[tier][..]
     for source in start..end {
-      part = combine(
-        level.links[block - source - level.nearest].terms,
-        moments[slot(source, moments.size)],
-      )
-      for at in 0..size { inherited[at] += part[at] }
+      inherited.add(level.links[block - source - level.nearest], ring[slot(source, ring.size)])
     }
 
     @inherited[tier] = inherited
@@ -110,25 +123,55 @@ pub simd fn Summary.next_sums(edit self, levels: [Level]) -> Batch {
     sums = @neighbors[@batches - source].added_to(sums, @latest[slot(source, @latest.size)])
   }
 
-  linked = polynomial.evaluate_batch(@inherited[0], step_xs)
+  linked = polynomial.evaluate_batch(@inherited[0].powers, step_xs)
   batch.filled_by(place => batch.item(sums, place) + batch.item(linked, place))
 }
 
+// How far the fit of the kernel could have put the last `next_sums` off.
+pub inline fn Summary.doubt(self) -> F64 { @inherited[0].doubt }
+
 pub simd fn Summary.push(edit self, responses: Batch) {
-  var moments = moments_of(@response_before(@batches), responses), block = copy @batches
+  var newest = Finished.of_batch(@response_before(@batches), responses), block = copy @batches
   @latest[slot(@batches, @latest.size)] = responses
   @batches += 1
-  for edit ring in @moments {
-    ring[slot(block, ring.size)] = moments
+  for edit ring in @finished {
+    ring[slot(block, ring.size)] = newest
     if block % 2 == 0 { break }
 
-    moments = join(ring[slot(block - 1, ring.size)], moments)
+    newest = ring[slot(block - 1, ring.size)].joined_to(newest)
     block /= 2
   }
 }
 
 inline fn Summary.response_before(self, index: Int) -> F64 {
   @latest[slot(index - 1, @latest.size)][rows - 1][lanes - 1]
+}
+
+inline fn Finished.of_batch(before: F64, responses: Batch) -> Finished {
+  var sums = [0.0; lanes], total = before.abs()
+  for row in 0..rows {
+    for lane in 0..lanes { sums[lane] += responses[row][lane].abs() }
+  }
+
+  for sum in sums { total += sum }
+  Finished { moments: moments_of(before, responses), magnitude: total / F64(batch_size) }
+}
+
+inline fn Finished.joined_to(self, later: Finished) -> Finished {
+  Finished {
+    moments: join(@moments, later.moments),
+    magnitude: (@magnitude + later.magnitude) / 2.0,
+  }
+}
+
+inline fn Inherited.for_half(self, half: Int) -> Inherited {
+  Inherited { powers: hand_down(@powers, half), doubt: @doubt }
+}
+
+inline fn Inherited.add(edit self, link: Link, source: Finished) {
+  part = combine(link.terms, source.moments)
+  for at in 0..size { @powers[at] += part[at] }
+  @doubt += link.max_error() * source.magnitude
 }
 
 inline fn Neighbor.added_to(self, sums: Batch, responses: Batch) -> Batch {

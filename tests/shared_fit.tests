@@ -1,0 +1,94 @@
+// All the passes share one fit of a smooth kernel. These are equations for which that fit's error
+// matters, and whose solutions are known.
+
+import volterra { Options, Problem, Solution, solve }
+
+// A difference between passes only estimates an error, so this allows three tolerances.
+fn expect_right(value: F64, exact: F64, options: Options) {
+  expect value.is_near(exact, 3.0 * options.tolerance_at(exact))
+}
+
+// Every value that's given as agreed has to be right, even in the best that the budget allowed.
+fn expect_honest(solving: fn() -> Solution fails Problem, exact: fn(F64) -> F64, options: Options) {
+  solution = solving() catch :out_of_budget(best) { best }
+  for at, value in solution.values {
+    if solution.errors[at] <= options.tolerance_at(value) {
+      expect_right(value, exact(solution.times[at]), options)
+    }
+  }
+}
+
+const relative = Options { absolute_tolerance: 0.0, relative_tolerance: 1e-4, max_steps: 13_000 }
+
+// The memory of a response that dies away faster than the kernel does.
+fn fading(rate: F64, until: F64, options: Options) -> Solution fails Problem {
+  solve(_ => 0.0, age => (-age).exp(), (t, _) => (-rate * t).exp(), until, options)
+}
+
+fn faded(rate: F64, time: F64) -> F64 { ((-time).exp() - (-rate * time).exp()) / (rate - 1.0) }
+
+test "a value that's as small as the fit's error isn't returned as agreed" {
+  expect fading(5.0, 40.0, relative) fails :out_of_budget(_)
+  expect_honest(() => fading(5.0, 40.0, relative), t => faded(5.0, t), relative)
+}
+
+test "a value that's too small for the fit is still found, if rounding allows" {
+  solution = fading(5.0, 24.0, relative)
+  for at, time in solution.times {
+    expect_right(solution.values[at], faded(5.0, time), relative)
+  }
+}
+
+// At first it swings too fast for any step. Then comes a far larger pulse of straight lines, whose
+// memory every pass finds exactly, apart from the fit's error.
+fn swing_then_pulse(t: F64) -> F64 {
+  if t < 0.4 { 1e-12 * (1000.0 * t).sin() } else { max(0.4 - (t - 0.8).abs(), 0.0) }
+}
+
+test "a doubtful value doesn't look agreed when an earlier one used up the budget" {
+  options = Options { ..relative, max_steps: 1600 }
+  _ = solve(
+    _ => 0.0,
+    age => (-age).exp(),
+    (t, _) => swing_then_pulse(t),
+    40.0,
+    options,
+  ) catch :out_of_budget(best) {
+    looks_agreed = [1, 10, 100].map(at => best.errors[at] <= options.tolerance_at(best.values[at]))
+    expect looks_agreed == [false, true, false]
+    return
+  }
+
+  expect false
+}
+
+test "a bump in the kernel that's too low to spoil the fit still counts" {
+  // The value at time 40 is the bump's area, times a response of nearly 1.
+  solution = solve(
+    _ => 0.0,
+    age => (-age * age).exp() + if 39.7 < age < 39.8 { 1e-14 } else { 0.0 },
+    (t, _) => 1.0 - (t / 0.4 - 1.0).clamp(0.0, 1.0),
+    40.0,
+    Options { intervals: 2, min_steps: 1600, absolute_tolerance: 1e-16, relative_tolerance: 0.0 },
+  )
+
+  expect solution.values[2].is_near(1e-15, 1e-16)
+}
+
+type Rate = Int where 2 <= it <= 8
+type Intervals = Int where 1 <= it <= 100
+type Digits = Int where 2 <= it <= 4
+
+test "a fading solution is right wherever it's agreed" (
+  rate: Rate,
+  length: u8,
+  intervals: Intervals,
+  digits: Digits,
+) {
+  options = Options { ..relative, intervals, relative_tolerance: 0.1.powi(digits) }
+  expect_honest(
+    () => fading(F64(rate), 10.0 + F64(length) / 6.0, options),
+    t => faded(F64(rate), t),
+    options,
+  )
+}
