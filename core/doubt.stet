@@ -1,25 +1,75 @@
 // Decides whether the agreement of two passes can be trusted.
 //
 // All the passes share one fit of a smooth kernel, so its error cancels when they're compared. That
-// error is small beside the kernel and the response as a whole, but a value may be smaller still.
+// error is small beside the kernel and the response as a whole. But a value may be smaller still,
+// and an unstable equation magnifies the error of every earlier step.
 
 import ./agreement { Estimate, estimate_at }
+import ./batch { batch_size }
 import ./march { Pass }
+import ./memory { Memory }
 import ./options { Options }
 
-// Goes through the values that two passes agree on, from number `first` to the next disagreement.
-// Returns the first that the fit could have put off by more than the tolerance.
-pub fn first_doubtful(coarse: Pass, fine: Pass, first: Size, options: Options) -> Size? {
+// Rounding alone sets two passes apart by at least this share of a doubt, even if it doesn't show
+// at some step.
+const least_share = 1e-6
+
+// Two passes agree on the values numbered `start..end`. Returns the first of those that the fit
+// could have put off by more than the tolerance.
+pub fn first_doubtful(
+  forcing: fn(F64) -> F64,
+  response: fn(F64, F64) -> F64,
+  memory: Memory,
+  coarse: Pass,
+  fine: Pass,
+  start: Size,
+  end: Size,
+  options: Options,
+) -> Size? {
   require 1 <= options.intervals <= coarse.steps
 
   stride = coarse.steps / options.intervals
-  for at in first..fine.values.size.ceil_div(2 * stride) {
-    estimate = estimate_at(coarse.values, fine.values, at * stride)
-    if not estimate.is_agreed(options) { break }
-    if not (fine.doubt_at(2 * at * stride) <= options.tolerance_at(estimate.value)) { return at }
+  var closeness = Closeness {}, nudged: Pass? = none
+  for at in start..end {
+    step = 2 * (at * stride)
+    tolerance = options.tolerance_at(fine.values[step])
+    if not (fine.doubt_at(step) <= tolerance) { return at }
+
+    // An equation magnifies the difference between the passes as it does the fit's error. So if
+    // that difference was never below some share of the doubt, it's still that share of the error.
+    closeness.look_up_to(coarse, fine, step)
+    if closeness.share == 1.0
+        or estimate_at(coarse.values, fine.values, step / 2).error <= closeness.share * tolerance {
+      continue
+    }
+
+    // The difference may have grown for another reason, such as a jump in the response, so the
+    // effect of the doubts is measured.
+    if nudged is none { nudged = fine.nudged(forcing, response, memory) }
+    if edit nudged is some(twin) {
+      twin.reach(forcing, response, memory, step)
+      moved = twin.values.get(step) else return at
+      if not ((moved - fine.values[step]).abs() <= tolerance) { return at }
+    }
   }
 
   none
+}
+
+// How close two passes have come in their first `batches`, as a share of the doubt there.
+type Closeness { share: F64 = 1.0, batches: Size = 0, last_difference: F64 = 0.0 }
+
+fn Closeness.look_up_to(edit self, coarse: Pass, fine: Pass, last_step: Int) {
+  while @batches < last_step / batch_size {
+    @batches += 1
+    step = @batches * batch_size
+    difference = (fine.values[step] - coarse.values[step / 2]).abs()
+
+    // Both ends of the batch are looked at, since the passes may cross at one.
+    apart = max(difference, replace(edit @last_difference, difference))
+    doubt = fine.doubt_at(step)
+    if apart < @share * doubt { @share = max(apart / doubt, least_share) }
+  }
 }
 
 // Raises the error of each of a pass's values whose doubt is beyond the tolerance, so that it

@@ -75,13 +75,16 @@ fn halve(
     var fine = attempt(forcing, kernel, response, edit memory, steps, pace)
     has_put_off = has_put_off or not fine.is_over()
 
-    advance_while_agreed(forcing, response, memory, edit coarse, edit fine, settled.size, options)
+    agreed =
+      advance_while_agreed(forcing, response, memory, edit coarse, edit fine, settled.size, options)
     check_can_go_on(coarse)
     check_can_go_on(fine)
 
     // The values before a doubtful one are settled first, so that it has no effect on them.
-    if doubt.first_doubtful(coarse, fine, settled.size, options) is some(doubtful) {
-      settle_passes(edit settled, coarse, fine, doubtful, options)
+    doubtful =
+      doubt.first_doubtful(forcing, response, memory, coarse, fine, settled.size, agreed, options)
+    if doubtful is some(count) {
+      settle_passes(edit settled, coarse, fine, count, options)
       memory.give_up_outline()
       coarse = attempt(forcing, kernel, response, edit memory, steps / 2, :to_the_end)
       fine = attempt(forcing, kernel, response, edit memory, steps, :to_the_end)
@@ -150,6 +153,7 @@ fn conclude(
 }
 
 // Takes two passes on to the first time, from number `first` on, at which they don't agree.
+// Returns its number.
 fn advance_while_agreed(
   forcing: fn(F64) -> F64,
   response: fn(F64, F64) -> F64,
@@ -158,7 +162,7 @@ fn advance_while_agreed(
   edit fine: Pass,
   first: Size,
   options: Options,
-) {
+) -> Size {
   claim coarse.steps == old coarse.steps and fine.steps == old fine.steps
 
   stride = coarse.steps / options.intervals
@@ -166,9 +170,11 @@ fn advance_while_agreed(
     step = at * stride
     coarse.reach(forcing, response, memory, step)
     fine.reach(forcing, response, memory, 2 * step)
-    if 2 * step >= fine.values.size { return }
-    if not estimate_at(coarse.values, fine.values, step).is_agreed(options) { return }
+    if 2 * step >= fine.values.size { return at }
+    if not estimate_at(coarse.values, fine.values, step).is_agreed(options) { return at }
   }
+
+  options.intervals + 1
 }
 
 // Starts a pass for the halving. One that has a weight for every step is finished at once, so that

@@ -17,6 +17,9 @@ pub type Pass {
   // For each batch, how far the fit of the kernel could have put its sums off.
   doubts: List<F64> = [],
 
+  // A pass that uses the fit keeps its plan, which is small, so that it can be made again.
+  outlined_plan: Plan? = none,
+
   // This is dropped once the pass has ended or stopped.
   progress: Box<Progress>?,
 }
@@ -27,7 +30,7 @@ pub type Pass {
     @values.size >= 1 and (@progress is not none or @values.size > @steps)
   }
 
-type Progress { leaper: Leaper, past: Past }
+type Progress { leaper: Leaper, past: Past, is_nudged: Bool }
 
 pub fn Pass.not_started(steps: Size, take reason: Problem) -> Pass {
   require reason is not :out_of_budget(_)
@@ -42,6 +45,7 @@ pub fn Pass.start(
   response: fn(F64, F64) -> F64,
   memory: Memory,
   take plan: Plan,
+  is_nudged: Bool = false,
 ) -> Pass {
   claim result.steps == plan.steps
 
@@ -53,14 +57,29 @@ pub fn Pass.start(
   if not first_response.is_finite() { return Pass.not_started(steps, :no_solution(0.0)) }
 
   weights = Filter.new(batch.filled_by(age => plan.weights.by_age.get(age) else 0.0))
+  outlined_plan: Plan? = if plan.is_outlined() { plan } else { none }
   progress = Progress {
     leaper: Leaper.new(weights, start),
     past: memory.begin(plan, first_response),
+    is_nudged,
   }
 
   var values: List<F64> = [start]
   values.reserve(steps)
-  Pass { steps, values, stopped_by: none, progress: Box.of(progress) }
+  Pass { steps, values, stopped_by: none, outlined_plan, progress: Box.of(progress) }
+}
+
+// Starts this pass again, with each sum raised by its doubt. Returns none if it doesn't use the
+// fit.
+pub fn Pass.nudged(
+  self,
+  forcing: fn(F64) -> F64,
+  response: fn(F64, F64) -> F64,
+  memory: Memory,
+) -> Pass? {
+  claim if result is some(twin) { twin.steps == @steps }
+
+  Pass.start(forcing, response, memory, try @outlined_plan, is_nudged: true)
 }
 
 // Goes on until the value at this step is known, or the pass stops.
@@ -129,8 +148,13 @@ simd fn Progress.advance(
 
     done = values.size - 1
     times = times_after(done, steps, memory.until)
-    past = @past.next_sums(memory)
-    doubts.push(@past.doubt())
+    var past = @past.next_sums(memory)
+    doubt = @past.doubt()
+    doubts.push(doubt)
+    if @is_nudged {
+      past = batch.filled_by(place => batch.item(past, place) + doubt)
+    }
+
     @leaper.solve(forcing, response, times, past, edit latest)
 
     wanted = min(steps - done, batch_size)

@@ -34,18 +34,19 @@ type Finished {
   // Moment n is the mean of y^n times the response.
   moments: Terms = polynomial.zeros,
 
-  // The mean of the response's absolute value, or a little more.
-  magnitude: F64 = 0.0,
-  padding: [F64; 7] = [0.0; 7],
+  // These add up to the mean of the response's absolute value, or a little more.
+  magnitudes: Parts = [0.0; lanes],
 }
 
 type Inherited {
   powers: Terms = polynomial.zeros,
 
-  // The most that the errors of the links could add up to.
-  doubt: F64 = 0.0,
-  padding: [F64; 7] = [0.0; 7],
+  // These add up to the most that the errors of the links could come to.
+  doubts: Parts = [0.0; lanes],
 }
+
+// A total is kept as a part for each lane, so that it fills a vector.
+type Parts = [F64; lanes]
 
 type Neighbor {
   // The weights from the step at each place in a row, to each row from 3 before it to 3 after.
@@ -128,7 +129,7 @@ pub simd fn Summary.next_sums(edit self, levels: [Level]) -> Batch {
 }
 
 // How far the fit of the kernel could have put the last `next_sums` off.
-pub inline fn Summary.doubt(self) -> F64 { @inherited[0].doubt }
+pub inline fn Summary.doubt(self) -> F64 { @inherited[0].doubts.sum() }
 
 pub simd fn Summary.push(edit self, responses: Batch) {
   var newest = Finished.of_batch(@response_before(@batches), responses), block = copy @batches
@@ -148,30 +149,33 @@ inline fn Summary.response_before(self, index: Int) -> F64 {
 }
 
 inline fn Finished.of_batch(before: F64, responses: Batch) -> Finished {
-  var sums = [0.0; lanes], total = before.abs()
+  var magnitudes = [before.abs() / F64(batch_size * lanes); lanes]
   for row in 0..rows {
-    for lane in 0..lanes { sums[lane] += responses[row][lane].abs() }
+    for lane in 0..lanes {
+      magnitudes[lane] += responses[row][lane].abs() / F64(batch_size)
+    }
   }
 
-  for sum in sums { total += sum }
-  Finished { moments: moments_of(before, responses), magnitude: total / F64(batch_size) }
+  Finished { moments: moments_of(before, responses), magnitudes }
 }
 
 inline fn Finished.joined_to(self, later: Finished) -> Finished {
-  Finished {
-    moments: join(@moments, later.moments),
-    magnitude: (@magnitude + later.magnitude) / 2.0,
+  var magnitudes = [0.0; lanes]
+  for lane in 0..lanes {
+    magnitudes[lane] = (@magnitudes[lane] + later.magnitudes[lane]) / 2.0
   }
+
+  Finished { moments: join(@moments, later.moments), magnitudes }
 }
 
 inline fn Inherited.for_half(self, half: Int) -> Inherited {
-  Inherited { powers: hand_down(@powers, half), doubt: @doubt }
+  Inherited { powers: hand_down(@powers, half), doubts: @doubts }
 }
 
 inline fn Inherited.add(edit self, link: Link, source: Finished) {
   part = combine(link.terms, source.moments)
   for at in 0..size { @powers[at] += part[at] }
-  @doubt += link.max_error() * source.magnitude
+  for lane in 0..lanes { @doubts[lane] += link.max_error() * source.magnitudes[lane] }
 }
 
 inline fn Neighbor.added_to(self, sums: Batch, responses: Batch) -> Batch {

@@ -92,3 +92,61 @@ test "a fading solution is right wherever it's agreed" (
     options,
   )
 }
+
+type Kernel = decay | abel | swing | lorentz
+
+fn Kernel.at(self, age: F64) -> F64 {
+  match self {
+    :decay => 2.0 * (-age).exp()
+    :abel => 1.0 / age.sqrt()
+    :swing => 1.5 * (2.0 * age).cos()
+    :lorentz => 1.2 / (1.0 + age * age)
+  }
+}
+
+fn Kernel.integral(self, age: F64) -> F64 {
+  match self {
+    :decay => 2.0 - 2.0 * (-age).exp()
+    :abel => 2.0 * age.sqrt()
+    :swing => 0.75 * (2.0 * age).sin()
+    :lorentz => 1.2 * age.atan()
+  }
+}
+
+// The forcing holds y at 1, which any step solves exactly. But the least slip from there grows
+// exponentially.
+fn Kernel.balanced(self, until: F64, options: Options) -> Solution fails Problem {
+  solve(t => 1.0 - @integral(t), age => @at(age), (_, y) => y, until, options)
+}
+
+// Magnified rounding can still agree by chance, with or without a fit, so core/doubt.tests tries
+// other lengths on the fit alone.
+test "an unstable equation doesn't magnify the fit's error into an agreed value" {
+  (kernel, until) = each((Kernel.decay, 28.0), (Kernel.abel, 7.5), (Kernel.lorentz, 50.0))
+  options = Options { max_steps: 13_000 }
+  solution = kernel.balanced(until, options) catch :out_of_budget(_) | :missed_detail(_) { return }
+  for value in solution.values { expect_right(value, 1.0, options) }
+}
+
+test "an unstable equation is still solved, if rounding allows" {
+  (kernel, until) =
+    each((Kernel.decay, 20.0), (Kernel.abel, 6.5), (Kernel.swing, 28.0), (Kernel.lorentz, 36.0))
+  for value in kernel.balanced(until, Options {}).values { expect_right(value, 1.0, Options {}) }
+}
+
+test "a stable equation keeps the fit, though its passes agree exactly until a load is lifted" {
+  var kernel_calls = 0
+  solution = solve(
+    _ => 0.0,
+    age => {
+      kernel_calls += 1
+      0.1 * age.pow(-0.7)
+    },
+    (t, _) => if t <= 5.0 { 1.0 } else { 0.0 },
+    10.0,
+    Options { intervals: 5, absolute_tolerance: 1e-6 },
+  )
+
+  // Without the fit, the last two passes alone would call it over ten times for each step.
+  expect solution.steps >= 100_000 and kernel_calls < 7 * solution.steps
+}
