@@ -13,7 +13,10 @@ const compared_steps = 4
 // A value at one of the times that were asked for.
 pub data Estimate { value: F64, error: F64 }
 
-pub fn Estimate.is_agreed(self, options: Options) -> Bool { @error <= options.tolerance_at(@value) }
+// The error is infinite if only one pass found the value, and a huge tolerance can be infinite too.
+pub fn Estimate.is_agreed(self, options: Options) -> Bool {
+  @error.is_finite() and @error <= options.tolerance_at(@value)
+}
 
 // Returns the fine pass's value at every `stride`th coarse step, as far as the fine pass got.
 pub fn compare(coarse: [F64], fine: [F64], stride: Int) -> List<Estimate> {
@@ -58,7 +61,9 @@ pub fn settle(edit settled: List<Estimate>, latest: [Estimate], options: Options
 }
 
 pub spec fn is_within(estimate: Estimate, options: Options) -> Bool {
-  estimate.error <= options.absolute_tolerance + options.relative_tolerance * estimate.value.abs()
+  estimate.error.is_finite()
+    and estimate.error
+      <= options.absolute_tolerance + options.relative_tolerance * estimate.value.abs()
 }
 
 // The value is the fine pass's, and the error isn't less than its distance from the coarse pass's.

@@ -113,6 +113,17 @@ test "a step that's too long for the equation or the kernel is halved" {
   expect swings.values[1].is_near(12_000.0.sin(), 1e-8)
 }
 
+test "a value that only one pass found isn't agreed, even if the tolerance overflows" {
+  // One step has no solution, and two have.
+  solution = solve(_ => 1.0, _ => 1.0, (_, y) => y, 3.0, Options {
+    intervals: 1,
+    min_steps: 1,
+    relative_tolerance: 1e308,
+  })
+
+  expect solution.steps == 4 and solution.errors[1].is_finite()
+}
+
 test "a blow-up is reported with its time" {
   _ = solve(_ => 1.0, _ => 1.0, (_, y) => y * y * y, 2.0, Options {
     max_steps: 4000,

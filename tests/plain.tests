@@ -67,7 +67,7 @@ pub fn solve(
       for at in values.size..fine.values.size.ceil_div(stride) {
         value = fine.values[at * stride]
         error = error_at(earlier, fine.values, at * stride / 2)
-        if not (error <= options.tolerance_at(value)) { break }
+        if not (error.is_finite() and error <= options.tolerance_at(value)) { break }
         values.push(value)
         errors.push(error)
       }
