@@ -25,15 +25,41 @@ pub type Pass {
 }
   claim every value in @values { value.is_finite() }
   claim @values.size <= @steps + 1
-  claim @stopped_by is not some(:out_of_budget(_))
+
+  // A pass stops only for a bad forcing or a step with no solution, unless it was never started.
+  claim is_stop_of_a_step(@stopped_by)
+    or (@stopped_by is some(:kernel_too_rough(_)) and @values.is_empty())
+
+  // One that has all of its values hasn't stopped, and any other can go on unless it has.
+  claim @stopped_by is none or @values.size <= @steps
   claim if @stopped_by is none {
     @values.size >= 1 and (@progress is not none or @values.size > @steps)
   }
 
+  claim if @outlined_plan is some(plan) { plan.steps == @steps }
+
+  // A value that's been found never changes, and a pass that has stopped stays as it is.
+  claim every method { continues(self, old self) }
+
+pub spec fn is_stop_of_a_step(stopped_by: Problem?) -> Bool {
+  stopped_by is none | some(:forcing_not_finite(_) | :no_solution(_))
+}
+
+pub spec fn continues(pass: Pass, earlier: Pass) -> Bool {
+  pass.steps == earlier.steps
+    and begins_with(pass.values, earlier.values)
+    and (earlier.stopped_by is none
+      or (pass.stopped_by is not none and pass.values.size == earlier.values.size))
+}
+
+spec fn begins_with(values: [F64], earlier: [F64]) -> Bool {
+  earlier.size <= values.size and every at, value in earlier { identical(values[at], value) }
+}
+
 type Progress { leaper: Leaper, past: Past, is_nudged: Bool }
 
 pub fn Pass.not_started(steps: Size, take reason: Problem) -> Pass {
-  require reason is not :out_of_budget(_)
+  require reason is :forcing_not_finite(_) | :no_solution(_) | :kernel_too_rough(_)
 
   claim result.steps == steps
 
@@ -48,6 +74,7 @@ pub fn Pass.start(
   is_nudged: Bool = false,
 ) -> Pass {
   claim result.steps == plan.steps
+  claim is_stop_of_a_step(result.stopped_by)
 
   steps = plan.steps
   start = forcing(0.0)
@@ -92,7 +119,6 @@ pub fn Pass.reach(
 ) {
   require step <= @steps
 
-  claim @steps == old @steps
   claim @stopped_by is not none or @values.size > step
 
   if @stopped_by is not none or @values.size > step { return }
@@ -110,8 +136,7 @@ pub fn Pass.finish(
   response: fn(F64, F64) -> F64,
   memory: Memory,
 ) {
-  claim @steps == old @steps
-  claim @stopped_by is not none or @values.size == @steps + 1
+  claim (@stopped_by is none) == (@values.size == @steps + 1)
 
   @reach(forcing, response, memory, @steps)
 }
@@ -137,9 +162,9 @@ simd fn Progress.advance(
 ) -> Problem? {
   require 1 <= values.size <= goal <= steps
 
-  claim old values.size <= values.size <= steps + 1
-  claim result is not none or values.size > goal
-  claim result is not some(:out_of_budget(_))
+  claim begins_with(values, old values) and values.size <= steps + 1
+  claim if result is none { values.size > goal } else { values.size <= steps }
+  claim is_stop_of_a_step(result)
   claim if are_finite(old values) { are_finite(values) }
 
   var latest = Steps { values: batch.zeros, responses: batch.zeros, solved: 0 }
@@ -180,6 +205,7 @@ spec fn are_finite(values: [F64]) -> Bool {
 // Adds a whole batch of values, unless one isn't finite.
 inline fn push_all(edit values: List<F64>, latest: Batch) -> Bool {
   claim values.size == old values.size + if result { batch_size } else { 0 }
+  claim begins_with(values, old values)
   claim if are_finite(old values) { are_finite(values) }
 
   var flat = [0.0; batch_size], is_finite = true
@@ -218,9 +244,16 @@ fn push_singly(
 ) -> Problem? {
   require 1 <= wanted <= batch_size, values.size >= 1
 
-  claim old values.size <= values.size <= old values.size + wanted
-  claim result is not none or values.size == old values.size + wanted
-  claim result is not some(:out_of_budget(_))
+  claim begins_with(values, old values) and values.size <= old values.size + wanted
+  claim (result is none) == (values.size == old values.size + wanted)
+  claim is_stop_of_a_step(result)
+
+  // The reason that's given is true of the first step that has no value.
+  claim if result is some(:forcing_not_finite(time) | :no_solution(time)) {
+    identical(time, batch.item(times, values.size - old values.size))
+  }
+
+  claim if result is some(:no_solution(_)) { Step.solve returned none }
   claim if are_finite(old values) { are_finite(values) }
 
   for place in 0..wanted {
