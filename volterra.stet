@@ -30,6 +30,7 @@ pub fn solve(
 ) -> Solution fails Problem {
   claim terminates
   claim if fails :out_of_budget(best) { best.steps <= options.max_steps < 2 * best.steps }
+  claim if fails :out_of_budget(best) { halving.shows_disagreement(best, options) }
   claim if succeeds { halving.keeps_its_promise(result, options) }
 
   check_until(until)
@@ -48,6 +49,7 @@ pub fn solve_fractional(
   claim terminates
   claim if order <= 0.0 { fails }
   claim if fails :out_of_budget(best) { best.steps <= options.max_steps < 2 * best.steps }
+  claim if fails :out_of_budget(best) { halving.shows_disagreement(best, options) }
   claim if succeeds { halving.keeps_its_promise(result, options) }
 
   fractional.check(order, initial)

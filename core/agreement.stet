@@ -15,7 +15,7 @@ pub data Estimate { value: F64, error: F64 }
 
 // The error is infinite if only one pass found the value, and a huge tolerance can be infinite too.
 pub fn Estimate.is_agreed(self, options: Options) -> Bool {
-  @error.is_finite() and @error <= options.tolerance_at(@value)
+  @error < F64.infinity() and @error <= options.tolerance_at(@value)
 }
 
 // Returns the fine pass's value at every `stride`th coarse step, as far as the fine pass got.
@@ -24,6 +24,11 @@ pub fn compare(coarse: [F64], fine: [F64], stride: Int) -> List<Estimate> {
 
   claim result.size == fine.size.ceil_div(2 * stride)
   claim every at, estimate in result { is_honest(estimate, coarse, fine, at * stride) }
+  claim every at, estimate in result {
+    every options: Options {
+      is_within(estimate, options) == agree_at(coarse, fine, at * stride, options)
+    }
+  }
 
   List.filled_by(fine.size.ceil_div(2 * stride), at => estimate_at(coarse, fine, at * stride))
 }
@@ -32,12 +37,25 @@ pub fn estimate_at(coarse: [F64], fine: [F64], step: Int) -> Estimate {
   require 0 <= 2 * step < fine.size
 
   claim is_honest(result, coarse, fine, step)
+  claim every options: Options {
+    is_within(result, options) == agree_at(coarse, fine, step, options)
+  }
 
   value = fine[2 * step]
   if step >= coarse.size { return Estimate { value, error: F64.infinity() } }
 
   var earlier_error = 0.0
   for earlier in max(step + 1 - compared_steps, 0)..step {
+    invariant not (earlier_error < 0.0)
+    invariant every seen in max(step - 3, 0)..earlier {
+      earlier_error.is_nan() or (fine[2 * seen] - coarse[seen]).abs() <= earlier_error
+    }
+
+    invariant earlier_error == 0.0 or any seen in max(step - 3, 0)..earlier {
+      difference = (fine[2 * seen] - coarse[seen]).abs()
+      difference == earlier_error or difference.is_nan()
+    }
+
     earlier_error = max(earlier_error, (fine[2 * earlier] - coarse[earlier]).abs())
   }
 
@@ -61,9 +79,19 @@ pub fn settle(edit settled: List<Estimate>, latest: [Estimate], options: Options
 }
 
 pub spec fn is_within(estimate: Estimate, options: Options) -> Bool {
-  estimate.error.is_finite()
+  estimate.error < F64.infinity()
     and estimate.error
       <= options.absolute_tolerance + options.relative_tolerance * estimate.value.abs()
+}
+
+// Both passes have this coarse step, and are within the tolerance there and at the three before.
+pub spec fn agree_at(coarse: [F64], fine: [F64], step: Int, options: Options) -> Bool {
+  0 <= step < coarse.size and 2 * step < fine.size and every earlier in max(step - 3, 0)..=step {
+    is_within(
+      Estimate { value: fine[2 * step], error: (fine[2 * earlier] - coarse[earlier]).abs() },
+      options,
+    )
+  }
 }
 
 // The value is the fine pass's, and the error isn't less than its distance from the coarse pass's.

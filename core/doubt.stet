@@ -28,6 +28,8 @@ pub fn first_doubtful(
 ) -> Size? {
   require 1 <= options.intervals <= coarse.steps
 
+  claim if result is some(at) { start <= at < end }
+
   stride = coarse.steps / options.intervals
   var closeness = Closeness {}, nudged: Pass? = none
   for at in start..end {
@@ -75,6 +77,12 @@ fn Closeness.look_up_to(edit self, coarse: Pass, fine: Pass, last_step: Int) {
 // Raises the error of each of a pass's values whose doubt is beyond the tolerance, so that it
 // doesn't look agreed if the budget has run out.
 pub fn show_in_errors(edit estimates: [Estimate], pass: Pass, options: Options) {
+  claim every at, estimate in estimates {
+    identical(estimate.value, (old estimates)[at].value)
+      and (agreement.is_within((old estimates)[at], options)
+        or not agreement.is_within(estimate, options))
+  }
+
   for at, edit estimate in estimates {
     doubt = pass.doubt_at(at * (pass.steps / options.intervals))
     if doubt > options.tolerance_at(estimate.value) { estimate.error = max(estimate.error, doubt) }

@@ -24,6 +24,7 @@ pub fn solve(
   claim before attempt(steps: taken) { taken <= options.max_steps }
   claim if succeeds { keeps_its_promise(result, options) }
   claim if fails :out_of_budget(best) { best.steps <= options.max_steps < 2 * best.steps }
+  claim if fails :out_of_budget(best) { shows_disagreement(best, options) }
 
   var has_put_off = false
   halve(
@@ -59,6 +60,7 @@ fn halve(
   claim before attempt(steps: taken) { taken <= options.max_steps }
   claim if succeeds { keeps_its_promise(result, options) }
   claim if fails :out_of_budget(best) { best.steps <= options.max_steps < 2 * best.steps }
+  claim if fails :out_of_budget(best) { shows_disagreement(best, options) }
 
   var steps = first_steps(options)
   var memory = Memory.new(until, options.kernel_accuracy, origin)
@@ -67,7 +69,7 @@ fn halve(
   var coarse = attempt(forcing, kernel, response, edit memory, steps, :to_the_end)
   var settled = List<Estimate>()
   loop {
-    invariant are_sound(settled, options)
+    invariant are_sound(settled, options) and settled.size <= options.intervals
     decreases options.max_steps - steps
 
     stride = steps / options.intervals
@@ -75,22 +77,16 @@ fn halve(
     var fine = attempt(forcing, kernel, response, edit memory, steps, pace)
     has_put_off = has_put_off or not fine.is_over()
 
-    agreed =
-      advance_while_agreed(forcing, response, memory, edit coarse, edit fine, settled.size, options)
-    check_can_go_on(coarse)
-    check_can_go_on(fine)
-
-    // The values before a doubtful one are settled first, so that it has no effect on them.
-    doubtful =
-      doubt.first_doubtful(forcing, response, memory, coarse, fine, settled.size, agreed, options)
-    if doubtful is some(count) {
-      settle_passes(edit settled, coarse, fine, count, options)
-      memory.give_up_outline()
-      coarse = attempt(forcing, kernel, response, edit memory, steps / 2, :to_the_end)
-      fine = attempt(forcing, kernel, response, edit memory, steps, :to_the_end)
-    }
-
-    settle_passes(edit settled, coarse, fine, options.intervals + 1, options)
+    settle_pair(
+      forcing,
+      kernel,
+      response,
+      edit memory,
+      edit coarse,
+      edit fine,
+      edit settled,
+      options,
+    )
     if settled.size == options.intervals + 1 or steps > options.max_steps / 2 {
       coarse.finish(forcing, response, memory)
       fine.finish(forcing, response, memory)
@@ -104,6 +100,47 @@ fn halve(
 
     coarse = fine
   }
+}
+
+// Settles all that two passes agree on, taking them as far as that needs.
+fn settle_pair(
+  forcing: fn(F64) -> F64,
+  kernel: fn(F64) -> F64,
+  response: fn(F64, F64) -> F64,
+  edit memory: Memory,
+  edit coarse: Pass,
+  edit fine: Pass,
+  edit settled: List<Estimate>,
+  options: Options,
+) fails Problem {
+  proved require are_a_pair(coarse, fine, options), settled.size <= options.intervals
+
+  claim never fails :out_of_budget(_)
+  claim coarse.steps == old coarse.steps and fine.steps == old fine.steps
+  claim if are_sound(old settled, options) { are_sound(settled, options) }
+
+  // So the step is only halved if the passes disagree.
+  claim if succeeds {
+    settled.size == options.intervals + 1
+      or (settled.size <= options.intervals and disagree_on(coarse, fine, settled.size, options))
+  }
+
+  agreed =
+    advance_while_agreed(forcing, response, memory, edit coarse, edit fine, settled.size, options)
+  check_can_go_on(coarse)
+  check_can_go_on(fine)
+
+  // The values before a doubtful one are settled first, so that it has no effect on them.
+  doubtful =
+    doubt.first_doubtful(forcing, response, memory, coarse, fine, settled.size, agreed, options)
+  if doubtful is some(count) {
+    settle_passes(edit settled, coarse, fine, count, options)
+    memory.give_up_outline()
+    coarse = attempt(forcing, kernel, response, edit memory, coarse.steps, :to_the_end)
+    fine = attempt(forcing, kernel, response, edit memory, fine.steps, :to_the_end)
+  }
+
+  settle_passes(edit settled, coarse, fine, options.intervals + 1, options)
 }
 
 spec fn are_sound(settled: [Estimate], options: Options) -> Bool {
@@ -123,6 +160,9 @@ fn settle_passes(
   require 1 <= options.intervals <= coarse.steps
 
   claim if are_sound(old settled, options) { are_sound(settled, options) }
+  claim old settled.size <= settled.size <= max(old settled.size, count)
+  claim every at in old settled.size..settled.size { agree_on(coarse, fine, at, options) }
+  claim settled.size >= count or not agree_on(coarse, fine, settled.size, options)
 
   latest = compare(coarse.values, fine.values, coarse.steps / options.intervals)
   settle(edit settled, latest.first_items(count), options)
@@ -146,6 +186,10 @@ fn conclude(
     best.steps == steps and settled.size != options.intervals + 1
   }
 
+  claim if fails :out_of_budget(best) and settled.size < latest.size {
+    agreement.is_within(latest[settled.size], options) or shows_disagreement(best, options)
+  }
+
   best = best_solution(settled, latest, until, steps)
   if settled.size != options.intervals + 1 { fail :out_of_budget(best) }
   check_against_last_pass(best, options)
@@ -163,7 +207,12 @@ fn advance_while_agreed(
   first: Size,
   options: Options,
 ) -> Size {
-  claim coarse.steps == old coarse.steps and fine.steps == old fine.steps
+  proved require are_a_pair(coarse, fine, options), first <= options.intervals + 1
+
+  claim march.continues(coarse, old coarse) and march.continues(fine, old fine)
+  claim first <= result <= options.intervals + 1
+  claim every at in first..result { agree_on(coarse, fine, at, options) }
+  claim result > options.intervals or disagree_on(coarse, fine, result, options)
 
   stride = coarse.steps / options.intervals
   for at in first..=options.intervals {
@@ -190,6 +239,7 @@ fn attempt(
   require steps >= 1
 
   claim if succeeds { result.steps == steps }
+  claim if succeeds and pace is :to_the_end { result.is_over() }
   claim never fails :out_of_budget(_)
 
   plan = memory.plan(kernel, steps) catch :kernel_too_rough(age) {
@@ -219,6 +269,10 @@ fn check_can_go_on(pass: Pass) fails Problem {
 fn best_solution(settled: [Estimate], latest: [Estimate], until: F64, steps: Int) -> Solution {
   claim result.steps == steps and result.times.size == latest.size
   claim result.values.size == latest.size and result.errors.size == latest.size
+  claim every at in settled.size..latest.size {
+    result.errors[at].is_nan() or result.errors[at] >= latest[at].error
+  }
+
   claim every at, value in result.values {
     identical(value, if at < settled.size { settled[at].value } else { latest[at].value })
   }
@@ -242,6 +296,30 @@ fn check_against_last_pass(best: Solution, options: Options) fails Problem {
   }
 }
 
+// One pass has twice the steps of the other, and both have a step at each time that was asked for.
+spec fn are_a_pair(coarse: Pass, fine: Pass, options: Options) -> Bool {
+  1 <= options.intervals <= coarse.steps
+    and coarse.steps % options.intervals == 0
+    and fine.steps == 2 * coarse.steps
+}
+
+// The coarse step of the time with this number.
+spec fn step_of(at: Int, coarse: Pass, options: Options) -> Int {
+  at * (coarse.steps / max(options.intervals, 1))
+}
+
+spec fn agree_on(coarse: Pass, fine: Pass, at: Int, options: Options) -> Bool {
+  agreement.agree_at(coarse.values, fine.values, step_of(at, coarse, options), options)
+}
+
+// They don't agree, and it's not because either was put aside too soon.
+spec fn disagree_on(coarse: Pass, fine: Pass, at: Int, options: Options) -> Bool {
+  step = step_of(at, coarse, options)
+  not agree_on(coarse, fine, at, options)
+    and (coarse.stopped_by is not none or step < coarse.values.size)
+    and (fine.stopped_by is not none or 2 * step < fine.values.size)
+}
+
 // What's true of every solution that's returned.
 pub spec fn keeps_its_promise(solution: Solution, options: Options) -> Bool {
   solution.steps <= options.max_steps
@@ -253,4 +331,12 @@ pub spec fn keeps_its_promise(solution: Solution, options: Options) -> Bool {
         and solution.errors[at]
           <= 10.0 * (options.absolute_tolerance + options.relative_tolerance * value.abs())
     }
+}
+
+// Some value's error is beyond the tolerance.
+pub spec fn shows_disagreement(best: Solution, options: Options) -> Bool {
+  any at, value in best.values {
+    at < best.errors.size
+      and not agreement.is_within(Estimate { value, error: best.errors[at] }, options)
+  }
 }
