@@ -32,6 +32,8 @@ pub fn solve(
   claim if fails :out_of_budget(best) { best.steps <= options.max_steps < 2 * best.steps }
   claim if fails :out_of_budget(best) { halving.shows_disagreement(best, options) }
   claim if succeeds { halving.keeps_its_promise(result, options) }
+  claim if succeeds { halving.has_its_times(result, until, options) }
+  claim if succeeds { halving.is_all_agreed(result, options) }
 
   check_until(until)
   halving.solve(forcing, kernel, response, until, options, :caller)
@@ -51,6 +53,8 @@ pub fn solve_fractional(
   claim if fails :out_of_budget(best) { best.steps <= options.max_steps < 2 * best.steps }
   claim if fails :out_of_budget(best) { halving.shows_disagreement(best, options) }
   claim if succeeds { halving.keeps_its_promise(result, options) }
+  claim if succeeds { halving.has_its_times(result, until, options) }
+  claim if succeeds { halving.is_all_agreed(result, options) }
 
   fractional.check(order, initial)
   check_until(until)

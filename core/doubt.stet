@@ -29,6 +29,9 @@ pub fn first_doubtful(
   require 1 <= options.intervals <= coarse.steps
 
   claim if result is some(at) { start <= at < end }
+  claim every at in start..(result else end) {
+    is_slight(fine, 2 * (at * (coarse.steps / options.intervals)), options)
+  }
 
   stride = coarse.steps / options.intervals
   var closeness = Closeness {}, nudged: Pass? = none
@@ -56,6 +59,14 @@ pub fn first_doubtful(
   }
 
   none
+}
+
+pub spec fn is_slight(pass: Pass, step: Int, options: Options) -> Bool {
+  0 <= step < pass.values.size
+    and pass.is_doubt_within(
+      step,
+      options.absolute_tolerance + options.relative_tolerance * pass.values[step].abs(),
+    )
 }
 
 // How close two passes have come in their first `batches`, as a share of the doubt there.

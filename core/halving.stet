@@ -23,6 +23,10 @@ pub fn solve(
 ) -> Solution fails Problem {
   claim before attempt(steps: taken) { taken <= options.max_steps }
   claim if succeeds { keeps_its_promise(result, options) }
+  claim if succeeds {
+    has_its_times(result, until, options) and is_all_agreed(result, options)
+  }
+
   claim if fails :out_of_budget(best) { best.steps <= options.max_steps < 2 * best.steps }
   claim if fails :out_of_budget(best) { shows_disagreement(best, options) }
 
@@ -59,6 +63,10 @@ fn halve(
 ) -> Solution fails Problem {
   claim before attempt(steps: taken) { taken <= options.max_steps }
   claim if succeeds { keeps_its_promise(result, options) }
+  claim if succeeds {
+    has_its_times(result, until, options) and is_all_agreed(result, options)
+  }
+
   claim if fails :out_of_budget(best) { best.steps <= options.max_steps < 2 * best.steps }
   claim if fails :out_of_budget(best) { shows_disagreement(best, options) }
 
@@ -70,9 +78,9 @@ fn halve(
   var settled = List<Estimate>()
   loop {
     invariant are_sound(settled, options) and settled.size <= options.intervals
+    invariant were_agreed(settled, options)
     decreases options.max_steps - steps
 
-    stride = steps / options.intervals
     steps *= 2
     var fine = attempt(forcing, kernel, response, edit memory, steps, pace)
     has_put_off = has_put_off or not fine.is_over()
@@ -93,7 +101,7 @@ fn halve(
       check_can_go_on(coarse)
       if fine.stopped_by is some(reason) { fail reason }
 
-      var latest = compare(coarse.values, fine.values, stride)
+      var latest = compare_passes(coarse, fine, options)
       doubt.show_in_errors(edit latest, fine, options)
       return conclude(settled, latest, until, steps, options)
     }
@@ -119,6 +127,9 @@ fn settle_pair(
   claim coarse.steps == old coarse.steps and fine.steps == old fine.steps
   claim if are_sound(old settled, options) { are_sound(settled, options) }
 
+  claim keeps(settled, old settled)
+  claim every at in old settled.size..settled.size { was_agreed(settled[at].value, at, options) }
+
   // So the step is only halved if the passes disagree.
   claim if succeeds {
     settled.size == options.intervals + 1
@@ -133,14 +144,22 @@ fn settle_pair(
   // The values before a doubtful one are settled first, so that it has no effect on them.
   doubtful =
     doubt.first_doubtful(forcing, response, memory, coarse, fine, settled.size, agreed, options)
-  if doubtful is some(count) {
-    settle_passes(edit settled, coarse, fine, count, options)
-    memory.give_up_outline()
-    coarse = attempt(forcing, kernel, response, edit memory, coarse.steps, :to_the_end)
-    fine = attempt(forcing, kernel, response, edit memory, fine.steps, :to_the_end)
-  }
+  settle_passes(edit settled, coarse, fine, doubtful else agreed, options)
+  if doubtful is none { return }
 
+  memory.give_up_outline()
+  coarse = attempt(forcing, kernel, response, edit memory, coarse.steps, :to_the_end)
+  fine = attempt(forcing, kernel, response, edit memory, fine.steps, :to_the_end)
   settle_passes(edit settled, coarse, fine, options.intervals + 1, options)
+}
+
+spec fn keeps(settled: [Estimate], earlier: [Estimate]) -> Bool {
+  earlier.size <= settled.size
+    and every at, estimate in earlier { identical(settled[at], estimate) }
+}
+
+spec fn were_agreed(settled: [Estimate], options: Options) -> Bool {
+  every at, estimate in settled { was_agreed(estimate.value, at, options) }
 }
 
 spec fn are_sound(settled: [Estimate], options: Options) -> Bool {
@@ -149,7 +168,7 @@ spec fn are_sound(settled: [Estimate], options: Options) -> Bool {
   }
 }
 
-// Settles what two passes agree on, among the first `count` values.
+// Settles what two passes agree on, among the first `count` values. None of those may be doubtful.
 fn settle_passes(
   edit settled: List<Estimate>,
   coarse: Pass,
@@ -158,14 +177,40 @@ fn settle_passes(
   options: Options,
 ) {
   require 1 <= options.intervals <= coarse.steps
+  proved require are_a_pair(coarse, fine, options)
+  proved require not fine.uses_fit() or every at in settled.size..count {
+    doubt.is_slight(fine, 2 * step_of(at, coarse, options), options)
+  }
 
   claim if are_sound(old settled, options) { are_sound(settled, options) }
-  claim old settled.size <= settled.size <= max(old settled.size, count)
-  claim every at in old settled.size..settled.size { agree_on(coarse, fine, at, options) }
+  claim keeps(settled, old settled) and settled.size <= max(old settled.size, count)
+  claim every at in old settled.size..settled.size {
+    agree_on(coarse, fine, at, options) and was_agreed(settled[at].value, at, options)
+  }
+
   claim settled.size >= count or not agree_on(coarse, fine, settled.size, options)
 
-  latest = compare(coarse.values, fine.values, coarse.steps / options.intervals)
-  settle(edit settled, latest.first_items(count), options)
+  settle(edit settled, compare_passes(coarse, fine, options).first_items(count), options)
+  prove every at in old settled.size..settled.size {
+    was_agreed(settled[at].value, at, options)
+  } by {
+    prove agree_on(coarse, fine, at, options)
+    prove identical(settled[at].value, fine.values[2 * step_of(at, coarse, options)])
+    prove not fine.uses_fit() or doubt.is_slight(fine, 2 * step_of(at, coarse, options), options)
+    prove vouch_for(coarse, fine, settled[at].value, at, options) by {
+      unfold vouch_for(coarse, fine, settled[at].value, at, options)
+    }
+
+    prove any compare_passes(one, other, _) returned _ {
+      vouch_for(one, other, settled[at].value, at, options)
+    }
+  }
+}
+
+fn compare_passes(coarse: Pass, fine: Pass, options: Options) -> List<Estimate> {
+  require 1 <= options.intervals <= coarse.steps
+
+  compare(coarse.values, fine.values, coarse.steps / options.intervals)
 }
 
 // Returns the solution after the last pass, if all of its values were settled.
@@ -180,6 +225,12 @@ fn conclude(
 
   claim if succeeds and are_sound(settled, options) and steps <= options.max_steps {
     keeps_its_promise(result, options)
+  }
+
+  claim if succeeds {
+    has_its_times(result, until, options)
+      and settled.size == result.values.size
+      and every at, value in result.values { identical(value, settled[at].value) }
   }
 
   claim if fails :out_of_budget(best) {
@@ -240,6 +291,7 @@ fn attempt(
 
   claim if succeeds { result.steps == steps }
   claim if succeeds and pace is :to_the_end { result.is_over() }
+  claim if old memory.is_rough { memory.is_rough and (fails or not result.uses_fit()) }
   claim never fails :out_of_budget(_)
 
   plan = memory.plan(kernel, steps) catch :kernel_too_rough(age) {
@@ -269,6 +321,7 @@ fn check_can_go_on(pass: Pass) fails Problem {
 fn best_solution(settled: [Estimate], latest: [Estimate], until: F64, steps: Int) -> Solution {
   claim result.steps == steps and result.times.size == latest.size
   claim result.values.size == latest.size and result.errors.size == latest.size
+  claim every at, time in result.times { identical(time, time_of(at, latest.size - 1, until)) }
   claim every at in settled.size..latest.size {
     result.errors[at].is_nan() or result.errors[at] >= latest[at].error
   }
@@ -331,6 +384,36 @@ pub spec fn keeps_its_promise(solution: Solution, options: Options) -> Bool {
         and solution.errors[at]
           <= 10.0 * (options.absolute_tolerance + options.relative_tolerance * value.abs())
     }
+}
+
+// The times are the ends of equal intervals, and the last is exactly `until`.
+pub spec fn has_its_times(solution: Solution, until: F64, options: Options) -> Bool {
+  solution.times.size == options.intervals + 1 and every at, time in solution.times {
+    identical(
+      time,
+      if at == options.intervals { until } else { until * F64(at) / F64(options.intervals) },
+    )
+  }
+}
+
+pub spec fn is_all_agreed(solution: Solution, options: Options) -> Bool {
+  every at, value in solution.values { was_agreed(value, at, options) }
+}
+
+// This call compared two passes that agree on the time with this number, within one tolerance, and
+// the value is the finer one's. If they shared a fit, its doubt there is within the tolerance too.
+spec fn was_agreed(value: F64, at: Int, options: Options) -> Bool {
+  any compare_passes(coarse, fine, _) returned _ { vouch_for(coarse, fine, value, at, options) }
+}
+
+spec fn vouch_for(coarse: Pass, fine: Pass, value: F64, at: Int, options: Options) -> Bool {
+  opaque
+
+  step = 2 * step_of(at, coarse, options)
+  are_a_pair(coarse, fine, options)
+    and agree_on(coarse, fine, at, options)
+    and identical(value, fine.values[step])
+    and (not fine.uses_fit() or doubt.is_slight(fine, step, options))
 }
 
 // Some value's error is beyond the tolerance.

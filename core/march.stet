@@ -47,6 +47,7 @@ pub spec fn is_stop_of_a_step(stopped_by: Problem?) -> Bool {
 
 pub spec fn continues(pass: Pass, earlier: Pass) -> Bool {
   pass.steps == earlier.steps
+    and pass.uses_fit() == earlier.uses_fit()
     and begins_with(pass.values, earlier.values)
     and (earlier.stopped_by is none
       or (pass.stopped_by is not none and pass.values.size == earlier.values.size))
@@ -61,7 +62,7 @@ type Progress { leaper: Leaper, past: Past, is_nudged: Bool }
 pub fn Pass.not_started(steps: Size, take reason: Problem) -> Pass {
   require reason is :forcing_not_finite(_) | :no_solution(_) | :kernel_too_rough(_)
 
-  claim result.steps == steps
+  claim result.steps == steps and not result.uses_fit()
 
   Pass { steps, values: [], stopped_by: reason, progress: none }
 }
@@ -75,6 +76,7 @@ pub fn Pass.start(
 ) -> Pass {
   claim result.steps == plan.steps
   claim is_stop_of_a_step(result.stopped_by)
+  claim plan.is_outlined() or not result.uses_fit()
 
   steps = plan.steps
   start = forcing(0.0)
@@ -141,6 +143,8 @@ pub fn Pass.finish(
   @reach(forcing, response, memory, @steps)
 }
 
+pub spec fn Pass.uses_fit(self) -> Bool { @outlined_plan is not none }
+
 pub fn Pass.is_over(self) -> Bool { @stopped_by is not none or @values.size > @steps }
 
 // How far the fit of the kernel could have put this step's sum off.
@@ -148,6 +152,10 @@ pub fn Pass.doubt_at(self, step: Int) -> F64 {
   require 0 <= step < @values.size
 
   if step == 0 { 0.0 } else { @doubts[(step - 1) / batch_size] }
+}
+
+pub spec fn Pass.is_doubt_within(self, step: Int, limit: F64) -> Bool {
+  step == 0 or (@doubts.get((step - 1) / batch_size) is some(doubt) and doubt <= limit)
 }
 
 simd fn Progress.advance(

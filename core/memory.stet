@@ -16,7 +16,7 @@ pub type Memory {
   origin: Origin,
   outline: Outline,
   shells: KeptShells,
-  is_rough: Bool = false,
+  pub readonly is_rough: Bool = false,
 }
 
 // A caller's kernel may hide a spike anywhere, so its outline is checked at the ages of every step.
@@ -43,6 +43,7 @@ pub fn Memory.plan(edit self, kernel: fn(F64) -> F64, steps: Size) -> Plan fails
   require steps >= 1
 
   claim if succeeds { result.steps == steps }
+  claim if old @is_rough { @is_rough and (fails or not result.is_outlined()) }
   claim succeeds or fails :too_singular | :kernel_not_finite(_) | :kernel_too_rough(_)
 
   @is_rough = @is_rough or not @outline.extend(kernel, steps)
