@@ -4,6 +4,8 @@
 // come. That number is the largest power of two that divides `count`, so the blocks have the sizes
 // 1 2 1 4 1 2 1 8 and so on, and a block that's twice as large comes half as often.
 
+import ./batch { batch_size }
+
 // The steps in `start..middle` are added to the sums of the steps in `middle..end`.
 pub data Block { start: Int, middle: Int, end: Int }
 
@@ -53,6 +55,17 @@ pub proof fn each_earlier_step_enters_once(step: Size, sum: Size, count: Size) {
   claim if step < sum { 1 <= meeting(step, sum) <= sum }
 
   only_at_meeting(step, sum, count)
+}
+
+// A history only adds the blocks that are due at the end of a batch. Those bring in each step of
+// the earlier batches, and leave out just the steps of the sum's own batch.
+pub proof fn batches_meet_at_their_ends(step: Size, sum: Size) {
+  require step < sum
+
+  claim (meeting(step, sum) % batch_size == 0) == (step / batch_size < sum / batch_size)
+  claim if step / batch_size < sum / batch_size { meeting(step, sum) <= sum - sum % batch_size }
+
+  unfold meeting(step, sum) 6
 }
 
 // Halving all three numbers halves the block too, which gives the induction.

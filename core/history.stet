@@ -21,11 +21,14 @@ pub type History {
   // The transformed weights, for each size of block that isn't added directly.
   spectra: Map<Int, Signal>,
 }
+  claim @values.size % batch_size == 0
 
 // Makes room for as many steps as there are weights. `weights[age]` is how much a value counts that
 // many steps later, so `weights[0]` isn't used. Each step's sum starts from its item of `sums`.
 pub fn History.new(take weights: List<F64>, take sums: List<F64>) -> History {
   require sums.size == weights.size
+
+  claim result.batches() == 0
 
   var max_size = max_direct_size
   while 2 * max_size < weights.size { max_size *= 2 }
@@ -40,24 +43,63 @@ pub fn History.new(take weights: List<F64>, take sums: List<F64>) -> History {
   History { weights, values: [], sums, transform, spectra }
 }
 
+pub spec fn History.batches(self) -> Int { @values.size / batch_size }
+
 // The sums for the batch that will be pushed next. Any beyond the last step are zero.
 pub fn History.next_sums(self) -> Batch {
+  claim every place in 0..min(batch_size, @sums.size - @values.size) {
+    identical(batch.item(result, place), @sums[@values.size + place])
+  }
+
   sums = @sums[@values.size..]
   batch.filled_by(place => if place < sums.size { sums[place] } else { 0.0 })
 }
 
 pub fn History.push(edit self, latest: Batch) {
+  spec known = old @values.size
+
+  claim @values.size == known + batch_size and identical(@values[..known], old @values[..])
+  claim every place in 0..batch_size {
+    identical(@values[known + place], batch.item(latest, place))
+  }
+
+  // The block that's due is added once, to the sums that it's for. No other sum changes.
+  claim add_block.calls.size == Int(@values.size < @sums.size)
+  claim every add_block(sums, values, _, _, _) returned _ {
+    due = blocks.due_after(@values.size)
+    identical(values, @values[due.start..due.middle])
+      and identical(sums, @sums[due.middle..min(due.end, @sums.size)])
+  }
+
+  claim @sums.size == old @sums.size and every at, sum in @sums {
+    @values.size <= at < blocks.due_after(@values.size).end or identical(sum, (old @sums)[at])
+  }
+
   for row in latest { @values.extend(row) }
   if @values.size >= @sums.size { return }
 
   block = blocks.due_after(@values.size)
-  values = @values[block.start..block.middle]
-  edit sums = @sums[block.middle..min(block.end, @sums.size)]
+  add_block(
+    edit @sums[block.middle..min(block.end, @sums.size)],
+    @values[block.start..block.middle],
+    @weights,
+    @spectra,
+    @transform,
+  )
+}
+
+fn add_block(
+  edit sums: [F64],
+  values: [F64],
+  weights: [F64],
+  spectra: Map<Int, Signal>,
+  transform: Transform,
+) {
   if values.size <= max_direct_size {
-    add_directly(edit sums, values, @weights)
+    add_directly(edit sums, values, weights)
   } else {
-    weights = @spectra.get(values.size) else panic("each large block has a spectrum")
-    add_by_transform(edit sums, values, weights, @transform)
+    transformed = spectra.get(values.size) else panic("each large block has a spectrum")
+    add_by_transform(edit sums, values, transformed, transform)
   }
 }
 
