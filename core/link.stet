@@ -11,8 +11,8 @@ import ./polynomial { Matrix, Terms, combine, combine_both, nodes, sample, size,
 pub type Link {
   // The term in row j and column i is the factor of y^j · x^i, in the kernel times the width.
   pub readonly terms: Matrix,
-  distance: F64,
-  width: F64,
+  pub readonly distance: F64,
+  pub readonly width: F64,
 
   // How far the polynomial may be from the kernel times the width.
   tolerance: F64,
@@ -32,6 +32,8 @@ pub fn Link.fit(
   until: F64,
   accuracy: F64,
 ) -> Link? {
+  claim if result is some(link) { identical(link.distance, distance) }
+
   (youngest, oldest) = ((distance - 1.0) * width, (distance + 1.0) * width)
   tolerance = accuracy * magnitude_below(kernel, min(oldest, until)) / (distance + 1.0)
   values = if oldest < until {

@@ -44,6 +44,11 @@ pub fn Memory.plan(edit self, kernel: fn(F64) -> F64, steps: Size) -> Plan fails
 
   claim if succeeds { result.steps == steps }
   claim if old @is_rough { @is_rough and (fails or not result.is_outlined()) }
+  claim if succeeds {
+    result.levels <= @outline.levels.size
+      and outline.cover(@outline.levels[..result.levels], steps, batch_size)
+  }
+
   claim succeeds or fails :too_singular | :kernel_not_finite(_) | :kernel_too_rough(_)
 
   @is_rough = @is_rough or not @outline.extend(kernel, steps)

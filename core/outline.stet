@@ -20,7 +20,51 @@ const loosest_accuracy = 1e-10
 
 // The links for blocks of one width, from the `nearest` distance on. Blocks that are farther apart
 // than the last link are covered by wider ones.
-pub type Level { pub readonly nearest: Int, pub readonly links: List<Link>, checks: Int = 0 }
+pub type Level {
+  pub readonly nearest: Int,
+  pub readonly links: List<Link>,
+
+  // This many blocks reach from time zero to the end, or beyond.
+  pub readonly blocks: Int,
+  checks: Int = 0,
+}
+  claim @nearest >= 2 and @links.size >= 1 and @blocks >= 1
+  claim every at, link in @links { identical(link.distance, F64(@nearest + at)) }
+
+pub inline fn Level.link_at(self, distance: Int) -> read Link {
+  require @nearest <= distance < @nearest + @links.size
+
+  claim identical(result.distance, F64(distance))
+
+  @links[distance - @nearest]
+}
+
+// The widest level's links reach the last block. Each other level has twice the blocks of the one
+// before, and its links end just where those of that one begin.
+pub spec fn are_nested(levels: [Level]) -> Bool {
+  every at, level in levels {
+    if at == 0 {
+      level.nearest + level.links.size == level.blocks
+    } else {
+      level.nearest + level.links.size == 2 * levels[at - 1].nearest
+        and level.blocks == 2 * levels[at - 1].blocks
+    }
+  }
+}
+
+// The narrowest blocks reach the last step, if each has `width` steps.
+pub spec fn cover(levels: [Level], steps: Int, width: Int) -> Bool {
+  levels.is_empty() or steps <= levels[levels.size - 1].blocks * width
+}
+
+// The levels that a pass is using are still there, and only narrower ones have been added.
+spec fn begin_with(levels: [Level], earlier: [Level]) -> Bool {
+  earlier.size <= levels.size and every at, level in earlier {
+    levels[at].nearest == level.nearest
+      and levels[at].blocks == level.blocks
+      and identical(levels[at].links, level.links)
+  }
+}
 
 pub type Outline {
   until: F64,
@@ -32,32 +76,33 @@ pub type Outline {
   // The integral of the kernel's absolute value, over the ages that the links cover.
   pub readonly magnitude: F64 = 0.0,
 
-  // How many equal blocks there would be at the narrowest width that's been tried. It's a fraction
-  // if the last block is cut short.
-  blocks: F64 = 1.0,
+  // The steps that it was last extended to.
+  steps: Size = 0,
 }
+  claim are_nested(@levels) and cover(@levels, @steps, batch_size)
+  claim every method { begin_with(@levels, old @levels) }
 
 pub fn Outline.new(until: F64, accuracy: F64) -> Outline {
   Outline { until, accuracy: min(accuracy, loosest_accuracy) * share_of_accuracy }
 }
 
-// Adds levels until the narrowest blocks are batches of this many steps, which has to be twice that
-// of the call before. Returns false if the kernel is too rough. With few steps there may be no
-// level.
+// Adds levels until the narrowest blocks are batches of this many steps. Returns false if the
+// kernel is too rough. With few steps there may be no level.
 pub fn Outline.extend(edit self, kernel: fn(F64) -> F64, steps: Size) -> Bool {
-  require steps >= 1
+  require steps >= 1, if @steps == 0 { @levels.is_empty() } else { steps == 2 * @steps }
 
-  var width = batch_size
-  while 2 * width < steps { width *= 2 }
-  while width >= batch_size {
-    if F64(steps) / F64(width) > @blocks {
-      if not @add_level(kernel, steps, width) { return false }
-      @blocks = F64(steps) / F64(width)
-    }
+  claim if result { cover(@levels, steps, batch_size) }
 
-    width /= 2
+  // The first call tries each width that's less than the whole, and a halving needs only one more.
+  var widths = Int(steps > batch_size)
+  while @steps == 0 and batch_size << widths < steps { widths += 1 }
+  for tier in reverse 0..widths {
+    invariant cover(@levels, steps, batch_size << tier) and begin_with(@levels, old @levels)
+
+    if not @add_level(kernel, steps, batch_size << tier) { return false }
   }
 
+  @steps = steps
   true
 }
 
@@ -65,17 +110,26 @@ pub fn Outline.extend(edit self, kernel: fn(F64) -> F64, steps: Size) -> Bool {
 // fit.
 fn Outline.add_level(edit self, kernel: fn(F64) -> F64, steps: Size, width: Int) -> Bool {
   require steps >= 1, width >= 1
+  proved require cover(@levels, steps, 2 * width),
+    @steps == 0 or (width == batch_size and @steps <= steps)
+
+  claim if result { cover(@levels, steps, width) }
+  claim @steps == old @steps
 
   duration = @until * F64(width) / F64(steps)
-  var nearest = if @levels.last() is some(wider) {
-    2 * wider.nearest
+  (blocks, reach) = if @levels.last() is some(wider) {
+    (2 * wider.blocks, 2 * wider.nearest)
   } else {
-    steps.ceil_div(width)
+    (steps.ceil_div(width), steps.ceil_div(width))
   }
 
+  var nearest = reach
   var links = List<Link>()
   while nearest > 2
       and Link.fit(kernel, F64(nearest - 1), duration, @until, @accuracy) is some(fit) {
+    invariant nearest + links.size == reach and (links.is_empty() or nearest >= 2)
+    invariant every at, link in links { identical(link.distance, F64(reach - 1 - at)) }
+
     links.push(fit)
     nearest -= 1
     (low, high) = (F64(nearest) * duration, min(F64(nearest + 1) * duration, @until))
@@ -86,7 +140,7 @@ fn Outline.add_level(edit self, kernel: fn(F64) -> F64, steps: Size, width: Int)
   if links.is_empty() { return @levels.is_empty() }
 
   links.reverse()
-  @levels.push(Level { nearest, links })
+  @levels.push(Level { nearest, links, blocks })
   true
 }
 

@@ -15,6 +15,20 @@ test "a steep kernel needs its blocks farther apart" {
   expect outline?.levels is some(levels) and levels.any(level => level.nearest > 2)
 }
 
+test "each level's blocks are half as wide as those before, down to a batch" (first_steps: u16) {
+  steps = first_steps % 3000 + 1
+  var outline = Outline.new(F64(steps), 1e-10)
+  for halvings in 0..4 {
+    expect outline.extend(age => age.sqrt(), steps << halvings)
+    for at, level in outline.levels {
+      width = F64(batch_size << (outline.levels.size - 1 - at)) * 0.5.powi(halvings)
+      expect level.links.all(link => link.width == width)
+    }
+  }
+
+  expect steps < batch_size or not outline.levels.is_empty()
+}
+
 test "the magnitude covers the linked ages" {
   outline = outline_of(_ => -1.0, 1000.0, 1000) else panic("a constant is smooth")
   expect outline.magnitude.is_near(1000.0 - 64.0, 1e-9)

@@ -111,7 +111,7 @@ pub simd fn Summary.next_sums(edit self, levels: [Level]) -> Batch {
     (start, end) = blocks.linked_to(block, level.nearest, wider)
     ring = @finished[tier][..]
     for source in start..end {
-      inherited.add(level.links[block - source - level.nearest], ring[slot(source, ring.size)])
+      inherited.add(level.link_at(block - source), ring[slot(source, ring.size)])
     }
 
     @inherited[tier] = inherited
