@@ -92,6 +92,7 @@ pub fn linked_before(block: Int, nearest: Int) -> Int { max(block + 1 - nearest,
 // the `nearest` of the next wider blocks, if there are any.
 pub fn linked_to(block: Size, nearest: Int, wider: Int?) -> (Int, Int) {
   require nearest >= 1, wider is none or (wider is some(other) and nearest < 2 * other)
+  proved require nearest >= 1, wider is none or (wider is some(other) and nearest < 2 * other)
 
   // Only blocks that are finished are read.
   claim 0 <= result.0 <= result.1 <= block

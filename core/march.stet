@@ -36,6 +36,7 @@ pub type Pass {
     @values.size >= 1 and (@progress is not none or @values.size > @steps)
   }
 
+  claim if @progress is some(progress) { progress.is_up_to(@values, @steps) }
   claim if @outlined_plan is some(plan) { plan.steps == @steps }
 
   // A value that's been found never changes, and a pass that has stopped stays as it is.
@@ -58,6 +59,11 @@ spec fn begins_with(values: [F64], earlier: [F64]) -> Bool {
 }
 
 type Progress { leaper: Leaper, past: Past, is_nudged: Bool }
+
+// The past has been given one batch for each batch of values, and has room for the rest.
+spec fn Progress.is_up_to(self, values: [F64], steps: Int) -> Bool {
+  values.size == @past.batches() * batch_size + 1 and @past.reaches(steps)
+}
 
 pub fn Pass.not_started(steps: Size, take reason: Problem) -> Pass {
   require reason is :forcing_not_finite(_) | :no_solution(_) | :kernel_too_rough(_)
@@ -129,7 +135,7 @@ pub fn Pass.reach(
       progress.advance(forcing, response, memory, @steps, step, edit @values, edit @doubts)
   }
 
-  if @is_over() { @progress = none }
+  if @stopped_by is not none or @values.size > @steps { @progress = none }
 }
 
 pub fn Pass.finish(
@@ -169,14 +175,17 @@ simd fn Progress.advance(
   edit doubts: List<F64>,
 ) -> Problem? {
   require 1 <= values.size <= goal <= steps
+  proved require @is_up_to(values, steps)
 
   claim begins_with(values, old values) and values.size <= steps + 1
   claim if result is none { values.size > goal } else { values.size <= steps }
   claim is_stop_of_a_step(result)
+  claim result is not none or values.size > steps or @is_up_to(values, steps)
   claim if are_finite(old values) { are_finite(values) }
 
   var latest = Steps { values: batch.zeros, responses: batch.zeros, solved: 0 }
   while values.size <= goal {
+    invariant values.size > steps or @is_up_to(values, steps)
     decreases steps + 1 - values.size
 
     done = values.size - 1

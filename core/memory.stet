@@ -82,7 +82,29 @@ pub fn Memory.give_up_outline(edit self) { @is_rough = true }
 // What the earlier batches of a pass add to the later ones.
 pub type Past = summarized(Summary) | whole(History)
 
+// How many batches it has been given.
+pub spec fn Past.batches(self) -> Int {
+  match self {
+    :summarized(summary) => summary.batches()
+    :whole(history) => history.batches()
+  }
+}
+
+// The most batches that a summary's links reach across.
+pub spec fn Past.capacity(self) -> Int? {
+  if self is :summarized(summary) { summary.capacity() } else { none }
+}
+
+pub spec fn Past.reaches(self, steps: Int) -> Bool {
+  if @capacity() is some(batches) { steps <= batches * batch_size } else { true }
+}
+
 pub fn Memory.begin(self, take plan: Plan, first_response: F64) -> Past {
+  require not plan.is_outlined()
+    or plan.steps <= @outline.levels[plan.levels - 1].blocks * batch_size
+
+  claim result.batches() == 0 and result.reaches(plan.steps)
+
   if plan.is_outlined() {
     return :summarized(Summary.new(@outline.levels[..plan.levels], plan.weights, first_response))
   }
@@ -95,8 +117,12 @@ pub fn Memory.begin(self, take plan: Plan, first_response: F64) -> Past {
 }
 
 pub inline fn Past.next_sums(edit self, memory: Memory) -> Batch {
+  proved require @reaches(@batches() * batch_size + 1)
+
+  claim @batches() == (old self).batches() and @capacity() == (old self).capacity()
+
   match edit self {
-    :summarized(summary) => summary.next_sums(memory.outline.levels)
+    :summarized(summary) => summary.next_sums(memory.outline.levels).values
     :whole(history) => history.next_sums()
   }
 }
@@ -110,6 +136,8 @@ pub inline fn Past.doubt(self) -> F64 {
 }
 
 pub inline fn Past.push(edit self, responses: Batch) {
+  claim @batches() == (old self).batches() + 1 and @capacity() == (old self).capacity()
+
   match edit self {
     :summarized(summary) => summary.push(responses)
     :whole(history) => history.push(responses)

@@ -6,29 +6,49 @@
 // So each step costs the same however many there are, and only a few blocks of each width are kept.
 //
 // A block stands for a stretch of time, over which the response is a straight line between steps.
+//
+// For the proofs, each block and each sum carries a record of what it holds. A sum only accepts the
+// block that comes next, through the weights for its distance, so none is left out or added twice.
 
 import ./batch { Batch, batch_size, lanes, rows }
 import ./blocks
 import ./link { Link }
 import ./outline { Level }
 import ./polynomial { Matrix, Terms, combine, size }
+import ./ring { Ring }
 import ./weights { Weights }
 
-// Each list's items are whole cache lines, since a vector that straddles two is slower to read.
+// The large items of each list are whole cache lines, since a vector that straddles two is slower
+// to read.
 pub type Summary {
-  // A ring of the latest blocks for each level, from the narrowest blocks to the widest.
-  finished: List<List<Finished>>,
+  // From the narrowest blocks to the widest.
+  tiers: List<Tier>,
 
-  // For each level, what the linked blocks of its width or more add to its current block's sums.
+  // For each tier, what the linked blocks of its width or more add to its current block's sums.
   inherited: List<Inherited>,
+
+  // This many of the narrowest tiers have begun a block since they last inherited.
+  stale: Size,
 
   // The weights between batches that are too near to be linked, by their distance.
   neighbors: List<Neighbor>,
 
-  // A ring of the latest batches' responses. The one before the first ends with that at time zero.
-  latest: List<Batch>,
-  batches: Size = 0,
+  // The latest batches' responses. The first is a batch that ends with the response at time zero.
+  latest: Ring<Recent>,
 }
+  claim @stale <= @tiers.size and @inherited.size == @tiers.size
+  claim are_nested(@tiers) and are_counted(@tiers)
+  claim every tier in @stale..@tiers.size { is_complete(@inherited[tier], @tiers, tier) }
+  claim @neighbors.size == @tiers[0].nearest
+    and every distance, neighbor in @neighbors { neighbor.distance == distance }
+  claim @latest.count == @tiers[0].finished.count + 1 and @latest.capacity() >= @neighbors.size
+  claim every at, recent in @latest.pushed { recent.number == at - 1 }
+
+// The blocks of one width. `nearest` and `blocks` are those of its level of the outline.
+type Tier { nearest: Int, blocks: Int, finished: Ring<Finished> }
+
+// A block's width, and its number among the blocks of that width.
+spec data Place { tier: Int, number: Int }
 
 type Finished {
   // Moment n is the mean of y^n times the response.
@@ -36,17 +56,24 @@ type Finished {
 
   // These add up to the mean of the response's absolute value, or a little more.
   magnitudes: Parts = [0.0; lanes],
+  place: ProofOnly<Place>,
 }
+
+// A polynomial for the block at `place`, which holds the first `count` blocks of the same width.
+spec data Holding { place: Place, count: Int }
 
 type Inherited {
   powers: Terms = polynomial.zeros,
 
   // These add up to the most that the errors of the links could come to.
   doubts: Parts = [0.0; lanes],
+  holding: ProofOnly<Holding>,
 }
 
 // A total is kept as a part for each lane, so that it fills a vector.
 type Parts = [F64; lanes]
+
+type Recent { responses: Batch, number: ProofOnly<Int> }
 
 type Neighbor {
   // The weights from the step at each place in a row, to each row from 3 before it to 3 after.
@@ -54,24 +81,87 @@ type Neighbor {
 
   // The weights of the response just before the batch, if it's the oldest that's summed this way.
   first: Batch,
+  distance: ProofOnly<Int>,
+}
+
+// The sums of the batch numbered `target`, which hold each of the batches in `start..end` once.
+pub type Sums { pub readonly values: Batch, pub readonly span: ProofOnly<Span> }
+pub spec data Span { target: Int, start: Int, end: Int }
+
+// Each tier's ring has room for all the blocks that its links reach back to.
+spec fn are_nested(tiers: [Tier]) -> Bool {
+  tiers.size >= 1 and every at, tier in tiers {
+    tier.nearest >= 1
+      and if at + 1 < tiers.size {
+        tier.nearest < 2 * tiers[at + 1].nearest <= tier.finished.capacity()
+          and tier.blocks == 2 * tiers[at + 1].blocks
+      } else {
+        max(tier.blocks, 2) <= tier.finished.capacity()
+      }
+  }
+}
+
+// Each ring has been given its own blocks in order, and every pair of them has been joined.
+spec fn are_counted(tiers: [Tier]) -> Bool {
+  every at, tier in tiers {
+    is_in_order(tier.finished, at)
+      and (at == 0 or tier.finished.count == tiers[at - 1].finished.count / 2)
+  }
+}
+
+spec fn is_in_order(finished: Ring<Finished>, tier: Int) -> Bool {
+  every number, block in finished.pushed { block.place == Place { tier, number } }
+}
+
+// It's for the tier's current block, and holds all the blocks that are far enough back to be
+// linked.
+spec fn is_complete(inherited: Inherited, tiers: [Tier], tier: Int) -> Bool {
+  0 <= tier < tiers.size and {
+    number = tiers[tier].finished.count
+    inherited.holding
+      == Holding { place: Place { tier, number }, count: max(number + 1 - tiers[tier].nearest, 0) }
+  }
+}
+
+pub spec fn Summary.batches(self) -> Int { @latest.count - 1 }
+
+// The most batches that its links reach across.
+pub spec fn Summary.capacity(self) -> Int {
+  if @tiers.is_empty() { 0 } else { @tiers[0].blocks }
 }
 
 // `weights` has to cover the batches that are nearer than the narrowest level's links.
 pub fn Summary.new(levels: [Level], weights: Weights, first_response: F64) -> Summary {
   require levels.size >= 1
+  proved require outline.are_nested(levels)
 
-  var finished = List<List<Finished>>()
-  for level in reverse levels {
-    finished.push(List.filled(ring_size(level.nearest + level.links.size), Finished {}))
+  claim result.batches() == 0 and result.capacity() == levels[levels.size - 1].blocks
+
+  unset = Finished { place: proof_only(Place { tier: -1, number: -1 }) }
+  tiers = List.filled_by(levels.size, tier => {
+    level = levels[levels.size - 1 - tier]
+    Tier {
+      nearest: level.nearest,
+      blocks: level.blocks,
+      finished: Ring.new(level.nearest + level.links.size, unset),
+    }
+  })
+
+  start = Recent { responses: [[first_response; lanes]; rows], number: proof_only(-1) }
+  var latest = Ring.new(tiers[0].nearest, start)
+  latest.push(start)
+  Summary {
+    inherited: List.filled(tiers.size, Inherited.empty(0, 0)),
+    stale: tiers.size,
+    neighbors: List.filled_by(tiers[0].nearest, distance => Neighbor.new(weights, distance)),
+    tiers,
+    latest,
   }
-
-  nearest = levels[levels.size - 1].nearest
-  neighbors = List.filled_by(nearest, distance => Neighbor.new(weights, distance))
-  latest = List.filled(ring_size(nearest), [[first_response; lanes]; rows])
-  Summary { finished, inherited: List.filled(levels.size, Inherited {}), neighbors, latest }
 }
 
 fn Neighbor.new(weights: Weights, distance: Int) -> Neighbor {
+  claim result.distance == distance
+
   var by_age = [[[0.0; lanes]; 2 * rows - 1]; lanes]
   if distance > 0 {
     for place in 0..lanes {
@@ -82,117 +172,245 @@ fn Neighbor.new(weights: Weights, distance: Int) -> Neighbor {
     }
   }
 
-  Neighbor { by_age, first: batch.filled_by(place => weights.first[distance * batch_size + place]) }
+  Neighbor {
+    by_age,
+    first: batch.filled_by(place => weights.first[distance * batch_size + place]),
+    distance: proof_only(distance),
+  }
 }
 
-fn ring_size(count: Int) -> Size {
-  var ring: Size = 2
-  while ring < count { ring *= 2 }
-  ring
+// The sums for the batch that will be pushed next. It needs the levels that the summary was made
+// for, which may have more after them.
+pub simd fn Summary.next_sums(edit self, levels: [Level]) -> Sums {
+  proved require @batches() < @capacity()
+
+  claim @batches() == (old self).batches() and @capacity() == (old self).capacity()
+
+  // Every earlier batch is in the sums exactly once, and no other is.
+  claim result.span == Span { target: @batches(), start: 0, end: @batches() }
+
+  proof blocks_are_left(@tiers)
+  for tier in reverse 0..@stale {
+    invariant @inherited.size == @tiers.size
+    invariant every wider in tier..@tiers.size { is_complete(@inherited[wider], @tiers, wider) }
+
+    @inherited[tier] = inherit(@tiers, @inherited, tier, levels[@tiers.size - 1 - tier])
+  }
+
+  @stale = 0
+  target = @latest.count - 1
+  start = blocks.linked_before(target, @neighbors.size)
+  var sums = Sums.after(@latest.at(start), @neighbors[target - start])
+  for source in start..target {
+    invariant sums.span == Span { target, start, end: source }
+
+    sums = sums.with_neighbor(@latest.at(source + 1), @neighbors[target - source])
+  }
+
+  sums.with_linked(@inherited[0])
 }
 
-inline fn slot(index: Int, ring: Size) -> Int { index & (ring - 1) }
+// Works out what a tier's current block gets from the wider block that it's in, and by its own
+// links.
+inline fn inherit(tiers: [Tier], all: [Inherited], tier: Int, level: Level) -> Inherited {
+  proved require are_nested(tiers),
+    are_counted(tiers),
+    0 <= tier < tiers.size,
+    all.size == tiers.size
+  proved require tiers[tier].finished.count < tiers[tier].blocks
+  proved require tier + 1 == tiers.size or is_complete(all[tier + 1], tiers, tier + 1)
 
-// The sums for the batch that will be pushed next. It's called once for each batch, with the levels
-// that the summary was made for, or with more after them.
-pub simd fn Summary.next_sums(edit self, levels: [Level]) -> Batch {
-  count = @finished.size
+  claim is_complete(result, tiers, tier)
 
-  // A block begins at each width that divides the steps so far.
-  for tier in reverse 0..min(u64(@batches).trailing_zeros() + 1, count) {
-    level = levels[count - 1 - tier]
-    block = @batches >> tier
-    var inherited = Inherited {}, wider: Int? = none
-    if tier + 1 < count {
-      inherited = @inherited[tier + 1].for_half(block % 2)
-      wider = levels[count - 2 - tier].nearest
-    }
-
-    (start, end) = blocks.linked_to(block, level.nearest, wider)
-    ring = @finished[tier][..]
-    for source in start..end {
-      inherited.add(level.link_at(block - source), ring[slot(source, ring.size)])
-    }
-
-    @inherited[tier] = inherited
+  finished = tiers[tier].finished
+  block = finished.count
+  var inherited = Inherited.empty(tier, block), wider: Int? = none
+  if tier + 1 < tiers.size {
+    inherited = all[tier + 1].for_half(block % 2)
+    wider = tiers[tier + 1].nearest
   }
 
-  start = blocks.linked_before(@batches, @neighbors.size)
-  (first, oldest) = (@neighbors[@batches - start].first, @response_before(start))
-  var sums = batch.filled_by(place => batch.item(first, place) * oldest)
-  for source in start..@batches {
-    sums = @neighbors[@batches - source].added_to(sums, @latest[slot(source, @latest.size)])
+  (start, end) = blocks.linked_to(block, tiers[tier].nearest, wider)
+  for source in start..end {
+    invariant inherited.holding == Holding { place: Place { tier, number: block }, count: source }
+
+    inherited.add(finished.at(source), level.link_at(block - source))
   }
 
-  linked = polynomial.evaluate_batch(@inherited[0].powers, step_xs)
-  batch.filled_by(place => batch.item(sums, place) + batch.item(linked, place))
+  inherited
+}
+
+proof fn blocks_are_left(tiers: [Tier]) {
+  require are_nested(tiers), are_counted(tiers), tiers[0].finished.count < tiers[0].blocks
+
+  claim every at in 0..tiers.size { tiers[at].finished.count < tiers[at].blocks }
 }
 
 // How far the fit of the kernel could have put the last `next_sums` off.
 pub inline fn Summary.doubt(self) -> F64 { @inherited[0].doubts.sum() }
 
 pub simd fn Summary.push(edit self, responses: Batch) {
-  var newest = Finished.of_batch(@response_before(@batches), responses), block = copy @batches
-  @latest[slot(@batches, @latest.size)] = responses
-  @batches += 1
-  for edit ring in @finished {
-    ring[slot(block, ring.size)] = newest
-    if block % 2 == 0 { break }
+  claim @batches() == (old self).batches() + 1 and @capacity() == (old self).capacity()
 
-    newest = ring[slot(block - 1, ring.size)].joined_to(newest)
-    block /= 2
+  number = @latest.count - 1
+  recent = Recent { responses, number: proof_only(number) }
+  newest = Finished.of_batch(@latest.at(number), recent)
+  @latest.push(recent)
+  @stale = max(@stale, finish(edit @tiers, newest))
+}
+
+// Adds a batch to the narrowest tier, and each block that it completes to the wider ones. Returns
+// how many tiers it added to.
+inline fn finish(edit tiers: [Tier], batch: Finished) -> Size {
+  proved require are_nested(tiers), are_counted(tiers)
+  proved require batch.place == Place { tier: 0, number: tiers[0].finished.count }
+
+  claim 1 <= result <= tiers.size and are_counted(tiers) and has_grown(tiers, old tiers, result)
+
+  var newest = copy batch
+  for at in 0..tiers.size {
+    invariant has_grown(tiers, old tiers, at)
+    invariant every below in 0..at { (old tiers)[below].finished.count % 2 == 1 }
+    invariant at == tiers.size
+      or newest.place == Place { tier: at, number: tiers[at].finished.count }
+
+    number = copy tiers[at].finished.count
+    tiers[at].finished.push(newest)
+    if number % 2 == 0 { return at + 1 }
+
+    newest = tiers[at].finished.at(number - 1).joined_to(newest)
+  }
+
+  tiers.size
+}
+
+// The first `count` tiers have their next block, and nothing else has changed.
+spec fn has_grown(tiers: [Tier], before: [Tier], count: Int) -> Bool {
+  tiers.size == before.size and every at, tier in tiers {
+    tier.nearest == before[at].nearest
+      and tier.blocks == before[at].blocks
+      and tier.finished.capacity() == before[at].finished.capacity()
+      and tier.finished.count == before[at].finished.count + Int(at < count)
+      and is_in_order(tier.finished, at)
   }
 }
 
-inline fn Summary.response_before(self, index: Int) -> F64 {
-  @latest[slot(index - 1, @latest.size)][rows - 1][lanes - 1]
-}
+inline fn Recent.last(self) -> F64 { @responses[rows - 1][lanes - 1] }
 
-inline fn Finished.of_batch(before: F64, responses: Batch) -> Finished {
-  var magnitudes = [before.abs() / F64(batch_size * lanes); lanes]
+inline fn Finished.of_batch(before: Recent, recent: Recent) -> Finished {
+  proved require before.number + 1 == recent.number
+
+  claim result.place == Place { tier: 0, number: recent.number }
+
+  var magnitudes = [before.last().abs() / F64(batch_size * lanes); lanes]
   for row in 0..rows {
     for lane in 0..lanes {
-      magnitudes[lane] += responses[row][lane].abs() / F64(batch_size)
+      magnitudes[lane] += recent.responses[row][lane].abs() / F64(batch_size)
     }
   }
 
-  Finished { moments: moments_of(before, responses), magnitudes }
+  Finished {
+    moments: moments_of(before.last(), recent.responses),
+    magnitudes,
+    place: proof_only(Place { tier: 0, number: recent.number }),
+  }
 }
 
 inline fn Finished.joined_to(self, later: Finished) -> Finished {
+  spec whole = Place { tier: @place.tier + 1, number: @place.number / 2 }
+
+  proved require @place.number % 2 == 0,
+    later.place == Place { ..@place, number: @place.number + 1 }
+
+  claim result.place == whole
+
   var magnitudes = [0.0; lanes]
   for lane in 0..lanes {
     magnitudes[lane] = (@magnitudes[lane] + later.magnitudes[lane]) / 2.0
   }
 
-  Finished { moments: join(@moments, later.moments), magnitudes }
+  Finished { moments: join(@moments, later.moments), magnitudes, place: proof_only(whole) }
+}
+
+inline fn Inherited.empty(tier: Int, number: Int) -> Inherited {
+  Inherited { holding: proof_only(Holding { place: Place { tier, number }, count: 0 }) }
 }
 
 inline fn Inherited.for_half(self, half: Int) -> Inherited {
-  Inherited { powers: hand_down(@powers, half), doubts: @doubts }
+  spec place = Place { tier: @holding.place.tier - 1, number: 2 * @holding.place.number + half }
+  spec halved = Holding { place, count: 2 * @holding.count }
+
+  claim result.holding == halved
+
+  Inherited { powers: hand_down(@powers, half), doubts: @doubts, holding: proof_only(halved) }
 }
 
-inline fn Inherited.add(edit self, link: Link, source: Finished) {
+inline fn Inherited.add(edit self, source: Finished, link: Link) {
+  proved require source.place == Place { ..@holding.place, number: @holding.count }
+  proved require 0 <= @holding.count < @holding.place.number <= Int.max_value()
+  proved require identical(link.distance, F64(@holding.place.number - @holding.count))
+
+  claim @holding == Holding { ..old @holding, count: old @holding.count + 1 }
+
   part = combine(link.terms, source.moments)
   for at in 0..size { @powers[at] += part[at] }
   for lane in 0..lanes { @doubts[lane] += link.max_error() * source.magnitudes[lane] }
+  @holding = proof_only(Holding { ..@holding, count: @holding.count + 1 })
 }
 
-inline fn Neighbor.added_to(self, sums: Batch, responses: Batch) -> Batch {
+// Begins with the last response of `before`, from which a straight line leads into the next batch.
+// `neighbor` is for the distance of that one.
+inline fn Sums.after(before: Recent, neighbor: Neighbor) -> Sums {
+  spec start = before.number + 1
+  spec empty = Span { target: start + neighbor.distance, start, end: start }
+
+  claim result.span == empty
+
+  Sums {
+    values: batch.filled_by(place => batch.item(neighbor.first, place) * before.last()),
+    span: proof_only(empty),
+  }
+}
+
+inline fn Sums.with_neighbor(self, source: Recent, neighbor: Neighbor) -> Sums {
+  spec longer = Span { ..@span, end: @span.end + 1 }
+
+  proved require source.number == @span.end, neighbor.distance == @span.target - @span.end
+
+  claim result.span == longer
+
   // Two sums are kept, so that the additions needn't wait for each other.
-  var even = sums, odd = batch.zeros
+  var even = @values, odd = batch.zeros
   for place in 0..lanes {
-    for source in 0..rows {
+    for from in 0..rows {
       for row in 0..rows {
         for lane in 0..lanes {
-          term = @by_age[place][rows - 1 + row - source][lane] * responses[source][place]
-          if source % 2 == 0 { even[row][lane] += term } else { odd[row][lane] += term }
+          term = neighbor.by_age[place][rows - 1 + row - from][lane] * source.responses[from][place]
+          if from % 2 == 0 { even[row][lane] += term } else { odd[row][lane] += term }
         }
       }
     }
   }
 
-  batch.filled_by(place => batch.item(even, place) + batch.item(odd, place))
+  Sums {
+    values: batch.filled_by(place => batch.item(even, place) + batch.item(odd, place)),
+    span: proof_only(longer),
+  }
+}
+
+inline fn Sums.with_linked(self, inherited: Inherited) -> Sums {
+  spec whole = Span { ..@span, start: 0 }
+
+  proved require inherited.holding
+    == Holding { place: Place { tier: 0, number: @span.target }, count: @span.start }
+
+  claim result.span == whole
+
+  linked = polynomial.evaluate_batch(inherited.powers, step_xs)
+  Sums {
+    values: batch.filled_by(place => batch.item(@values, place) + batch.item(linked, place)),
+    span: proof_only(whole),
+  }
 }
 
 // The x of each step in a batch.
