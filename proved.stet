@@ -1,0 +1,68 @@
+// Proves the package's promises for any functions that a caller could pass.
+//
+// A claim on a function that takes a closure is only proved for the closures that it's given. These
+// ones ask a port, of which nothing is known. So they may return any float, answer the same
+// question differently each time, or have effects.
+
+import ./core/halving
+import ./volterra { Options, Problem, Solution }
+
+pub port Caller {
+  forcing(time: F64) -> F64
+  kernel(age: F64) -> F64
+  response(time: F64, value: F64) -> F64
+}
+
+pub fn solve_any(until: F64, options: Options) -> Solution fails Problem {
+  claim terminates
+  claim before halving.attempt(steps: taken) { taken <= options.max_steps }
+  claim if fails :out_of_budget(best) { best.steps <= options.max_steps < 2 * best.steps }
+  claim if fails :out_of_budget(best) { halving.shows_disagreement(best, options) }
+  claim if succeeds { halving.keeps_its_promise(result, options) }
+  claim if succeeds { halving.has_its_times(result, until, options) }
+  claim if succeeds { halving.is_all_agreed(result, options) }
+
+  volterra.solve(
+    time => Caller.forcing(time),
+    age => Caller.kernel(age),
+    (time, value) => Caller.response(time, value),
+    until,
+    options,
+  )
+}
+
+pub fn solve_any_fractional(order: F64, initial: [F64], until: F64, options: Options) -> Solution
+    fails Problem {
+  claim terminates
+  claim before halving.attempt(steps: taken) { taken <= options.max_steps }
+  claim if fails :out_of_budget(best) { best.steps <= options.max_steps < 2 * best.steps }
+  claim if fails :out_of_budget(best) { halving.shows_disagreement(best, options) }
+  claim if succeeds { halving.keeps_its_promise(result, options) }
+  claim if succeeds { halving.has_its_times(result, until, options) }
+  claim if succeeds { halving.is_all_agreed(result, options) }
+
+  volterra.solve_fractional(
+    order,
+    initial,
+    (time, value) => Caller.response(time, value),
+    until,
+    options,
+  )
+}
+
+pub fn solve_any_with_steps(until: F64, steps: Int, kernel_accuracy: F64) -> List<F64>
+    fails Problem {
+  claim terminates
+  claim if succeeds {
+    result.size == steps + 1 and every value in result { value.is_finite() }
+  }
+
+  volterra.solve_with_steps(
+    time => Caller.forcing(time),
+    age => Caller.kernel(age),
+    (time, value) => Caller.response(time, value),
+    until,
+    steps,
+    kernel_accuracy,
+  )
+}
