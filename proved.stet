@@ -4,7 +4,10 @@
 // ones ask a port, of which nothing is known. So they may return any float, answer the same
 // question differently each time, or have effects.
 
+import ./core/batch { batch_size }
 import ./core/halving
+import ./core/march { Pass }
+import ./core/memory { Memory }
 import ./volterra { Options, Problem, Solution }
 
 pub port Caller {
@@ -64,5 +67,25 @@ pub fn solve_any_with_steps(until: F64, steps: Int, kernel_accuracy: F64) -> Lis
     until,
     steps,
     kernel_accuracy,
+  )
+}
+
+// A pass is taken on a batch at a time, and never changes a value that it has found. So if it asks
+// for no forcing beyond the batch that it's solving, later forcing can't affect an earlier batch.
+pub fn reach_any(edit pass: Pass, memory: Memory, step: Int) {
+  require step <= pass.steps
+
+  claim march.continues(pass, old pass)
+  claim before Caller.forcing(time) {
+    last march.times_after(done, _, _) returned times
+      and done < step
+      and any place in 0..batch_size { identical(time, batch.item(times, place)) }
+  }
+
+  pass.reach(
+    time => Caller.forcing(time),
+    (time, value) => Caller.response(time, value),
+    memory,
+    step,
   )
 }

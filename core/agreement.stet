@@ -94,6 +94,14 @@ pub spec fn agree_at(coarse: [F64], fine: [F64], step: Int, options: Options) ->
   }
 }
 
+// Whether two passes agree on a value doesn't depend on any later one.
+pub proof fn later_values_have_no_say(coarse: [F64], fine: [F64], step: Int, options: Options) {
+  require 0 <= step < coarse.size, 2 * step < fine.size
+
+  claim agree_at(coarse, fine, step, options)
+    == agree_at(coarse[..=step], fine[..=2 * step], step, options)
+}
+
 // The value is the fine pass's, and the error isn't less than its distance from the coarse pass's.
 pub spec fn is_honest(estimate: Estimate, coarse: [F64], fine: [F64], step: Int) -> Bool {
   0 <= 2 * step < fine.size

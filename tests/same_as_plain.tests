@@ -1,60 +1,8 @@
 // Compares the solver with its plain version, on equations of many kinds.
 
 import volterra { Options, Problem, Solution }
+import ./equations { Equation, Forcing, Kernel, Response, Steps, odd_end }
 import ./plain
-
-type Kernel = power | weibull | decay | growth | swing | logarithm | window | kink | bump | delay
-
-// Each kind has a parameter from 0 to 1.
-fn Kernel.at(self, parameter: F64, age: F64) -> F64 {
-  match self {
-    :power => 0.3 * age.pow(1.9 * parameter - 0.9)
-    :weibull => {
-      shape = 0.5 + 3.0 * parameter
-      shape * age.pow(shape - 1.0) * (-age.pow(shape)).exp()
-    }
-
-    :decay => (-200.0 * parameter * age).exp()
-    :growth => 0.1 * (parameter * age).exp()
-    :swing => (40.0 * parameter * age).cos()
-    :logarithm => -parameter * age.ln()
-    :window => if age < 2.0 * parameter { 0.5 } else { 0.0 }
-    :kink => 0.2 * (age - 2.0 * parameter).abs()
-    :bump => 0.3 / age.sqrt() + (-((age - 2.0 * parameter) / 0.02).powi(2)).exp()
-    :delay => (-parameter / age).exp() / (1.0 + age)
-  }
-}
-
-type Forcing = steady | wave | root | jump | cut_off
-
-fn Forcing.at(self, time: F64) -> F64 {
-  match self {
-    :steady => 1.0
-    :wave => (5.0 * time).sin()
-    :root => time.sqrt()
-    :jump => if time <= 0.7 { 0.5 } else { -2.0 }
-    :cut_off => (1.83 - time).sqrt()
-  }
-}
-
-type Response = linear | driven | cubic | logistic | sine | stiff | root | friction | relay | square
-
-fn Response.at(self, time: F64, y: F64) -> F64 {
-  match self {
-    :linear => y
-    :driven => time.sin() - 0.3 * y
-    :cubic => 1.0 + 0.5 * time.sin() - y - y * y * y
-    :logistic => y * (1.0 - y)
-    :sine => -3.0 * (2.0 * y).sin()
-    :stiff => -300.0 * (y - time.cos())
-    :root => -y.sqrt()
-    :friction => if y < 0.31 { 1.0 } else { -1.0 }
-    :relay => if y < 1.17 { 0.5 } else { 2.0 }
-    :square => y * y
-  }
-}
-
-data Equation { forcing: Forcing, kernel: Kernel, parameter: F64, response: Response }
 
 type Outcome = passed(List<F64>) | solved(Solution) | failed(Problem)
 
@@ -174,11 +122,6 @@ test "a pass is the plain one for any number of steps" {
   )
 }
 
-// y' = -√y comes down to zero at time 2. If a step ended just there, the sign of the rounding would
-// decide whether it has a solution.
-const odd_end = 2.012_345_678
-
-type Steps = Int where 1 <= it <= 1200
 type Intervals = Int where 1 <= it <= 40
 type Digits = Int where 2 <= it <= 6
 
