@@ -8,6 +8,7 @@ import ./core/batch { batch_size }
 import ./core/halving
 import ./core/march { Pass }
 import ./core/memory { Memory }
+import ./core/singularity
 import ./volterra { Options, Problem, Solution }
 
 pub port Caller {
@@ -18,6 +19,7 @@ pub port Caller {
 
 pub fn solve_any(until: F64, options: Options) -> Solution fails Problem {
   claim terminates
+  claim if succeeds { singularity.has_accepted() }
   claim before halving.attempt(steps: taken) { taken <= options.max_steps }
   claim if fails :out_of_budget(best) { best.steps <= options.max_steps < 2 * best.steps }
   claim if fails :out_of_budget(best) { halving.shows_disagreement(best, options) }
@@ -56,6 +58,8 @@ pub fn solve_any_fractional(order: F64, initial: [F64], until: F64, options: Opt
 pub fn solve_any_with_steps(until: F64, steps: Int, kernel_accuracy: F64) -> List<F64>
     fails Problem {
   claim terminates
+  claim before Caller.forcing(_) { singularity.has_accepted() }
+  claim before Caller.response(_, _) { singularity.has_accepted() }
   claim if succeeds {
     result.size == steps + 1 and every value in result { value.is_finite() }
   }

@@ -14,6 +14,7 @@ import ./core/march
 import ./core/memory { Memory }
 import ./core/options { check_kernel_accuracy, check_until, checked_count, default_kernel_accuracy }
 import ./core/problem
+import ./core/singularity
 import ./core/solution
 
 pub type Options = options.Options
@@ -29,6 +30,7 @@ pub fn solve(
   options: Options = Options {},
 ) -> Solution fails Problem {
   claim terminates
+  claim if succeeds { singularity.has_accepted() }
   claim if fails :out_of_budget(best) { best.steps <= options.max_steps < 2 * best.steps }
   claim if fails :out_of_budget(best) { halving.shows_disagreement(best, options) }
   claim if succeeds { halving.keeps_its_promise(result, options) }

@@ -6,6 +6,7 @@ import ./march { Pass }
 import ./memory { Memory, Origin }
 import ./options { Options, first_steps }
 import ./problem { Problem }
+import ./singularity
 import ./solution { Solution }
 import ./weights { time_of }
 
@@ -22,6 +23,7 @@ pub fn solve(
   origin: Origin,
 ) -> Solution fails Problem {
   claim before attempt(steps: taken) { taken <= options.max_steps }
+  claim if succeeds { singularity.has_accepted() }
   claim if succeeds { keeps_its_promise(result, options) }
   claim if succeeds {
     has_its_times(result, until, options) and is_all_agreed(result, options)
@@ -62,6 +64,7 @@ fn halve(
   edit has_put_off: Bool,
 ) -> Solution fails Problem {
   claim before attempt(steps: taken) { taken <= options.max_steps }
+  claim if succeeds { singularity.has_accepted() }
   claim if succeeds { keeps_its_promise(result, options) }
   claim if succeeds {
     has_its_times(result, until, options) and is_all_agreed(result, options)
@@ -79,6 +82,7 @@ fn halve(
   loop {
     invariant are_sound(settled, options) and settled.size <= options.intervals
     invariant were_agreed(settled, options)
+    invariant singularity.has_accepted()
     decreases options.max_steps - steps
 
     steps *= 2
@@ -289,7 +293,8 @@ fn attempt(
 ) -> Pass fails Problem {
   require steps >= 1
 
-  claim if succeeds { result.steps == steps }
+  claim before Pass.start(plan: _) { singularity.has_accepted() }
+  claim if succeeds { result.steps == steps and singularity.has_accepted() }
   claim if succeeds and pace is :to_the_end { result.is_over() }
   claim if old memory.is_rough { memory.is_rough and (fails or not result.uses_fit()) }
   claim never fails :out_of_budget(_)

@@ -7,6 +7,7 @@ import ./batch { Batch, batch_size }
 import ./history { History }
 import ./outline { Level, Outline }
 import ./problem { Problem }
+import ./singularity
 import ./summary { Summary }
 import ./weights { KeptShells, Weights }
 
@@ -49,6 +50,9 @@ pub fn Memory.plan(edit self, kernel: fn(F64) -> F64, steps: Size) -> Plan fails
       and outline.cover(@outline.levels[..result.levels], steps, batch_size)
   }
 
+  // Every pass has its kernel judged, and a refusal isn't lost.
+  claim if succeeds or fails :kernel_too_rough(_) { singularity.has_accepted() }
+  claim if weights.weigh failed :too_singular { fails :too_singular }
   claim succeeds or fails :too_singular | :kernel_not_finite(_) | :kernel_too_rough(_)
 
   @is_rough = @is_rough or not @outline.extend(kernel, steps)

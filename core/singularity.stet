@@ -57,6 +57,9 @@ pub fn descend(
   Descent { shells, tail_factor: 0.0 }
 }
 
+// Some kernel has been integrated down to age zero during this call.
+pub spec fn has_accepted() -> Bool { descend returned _ }
+
 // Finds a way to do without the ages below the last shell, where the kernel isn't finite.
 fn salvage(shells: [Piece], older_magnitude: F64, accuracy: F64) -> Descent? {
   if has_died_away(shells, accuracy * (older_magnitude + total_magnitude(shells))) {
