@@ -3,6 +3,9 @@
 // All the passes share one fit of a smooth kernel, so its error cancels when they're compared. That
 // error is small beside the kernel and the response as a whole. But a value may be smaller still,
 // and an unstable equation magnifies the error of every earlier step.
+//
+// Without a fit, the history is summed by transforms. Their rounding differs from pass to pass, but
+// where it's beyond the tolerance, two passes could still agree by chance.
 
 import ./agreement { Estimate, estimate_at }
 import ./batch { batch_size }
@@ -14,8 +17,8 @@ import ./options { Options }
 // at some step.
 const least_share = 1e-6
 
-// Two passes agree on the values numbered `start..end`. Returns the first of those that the fit
-// could have put off by more than the tolerance.
+// Two passes agree on the values numbered `start..end`. Returns the first of those that the fit, or
+// a transform's rounding, could have put off by more than the tolerance.
 pub fn first_doubtful(
   forcing: fn(F64) -> F64,
   response: fn(F64, F64) -> F64,
@@ -30,7 +33,11 @@ pub fn first_doubtful(
 
   claim if result is some(at) { start <= at < end }
   claim every at in start..(result else end) {
-    is_slight(fine, 2 * (at * (coarse.steps / options.intervals)), options)
+    is_slight(fine, 2 * (at * (coarse.steps / options.intervals)), options) == true
+  }
+
+  claim if result is some(at) and not fine.uses_fit() {
+    is_slight(fine, 2 * (at * (coarse.steps / options.intervals)), options) == false
   }
 
   stride = coarse.steps / options.intervals
@@ -39,6 +46,7 @@ pub fn first_doubtful(
     step = 2 * (at * stride)
     tolerance = options.tolerance_at(fine.values[step])
     if not (fine.doubt_at(step) <= tolerance) { return at }
+    if not fine.uses_fit() { continue }
 
     // An equation magnifies the difference between the passes as it does the fit's error. So if
     // that difference was never below some share of the doubt, it's still that share of the error.
@@ -61,12 +69,11 @@ pub fn first_doubtful(
   none
 }
 
-pub spec fn is_slight(pass: Pass, step: Int, options: Options) -> Bool {
-  0 <= step < pass.values.size
-    and pass.is_doubt_within(
-      step,
-      options.absolute_tolerance + options.relative_tolerance * pass.values[step].abs(),
-    )
+// Whether a step's doubt is within the tolerance, or none if the pass hasn't got that far.
+pub spec fn is_slight(pass: Pass, step: Int, options: Options) -> Bool? {
+  value = try pass.values.get(step)
+  (try pass.known_doubt(step))
+    <= options.absolute_tolerance + options.relative_tolerance * value.abs()
 }
 
 // How close two passes have come in their first `batches`, as a share of the doubt there.
@@ -88,14 +95,27 @@ fn Closeness.look_up_to(edit self, coarse: Pass, fine: Pass, last_step: Int) {
 // Raises the error of each of a pass's values whose doubt is beyond the tolerance, so that it
 // doesn't look agreed if the budget has run out.
 pub fn show_in_errors(edit estimates: [Estimate], pass: Pass, options: Options) {
+  require options.intervals >= 1
+  proved require every at, estimate in estimates {
+    pass.values.get(at * (pass.steps / options.intervals)) == estimate.value
+  }
+
   claim every at, estimate in estimates {
     identical(estimate.value, (old estimates)[at].value)
       and (agreement.is_within((old estimates)[at], options)
         or not agreement.is_within(estimate, options))
   }
 
+  claim every at, estimate in estimates {
+    is_slight(pass, at * (pass.steps / options.intervals), options) != false
+      or not agreement.is_within(estimate, options)
+  }
+
   for at, edit estimate in estimates {
-    doubt = pass.doubt_at(at * (pass.steps / options.intervals))
-    if doubt > options.tolerance_at(estimate.value) { estimate.error = max(estimate.error, doubt) }
+    step = at * (pass.steps / options.intervals)
+    doubt = pass.doubt_at(step)
+    if not (doubt <= options.tolerance_at(pass.values[step])) {
+      estimate.error = if doubt.is_nan() { F64.infinity() } else { max(estimate.error, doubt) }
+    }
   }
 }

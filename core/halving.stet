@@ -100,13 +100,15 @@ fn halve(
       options,
     )
     if settled.size == options.intervals + 1 or steps > options.max_steps / 2 {
-      coarse.finish(forcing, response, memory)
-      fine.finish(forcing, response, memory)
-      check_can_go_on(coarse)
-      if fine.stopped_by is some(reason) { fail reason }
-
-      var latest = compare_passes(coarse, fine, options)
-      doubt.show_in_errors(edit latest, fine, options)
+      latest = finish_pair(
+        forcing,
+        response,
+        memory,
+        edit coarse,
+        edit fine,
+        proof_only(settled.size),
+        options,
+      )
       return conclude(settled, latest, until, steps, options)
     }
 
@@ -134,10 +136,43 @@ fn settle_pair(
   claim keeps(settled, old settled)
   claim every at in old settled.size..settled.size { was_agreed(settled[at].value, at, options) }
 
-  // So the step is only halved if the passes disagree.
+  // So the step is only halved if the passes disagree, or rounding could have made them agree.
+  claim if succeeds { is_done_or_held_up(coarse, fine, settled.size, options) }
+
+  is_held_up_by_fit =
+    settle_trusted(forcing, response, memory, edit coarse, edit fine, edit settled, options)
+  if not is_held_up_by_fit { return }
+
+  memory.give_up_outline()
+  coarse = attempt(forcing, kernel, response, edit memory, coarse.steps, :to_the_end)
+  fine = attempt(forcing, kernel, response, edit memory, fine.steps, :to_the_end)
+  _ = settle_trusted(forcing, response, memory, edit coarse, edit fine, edit settled, options)
+}
+
+// Settles values up to the first disagreement or doubt. Returns true if that's a doubt about the
+// fit. The values before it are settled all the same, so that it has no effect on them.
+fn settle_trusted(
+  forcing: fn(F64) -> F64,
+  response: fn(F64, F64) -> F64,
+  memory: Memory,
+  edit coarse: Pass,
+  edit fine: Pass,
+  edit settled: List<Estimate>,
+  options: Options,
+) -> Bool fails Problem {
+  proved require are_a_pair(coarse, fine, options), settled.size <= options.intervals
+
+  claim never fails :out_of_budget(_)
+  claim coarse.steps == old coarse.steps and fine.steps == old fine.steps
+  claim if are_sound(old settled, options) { are_sound(settled, options) }
+  claim keeps(settled, old settled)
+  claim every at in old settled.size..settled.size { was_agreed(settled[at].value, at, options) }
   claim if succeeds {
-    settled.size == options.intervals + 1
-      or (settled.size <= options.intervals and disagree_on(coarse, fine, settled.size, options))
+    if result {
+      (old fine).uses_fit() and settled.size <= options.intervals
+    } else {
+      is_done_or_held_up(coarse, fine, settled.size, options)
+    }
   }
 
   agreed =
@@ -145,16 +180,18 @@ fn settle_pair(
   check_can_go_on(coarse)
   check_can_go_on(fine)
 
-  // The values before a doubtful one are settled first, so that it has no effect on them.
   doubtful =
     doubt.first_doubtful(forcing, response, memory, coarse, fine, settled.size, agreed, options)
   settle_passes(edit settled, coarse, fine, doubtful else agreed, options)
-  if doubtful is none { return }
+  doubtful is not none and fine.uses_fit()
+}
 
-  memory.give_up_outline()
-  coarse = attempt(forcing, kernel, response, edit memory, coarse.steps, :to_the_end)
-  fine = attempt(forcing, kernel, response, edit memory, fine.steps, :to_the_end)
-  settle_passes(edit settled, coarse, fine, options.intervals + 1, options)
+// Either all the values are settled, or these passes can't settle the next.
+spec fn is_done_or_held_up(coarse: Pass, fine: Pass, count: Int, options: Options) -> Bool {
+  count == options.intervals + 1
+    or (count <= options.intervals
+      and (disagree_on(coarse, fine, count, options)
+        or doubt.is_slight(fine, 2 * step_of(count, coarse, options), options) == false))
 }
 
 spec fn keeps(settled: [Estimate], earlier: [Estimate]) -> Bool {
@@ -182,8 +219,8 @@ fn settle_passes(
 ) {
   require 1 <= options.intervals <= coarse.steps
   proved require are_a_pair(coarse, fine, options)
-  proved require not fine.uses_fit() or every at in settled.size..count {
-    doubt.is_slight(fine, 2 * step_of(at, coarse, options), options)
+  proved require every at in settled.size..count {
+    doubt.is_slight(fine, 2 * step_of(at, coarse, options), options) == true
   }
 
   claim if are_sound(old settled, options) { are_sound(settled, options) }
@@ -200,7 +237,7 @@ fn settle_passes(
   } by {
     prove agree_on(coarse, fine, at, options)
     prove identical(settled[at].value, fine.values[2 * step_of(at, coarse, options)])
-    prove not fine.uses_fit() or doubt.is_slight(fine, 2 * step_of(at, coarse, options), options)
+    prove doubt.is_slight(fine, 2 * step_of(at, coarse, options), options) == true
     prove vouch_for(coarse, fine, settled[at].value, at, options) by {
       unfold vouch_for(coarse, fine, settled[at].value, at, options)
     }
@@ -215,6 +252,37 @@ fn compare_passes(coarse: Pass, fine: Pass, options: Options) -> List<Estimate> 
   require 1 <= options.intervals <= coarse.steps
 
   compare(coarse.values, fine.values, coarse.steps / options.intervals)
+}
+
+// Takes the last two passes to the end, and compares them at every time. `count` values are
+// settled.
+fn finish_pair(
+  forcing: fn(F64) -> F64,
+  response: fn(F64, F64) -> F64,
+  memory: Memory,
+  edit coarse: Pass,
+  edit fine: Pass,
+  count: ProofOnly<Size>,
+  options: Options,
+) -> List<Estimate> fails Problem {
+  proved require are_a_pair(coarse, fine, options), is_done_or_held_up(coarse, fine, count, options)
+
+  claim never fails :out_of_budget(_)
+  claim if succeeds { result.size == options.intervals + 1 }
+  claim if succeeds and count < result.size { not agreement.is_within(result[count], options) }
+
+  coarse.finish(forcing, response, memory)
+  fine.finish(forcing, response, memory)
+  prove is_done_or_held_up(coarse, fine, count, options)
+  check_can_go_on(coarse)
+  if fine.stopped_by is some(reason) { fail reason }
+
+  var latest = compare_passes(coarse, fine, options)
+  prove count > options.intervals
+    or agreement.is_within(latest[count], options) == agree_on(coarse, fine, count, options)
+  prove 2 * step_of(count, coarse, options) == count * (fine.steps / options.intervals)
+  doubt.show_in_errors(edit latest, fine, options)
+  latest
 }
 
 // Returns the solution after the last pass, if all of its values were settled.
@@ -406,7 +474,7 @@ pub spec fn is_all_agreed(solution: Solution, options: Options) -> Bool {
 }
 
 // This call compared two passes that agree on the time with this number, within one tolerance, and
-// the value is the finer one's. If they shared a fit, its doubt there is within the tolerance too.
+// the value is the finer one's. Its doubt there is within the tolerance too.
 spec fn was_agreed(value: F64, at: Int, options: Options) -> Bool {
   any compare_passes(coarse, fine, _) returned _ { vouch_for(coarse, fine, value, at, options) }
 }
@@ -418,7 +486,7 @@ spec fn vouch_for(coarse: Pass, fine: Pass, value: F64, at: Int, options: Option
   are_a_pair(coarse, fine, options)
     and agree_on(coarse, fine, at, options)
     and identical(value, fine.values[step])
-    and (not fine.uses_fit() or doubt.is_slight(fine, step, options))
+    and doubt.is_slight(fine, step, options) == true
 }
 
 // Some value's error is beyond the tolerance.

@@ -16,6 +16,9 @@ pub type History {
 
   // A step's sum is complete once all the batches before it have been pushed.
   sums: List<F64>,
+
+  // For each batch, an estimate of what the transforms' rounding has added to its sums.
+  doubts: List<F64>,
   transform: Transform,
 
   // The transformed weights, for each size of block that isn't added directly.
@@ -40,7 +43,8 @@ pub fn History.new(take weights: List<F64>, take sums: List<F64>) -> History {
     size /= 2
   }
 
-  History { weights, values: [], sums, transform, spectra }
+  doubts = List.filled(sums.size.ceil_div(batch_size), 0.0)
+  History { weights, values: [], sums, doubts, transform, spectra }
 }
 
 pub spec fn History.batches(self) -> Int { @values.size / batch_size }
@@ -54,6 +58,9 @@ pub fn History.next_sums(self) -> Batch {
   sums = @sums[@values.size..]
   batch.filled_by(place => if place < sums.size { sums[place] } else { 0.0 })
 }
+
+// How far rounding could have put the `next_sums` off, beyond that in their own terms.
+pub fn History.doubt(self) -> F64 { @doubts[@values.size / batch_size] }
 
 pub fn History.push(edit self, latest: Batch) {
   spec known = old @values.size
@@ -79,24 +86,31 @@ pub fn History.push(edit self, latest: Batch) {
   if @values.size >= @sums.size { return }
 
   block = blocks.due_after(@values.size)
-  add_block(
-    edit @sums[block.middle..min(block.end, @sums.size)],
+  end = min(block.end, @sums.size)
+  rounding = add_block(
+    edit @sums[block.middle..end],
     @values[block.start..block.middle],
     @weights,
     @spectra,
     @transform,
   )
+
+  for edit doubt in @doubts[block.middle / batch_size..end.ceil_div(batch_size)] {
+    doubt += rounding
+  }
 }
 
+// Returns the rounding that it may have added to each sum, however small that sum's own terms are.
 fn add_block(
   edit sums: [F64],
   values: [F64],
   weights: [F64],
   spectra: Map<Int, Signal>,
   transform: Transform,
-) {
+) -> F64 {
   if values.size <= max_direct_size {
     add_directly(edit sums, values, weights)
+    0.0
   } else {
     transformed = spectra.get(values.size) else panic("each large block has a spectrum")
     add_by_transform(edit sums, values, transformed, transform)
@@ -114,12 +128,21 @@ simd fn add_directly(edit sums: [F64], values: [F64], weights: [F64]) {
 
 // Does the same by multiplying two polynomials. The sums are the upper half of the product, which
 // is its imaginary part. Terms beyond those wrap around into the lower half, which isn't needed.
-fn add_by_transform(edit sums: [F64], values: [F64], spectrum: Signal, transform: Transform) {
+fn add_by_transform(
+  edit sums: [F64],
+  values: [F64],
+  spectrum: Signal,
+  transform: Transform,
+) -> F64 {
   var product = Signal { real: values, imaginary: List.filled(values.size, 0.0) }
   transform.forward(edit product)
   product.multiply(spectrum)
   transform.backward(edit product)
   for i in 0..sums.size { sums[i] += product.imaginary[i] }
+
+  // A transform spreads its rounding over all the terms. This is two to six times the usual amount,
+  // and a rare term has a few times more.
+  4.0 * F64.epsilon() * product.root_mean_square()
 }
 
 // Transforms the weights that a block of this size needs, which are those for ages below twice its

@@ -53,3 +53,23 @@ test "a huge later value doesn't change a bit of an earlier sum" (seed: u64, cha
   values[changed] = 1e200
   expect fast_sums(weights, values)[..=changed] == before[..=changed]
 }
+
+test "a sum is within twice its doubt of the truth, even where it's far smaller than the rounding" {
+  (size, scale) = (each(200, 1000, 3000), each(1.0, 1e-200, 1e200))
+  rate = each(100.0, 1000.0)
+  weights = List.filled_by(size, age => (-60.0 * F64(age) / F64(size)).exp())
+  values = List.filled_by(size, step => scale * (-rate * F64(step) / F64(size)).exp())
+  var history = History.new(weights, List.filled(size, 0.0))
+  for done in 0..size by batch_size {
+    sums = history.next_sums()
+    for step in done..min(done + batch_size, size) {
+      var expected = 0.0
+      for earlier in 0..done { expected += weights[step - earlier] * values[earlier] }
+      expect batch.item(sums, step - done)
+        .is_near(expected, 2.0 * history.doubt() + 1e-14 * expected)
+    }
+
+    expect history.doubt() <= 1e-15 * values.sum()
+    history.push(batch.filled_by(place => values.get(done + place) else 0.0))
+  }
+}

@@ -14,7 +14,8 @@ pub type Pass {
   pub readonly values: List<F64>,
   pub readonly stopped_by: Problem?,
 
-  // For each batch, how far the fit of the kernel could have put its sums off.
+  // For each batch, how far the kernel's fit, or a transform's rounding, could have put its sums
+  // off.
   doubts: List<F64> = [],
 
   // A pass that uses the fit keeps its plan, which is small, so that it can be made again.
@@ -50,6 +51,7 @@ pub spec fn continues(pass: Pass, earlier: Pass) -> Bool {
   pass.steps == earlier.steps
     and pass.uses_fit() == earlier.uses_fit()
     and begins_with(pass.values, earlier.values)
+    and begins_with(pass.doubts, earlier.doubts)
     and (earlier.stopped_by is none
       or (pass.stopped_by is not none and pass.values.size == earlier.values.size))
 }
@@ -149,19 +151,19 @@ pub fn Pass.finish(
   @reach(forcing, response, memory, @steps)
 }
 
-pub spec fn Pass.uses_fit(self) -> Bool { @outlined_plan is not none }
+pub fn Pass.uses_fit(self) -> Bool { @outlined_plan is not none }
 
 pub fn Pass.is_over(self) -> Bool { @stopped_by is not none or @values.size > @steps }
 
-// How far the fit of the kernel could have put this step's sum off.
+// The doubt in this step's sum.
 pub fn Pass.doubt_at(self, step: Int) -> F64 {
   require 0 <= step < @values.size
 
   if step == 0 { 0.0 } else { @doubts[(step - 1) / batch_size] }
 }
 
-pub spec fn Pass.is_doubt_within(self, step: Int, limit: F64) -> Bool {
-  step == 0 or (@doubts.get((step - 1) / batch_size) is some(doubt) and doubt <= limit)
+pub spec fn Pass.known_doubt(self, step: Int) -> F64? {
+  if step == 0 { 0.0 } else { @doubts.get((step - 1) / batch_size) }
 }
 
 simd fn Progress.advance(
@@ -178,6 +180,7 @@ simd fn Progress.advance(
   proved require @is_up_to(values, steps)
 
   claim begins_with(values, old values) and values.size <= steps + 1
+  claim begins_with(doubts, old doubts)
   claim if result is none { values.size > goal } else { values.size <= steps }
   claim is_stop_of_a_step(result)
   claim result is not none or values.size > steps or @is_up_to(values, steps)

@@ -131,11 +131,11 @@ pub inline fn Past.next_sums(edit self, memory: Memory) -> Batch {
   }
 }
 
-// How far the fit of the kernel could have put the last `next_sums` off.
+// How far the kernel's fit, or a transform's rounding, could have put the last `next_sums` off.
 pub inline fn Past.doubt(self) -> F64 {
   match self {
     :summarized(summary) => summary.doubt()
-    :whole(_) => 0.0
+    :whole(history) => history.doubt()
   }
 }
 

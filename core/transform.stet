@@ -19,6 +19,18 @@ pub fn Signal.multiply(edit self, other: Signal) {
   multiply_parts(edit @real, edit @imaginary, other.real, other.imaginary)
 }
 
+// The typical size of the numbers. They're scaled first, so that no square overflows or vanishes.
+pub simd fn Signal.root_mean_square(self) -> F64 {
+  share = 1.0 / F64(@real.size)
+  mean = math.sum_of(@real, x => x.abs() * share) + math.sum_of(@imaginary, x => x.abs() * share)
+  if not (mean >= F64.smallest_normal()) { return mean }
+
+  scale = 1.0 / mean
+  squares =
+    math.sum_of(@real, x => (x * scale).powi(2)) + math.sum_of(@imaginary, x => (x * scale).powi(2))
+  mean * (squares * share).sqrt()
+}
+
 // The splits form a binary tree, in which split 1 is first and split k leads to 2k and 2k + 1.
 // This holds √r for each.
 pub type Transform { roots: List<Root> }

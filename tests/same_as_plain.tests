@@ -151,6 +151,53 @@ test "a generated halving is the plain one" (
   )
 }
 
+type Rate = Int where 0 <= it <= 12
+
+// The other comparisons allow any difference below 1e-10, which these values fall far below. The
+// plain sums have no terms of opposite signs here, so they're accurate however small they are.
+test "a tiny value that's agreed is the plain one, to its own relative tolerance" (
+  parameter: u8,
+  kernel_rate: Rate,
+  response_rate: Rate,
+  intervals: Intervals,
+) {
+  kernel = each(Kernel.power, Kernel.weibull, Kernel.delay)
+  (shape, fading, easing) =
+    (F64(parameter) / 255.0, 2.0 * F64(kernel_rate), 3.0 * F64(response_rate))
+  options = Options {
+    intervals,
+    absolute_tolerance: 0.0,
+    relative_tolerance: 1e-2,
+    max_steps: 1300,
+  }
+
+  solution = volterra.solve(
+    _ => 0.0,
+    age => kernel.at(shape, age) * (-fading * age).exp(),
+    (time, _) => (-easing * time).exp(),
+    3.0,
+    options,
+  ) catch :out_of_budget(best) {
+    best
+  }
+
+  expected = plain.pass(
+    _ => 0.0,
+    age => kernel.at(shape, age) * (-fading * age).exp(),
+    (time, _) => (-easing * time).exp(),
+    3.0,
+    Size(solution.steps),
+  ).values
+
+  for at, value in solution.values {
+    if not (solution.errors[at] <= options.tolerance_at(value)) { break }
+    expect value.is_near(
+      expected[at * (solution.steps / intervals)],
+      3.0 * options.tolerance_at(value),
+    )
+  }
+}
+
 test "the benchmark's models get the plain answers" {
   options = Options { absolute_tolerance: 1e-4, max_steps: 3200 }
   Equation {

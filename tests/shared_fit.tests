@@ -66,13 +66,33 @@ test "a bump in the kernel that's too low to spoil the fit still counts" {
   // The value at time 40 is the bump's area, times a response of nearly 1.
   solution = solve(
     _ => 0.0,
-    age => (-age * age).exp() + if 39.7 < age < 39.8 { 1e-14 } else { 0.0 },
+    age => (-age * age).exp() + if 39.7 < age < 39.8 { 1e-13 } else { 0.0 },
     (t, _) => 1.0 - (t / 0.4 - 1.0).clamp(0.0, 1.0),
     40.0,
-    Options { intervals: 2, min_steps: 1600, absolute_tolerance: 1e-16, relative_tolerance: 0.0 },
+    Options { intervals: 2, min_steps: 1600, absolute_tolerance: 1e-15, relative_tolerance: 0.0 },
   )
 
-  expect solution.values[2].is_near(1e-15, 1e-16)
+  expect solution.values[2].is_near(1e-14, 1e-15)
+}
+
+// Generated tests found these, in which two passes' rounding agreed by chance.
+test "a value that's as small as a transform's rounding isn't returned as agreed either" {
+  expect_honest(() => fading(3.0, 45.5, relative), t => faded(3.0, t), relative)
+
+  // The value at time 2.7 is 1.378e-18, and two passes both came within 1% of 1.337e-18.
+  options = Options { ..relative, intervals: 10, relative_tolerance: 1e-2, max_steps: 1300 }
+  _ = solve(
+    _ => 0.0,
+    age => (-(73.0 / 255.0) / age).exp() / (1.0 + age) * (-14.0 * age).exp(),
+    (t, _) => (-21.0 * t).exp(),
+    3.0,
+    options,
+  ) catch :out_of_budget(best) {
+    expect best.errors[9] > options.tolerance_at(best.values[9])
+    return
+  }
+
+  expect false
 }
 
 type Rate = Int where 2 <= it <= 8
