@@ -247,7 +247,11 @@ proof fn blocks_are_left(tiers: [Tier]) {
 }
 
 // How far the fit of the kernel could have put the last `next_sums` off.
-pub inline fn Summary.doubt(self) -> F64 { @inherited[0].doubts.sum() }
+pub inline fn Summary.doubt(self) -> F64 {
+  // They're added in pairs, so that the additions needn't wait for each other.
+  parts = @inherited[0].doubts
+  ((parts[0] + parts[4]) + (parts[2] + parts[6])) + ((parts[1] + parts[5]) + (parts[3] + parts[7]))
+}
 
 pub simd fn Summary.push(edit self, responses: Batch) {
   claim @batches() == (old self).batches() + 1 and @capacity() == (old self).capacity()
