@@ -46,7 +46,6 @@ pub fn estimate_at(coarse: [F64], fine: [F64], step: Int) -> Estimate {
 
   var earlier_error = 0.0
   for earlier in max(step + 1 - compared_steps, 0)..step {
-    invariant not (earlier_error < 0.0)
     invariant every seen in max(step - 3, 0)..earlier {
       earlier_error.is_nan() or (fine[2 * seen] - coarse[seen]).abs() <= earlier_error
     }

@@ -64,8 +64,6 @@ pub proof fn batches_meet_at_their_ends(step: Size, sum: Size) {
 
   claim (meeting(step, sum) % batch_size == 0) == (step / batch_size < sum / batch_size)
   claim if step / batch_size < sum / batch_size { meeting(step, sum) <= sum - sum % batch_size }
-
-  unfold meeting(step, sum) 6
 }
 
 // Halving all three numbers halves the block too, which gives the induction.

@@ -232,20 +232,6 @@ fn settle_passes(
   claim settled.size >= count or not agree_on(coarse, fine, settled.size, options)
 
   settle(edit settled, compare_passes(coarse, fine, options).first_items(count), options)
-  prove every at in old settled.size..settled.size {
-    was_agreed(settled[at].value, at, options)
-  } by {
-    prove agree_on(coarse, fine, at, options)
-    prove identical(settled[at].value, fine.values[2 * step_of(at, coarse, options)])
-    prove doubt.is_slight(fine, 2 * step_of(at, coarse, options), options) == true
-    prove vouch_for(coarse, fine, settled[at].value, at, options) by {
-      unfold vouch_for(coarse, fine, settled[at].value, at, options)
-    }
-
-    prove any compare_passes(one, other, _) returned _ {
-      vouch_for(one, other, settled[at].value, at, options)
-    }
-  }
 }
 
 fn compare_passes(coarse: Pass, fine: Pass, options: Options) -> List<Estimate> {

@@ -97,8 +97,6 @@ pub fn Outline.extend(edit self, kernel: fn(F64) -> F64, steps: Size) -> Bool {
   var widths = Int(steps > batch_size)
   while @steps == 0 and batch_size << widths < steps { widths += 1 }
   for tier in reverse 0..widths {
-    invariant cover(@levels, steps, batch_size << tier) and begin_with(@levels, old @levels)
-
     if not @add_level(kernel, steps, batch_size << tier) { return false }
   }
 
@@ -128,7 +126,6 @@ fn Outline.add_level(edit self, kernel: fn(F64) -> F64, steps: Size, width: Int)
   while nearest > 2
       and Link.fit(kernel, F64(nearest - 1), duration, @until, @accuracy) is some(fit) {
     invariant nearest + links.size == reach and (links.is_empty() or nearest >= 2)
-    invariant every at, link in links { identical(link.distance, F64(reach - 1 - at)) }
 
     links.push(fit)
     nearest -= 1

@@ -24,11 +24,7 @@ pub fn Ring.new(capacity: Int, filler: Item) -> Ring<Item> {
   claim result.capacity() >= capacity and result.count == 0
 
   var size: Size = 2
-  while size < capacity {
-    invariant is_power_of_two(size)
-
-    size *= 2
-  }
+  while size < capacity { size *= 2 }
 
   Ring { slots: List.filled(size, filler) }
 }

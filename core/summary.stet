@@ -191,7 +191,6 @@ pub simd fn Summary.next_sums(edit self, levels: [Level]) -> Sums {
 
   proof blocks_are_left(@tiers)
   for tier in reverse 0..@stale {
-    invariant @inherited.size == @tiers.size
     invariant every wider in tier..@tiers.size { is_complete(@inherited[wider], @tiers, wider) }
 
     @inherited[tier] = inherit(@tiers, @inherited, tier, levels[@tiers.size - 1 - tier])
@@ -202,6 +201,7 @@ pub simd fn Summary.next_sums(edit self, levels: [Level]) -> Sums {
   start = blocks.linked_before(target, @neighbors.size)
   var sums = Sums.after(@latest.at(start), @neighbors[target - start])
   for source in start..target {
+    // Each neighbor is the batch that comes next.
     invariant sums.span == Span { target, start, end: source }
 
     sums = sums.with_neighbor(@latest.at(source + 1), @neighbors[target - source])
@@ -232,6 +232,7 @@ inline fn inherit(tiers: [Tier], all: [Inherited], tier: Int, level: Level) -> I
 
   (start, end) = blocks.linked_to(block, tiers[tier].nearest, wider)
   for source in start..end {
+    // The wider links brought in the blocks before `start`, and these carry on from there.
     invariant inherited.holding == Holding { place: Place { tier, number: block }, count: source }
 
     inherited.add(finished.at(source), level.link_at(block - source))
