@@ -86,6 +86,11 @@ pub fn reach_any(edit pass: Pass, memory: Memory, step: Int) {
       and any place in 0..batch_size { identical(time, batch.item(times, place)) }
   }
 
+  // If it blames the forcing, then the forcing did return something that isn't finite.
+  claim if (old pass).stopped_by is none and pass.stopped_by is some(:forcing_not_finite(blamed)) {
+    any Caller.forcing(time) returned forced { identical(time, blamed) and not forced.is_finite() }
+  }
+
   pass.reach(
     time => Caller.forcing(time),
     (time, value) => Caller.response(time, value),
