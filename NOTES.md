@@ -13,12 +13,16 @@
 - **May a doubling block be summed approximately?** We say yes, within `kernel_accuracy`. A smooth
   kernel's blocks are summed through polynomials that match it to about 12 digits, and any other
   kernel's by Fourier transforms.
+- **Is agreement enough?** We say no, where both passes could be wrong together. A value isn't
+  agreed if the fit that they share, or a transform's rounding, could have put it off by more than
+  the tolerance. Rounding that an unstable equation has magnified isn't allowed for.
 
 ## Rules that must always hold
 1. Every earlier step enters each history sum exactly once.
 2. Later forcing never affects earlier values beyond rounding.
 3. A kernel that's too singular to integrate is refused.
-4. I only get a solution if two step sizes agreed on it, within my tolerance.
+4. I only get a solution if two step sizes agreed on it, within my tolerance, and not through an
+   error of the kernel's fit that they share.
 5. The step keeps halving until then, and never past my budget. If the budget runs out, I'm told.
 6. I never get an infinity or a NaN as a value.
 
@@ -38,6 +42,12 @@
   its distance from the last pass if that's more. So it can exceed the tolerance, though rarely.
   Beyond ten tolerances the call fails with `:missed_detail`, since replacing the value would break
   rule 2.
+- If the fit is in doubt at a value, the earlier values are kept, and the same two passes are made
+  again by transforms, as are all later ones. A pass may also be made a second time, with its sums
+  nudged, to see how far the equation magnifies the fit's error. Neither counts against the budget.
+- If a transform's rounding is beyond the tolerance at a value, the halving goes on, and usually the
+  budget runs out. In the best solution so far, a value's error is raised to its doubt if that's
+  beyond the tolerance.
 - Later forcing can change an earlier value's error, and whether the call succeeds.
 - If a step has several solutions, the one beside the previous value is taken. If it has none, or
   the kernel swings too fast, the step is halved, and that's reported only when the budget runs out.

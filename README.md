@@ -48,7 +48,7 @@ sweep.stet times a fit's 300 calls, and unusual.stet times equations that miss t
 | `intervals` | 100 | The solution is returned at time 0 and at the end of each of this many equal intervals |
 | `absolute_tolerance`, `relative_tolerance` | 1e-6 | Two solutions agree if they differ by at most absolute + relative · \|y\|. Lower the first if your values are far below 1 |
 | `min_steps` | 256 | The fewest steps in the first pass |
-| `max_steps` | 2,000,000 | The budget, which is the most steps in any pass. A step takes 12 bytes with a smooth kernel, and otherwise about 100 |
+| `max_steps` | 2,000,000 | The budget, which is the most steps in any pass. A step takes 12 to 20 bytes with a smooth kernel, and otherwise about 100 |
 | `kernel_accuracy` | 1e-10 | The relative error allowed in the kernel's integrals. Raise it for a noisy kernel |
 
 A call that can't give a solution fails with a `Problem` that says why (core/problem.stet), such as
@@ -62,25 +62,51 @@ A call that can't give a solution fails with a `Problem` that says why (core/pro
   at one of the returned times, let that time keep the old value: write `t <= 5.0`, and not `t < 5.0`.
 - Rounding in a block is relative to its largest terms. So the budget can run out on a kernel that
   grows exponentially, or on a purely relative tolerance for a solution that decays to nearly zero.
+- All the passes share one fit of a smooth kernel, which is good to about 11 digits of the history
+  as a whole. If that could put a value off by more than your tolerance, the call goes on without
+  the fit, at the speed of a kernel that jumps.
+- If an unstable equation magnifies rounding itself to the size of your tolerance, two passes can
+  agree by chance on a wrong value.
 
 ## What's proved
-- The schedule of blocks puts every earlier step in each history sum exactly once, before that sum
-  is used, and puts in no later step. A smooth kernel has a schedule of its own, in batches of 32
-  steps, and the same is proved of that. The arithmetic that follows either schedule is only tested,
-  and so are the sums within a batch.
-- A value is settled only if its distance from the pass before is within tolerance, and settling
-  more values never changes those that are already settled.
-- `solve` ends if your functions do, and no pass takes more steps than the budget. It fails with
-  `:out_of_budget` only when another halving would exceed the budget.
-- A solution that's returned has one finite value for each time that was asked for.
+**Of a call,** for any functions that you could pass (proved.stet):
+- It ends if your functions do, and no pass takes more steps than the budget.
+- A solution has one finite value for each time, and the times are the ends of equal intervals.
+- Each value is that of a pass which agreed with one of half as many steps, within one tolerance, at
+  that time and the three coarse steps before. Its *doubt* is within the tolerance too. That's the
+  package's own figure for what the kernel's fit or a transform's rounding added to its sum.
+- Two passes are taken far enough to settle all that they can, so the step is only halved if they
+  disagree, or a doubt is too large. Settling more values never changes those already settled.
+- It fails with `:out_of_budget` only when another halving would exceed the budget, and then some
+  error in `best` is beyond the tolerance.
 
-The last two are proved for the functions that this package's own code passes, and not for every
-function that you could pass.
+**Of a pass:**
+- Once started, it stops only for a forcing that wasn't finite or a step for which no solution was
+  found. One that has all of its values hasn't stopped.
+- It goes in batches of 32 steps. When it's taken to a step, it asks for no forcing beyond that
+  step's batch, and it never changes those values afterward. Whether two passes agree on a value
+  doesn't depend on later values either. The rest of the rule on later forcing is only tested.
+- It isn't started until the kernel has been integrated down to age zero without being refused.
+
+**Of the history,** every earlier batch enters each sum exactly once, and no later one does:
+- With a smooth kernel, that's proved of the code that adds the blocks. Each comes through the link
+  for its distance, and its ring still holds it. The outline's levels are nested as that requires.
+- With any other, it's proved of the schedule, and that the code adds each block that's due to just
+  the sums that it's for.
+
+These proofs follow which numbers go where, and stop at the arithmetic. None says that a value is
+accurate, or that any equation gets solved.
 
 **Checked on every call:** no value that's returned is more than ten tolerances from the last pass.
 Your kernel is only treated as smooth if it matches its polynomials in at least five places in each
 step.
 
-**Only tested:** that equations do get solved, and how accurately, against closed forms and a plain
-version of the method; that later forcing doesn't change a bit of an earlier value; that a pass is
-taken far enough to settle all that it could; and which kernels are refused.
+**Only tested,** against closed forms and a plain version of the method, mostly on generated
+equations:
+- That equations do get solved, and how accurately.
+- The arithmetic of the weights, the blocks, and a batch's times and its own sums, and that each
+  link has the width of its blocks.
+- That a doubt covers the real error, and how far an unstable equation magnifies it.
+- That later forcing changes no bit of an earlier value, in the same batch or over a whole call.
+- Which kernels are refused: powers of -1 or below at many scales and beside other terms, and poles
+  at other ages. Powers above -1 are tested to be accepted, and to have their integrals.

@@ -29,6 +29,7 @@ pub type Problem =
 
   // No two passes within the budget agreed. This is the best solution so far, and its errors show
   // where it falls short. An error is infinite where only the last pass found a value.
+  // Passes don't count as agreeing on a value that's as small as the rounding in its history.
   | out_of_budget(Solution)
 
   // Two early passes agreed on the value at this time, but the last pass shows that both were
