@@ -1,3 +1,5 @@
+import math
+
 fn root(known: F64, weight: F64, guess: F64, response: fn(F64) -> F64) -> F64 {
   (Step { known, weight }.solve(response, guess) else panic("there's no root")).value
 }
@@ -59,4 +61,27 @@ test "a smooth step takes only a few trials" {
 test "a falling response always has its root found" (known: i16, guess: i16, stiffness: u16) {
   y = root(F64(known), F64(stiffness), F64(guess), y => -y * y * y)
   expect (y + F64(stiffness) * y * y * y).is_near(F64(known), 1e-10)
+}
+
+type Decades = Int where 0 <= it <= 9
+
+// The roots are about `spacing` apart, and the guess is nearer to the one at `rest` than to any
+// other that rises.
+test "the nearest root is taken, wherever the roots lie and however stiff the step is" (
+  rest: i16,
+  closeness: Decades,
+  stiffness: Decades,
+  offset: i8,
+  pull: i8,
+) {
+  spacing = 0.5.powi(closeness)
+  weight = spacing * 10.0.powi(stiffness + 1)
+  y = root(
+    F64(rest) + weight * F64(pull) / 1000.0,
+    weight,
+    F64(rest) + 0.4 * spacing * F64(offset) / 128.0,
+    y => -(math.tau * (y - F64(rest)) / spacing).sin(),
+  )
+
+  expect y.is_near(F64(rest), spacing / 4.0)
 }
