@@ -295,6 +295,7 @@ fn push_singly(
     root = Step { known: forced + sum, weight: leaper.weights.at(0) }.solve(
       value => response(time, value),
       values[values.size - 1],
+      step.pace_of(values),
     ) else return :no_solution(time)
 
     steps.values[place / lanes][place % lanes] = root.value

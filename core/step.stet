@@ -12,14 +12,18 @@ pub data Step { known: F64, weight: F64 }
 // A value that's been tried, with its response and how far it is from solving the step.
 pub data Trial { value: F64, response: F64, residual: F64 }
 
-// Returns a root near `guess`, or none if there's none to be found.
-pub fn Step.solve(self, response: fn(F64) -> F64, guess: F64) -> Trial? {
+// Returns the root beside `guess`, or none if there's none to be found. `pace` is how far the value
+// has lately been moving in a step.
+//
+// The search starts within that pace, and its strides at most double. Nothing else says how far
+// apart the roots are, and a longer stride could leap over the nearest.
+pub fn Step.solve(self, response: fn(F64) -> F64, guess: F64, pace: F64 = 0.0) -> Trial? {
   claim if result is some(root) { root.value.is_finite() }
 
   var here = try (@try_value(response, guess) else @try_value(response, @known))
   if @is_solved_by(here) { return here }
 
-  var stride = @first_stride(here)
+  var stride = max(min(here.residual.abs(), pace), resolution(here.value)).copysign(-here.residual)
   for _ in 0..max_trials {
     next = @try_value(response, here.value + stride) else {
       // The stride left the response's domain.
@@ -34,7 +38,7 @@ pub fn Step.solve(self, response: fn(F64) -> F64, guess: F64) -> Trial? {
 
     // Follow the secant if it leads on toward zero, and otherwise look farther.
     left = next.residual / here.residual
-    stride *= if left < 1.0 { min(left / (1.0 - left), 4.0) } else { 2.0 }
+    stride *= if left < 1.0 { min(left / (1.0 - left), 2.0) } else { 2.0 }
     stride = max(stride.abs(), resolution(next.value)).copysign(stride)
     here = next
   }
@@ -42,12 +46,10 @@ pub fn Step.solve(self, response: fn(F64) -> F64, guess: F64) -> Trial? {
   none
 }
 
-// A stiff response makes the residual far larger than the distance to the root, so the stride
-// starts short, or it could leap over the nearest roots.
-fn Step.first_stride(self, here: Trial) -> F64 {
-  size = max(here.value.abs(), @known.abs())
-  length = if size > 0.0 { min(here.residual.abs(), size / 16.0) } else { here.residual.abs() }
-  max(length, resolution(here.value)).copysign(-here.residual)
+// Half the smaller of the last two moves, since one alone may have been a jump.
+pub fn pace_of(values: [F64]) -> F64 {
+  [.., a, b, c] = values else return 0.0
+  min((b - a).abs(), (c - b).abs()) / 2.0
 }
 
 // Closes in on a root that lies between two trials. It uses false position, and bisects whenever

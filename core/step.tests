@@ -50,12 +50,21 @@ test "a pole isn't a root" {
 
 test "a smooth step takes only a few trials" {
   var trials = 0
-  _ = root(1.0, 1e-3, 0.999, y => {
-    trials += 1
-    -y * y * y
-  })
+  found = Step { known: 1.0, weight: 1e-3 }.solve(
+    y => {
+      trials += 1
+      -y * y * y
+    },
+    0.999,
+    pace_of([1.001, 1.0, 0.999]),
+  )
 
-  expect trials <= 5
+  expect found is not none and trials <= 5
+}
+
+test "one long move doesn't set the pace" {
+  expect pace_of([]) == 0.0 and pace_of([1.0, 9.0]) == 0.0
+  expect pace_of([5.0, 1.0, 2.0, 9.0]) == 0.5 and pace_of([9.0, 2.0, 1.0]) == 0.5
 }
 
 test "a falling response always has its root found" (known: i16, guess: i16, stiffness: u16) {
