@@ -7,6 +7,9 @@
 // Enough to cross the whole range of floats and back by doubling and halving.
 const max_trials = 10_000
 
+// The smallest float above zero. At zero itself, a response such as sin y / y is NaN.
+const beside_zero = F64.epsilon() * F64.smallest_normal()
+
 pub data Step { known: F64, weight: F64 }
 
 // A value that's been tried, with its response and how far it is from solving the step.
@@ -39,7 +42,7 @@ pub fn Step.solve(self, response: fn(F64) -> F64, guess: F64, pace: F64 = 0.0) -
     // Follow the secant if it leads on toward zero, and otherwise look farther.
     left = next.residual / here.residual
     stride *= if left < 1.0 { min(left / (1.0 - left), 2.0) } else { 2.0 }
-    stride = max(stride.abs(), resolution(next.value)).copysign(stride)
+    stride = max(stride.abs(), resolution(max(next.value.abs(), @noise()))).copysign(stride)
     here = next
   }
 
@@ -53,7 +56,7 @@ pub fn pace_of(values: [F64]) -> F64 {
 }
 
 // Closes in on a root that lies between two trials. It uses false position, and bisects whenever
-// two trials haven't halved the gap.
+// two trials haven't halved the gap. It tries beside zero too, which is a thousand halvings away.
 fn Step.narrow(self, response: fn(F64) -> F64, below: Trial, above: Trial) -> Trial? {
   claim if result is some(root) { root.value.is_finite() }
 
@@ -71,7 +74,13 @@ fn Step.narrow(self, response: fn(F64) -> F64, below: Trial, above: Trial) -> Tr
 
     is_slow = count % 3 == 2 and gap > checked_gap / 2.0
     if count % 3 == 0 { checked_gap = gap }
-    proposed = if is_slow { low.value + gap / 2.0 } else { blend(low, high).value }
+    proposed = if count % 3 == 1 and low.value <= beside_zero <= high.value {
+      beside_zero
+    } else if is_slow {
+      low.value + gap / 2.0
+    } else {
+      blend(low, high).value
+    }
 
     next = try @try_value(response, min(max(proposed, low.value + margin), high.value - margin))
     if @is_solved_by(next) { return next }
@@ -105,6 +114,10 @@ fn Step.try_value(self, response: fn(F64) -> F64, value: F64) -> Trial? {
 fn Step.is_solved_by(self, trial: Trial) -> Bool {
   trial.residual.abs() <= 2.0 * resolution(max(trial.value.abs(), @known.abs()))
 }
+
+// The rounding in the known part. Near zero it stands in for a value's size, or a search from there
+// would have to double its stride a thousand times.
+fn Step.noise(self) -> F64 { resolution(@known) }
 
 // A distance that's just large enough to move this value to another float.
 fn resolution(value: F64) -> F64 { F64.epsilon() * max(value.abs(), F64.smallest_normal()) }

@@ -41,6 +41,11 @@ test "a jump holds the value, with the response that it takes" {
     and trial.response.is_near(-0.25, 1e-14)
 }
 
+test "a root is found across zero, though the response is NaN there" (known: i8, guess: i8) {
+  y = root((F64(known) + 0.5) / 100.0, 1.0, F64(guess) + 0.5, y => -y.powi(4) / y)
+  expect (y + y * y * y).is_near((F64(known) + 0.5) / 100.0, 1e-14)
+}
+
 test "a pole isn't a root" {
   expect Step { known: 2.1, weight: 1.0 }.solve(y => -1.0 / (y - 2.0), 2.3) is none
 
