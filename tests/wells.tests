@@ -1,7 +1,7 @@
 // Equations with several resting states. The solution of one whose order is at most 1 can't pass a
 // state where its response is zero, so it stays between its start and the first that it comes to.
 
-import volterra { Options, solve }
+import volterra { Options, solve, solve_fractional }
 
 const options = Options {
   intervals: 10,
@@ -24,4 +24,9 @@ test "a stiff equation comes back to its own state after a knock, wherever that 
   )
 
   for value in solution.values { expect value.is_near(middle + 1.0, 1e-4) }
+}
+
+test "a fast start isn't carried past the state that it comes to" {
+  solution = solve_fractional(1.0, [2.0], (_, y) => 100.0 * cubic(y), 100.0)
+  for value in solution.values[1..] { expect value.is_near(1.0, 2e-6) }
 }
