@@ -1,6 +1,7 @@
 // Equations with several resting states. The solution of one whose order is at most 1 can't pass a
 // state where its response is zero, so it stays between its start and the first that it comes to.
 
+import math
 import volterra { Options, solve, solve_fractional }
 
 const options = Options {
@@ -29,4 +30,54 @@ test "a stiff equation comes back to its own state after a knock, wherever that 
 test "a fast start isn't carried past the state that it comes to" {
   solution = solve_fractional(1.0, [2.0], (_, y) => 100.0 * cubic(y), 100.0)
   for value in solution.values[1..] { expect value.is_near(1.0, 2e-6) }
+}
+
+// Each rests at 1, and has a barrier at 0 with another state beyond it.
+type Wells = cubic | saturating | lopsided | periodic
+
+fn Wells.at(self, x: F64) -> F64 {
+  match self {
+    :cubic => cubic(x)
+    :saturating => (3.0 * x).tanh() / 3.0.tanh() - x
+    :lopsided => x * (1.0 - x) * (x + 0.2)
+    :periodic => (math.pi * x).sin()
+  }
+}
+
+type Order = Int where 1 <= it <= 10
+type Rate = Int where 0 <= it <= 18
+
+// It begins at `start`, or is knocked there from rest. Running out of budget is honest, as long as
+// no value that's wrong looks agreed.
+test "no value that's agreed has passed a resting state" (
+  wells: Wells,
+  order: Order,
+  rate: Rate,
+  distance: u8,
+  middle: i16,
+  is_knocked: Bool,
+) {
+  start = if wells is :periodic {
+    (F64(distance) + 1.0) / 129.0
+  } else {
+    10.0.pow(F64(distance) / 85.0 - 1.0)
+  }
+
+  power = each(F64(order) / 10.0, 0.95, 1.0) - 1.0
+  speed = 10.0.pow(F64(rate) / 3.0)
+  loose = Options { ..options, absolute_tolerance: 3e-3 }
+  solution = solve(
+    t => F64(middle) + if is_knocked and t < 33.31 { 1.0 } else { start },
+    age => age.pow(power),
+    (_, y) => speed * wells.at(y - F64(middle)),
+    100.0,
+    loose,
+  ) catch :out_of_budget(best) {
+    best
+  }
+
+  for at, value in solution.values {
+    if not (solution.errors[at] <= loose.tolerance_at(value)) { break }
+    expect min(start, 1.0) - 0.05 <= value - F64(middle) <= max(start, 1.0) + 0.05
+  }
 }
