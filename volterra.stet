@@ -104,7 +104,7 @@ pub fn solve_with_steps(
 
   var prepared = Memory.new(until, kernel_accuracy)
   plan = prepared.plan(kernel, count)
-  var pass = march.Pass.start(forcing, response, prepared, plan)
+  var pass = march.Pass.start(forcing, response, prepared, plan, :alone)
   pass.finish(forcing, response, prepared)
   if pass.stopped_by is some(reason) { fail reason }
   pass.values

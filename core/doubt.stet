@@ -6,19 +6,25 @@
 //
 // Without a fit, the history is summed by transforms. Their rounding differs from pass to pass, but
 // where it's beyond the tolerance, two passes could still agree by chance.
+//
+// Either way, both passes may have overshot to the wrong resting state (overshoot.stet).
 
 import ./agreement { Estimate, estimate_at }
 import ./batch { batch_size }
 import ./march { Pass }
 import ./memory { Memory }
 import ./options { Options }
+import ./overshoot { Overshoot }
 
 // Rounding alone sets two passes apart by at least this share of a doubt, even if it doesn't show
 // at some step.
 const least_share = 1e-6
 
-// Two passes agree on the values numbered `start..end`. Returns the first of those that the fit, or
-// a transform's rounding, could have put off by more than the tolerance.
+// The number of a value that can't be trusted, and whether it might be without the fit.
+pub data Doubtful { at: Size, blames_fit: Bool }
+
+// Two passes agree on the values numbered `start..end`. Returns the first of those that the fit, a
+// transform's rounding or an overshoot could have put off by more than the tolerance.
 pub fn first_doubtful(
   forcing: fn(F64) -> F64,
   response: fn(F64, F64) -> F64,
@@ -28,16 +34,20 @@ pub fn first_doubtful(
   start: Size,
   end: Size,
   options: Options,
-) -> Size? {
+) -> Doubtful? {
   require 1 <= options.intervals <= coarse.steps
 
-  claim if result is some(at) { start <= at < end }
-  claim every at in start..(result else end) {
+  claim if result is some(found) { start <= found.at < end }
+  claim every at in start..(result?.at else end) {
     is_slight(fine, 2 * (at * (coarse.steps / options.intervals)), options) == true
   }
 
-  claim if result is some(at) and not fine.uses_fit() {
-    is_slight(fine, 2 * (at * (coarse.steps / options.intervals)), options) == false
+  claim if result is some(found) {
+    if found.blames_fit {
+      fine.uses_fit()
+    } else {
+      is_slight(fine, 2 * (found.at * (coarse.steps / options.intervals)), options) == false
+    }
   }
 
   stride = coarse.steps / options.intervals
@@ -45,7 +55,9 @@ pub fn first_doubtful(
   for at in start..end {
     step = 2 * (at * stride)
     tolerance = options.tolerance_at(fine.values[step])
-    if not (fine.doubt_at(step) <= tolerance) { return at }
+    has_overshot = overshoot_at(fine, step, options) is not none
+    doubtful = Doubtful { at, blames_fit: fine.uses_fit() and not has_overshot }
+    if not (fine.doubt_at(step) <= tolerance) or has_overshot { return doubtful }
     if not fine.uses_fit() { continue }
 
     // An equation magnifies the difference between the passes as it does the fit's error. So if
@@ -61,19 +73,37 @@ pub fn first_doubtful(
     if nudged is none { nudged = fine.nudged(forcing, response, memory) }
     if edit nudged is some(twin) {
       twin.reach(forcing, response, memory, step)
-      moved = twin.values.get(step) else return at
-      if not ((moved - fine.values[step]).abs() <= tolerance) { return at }
+      moved = twin.values.get(step) else return doubtful
+      if not ((moved - fine.values[step]).abs() <= tolerance) { return doubtful }
     }
   }
 
   none
 }
 
-// Whether a step's doubt is within the tolerance, or none if the pass hasn't got that far.
+// The size of the largest overshoot up to this step, if that's beyond its value's tolerance.
+pub fn overshoot_at(pass: Pass, step: Int, options: Options) -> F64? {
+  require 0 <= step < pass.values.size
+
+  spec tolerance = options.tolerance_at(pass.values[step])
+
+  claim (result is none) == is_clear(pass.overshoots, step, tolerance)
+  claim if result is some(size) { size > tolerance }
+
+  allowed = options.tolerance_at(pass.values[step])
+  pass.overshoots.last_where(found => found.step <= step and found.size > allowed)?.size
+}
+
+spec fn is_clear(overshoots: [Overshoot], step: Int, tolerance: F64) -> Bool {
+  every found in overshoots { not (found.step <= step and found.size > tolerance) }
+}
+
+// Whether a step's doubt and the overshoots up to it are within the tolerance, or none if the pass
+// hasn't got that far.
 pub spec fn is_slight(pass: Pass, step: Int, options: Options) -> Bool? {
   value = try pass.values.get(step)
-  (try pass.known_doubt(step))
-    <= options.absolute_tolerance + options.relative_tolerance * value.abs()
+  tolerance = options.absolute_tolerance + options.relative_tolerance * value.abs()
+  (try pass.known_doubt(step)) <= tolerance and is_clear(pass.overshoots, step, tolerance)
 }
 
 // How close two passes have come in their first `batches`, as a share of the doubt there.
@@ -116,6 +146,10 @@ pub fn show_in_errors(edit estimates: [Estimate], pass: Pass, options: Options) 
     doubt = pass.doubt_at(step)
     if not (doubt <= options.tolerance_at(pass.values[step])) {
       estimate.error = if doubt.is_nan() { F64.infinity() } else { max(estimate.error, doubt) }
+    }
+
+    if overshoot_at(pass, step, options) is some(size) {
+      estimate.error = max(estimate.error, size)
     }
   }
 }

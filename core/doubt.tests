@@ -23,7 +23,8 @@ fn trusted(
   fine = pass_of(forcing, kernel, edit memory, 800)
   estimates = agreement.compare(coarse.values, fine.values, 400 / options.intervals)
   agreed = estimates.find_where(estimate => not estimate.is_agreed(options)) else estimates.size
-  count = first_doubtful(forcing, (_, y) => y, memory, coarse, fine, 0, agreed, options) else agreed
+  count =
+    first_doubtful(forcing, (_, y) => y, memory, coarse, fine, 0, agreed, options)?.at else agreed
   estimates[..count].map(estimate => estimate.value)
 }
 

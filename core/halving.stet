@@ -136,7 +136,7 @@ fn settle_pair(
   claim keeps(settled, old settled)
   claim every at in old settled.size..settled.size { was_agreed(settled[at].value, at, options) }
 
-  // So the step is only halved if the passes disagree, or rounding could have made them agree.
+  // So the step is only halved if the passes disagree, or their agreement is in doubt.
   claim if succeeds { is_done_or_held_up(coarse, fine, settled.size, options) }
 
   is_held_up_by_fit =
@@ -182,8 +182,8 @@ fn settle_trusted(
 
   doubtful =
     doubt.first_doubtful(forcing, response, memory, coarse, fine, settled.size, agreed, options)
-  settle_passes(edit settled, coarse, fine, doubtful else agreed, options)
-  doubtful is not none and fine.uses_fit()
+  settle_passes(edit settled, coarse, fine, doubtful?.at else agreed, options)
+  doubtful is some(found) and found.blames_fit
 }
 
 // Either all the values are settled, or these passes can't settle the next.
@@ -267,6 +267,10 @@ fn finish_pair(
   prove count > options.intervals
     or agreement.is_within(latest[count], options) == agree_on(coarse, fine, count, options)
   prove 2 * step_of(count, coarse, options) == count * (fine.steps / options.intervals)
+  prove every at in 0..latest.size {
+    2 * step_of(at, coarse, options) == at * (fine.steps / options.intervals)
+  }
+
   doubt.show_in_errors(edit latest, fine, options)
   latest
 }

@@ -4,6 +4,7 @@
 import ./batch { Batch, Filter, batch_size, lanes, rows }
 import ./leap { Leaper, Steps }
 import ./memory { Memory, Past, Plan }
+import ./overshoot { Ends, Overshoot }
 import ./problem { Problem }
 import ./step { Step }
 
@@ -17,6 +18,9 @@ pub type Pass {
   // For each batch, how far the kernel's fit, or a transform's rounding, could have put its sums
   // off.
   doubts: List<F64> = [],
+
+  // The steps that were carried over a barrier, from the earliest and smallest on.
+  pub readonly overshoots: List<Overshoot> = [],
 
   // A pass that uses the fit keeps its plan, which is small, so that it can be made again.
   outlined_plan: Plan? = none,
@@ -52,6 +56,7 @@ pub spec fn continues(pass: Pass, earlier: Pass) -> Bool {
     and pass.uses_fit() == earlier.uses_fit()
     and begins_with(pass.values, earlier.values)
     and begins_with(pass.doubts, earlier.doubts)
+    and overshoot.begin_with(pass.overshoots, earlier.overshoots)
     and (earlier.stopped_by is none
       or (pass.stopped_by is not none and pass.values.size == earlier.values.size))
 }
@@ -60,7 +65,11 @@ spec fn begins_with(values: [F64], earlier: [F64]) -> Bool {
   earlier.size <= values.size and every at, value in earlier { identical(values[at], value) }
 }
 
-type Progress { leaper: Leaper, past: Past, is_nudged: Bool }
+// Only a pass that's to be compared with another looks for overshoots. A nudged one has each sum
+// raised by its doubt.
+pub type Purpose = compared | nudged | alone
+
+type Progress { leaper: Leaper, past: Past, ends: Ends, purpose: Purpose }
 
 // The past has been given one batch for each batch of values, and has room for the rest.
 spec fn Progress.is_up_to(self, values: [F64], steps: Int) -> Bool {
@@ -80,7 +89,7 @@ pub fn Pass.start(
   response: fn(F64, F64) -> F64,
   memory: Memory,
   take plan: Plan,
-  is_nudged: Bool = false,
+  purpose: Purpose = :compared,
 ) -> Pass {
   claim result.steps == plan.steps
   claim is_stop_of_a_step(result.stopped_by)
@@ -97,8 +106,9 @@ pub fn Pass.start(
   outlined_plan: Plan? = if plan.is_outlined() { plan } else { none }
   progress = Progress {
     leaper: Leaper.new(weights, start),
+    ends: Ends.of(plan.weights),
     past: memory.begin(plan, first_response),
-    is_nudged,
+    purpose,
   }
 
   var values: List<F64> = [start]
@@ -116,7 +126,7 @@ pub fn Pass.nudged(
 ) -> Pass? {
   claim if result is some(twin) { twin.steps == @steps }
 
-  Pass.start(forcing, response, memory, try @outlined_plan, is_nudged: true)
+  Pass.start(forcing, response, memory, try @outlined_plan, :nudged)
 }
 
 // Goes on until the value at this step is known, or the pass stops.
@@ -133,8 +143,19 @@ pub fn Pass.reach(
 
   if @stopped_by is not none or @values.size > step { return }
   if edit @progress is some(progress) {
+    start = @values.size
     @stopped_by =
       progress.advance(forcing, response, memory, @steps, step, edit @values, edit @doubts)
+    if progress.purpose is :compared {
+      progress.ends.find_overshoots(
+        response,
+        @values,
+        start,
+        @steps,
+        memory.until,
+        edit @overshoots,
+      )
+    }
   }
 
   if @stopped_by is not none or @values.size > @steps { @progress = none }
@@ -196,7 +217,7 @@ simd fn Progress.advance(
     var past = @past.next_sums(memory)
     doubt = @past.doubt()
     doubts.push(doubt)
-    if @is_nudged {
+    if @purpose is :nudged {
       past = batch.filled_by(place => batch.item(past, place) + doubt)
     }
 

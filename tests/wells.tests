@@ -32,6 +32,24 @@ test "a fast start isn't carried past the state that it comes to" {
   for value in solution.values[1..] { expect value.is_near(1.0, 2e-6) }
 }
 
+test "if no step is short enough for the start, no later value looks agreed" {
+  _ = solve_fractional(0.95, [1.5], (_, y) => 1e6 * cubic(y), 100.0, Options {
+    ..options,
+    max_steps: 60_000,
+  }) catch :out_of_budget(best) {
+    expect best.errors[0] == 0.0 and best.errors[1..].all(error => error > 0.1)
+    return
+  }
+
+  expect false
+}
+
+test "a stiff equation still runs away from a barrier, and to a state that it doesn't overshoot" {
+  solution =
+    solve_fractional(0.5, [each(0.01, 0.9, 1.05)], (_, y) => 1e6 * cubic(y), 100.0, options)
+  for value in solution.values[1..] { expect value.is_near(1.0, 1e-4) }
+}
+
 // Each rests at 1, and has a barrier at 0 with another state beyond it.
 type Wells = cubic | saturating | lopsided | periodic
 

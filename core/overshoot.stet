@@ -1,0 +1,146 @@
+// Finds the steps that overshot, and may have landed beside the wrong resting state.
+//
+// A step takes the response to be a straight line from its last value. If it really dies away early
+// in the step, as after a stiff start, then y is carried too far. Usually it swings back. But if it
+// was carried over a barrier, it comes to rest on the other side, and a pass with half the step can
+// do just the same. So their agreement means nothing from there on.
+
+import ./step { Step }
+import ./weights { Weights, time_of }
+
+// A step can only overshoot if the response's change takes back at least this share of its move.
+const least_stiffness = 0.125
+
+// A barrier is looked for down to this many halvings of the move, or until the response is straight
+// to within this share of its fall.
+const halvings = 20
+const least_bend = 1e-6
+
+// A push that recovers by less than this share of itself is only drift or noise.
+const least_recovery = 0.01
+
+// Moves below this share of the value are rounding.
+const least_move = 1e-12
+
+// Steps are screened this many at a time, side by side.
+const screen_size = 64
+
+// From this step on, the values may be off by about `size`.
+pub data Overshoot { step: Int, size: F64 }
+
+// How much the responses at a step's end and at its start count, over that step alone.
+pub data Ends { latest: F64, earlier: F64 }
+
+pub fn Ends.of(weights: Weights) -> Ends {
+  Ends { latest: weights.by_age[0], earlier: weights.first[0] }
+}
+
+// Adds the overshoots among a pass's values from `start` on. Each that's added is at least twice
+// the last, so there are never many. Whether a step is added doesn't depend on any later one.
+pub fn Ends.find_overshoots(
+  self,
+  response: fn(F64, F64) -> F64,
+  values: [F64],
+  start: Size,
+  steps: Int,
+  until: F64,
+  edit found: List<Overshoot>,
+) {
+  require start >= 1
+
+  claim begin_with(found, old found)
+
+  for first in start..values.size by screen_size {
+    end = min(first + screen_size, values.size)
+    if first >= 2 and not has_jolt(values[first - 2..end]) { continue }
+
+    for step in first..end {
+      (before, value) = (values[step - 1], values[step])
+      largest = found.last()?.size else 0.0
+      if not (is_jolt(values[max(step - 2, 0)], before, value)
+          and (value - before).abs() > largest) {
+        continue
+      }
+
+      time = time_of(step, steps, until)
+      earlier_response = response(time_of(step - 1, steps, until), before)
+      size = @barrier_crossed(y => response(time, y), earlier_response, before, value) else continue
+      if size > largest { found.push(Overshoot { step, size: 2.0 * size }) }
+    }
+  }
+}
+
+pub spec fn begin_with(found: [Overshoot], earlier: [Overshoot]) -> Bool {
+  earlier.size <= found.size and every at, one in earlier { identical(found[at], one) }
+}
+
+// Whether the last move is far from the one before, which it isn't where the step is short enough.
+inline fn is_jolt(first: F64, second: F64, third: F64) -> Bool {
+  move = third - second
+  (2.0 * (move - (second - first)).abs() > move.abs())
+    & (move.abs() > least_move * third.abs() + F64.smallest_normal())
+}
+
+simd fn has_jolt(values: [F64]) -> Bool {
+  require values.size >= 2
+
+  var has_one = false
+  for at in 0..values.size - 2 {
+    has_one = has_one | is_jolt(values[at], values[at + 1], values[at + 2])
+  }
+
+  has_one
+}
+
+// Returns the width of a barrier that the step crossed after passing its resting place.
+fn Ends.barrier_crossed(
+  self,
+  response: fn(F64) -> F64,
+  earlier_response: F64,
+  before: F64,
+  value: F64,
+) -> F64? {
+  (move, latest_response) = (value - before, response(value))
+  if not (@latest * (response(before) - latest_response) / move >= least_stiffness) { return none }
+
+  onward = @latest * 1.0.copysign(move)
+  if find_barrier(y => onward * response(y), before, value) is none { return none }
+
+  // A barrier before the resting place is one that the solution really crosses. That place is found
+  // by a step that has its latest response throughout, which is less accurate but can't overshoot.
+  damped = try Step {
+    known: value - @latest * latest_response - @earlier * earlier_response,
+    weight: @latest + @earlier,
+  }.solve(response, before, move.abs() / 1024.0)
+
+  if not ((value - damped.value) / move > 0.0) { return none }
+  find_barrier(y => onward * response(y), damped.value, value)
+}
+
+// Returns the width of a stretch between `from` and `to` over which the onward push grows. It may
+// be far narrower than the whole way, so the search closes in on the half where the push falls
+// least.
+fn find_barrier(push: fn(F64) -> F64, from: F64, to: F64) -> F64? {
+  var start = from, quarter = (to - from) / 4.0
+  var (first, middle, last) = (push(from), push(from + 2.0 * quarter), push(to))
+  for _ in 0..halvings {
+    pushes = [first, push(start + quarter), middle, push(start + 3.0 * quarter), last]
+    var is_straight = true, flattest = 0
+    for at in 0..4 {
+      rise = pushes[at + 1] - pushes[at]
+      if rise > least_recovery * pushes[at].abs() { return quarter.abs() }
+      is_straight =
+        is_straight and (4.0 * rise - (last - first)).abs() <= least_bend * (last - first).abs()
+      if at < 3 and pushes[at + 2] - pushes[at] > pushes[flattest + 2] - pushes[flattest] {
+        flattest = at
+      }
+    }
+
+    if is_straight { break }
+    (first, middle, last) = (pushes[flattest], pushes[flattest + 1], pushes[flattest + 2])
+    start += F64(flattest) * quarter
+    quarter /= 2.0
+  }
+
+  none
+}
