@@ -63,6 +63,18 @@ test "a power of -1 or below is refused before the equation is touched" (
   ) fails :too_singular
 }
 
+// A long run of the test above found this. The weak part overflows near the smallest float.
+test "a weak part with no integral is refused, though the rest has one" {
+  expect solve_with_steps(
+    _ => 0.0,
+    age => 1.0 / (age / 10.0).sqrt() + 1e-12 * (age / 10.0).pow(-1.0) * (1.0 - (age / 10.0).ln()),
+    (_, _) => 1.0,
+    10.0,
+    1,
+    1e-11,
+  ) fails :too_singular
+}
+
 test "a power above -1 is accepted, and has its integral" (
   room: u8,
   size: Decades,
