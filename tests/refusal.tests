@@ -75,6 +75,30 @@ test "a weak part with no integral is refused, though the rest has one" {
   ) fails :too_singular
 }
 
+type Breakdown = Int where 60 <= it <= 300
+
+test "a formula that breaks down isn't excused for the ages before, where it had no integral" (
+  power: u8,
+  breakdown: Breakdown,
+  digits: Digits,
+) {
+  // The part that has no integral is about as faint as the accuracy.
+  accuracy = 1.0 / 10.0.powi(digits)
+  (faintness, logarithms) = (accuracy * 0.5.powi(each(0..12)), each(0..3))
+  expect solve_with_steps(
+    _ => 0.0,
+    age => if age < 0.1.powi(breakdown) {
+      F64.infinity()
+    } else {
+      age.pow(F64(power) / 255.0 - 0.5) + faintness * (1.0 - age.ln()).powi(logarithms) / age
+    },
+    (_, _) => 1.0,
+    1.0,
+    1,
+    accuracy,
+  ) fails :too_singular
+}
+
 test "a power above -1 is accepted, and has its integral" (
   room: u8,
   size: Decades,
