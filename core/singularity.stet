@@ -14,6 +14,9 @@ const min_shells = 128
 // The ratio is measured across this many shells.
 const baseline = 8
 
+// Just before a formula breaks down, its noise may make a shell this many times too large.
+const max_noise = 16.0
+
 pub data Descent {
   // From the oldest to the youngest.
   shells: List<Piece>,
@@ -71,11 +74,23 @@ fn salvage(shells: [Piece], older_magnitude: F64, accuracy: F64) -> Descent? {
   for count in reverse 2 * baseline + 1..shells.size {
     kept = shells[..count]
     tail_factor = extrapolate(kept, older_magnitude + total_magnitude(kept), accuracy) else continue
-    if total_magnitude(shells[count..]) > 1.25 * tail_factor * kept[count - 1].magnitude { break }
+    if not are_as_predicted(shells[count..], kept[count - 1], tail_factor) { break }
     return Descent { shells: kept, tail_factor }
   }
 
   none
+}
+
+// Whether the shells below `last` add up to no more than its tail, and shrink about as fast. Faint
+// ones that don't shrink have no integral, however small their total is so far.
+fn are_as_predicted(younger: [Piece], last: Piece, tail_factor: F64) -> Bool {
+  var predicted = last.magnitude
+  for shell in younger {
+    predicted *= tail_factor / (1.0 + tail_factor)
+    if shell.magnitude > max_noise * predicted { return false }
+  }
+
+  total_magnitude(younger) <= 1.25 * tail_factor * last.magnitude
 }
 
 // Whether the last few shells are negligible and shrinking fast, though perhaps not steadily.
