@@ -7,6 +7,7 @@
 
 import ./batch { batch_size, lanes, rows }
 import ./polynomial { Matrix, Terms, combine, combine_both, nodes, sample, size, tail }
+import ./quadrature { magnitude_below }
 
 pub type Link {
   // The term in row j and column i is the factor of y^j · x^i, in the kernel times the width.
@@ -63,18 +64,6 @@ pub fn Link.fit(
   terms = combine_both(polynomial.series_to_powers, series)
   if not terms.all(row => row.sum().is_finite()) { return none }
   Link { terms, distance, width, tolerance }
-}
-
-const halvings: Terms = polynomial.filled_by(at => 0.5.powi(at))
-
-// Roughly the integral of the kernel's absolute value, up to this age.
-fn magnitude_below(kernel: fn(F64) -> F64, age: F64) -> F64 {
-  ages = polynomial.filled_by(at => age * halvings[at])
-
-  // Each value stands for a doubling of the age, which is ln 2 on a logarithmic scale.
-  var magnitude = 0.0
-  for at, value in sample(kernel, ages) { magnitude += 0.7 * value.abs() * ages[at] }
-  magnitude
 }
 
 // Row r pairs each node with the one that's r places on. That covers every pair in one order.

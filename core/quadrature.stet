@@ -110,6 +110,18 @@ simd fn piece_of(values: Terms, low: F64, high: F64) -> Piece {
   }
 }
 
+const halvings: Terms = polynomial.filled_by(at => 0.5.powi(at))
+
+// Roughly the integral of the kernel's absolute value, up to this age.
+pub fn magnitude_below(kernel: fn(F64) -> F64, age: F64) -> F64 {
+  ages = polynomial.filled_by(at => age * halvings[at])
+
+  // Each value stands for a doubling of the age, which is ln 2 on a logarithmic scale.
+  var magnitude = 0.0
+  for at, value in polynomial.sample(kernel, ages) { magnitude += 0.7 * value.abs() * ages[at] }
+  magnitude
+}
+
 pub type Rule = seven_points | sixteen_points
 
 pub fn Rule.measure(self, kernel: fn(F64) -> F64, low: F64, high: F64) -> Piece fails NotFinite {

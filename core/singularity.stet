@@ -25,9 +25,9 @@ pub data Descent {
   tail_factor: F64,
 }
 
-// Covers the ages from 0 to `step`. The tail's error is at most `accuracy` times the magnitude of
-// the whole kernel, of which `older_magnitude` lies beyond `step`. The first shells are taken from
-// `measured`, as far as it goes.
+// Covers the ages from 0 to `step`. The tail's error is at most `accuracy` times the kernel's
+// magnitude, in which the ages beyond `step` count as `older_magnitude`. The first shells are taken
+// from `measured`, as far as it goes.
 pub fn descend(
   kernel: fn(F64) -> F64,
   step: F64,

@@ -12,6 +12,12 @@ import ./singularity
 const base_splits = 20_000
 const splits_per_piece = 4
 
+// Enough to find a few jumps in one piece.
+const splits_per_closer_look = 256
+
+// The young ages are one part in this many.
+const young_parts = 100.0
+
 // A kernel's weights, for an age of 0 up to `steps - 1` steps.
 pub data Weights {
   // How much the response at that age counts, unless it's the response at time zero.
@@ -28,7 +34,7 @@ pub fn time_of(step: Int, steps: Int, until: F64) -> F64 {
 }
 
 // The weights' errors add up to at most about `accuracy` times the integral of the kernel's
-// absolute value.
+// absolute value. Where they can be, they're as small beside its integral up to each age.
 pub fn weigh(kernel: fn(F64) -> F64, until: F64, steps: Size, accuracy: F64) -> Weights
     fails Problem {
   require steps >= 1
@@ -37,8 +43,8 @@ pub fn weigh(kernel: fn(F64) -> F64, until: F64, steps: Size, accuracy: F64) -> 
   claim succeeds or fails :too_singular | :kernel_not_finite(_) | :kernel_too_rough(_)
 
   var cells = measure_cells(kernel, until, steps, steps, :seven_points)
-  var descent =
-    singularity.descend(kernel, time_of(1, steps, until), total_magnitude(cells), accuracy)
+  magnitude = without_growth(kernel, until, total_magnitude(cells))
+  var descent = singularity.descend(kernel, time_of(1, steps, until), magnitude, accuracy)
   refine_all(kernel, edit descent.shells, edit cells, accuracy, :seven_points)
   assemble(descent, cells)
 }
@@ -65,7 +71,7 @@ pub fn weigh_youngest(
   var cells = measure_cells(kernel, until, steps, count, :sixteen_points)
   step = time_of(1, steps, until)
   stale = kept.measured.find_where(shell => shell.high == step) else kept.measured.size
-  magnitude = older_magnitude + total_magnitude(cells)
+  magnitude = without_growth(kernel, until, older_magnitude + total_magnitude(cells))
   var descent = singularity.descend(kernel, step, magnitude, accuracy, kept.measured[stale..])
 
   kept.measured = descent.shells
@@ -74,6 +80,13 @@ pub fn weigh_youngest(
   kept.refined = descent.shells
   refine_all(kernel, edit kept.refined, edit cells, accuracy, :sixteen_points)
   assemble(singularity.Descent { shells: kept.refined, tail_factor: descent.tail_factor }, cells)
+}
+
+// Limits the kernel's magnitude to what it would be if it never outgrew its young ages. The tail's
+// error is in every value, so the kernel's later size is no excuse for it.
+fn without_growth(kernel: fn(F64) -> F64, until: F64, magnitude: F64) -> F64 {
+  limit = young_parts * quadrature.magnitude_below(kernel, until / young_parts)
+  if limit < magnitude { limit } else { magnitude }
 }
 
 // A cell is the range of ages between two steps. The first one is covered by shells instead, so
@@ -136,6 +149,8 @@ fn refine_all(
     for edit cell in cells {
       cell = quadrature.refine(kernel, cell, goal, edit splits, rule)
     }
+
+    refine_for_early_times(kernel, edit shells, edit cells, accuracy, rule)
   } catch e {
     fail :kernel_not_finite(e.age)
   }
@@ -147,6 +162,42 @@ fn refine_all(
     worst = (shells + cells).max_by(piece => piece.error) else panic("there's always a shell")
     fail Problem.kernel_too_rough((worst.low + worst.high) / 2.0)
   }
+}
+
+// An early value rests on the young ages alone. So if the kernel grows, a share of the whole error
+// is too much for those, and each piece is held to the magnitude up to the end of the next cell.
+fn refine_for_early_times(
+  kernel: fn(F64) -> F64,
+  edit shells: [Piece],
+  edit cells: [Piece],
+  accuracy: F64,
+  rule: Rule,
+) fails quadrature.NotFinite {
+  var inspector = Inspector { rule }
+  var magnitude = total_magnitude(shells) + total_magnitude(cells.first_items(1))
+  for edit shell in shells {
+    inspector.look_closer(kernel, edit shell, accuracy * magnitude)
+  }
+
+  for at in 0..cells.size {
+    if at + 1 < cells.size { magnitude += cells[at + 1].magnitude }
+    inspector.look_closer(kernel, edit cells[at], accuracy * magnitude)
+  }
+}
+
+// `noise` is the last error that splitting didn't mend. Every later value has that error anyway.
+type Inspector { rule: Rule, splits: Int = base_splits, noise: F64 = 0.0 }
+
+// Brings a piece's error within `allowed`, or leaves it as it is. A formula such as 1 - cos(age) is
+// mostly noise while it's small, and mustn't be refused for that.
+fn Inspector.look_closer(edit self, kernel: fn(F64) -> F64, edit piece: Piece, allowed: F64)
+    fails quadrature.NotFinite {
+  if piece.error <= max(allowed, 4.0 * @noise) or @splits <= 0 { return }
+
+  var left = splits_per_closer_look
+  closer = quadrature.refine(kernel, piece, allowed / 16.0, edit left, @rule)
+  @splits -= splits_per_closer_look - left
+  if closer.error <= allowed { piece = closer } else { @noise = piece.error }
 }
 
 // Returns the mass and the moment of the first cell.

@@ -73,3 +73,18 @@ test "a kernel's integral up to an early time is accurate, however large it is l
     expect values[at].is_near(exact, 1e-7 * exact)
   }
 }
+
+test "a kernel that's mostly noise while it's small is still solved, and without much more work" {
+  var calls = 0
+  solution = solve(
+    _ => 0.0,
+    age => {
+      calls += 1
+      1.0 + (50.0 * (age - 0.5)).tanh()
+    },
+    (_, _) => 1.0,
+    1.0,
+  )
+
+  expect solution.values[100].is_near(1.0, 1e-9) and calls < 150_000
+}
