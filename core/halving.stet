@@ -134,7 +134,7 @@ fn settle_pair(
   claim if are_sound(old settled, options) { are_sound(settled, options) }
 
   claim keeps(settled, old settled)
-  claim every at in old settled.size..settled.size { was_agreed(settled[at].value, at, options) }
+  claim every at in old settled.size..settled.size { was_agreed(settled[at], at, options) }
 
   // So the step is only halved if the passes disagree, or their agreement is in doubt.
   claim if succeeds { is_done_or_held_up(coarse, fine, settled.size, options) }
@@ -166,7 +166,7 @@ fn settle_trusted(
   claim coarse.steps == old coarse.steps and fine.steps == old fine.steps
   claim if are_sound(old settled, options) { are_sound(settled, options) }
   claim keeps(settled, old settled)
-  claim every at in old settled.size..settled.size { was_agreed(settled[at].value, at, options) }
+  claim every at in old settled.size..settled.size { was_agreed(settled[at], at, options) }
   claim if succeeds {
     if result {
       (old fine).uses_fit() and settled.size <= options.intervals
@@ -200,7 +200,7 @@ spec fn keeps(settled: [Estimate], earlier: [Estimate]) -> Bool {
 }
 
 spec fn were_agreed(settled: [Estimate], options: Options) -> Bool {
-  every at, estimate in settled { was_agreed(estimate.value, at, options) }
+  every at, estimate in settled { was_agreed(estimate, at, options) }
 }
 
 spec fn are_sound(settled: [Estimate], options: Options) -> Bool {
@@ -226,7 +226,7 @@ fn settle_passes(
   claim if are_sound(old settled, options) { are_sound(settled, options) }
   claim keeps(settled, old settled) and settled.size <= max(old settled.size, count)
   claim every at in old settled.size..settled.size {
-    agree_on(coarse, fine, at, options) and was_agreed(settled[at].value, at, options)
+    agree_on(coarse, fine, at, options) and was_agreed(settled[at], at, options)
   }
 
   claim settled.size >= count or not agree_on(coarse, fine, settled.size, options)
@@ -292,7 +292,9 @@ fn conclude(
   claim if succeeds {
     has_its_times(result, until, options)
       and settled.size == result.values.size
-      and every at, value in result.values { identical(value, settled[at].value) }
+      and every at, value in result.values {
+        identical(value, settled[at].value) and result.errors[at] >= settled[at].error
+      }
   }
 
   claim if fails :out_of_budget(best) {
@@ -385,8 +387,8 @@ fn best_solution(settled: [Estimate], latest: [Estimate], until: F64, steps: Int
   claim result.steps == steps and result.times.size == latest.size
   claim result.values.size == latest.size and result.errors.size == latest.size
   claim every at, time in result.times { identical(time, time_of(at, latest.size - 1, until)) }
-  claim every at in settled.size..latest.size {
-    result.errors[at].is_nan() or result.errors[at] >= latest[at].error
+  claim every at, error in result.errors {
+    error.is_nan() or error >= if at < settled.size { settled[at].error } else { latest[at].error }
   }
 
   claim every at, value in result.values {
@@ -460,13 +462,27 @@ pub spec fn has_its_times(solution: Solution, until: F64, options: Options) -> B
 }
 
 pub spec fn is_all_agreed(solution: Solution, options: Options) -> Bool {
-  every at, value in solution.values { was_agreed(value, at, options) }
+  every at, value in solution.values {
+    at < solution.errors.size
+      and was_agreed(Estimate { value, error: solution.errors[at] }, at, options)
+  }
 }
 
 // This call compared two passes that agree on the time with this number, within one tolerance, and
-// the value is the finer one's. Its doubt there is within the tolerance too.
-spec fn was_agreed(value: F64, at: Int, options: Options) -> Bool {
-  any compare_passes(coarse, fine, _) returned _ { vouch_for(coarse, fine, value, at, options) }
+// the value is the finer one's. Its doubt there is within the tolerance too, and its error is at
+// least the difference between the passes.
+spec fn was_agreed(estimate: Estimate, at: Int, options: Options) -> Bool {
+  any compare_passes(coarse, fine, _) returned _ {
+    vouch_for(coarse, fine, estimate.value, at, options)
+      and estimate.error >= difference_at(coarse, fine, at, options)
+  }
+}
+
+spec fn difference_at(coarse: Pass, fine: Pass, at: Int, options: Options) -> F64 {
+  opaque
+
+  step = step_of(at, coarse, options)
+  ((fine.values.get(2 * step) else F64.nan()) - (coarse.values.get(step) else F64.nan())).abs()
 }
 
 spec fn vouch_for(coarse: Pass, fine: Pass, value: F64, at: Int, options: Options) -> Bool {
