@@ -7,7 +7,10 @@
   Caputo's. Systems of equations, and equations of the first kind, aren't covered.
 - **Where must two solutions agree?** We compare them at the times that the caller asks for, and
   return only those. With a singular kernel the first few steps of any grid converge very slowly, so
-  comparing every step would spend the budget on values that nobody asked for.
+  comparing every step would spend the budget on values that nobody asked for. The price is that
+  both passes can miss the same thing. With default options, a pulse from 1.01 to 1.07 in a run of
+  10 is integrated 1% short, and a 50 Hz cosine over 16 s as if it were 1, both with an error of
+  nearly zero. A stricter test, or a third pass on an unrelated grid, would slow every call.
 - **May later forcing change earlier values by causing more halvings?** We say no. Each value is
   kept from the first halving at which it and all the earlier ones agreed.
 - **May a doubling block be summed approximately?** We say yes, within `kernel_accuracy`. A smooth
@@ -15,14 +18,19 @@
   kernel's by Fourier transforms.
 - **Is agreement enough?** We say no, where both passes could be wrong together. A value isn't
   agreed if the fit that they share, or a transform's rounding, could have put it off by more than
-  the tolerance. Rounding that an unstable equation has magnified isn't allowed for.
+  the tolerance, or if an earlier step overshot across a barrier. Two shared errors aren't allowed
+  for: rounding that an unstable equation has magnified, and what `kernel_accuracy` permits. Each
+  can put a value tens or hundreds of tolerances off. Allowing for them would refuse right values too.
+- **How faint a singularity has to be refused?** We accept one that the rest of the kernel hides.
+  That's so for `age^-0.9 + 1e-12 / age`, and for a pole at a later age whose share of the whole
+  integral looks to be within `kernel_accuracy`, as in `exp(age) / |age - 0.3123|` up to time 40.
 
 ## Rules that must always hold
 1. Every earlier step enters each history sum exactly once.
 2. Later forcing never affects earlier values beyond rounding.
 3. A kernel that's too singular to integrate is refused.
 4. I only get a solution if two step sizes agreed on it, within my tolerance, and not through an
-   error of the kernel's fit that they share.
+   error of the kernel's fit that they share, or by both overshooting to the wrong resting state.
 5. The step keeps halving until then, and never past my budget. If the budget runs out, I'm told.
 6. I never get an infinity or a NaN as a value.
 
@@ -31,6 +39,10 @@
   it hasn't yet settled into a power of the age. If its integral can't be found to `kernel_accuracy`,
   it's refused as too singular even if it has one. By default that refuses `1 / (age · ln² age)`, and
   fractional orders below about 4e-7.
+- `kernel_accuracy` is relative to the kernel's integral up to each age, so later growth doesn't
+  spoil early values. Where the kernel is too noisy for that, it's relative to the whole integral.
+  The part that's extrapolated to age zero is judged as if the kernel never outgrew its first
+  hundredth.
 - Each pass looks at the kernel in places that are at most 0.224 of a step apart. A narrower spike
   may be seen or missed.
 - Your functions are called on one thread, so they may have effects. They're never called beyond
@@ -51,5 +63,10 @@
 - Later forcing can change an earlier value's error, and whether the call succeeds.
 - If a step has several solutions, the one beside the previous value is taken. If it has none, or
   the kernel swings too fast, the step is halved, and that's reported only when the budget runs out.
+- A step overshoots across a barrier if it goes past where it would have come to rest, to where the
+  response pushes it onward again. No later value of that pass is agreed, even if y comes back,
+  unless the barrier is narrower than the tolerance.
+- A solution that runs along the edge of the response's domain can fail with `:no_solution`. Extend
+  the response, as in `-max(y, 0.0).sqrt()`.
 - A response that jumps as y crosses some level, as dry friction does, can hold y at that level.
 - `until` has to be from 1e-200 to 1e200, so that the times and ages fit in a float.

@@ -49,7 +49,7 @@ sweep.stet times a fit's 300 calls, and unusual.stet times equations that miss t
 | `absolute_tolerance`, `relative_tolerance` | 1e-6 | Two solutions agree if they differ by at most absolute + relative · \|y\|. Lower the first if your values are far below 1 |
 | `min_steps` | 256 | The fewest steps in the first pass |
 | `max_steps` | 2,000,000 | The budget, which is the most steps in any pass. A step takes 12 to 20 bytes with a smooth kernel, and otherwise about 100 |
-| `kernel_accuracy` | 1e-10 | The relative error allowed in the kernel's integrals. Raise it for a noisy kernel |
+| `kernel_accuracy` | 1e-10 | The relative error allowed in the kernel's integrals. Raise it for a noisy kernel, and keep it below your tolerance, since all the passes share that error |
 
 A call that can't give a solution fails with a `Problem` that says why (core/problem.stet), such as
 `:too_singular`, or `:no_solution(time)` for a blow-up. If the budget runs out, it fails with
@@ -58,6 +58,13 @@ A call that can't give a solution fails with a `Problem` that says why (core/pro
 ## What to watch for
 - An error is an estimate, and not a bound. A pulse or a spike that's much narrower than the first
   step can be missed altogether, so raise `min_steps` if you have one.
+- A pulse with sharp edges that lies wholly between two returned times can get the wrong width in
+  both passes, even if it spans several steps. Raise `intervals` until a returned time falls in it.
+- If the first two passes both step by whole cycles of your forcing or response, they take it for a
+  constant. Make `min_steps` several times the number of cycles.
+- If an equation has several resting states, a step that's too long can overshoot into the wrong
+  one. The step is then halved, so a very stiff start far from rest can run out of budget.
+  `solve_with_steps` doesn't look for this.
 - A jump in the forcing or the response converges slowly, and may need a looser tolerance. If it's
   at one of the returned times, let that time keep the old value: write `t <= 5.0`, and not `t < 5.0`.
 - Rounding in a block is relative to its largest terms. So the budget can run out on a kernel that
@@ -74,7 +81,9 @@ A call that can't give a solution fails with a `Problem` that says why (core/pro
 - A solution has one finite value for each time, and the times are the ends of equal intervals.
 - Each value is that of a pass which agreed with one of half as many steps, within one tolerance, at
   that time and the three coarse steps before. Its *doubt* is within the tolerance too. That's the
-  package's own figure for what the kernel's fit or a transform's rounding added to its sum.
+  package's own figure for what the kernel's fit or a transform's rounding added to its sum, and for
+  any overshoot that was found before it.
+- A value's error is at least the difference between those two passes.
 - Two passes are taken far enough to settle all that they can, so the step is only halved if they
   disagree, or a doubt is too large. Settling more values never changes those already settled.
 - It fails with `:out_of_budget` only when another halving would exceed the budget, and then some
@@ -107,6 +116,9 @@ equations:
 - The arithmetic of the weights, the blocks, and a batch's times and its own sums, and that each
   link has the width of its blocks.
 - That a doubt covers the real error, and how far an unstable equation magnifies it.
+- That a step takes the nearest root, and that an overshoot into another resting state is found.
+- That a failure such as `:no_solution` is only reported once no shorter step is within the budget.
 - That later forcing changes no bit of an earlier value, in the same batch or over a whole call.
 - Which kernels are refused: powers of -1 or below at many scales and beside other terms, and poles
-  at other ages. Powers above -1 are tested to be accepted, and to have their integrals.
+  at other ages. A very faint one can get through (NOTES.md). Powers above -1 are tested to be
+  accepted, and to have their integrals.
