@@ -40,6 +40,8 @@ pub fn first_steps(options: Options) -> Size fails Problem {
     options.min_steps <= result and 2 * result <= options.max_steps
   }
 
+  claim succeeds or fails :out_of_range(_) | :budget_too_small(_)
+
   check_tolerance(options.absolute_tolerance, "absolute_tolerance")
   check_tolerance(options.relative_tolerance, "relative_tolerance")
   check_kernel_accuracy(options.kernel_accuracy)

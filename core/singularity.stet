@@ -35,6 +35,8 @@ pub fn descend(
   accuracy: F64,
   measured: [Piece] = [],
 ) -> Descent fails Problem {
+  claim succeeds or fails :too_singular | :kernel_not_finite(_)
+
   var shells = List<Piece>(), magnitude = older_magnitude, high = step
 
   // A float can't be halved more often than this.

@@ -41,6 +41,7 @@ pub fn weigh(kernel: fn(F64) -> F64, until: F64, steps: Size, accuracy: F64) -> 
 
   claim if succeeds { result.by_age.size == steps and result.first.size == steps }
   claim succeeds or fails :too_singular | :kernel_not_finite(_) | :kernel_too_rough(_)
+  claim if succeeds or fails :kernel_too_rough(_) { singularity.has_accepted() }
 
   var cells = measure_cells(kernel, until, steps, steps, :seven_points)
   magnitude = without_growth(kernel, until, total_magnitude(cells))
