@@ -1,29 +1,7 @@
 # Notes
 
 ## Open questions
-- **Which equation?** SPEC.md names three functions and gives no formula. We take it to mean one
-  unknown, in an equation of the second kind:
-  `y(t) = forcing(t) + ∫₀ᵗ kernel(t - s) · response(s, y(s)) ds`. Fractional derivatives are
-  Caputo's. Systems of equations, and equations of the first kind, aren't covered.
-- **Where must two solutions agree?** We compare them at the times that the caller asks for, and
-  return only those. With a singular kernel the first few steps of any grid converge very slowly, so
-  comparing every step would spend the budget on values that nobody asked for. The price is that
-  both passes can miss the same thing. With default options, a pulse from 1.01 to 1.07 in a run of
-  10 is integrated 1% short, and a 50 Hz cosine over 16 s as if it were 1, both with an error of
-  nearly zero. A stricter test, or a third pass on an unrelated grid, would slow every call.
-- **May later forcing change earlier values by causing more halvings?** We say no. Each value is
-  kept from the first halving at which it and all the earlier ones agreed.
-- **May a doubling block be summed approximately?** We say yes, within `kernel_accuracy`. A smooth
-  kernel's blocks are summed through polynomials that match it to about 12 digits, and any other
-  kernel's by Fourier transforms.
-- **Is agreement enough?** We say no, where both passes could be wrong together. A value isn't
-  agreed if the fit that they share, or a transform's rounding, could have put it off by more than
-  the tolerance, or if an earlier step overshot across a barrier. Two shared errors aren't allowed
-  for: rounding that an unstable equation has magnified, and what `kernel_accuracy` permits. Each
-  can put a value tens or hundreds of tolerances off. Allowing for them would refuse right values too.
-- **How faint a singularity has to be refused?** We accept one that the rest of the kernel hides.
-  That's so for `age^-0.9 + 1e-12 / age`, and for a pole at a later age whose share of the whole
-  integral looks to be within `kernel_accuracy`, as in `exp(age) / |age - 0.3123|` up to time 40.
+There are none.
 
 ## Rules that must always hold
 1. Every earlier step enters each history sum exactly once.
@@ -35,6 +13,14 @@
 6. I never get an infinity or a NaN as a value.
 
 ## Other rules
+- There's one unknown, in an equation of the second kind, and derivatives are Caputo's.
+- Passes are compared at the returned times, and a value is kept from the first halving at which it
+  and all the earlier ones agreed. A lone pulse between those times may still be misjudged.
+- A block may be summed approximately, within `kernel_accuracy`. Agreement isn't enough where the
+  shared fit, a transform's rounding or an overshoot could put a value beyond the tolerance.
+- Nothing is promised where an unstable equation magnifies rounding to the size of the tolerance, or
+  for a tolerance below `kernel_accuracy`.
+- A singularity at age zero may be accepted if it's too faint to show at `kernel_accuracy`.
 - A kernel is judged by the values that it returns, at ages down to 3e-39 of a step, and further if
   it hasn't yet settled into a power of the age. If its integral can't be found to `kernel_accuracy`,
   it's refused as too singular even if it has one. By default that refuses `1 / (age · ln² age)`, and

@@ -6,7 +6,8 @@ for creep, renewals and slow diffusion:
 
 The kernel says how much the past counts at each age, and may be infinite at age zero. You don't have
 to say how singular it is. The package uses product integration and sums the history in doubling
-blocks. It halves the step until two solutions agree.
+blocks. It halves the step until two solutions agree. There's one unknown, so it doesn't solve
+systems, or equations of the first kind, in which y is only inside the integral.
 
 A million steps take about 12 ms if the kernel is smooth beyond age zero, plus the time for six
 million calls of it. One that jumps, has a kink or is noisy takes about a tenth of a second.
@@ -56,10 +57,11 @@ A call that can't give a solution fails with a `Problem` that says why (core/pro
 `:out_of_budget(best)`, which holds the best solution so far and its errors.
 
 ## What to watch for
-- An error is an estimate, and not a bound. A pulse or a spike that's much narrower than the first
-  step can be missed altogether, so raise `min_steps` if you have one.
-- A pulse with sharp edges that lies wholly between two returned times can get the wrong width in
-  both passes, even if it spans several steps. Raise `intervals` until a returned time falls in it.
+- An error is an estimate, and not a bound. Passes are only compared at the returned times, and a
+  value is kept from the first halving that agreed on it. A pulse or a spike that's much narrower
+  than the first step can be missed altogether, so raise `min_steps` if you have one.
+- A lone pulse with sharp edges that lies wholly between two returned times can get the wrong width
+  in both passes, even if it spans several steps. Raise `intervals` until a returned time falls in it.
 - If the first two passes both step by whole cycles of your forcing or response, they take it for a
   constant. Make `min_steps` several times the number of cycles.
 - If an equation has several resting states, a step that's too long can overshoot into the wrong
@@ -74,6 +76,10 @@ A call that can't give a solution fails with a `Problem` that says why (core/pro
   the fit, at the speed of a kernel that jumps.
 - If an unstable equation magnifies rounding itself to the size of your tolerance, two passes can
   agree by chance on a wrong value.
+- Nothing is promised for a tolerance below `kernel_accuracy`, since a block may be summed with that
+  much error in every pass.
+- A singularity at age zero may be accepted if it's too faint to show at `kernel_accuracy`, as in
+  `age^-0.9 + 1e-12 / age`.
 
 ## What's proved
 **Of a call,** for any functions that you could pass (proved.stet):
@@ -120,5 +126,5 @@ equations:
 - That a failure such as `:no_solution` is only reported once no shorter step is within the budget.
 - That later forcing changes no bit of an earlier value, in the same batch or over a whole call.
 - Which kernels are refused: powers of -1 or below at many scales and beside other terms, and poles
-  at other ages. A very faint one can get through (NOTES.md). Powers above -1 are tested to be
+  at other ages. A very faint one can get through. Powers above -1 are tested to be
   accepted, and to have their integrals.
