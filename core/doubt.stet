@@ -7,14 +7,14 @@
 // Without a fit, the history is summed by transforms. Their rounding differs from pass to pass, but
 // where it's beyond the tolerance, two passes could still agree by chance.
 //
-// Either way, both passes may have overshot to the wrong resting state (overshoot.stet).
+// Either way, both passes may have made the same slip (slip.stet).
 
 import ./agreement { Estimate, estimate_at }
 import ./batch { batch_size }
 import ./march { Pass }
 import ./memory { Memory }
 import ./options { Options }
-import ./overshoot { Overshoot }
+import ./slip { Slip }
 
 // Rounding alone sets two passes apart by at least this share of a doubt, even if it doesn't show
 // at some step.
@@ -24,7 +24,7 @@ const least_share = 1e-6
 pub data Doubtful { at: Size, blames_fit: Bool }
 
 // Two passes agree on the values numbered `start..end`. Returns the first of those that the fit, a
-// transform's rounding or an overshoot could have put off by more than the tolerance.
+// transform's rounding or a slip could have put off by more than the tolerance.
 pub fn first_doubtful(
   forcing: fn(F64) -> F64,
   response: fn(F64, F64) -> F64,
@@ -55,9 +55,9 @@ pub fn first_doubtful(
   for at in start..end {
     step = 2 * (at * stride)
     tolerance = options.tolerance_at(fine.values[step])
-    has_overshot = overshoot_at(fine, step, options) is not none
-    doubtful = Doubtful { at, blames_fit: fine.uses_fit() and not has_overshot }
-    if not (fine.doubt_at(step) <= tolerance) or has_overshot { return doubtful }
+    has_slipped = slip_at(fine, step, options) is not none
+    doubtful = Doubtful { at, blames_fit: fine.uses_fit() and not has_slipped }
+    if not (fine.doubt_at(step) <= tolerance) or has_slipped { return doubtful }
     if not fine.uses_fit() { continue }
 
     // An equation magnifies the difference between the passes as it does the fit's error. So if
@@ -81,29 +81,29 @@ pub fn first_doubtful(
   none
 }
 
-// The size of the largest overshoot up to this step, if that's beyond its value's tolerance.
-pub fn overshoot_at(pass: Pass, step: Int, options: Options) -> F64? {
+// The size of the latest slip up to this step that's beyond its value's tolerance.
+pub fn slip_at(pass: Pass, step: Int, options: Options) -> F64? {
   require 0 <= step < pass.values.size
 
   spec tolerance = options.tolerance_at(pass.values[step])
 
-  claim (result is none) == is_clear(pass.overshoots, step, tolerance)
+  claim (result is none) == is_clear(pass.slips, step, tolerance)
   claim if result is some(size) { size > tolerance }
 
   allowed = options.tolerance_at(pass.values[step])
-  pass.overshoots.last_where(found => found.step <= step and found.size > allowed)?.size
+  pass.slips.last_where(found => found.step <= step and found.size > allowed)?.size
 }
 
-spec fn is_clear(overshoots: [Overshoot], step: Int, tolerance: F64) -> Bool {
-  every found in overshoots { not (found.step <= step and found.size > tolerance) }
+spec fn is_clear(slips: [Slip], step: Int, tolerance: F64) -> Bool {
+  every found in slips { not (found.step <= step and found.size > tolerance) }
 }
 
-// Whether a step's doubt and the overshoots up to it are within the tolerance, or none if the pass
+// Whether a step's doubt and the slips up to it are within the tolerance, or none if the pass
 // hasn't got that far.
 pub spec fn is_slight(pass: Pass, step: Int, options: Options) -> Bool? {
   value = try pass.values.get(step)
   tolerance = options.absolute_tolerance + options.relative_tolerance * value.abs()
-  (try pass.known_doubt(step)) <= tolerance and is_clear(pass.overshoots, step, tolerance)
+  (try pass.known_doubt(step)) <= tolerance and is_clear(pass.slips, step, tolerance)
 }
 
 // How close two passes have come in their first `batches`, as a share of the doubt there.
@@ -148,8 +148,6 @@ pub fn show_in_errors(edit estimates: [Estimate], pass: Pass, options: Options) 
       estimate.error = if doubt.is_nan() { F64.infinity() } else { max(estimate.error, doubt) }
     }
 
-    if overshoot_at(pass, step, options) is some(size) {
-      estimate.error = max(estimate.error, size)
-    }
+    if slip_at(pass, step, options) is some(size) { estimate.error = max(estimate.error, size) }
   }
 }

@@ -4,8 +4,9 @@
 import ./batch { Batch, Filter, batch_size, lanes, rows }
 import ./leap { Leaper, Steps }
 import ./memory { Memory, Past, Plan }
-import ./overshoot { Ends, Overshoot }
+import ./overshoot { Ends }
 import ./problem { Problem }
+import ./slip { Slip }
 import ./step { Step }
 
 // The values from time zero on, as far as the pass has been taken. A pass that stops early keeps
@@ -19,8 +20,8 @@ pub type Pass {
   // off.
   doubts: List<F64> = [],
 
-  // The steps that were carried over a barrier, from the earliest and smallest on.
-  pub readonly overshoots: List<Overshoot> = [],
+  // The slips that have been found in its values.
+  pub readonly slips: List<Slip> = [],
 
   // A pass that uses the fit keeps its plan, which is small, so that it can be made again.
   outlined_plan: Plan? = none,
@@ -56,7 +57,7 @@ pub spec fn continues(pass: Pass, earlier: Pass) -> Bool {
     and pass.uses_fit() == earlier.uses_fit()
     and begins_with(pass.values, earlier.values)
     and begins_with(pass.doubts, earlier.doubts)
-    and overshoot.begin_with(pass.overshoots, earlier.overshoots)
+    and slip.begin_with(pass.slips, earlier.slips)
     and (earlier.stopped_by is none
       or (pass.stopped_by is not none and pass.values.size == earlier.values.size))
 }
@@ -147,14 +148,7 @@ pub fn Pass.reach(
     @stopped_by =
       progress.advance(forcing, response, memory, @steps, step, edit @values, edit @doubts)
     if progress.purpose is :compared {
-      progress.ends.find_overshoots(
-        response,
-        @values,
-        start,
-        @steps,
-        memory.until,
-        edit @overshoots,
-      )
+      progress.ends.find_overshoots(response, @values, start, @steps, memory.until, edit @slips)
     }
   }
 

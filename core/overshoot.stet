@@ -5,6 +5,7 @@
 // was carried over a barrier, it comes to rest on the other side, and a pass with half the step can
 // do just the same. So their agreement means nothing from there on.
 
+import ./slip { Slip }
 import ./step { Step }
 import ./weights { Weights, time_of }
 
@@ -25,9 +26,6 @@ const least_move = 1e-12
 // Steps are screened this many at a time, side by side.
 const screen_size = 64
 
-// From this step on, the values may be off by about `size`.
-pub data Overshoot { step: Int, size: F64 }
-
 // How much the responses at a step's end and at its start count, over that step alone.
 pub data Ends { latest: F64, earlier: F64 }
 
@@ -44,11 +42,11 @@ pub fn Ends.find_overshoots(
   start: Size,
   steps: Int,
   until: F64,
-  edit found: List<Overshoot>,
+  edit found: List<Slip>,
 ) {
   require start >= 1
 
-  claim begin_with(found, old found)
+  claim slip.begin_with(found, old found)
 
   for first in start..values.size by screen_size {
     end = min(first + screen_size, values.size)
@@ -65,13 +63,9 @@ pub fn Ends.find_overshoots(
       time = time_of(step, steps, until)
       earlier_response = response(time_of(step - 1, steps, until), before)
       size = @barrier_crossed(y => response(time, y), earlier_response, before, value) else continue
-      if size > largest { found.push(Overshoot { step, size: 2.0 * size }) }
+      if size > largest { found.push(Slip { step, size: 2.0 * size }) }
     }
   }
-}
-
-pub spec fn begin_with(found: [Overshoot], earlier: [Overshoot]) -> Bool {
-  earlier.size <= found.size and every at, one in earlier { identical(found[at], one) }
 }
 
 // Whether the last move is far from the one before, which it isn't where the step is short enough.
