@@ -11,6 +11,8 @@ There are none.
    error of the kernel's fit that they share, or by both overshooting to the wrong resting state.
 5. The step keeps halving until then, and never past my budget. If the budget runs out, I'm told.
 6. I never get an infinity or a NaN as a value.
+7. A steady cyclic load gives me the right answer or a failure, within the limit that README.md
+   states.
 
 ## Other rules
 - There's one unknown, in an equation of the second kind, and derivatives are Caputo's.
@@ -33,7 +35,8 @@ There are none.
   may be seen or missed.
 - Your functions are called on one thread, so they may have effects. They're never called beyond
   `until`, but may be called up to 31 steps past the one at which a pass stops. The response is also
-  asked about guesses, which are finite but may be far from the solution.
+  asked about guesses, which are finite but may be far from the solution. It and the forcing are
+  asked about times between the steps too.
 - A kernel may jump, but may be infinite only at age zero. The forcing has to be finite, at time zero
   too.
 - A value's error is the largest difference between two passes over the last four coarse steps, or
@@ -47,6 +50,10 @@ There are none.
   budget runs out. In the best solution so far, a value's error is raised to its doubt if that's
   beyond the tolerance.
 - Later forcing can change an earlier value's error, and whether the call succeeds.
+- A load is cyclic once it has swung or jumped inside eight of the steps that were looked at, or
+  inside most of those in one hundredth of the run, where corners count too. From then on, a value
+  isn't agreed if the third pass is beyond the tolerance from it, or stops before it. In the best
+  solution so far, its error and the later ones are raised to twice that distance.
 - If a step has several solutions, the one beside the previous value is taken. If it has none, or
   the kernel swings too fast, the step is halved, and that's reported only when the budget runs out.
 - A step overshoots across a barrier if it goes past where it would have come to rest, to where the

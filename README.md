@@ -62,8 +62,21 @@ A call that can't give a solution fails with a `Problem` that says why (core/pro
   than the first step can be missed altogether, so raise `min_steps` if you have one.
 - A lone pulse with sharp edges that lies wholly between two returned times can get the wrong width
   in both passes, even if it spans several steps. Raise `intervals` until a returned time falls in it.
-- If the first two passes both step by whole cycles of your forcing or response, they take it for a
-  constant. Make `min_steps` several times the number of cycles.
+- Two passes can step over whole cycles of your forcing or response, or give every pulse of a train
+  the same wrong width. So in each hundredth of the run, the load is looked at in eight places
+  inside a step. If it keeps swinging or jumping there, each value also has to match a third pass,
+  whose step is an irrational multiple of theirs. Beyond these limits, or with `solve_with_steps`,
+  take several times as many steps as there are cycles:
+  - A cycle has to last for a few hundredths of the run. Its first values can be settled before
+    it's noticed, mostly if it starts late or its effect is near the tolerance. They're then up to
+    ten tolerances off, which their errors show, or the call fails with `:missed_detail`.
+  - Pulses can be missed if they fill less than a quarter of their cycle, or if there are fewer than
+    about twenty. A load that has only corners, such as a triangle wave, needs a few hundred cycles.
+  - A cycle is ignored if a thousand times its size would be within the tolerance. In a response,
+    its size is first multiplied by the integral of the kernel's absolute value.
+- Looking for cycles takes about 800 calls of the forcing and of the response for a pair of passes,
+  which only shows in the shortest calls. Noise, or many jumps or corners, can bring on the third
+  pass too. If the budget allows, it has at least 6,000 steps, and 0.62 of the finer pass's.
 - If an equation has several resting states, a step that's too long can overshoot into the wrong
   one. The step is then halved, so a very stiff start far from rest can run out of budget.
   `solve_with_steps` doesn't look for this.
@@ -88,7 +101,7 @@ A call that can't give a solution fails with a `Problem` that says why (core/pro
 - Each value is that of a pass which agreed with one of half as many steps, within one tolerance, at
   that time and the three coarse steps before. Its *doubt* is within the tolerance too. That's the
   package's own figure for what the kernel's fit or a transform's rounding added to its sum, and for
-  any overshoot that was found before it.
+  any overshoot or misread cycle that was found up to there.
 - A value's error is at least the difference between those two passes.
 - Two passes are taken far enough to settle all that they can, so the step is only halved if they
   disagree, or a doubt is too large. Settling more values never changes those already settled.
@@ -122,6 +135,7 @@ equations:
 - The arithmetic of the weights, the blocks, and a batch's times and its own sums, and that each
   link has the width of its blocks.
 - That a doubt covers the real error, and how far an unstable equation magnifies it.
+- That a misread cycle is found, on generated waves with round numbers of cycles.
 - That a step takes the nearest root, and that an overshoot into another resting state is found.
 - That a failure such as `:no_solution` is only reported once no shorter step is within the budget.
 - That later forcing changes no bit of an earlier value, in the same batch or over a whole call.

@@ -1,6 +1,7 @@
 // Halves the step until two passes agree, or the budget runs out.
 
 import ./agreement { Estimate, compare, estimate_at, settle }
+import ./cycles
 import ./doubt
 import ./march { Pass }
 import ./memory { Memory, Origin }
@@ -102,11 +103,12 @@ fn halve(
     if settled.size == options.intervals + 1 or steps > options.max_steps / 2 {
       latest = finish_pair(
         forcing,
+        kernel,
         response,
         memory,
         edit coarse,
         edit fine,
-        proof_only(settled.size),
+        settled.size,
         options,
       )
       return conclude(settled, latest, until, steps, options)
@@ -140,19 +142,29 @@ fn settle_pair(
   claim if succeeds { is_done_or_held_up(coarse, fine, settled.size, options) }
 
   is_held_up_by_fit =
-    settle_trusted(forcing, response, memory, edit coarse, edit fine, edit settled, options)
+    settle_trusted(forcing, kernel, response, memory, edit coarse, edit fine, edit settled, options)
   if not is_held_up_by_fit { return }
 
   memory.give_up_outline()
   coarse = attempt(forcing, kernel, response, edit memory, coarse.steps, :to_the_end)
   fine = attempt(forcing, kernel, response, edit memory, fine.steps, :to_the_end)
-  _ = settle_trusted(forcing, response, memory, edit coarse, edit fine, edit settled, options)
+  _ = settle_trusted(
+    forcing,
+    kernel,
+    response,
+    memory,
+    edit coarse,
+    edit fine,
+    edit settled,
+    options,
+  )
 }
 
 // Settles values up to the first disagreement or doubt. Returns true if that's a doubt about the
 // fit. The values before it are settled all the same, so that it has no effect on them.
 fn settle_trusted(
   forcing: fn(F64) -> F64,
+  kernel: fn(F64) -> F64,
   response: fn(F64, F64) -> F64,
   memory: Memory,
   edit coarse: Pass,
@@ -179,6 +191,18 @@ fn settle_trusted(
     advance_while_agreed(forcing, response, memory, edit coarse, edit fine, settled.size, options)
   check_can_go_on(coarse)
   check_can_go_on(fine)
+
+  cycles.find_slips(
+    forcing,
+    kernel,
+    response,
+    memory,
+    coarse,
+    edit fine,
+    settled.size,
+    agreed,
+    options,
+  )
 
   doubtful =
     doubt.first_doubtful(forcing, response, memory, coarse, fine, settled.size, agreed, options)
@@ -244,11 +268,12 @@ fn compare_passes(coarse: Pass, fine: Pass, options: Options) -> List<Estimate> 
 // settled.
 fn finish_pair(
   forcing: fn(F64) -> F64,
+  kernel: fn(F64) -> F64,
   response: fn(F64, F64) -> F64,
   memory: Memory,
   edit coarse: Pass,
   edit fine: Pass,
-  count: ProofOnly<Size>,
+  count: Size,
   options: Options,
 ) -> List<Estimate> fails Problem {
   proved require are_a_pair(coarse, fine, options), is_done_or_held_up(coarse, fine, count, options)
@@ -259,6 +284,22 @@ fn finish_pair(
 
   coarse.finish(forcing, response, memory)
   fine.finish(forcing, response, memory)
+
+  // The values that aren't settled have their errors shown too.
+  both_found =
+    min(coarse.values.size, fine.values.size.ceil_div(2)).ceil_div(coarse.steps / options.intervals)
+  cycles.find_slips(
+    forcing,
+    kernel,
+    response,
+    memory,
+    coarse,
+    edit fine,
+    count,
+    both_found,
+    options,
+  )
+
   prove is_done_or_held_up(coarse, fine, count, options)
   check_can_go_on(coarse)
   if fine.stopped_by is some(reason) { fail reason }

@@ -166,6 +166,8 @@ pub fn Pass.finish(
   @reach(forcing, response, memory, @steps)
 }
 
+pub fn Pass.add_slip(edit self, found: Slip) { @slips.push(found) }
+
 pub fn Pass.uses_fit(self) -> Bool { @outlined_plan is not none }
 
 pub fn Pass.is_over(self) -> Bool { @stopped_by is not none or @values.size > @steps }

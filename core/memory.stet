@@ -18,6 +18,9 @@ pub type Memory {
   outline: Outline,
   shells: KeptShells,
   pub readonly is_rough: Bool = false,
+
+  // The integral of the kernel's absolute value, as the last plan found it.
+  pub readonly magnitude: F64 = 0.0,
 }
 
 // A caller's kernel may hide a spike anywhere, so its outline is checked at the ages of every step.
@@ -38,6 +41,11 @@ pub fn Memory.new(until: F64, accuracy: F64, origin: Origin = :caller) -> Memory
     outline: Outline.new(until, accuracy),
     shells: KeptShells.new(),
   }
+}
+
+// Starts afresh for a run with another end. A fit that has been given up stays so.
+pub fn Memory.up_to(self, until: F64) -> Memory {
+  Memory { ..Memory.new(until, @accuracy, @origin), is_rough: @is_rough }
 }
 
 pub fn Memory.plan(edit self, kernel: fn(F64) -> F64, steps: Size) -> Plan fails Problem {
@@ -71,13 +79,16 @@ pub fn Memory.plan(edit self, kernel: fn(F64) -> F64, steps: Size) -> Plan fails
     }
 
     if youngest is some(found) and (@origin is :package_power or @outline.check(kernel, steps)) {
+      @magnitude = @outline.magnitude + found.magnitude
       return Plan { steps, levels: @outline.levels.size, weights: found }
     }
 
     @is_rough = true
   }
 
-  Plan { steps, levels: 0, weights: weights.weigh(kernel, @until, steps, @accuracy) }
+  whole = weights.weigh(kernel, @until, steps, @accuracy)
+  @magnitude = whole.magnitude
+  Plan { steps, levels: 0, weights: whole }
 }
 
 // Has every later pass integrate the kernel for itself, so that no two share a fit.
@@ -114,7 +125,7 @@ pub fn Memory.begin(self, take plan: Plan, first_response: F64) -> Past {
   }
 
   // The response at time zero has weights of its own, so the history begins with step 1.
-  Weights { by_age, first } = take plan.weights
+  Weights { by_age, first, .. } = take plan.weights
   var sums = first
   for edit sum in sums { sum *= first_response }
   :whole(History.new(by_age, sums))

@@ -30,7 +30,7 @@ pub type Problem =
   // No two passes within the budget agreed. This is the best solution so far, and its errors show
   // where it falls short. An error is infinite where only the last pass found a value.
   // Passes don't count as agreeing on a value that's as small as the rounding in its history, or on
-  // one that follows an overshoot across a barrier.
+  // one that follows an overshoot across a barrier or a cycle that they've both misread.
   | out_of_budget(Solution)
 
   // Two early passes agreed on the value at this time, but the last pass shows that both were

@@ -26,6 +26,9 @@ pub data Weights {
   // How much the response at time zero counts at an age of one step more. It has a line on only
   // one side of it.
   first: List<F64>,
+
+  // The integral of the kernel's absolute value over these ages.
+  magnitude: F64,
 }
 
 // The time of a step. It's exactly the same as that of the matching step after a halving.
@@ -124,7 +127,8 @@ fn assemble(descent: singularity.Descent, cells: [Piece]) -> Weights {
     first[at + 1] = cell.moment
   }
 
-  Weights { by_age, first }
+  youngest = max(mass.abs(), total_magnitude(descent.shells))
+  Weights { by_age, first, magnitude: youngest + total_magnitude(cells) }
 }
 
 // Shares the allowed error among the pieces, and splits those that exceed their share.

@@ -176,8 +176,9 @@ test "a pass goes no further than it's needed" {
     Options { absolute_tolerance: 1e-5 },
   )
 
-  // Only the first pass and the last two get past the slow start.
-  expect solution.steps >= 6400 and late_calls <= solution.steps * 3 / 4 + 400
+  // Only the first pass and the last two get past the slow start. Looking for cycles takes 8 calls
+  // in each of the 50 late sections.
+  expect solution.steps >= 6400 and late_calls <= solution.steps * 3 / 4 + 400 + 8 * 50
 }
 
 test "a bad forcing is reported where the first pass to have that time would meet it" {

@@ -1,0 +1,211 @@
+// Finds the values for which two passes have both misread a cycle in the load, which is the forcing
+// or the way that the response changes with time.
+//
+// One pass's steps are every other step of the next. So both can step over whole cycles, and take
+// them for a constant, or can give each pulse of a train the same wrong width. That's why the load
+// is looked at inside some of the steps. Once it has been seen to keep swinging there, each value
+// is checked against a third pass, whose steps have nothing in common with theirs.
+//
+// Nothing that's decided about a value depends on a later time.
+
+import arrays
+import ./doubt
+import ./march { Pass }
+import ./memory { Memory }
+import ./options { Options }
+import ./slip { Slip }
+import ./swing { Swing }
+import ./weights { time_of }
+
+// The coarse steps are cut into this many sections, unless those would be shorter than the least.
+const sections = 100
+const least_section = 4
+
+// A load is cyclic once it has swung in this many steps. Fewer may be lone jumps or pulses.
+const enough_swings = 8
+
+// A swing has this many sections looked at closely, from its own on, since a pulse is easily
+// missed.
+const wary_sections = 5
+
+// A swing is harmless if it would be within the tolerance though magnified this many times.
+const magnification = 1000.0
+
+// No ratio is farther from any fraction, so no round number of cycles fits two steps in this one.
+const golden = (1.0 + 5.0.sqrt()) / 2.0
+
+// Over a few steps, any pass can keep pace with a cycle by chance. So if the budget allows, the
+// third pass's step is halved as if the fine pass had at least this many.
+const ample_steps = 10_000
+
+// Adds a slip to the fine pass wherever a misread cycle puts a value beyond the tolerance. Both
+// passes have the values numbered `start..end`.
+pub fn find_slips(
+  forcing: fn(F64) -> F64,
+  kernel: fn(F64) -> F64,
+  response: fn(F64, F64) -> F64,
+  memory: Memory,
+  coarse: Pass,
+  edit fine: Pass,
+  start: Size,
+  end: Size,
+  options: Options,
+) {
+  require 1 <= options.intervals <= coarse.steps
+
+  claim march.continues(fine, old fine) and fine.values.size == old fine.values.size
+
+  if start >= end { return }
+
+  stride = coarse.steps / options.intervals
+  var watch = Watch { section: max(coarse.steps.ceil_div(sections), least_section) }
+  var third: Third? = none
+  for at in 1..end {
+    step = at * stride
+    watch.look_up_to(step, at == 1 or at == options.intervals, (low, high) => {
+      likeliest = sharpest_parting(coarse.values[low..=high], fine.values[2 * low..=2 * high])
+      swing_at(forcing, response, memory, fine, low + likeliest)
+    })
+
+    if at < start or not watch.is_cyclic { continue }
+
+    allowed =
+      doubt.slip_at(fine, 2 * step, options) else options.tolerance_at(fine.values[2 * step])
+    if magnification * watch.largest <= allowed { continue }
+
+    if third is none {
+      third = Third.start(forcing, kernel, response, memory, fine.steps, options.max_steps)
+    }
+
+    var gap: F64? = none
+    if edit third is some(other) {
+      gap = other.gap_at(forcing, response, fine, 2 * step, memory.until)
+    }
+
+    // Each slip is at least twice the last, so there are never many.
+    size = gap else F64.infinity()
+    if size > allowed { fine.add_slip(Slip { step: 2 * step, size: 2.0 * size }) }
+  }
+}
+
+// What has been found in the first `seen` coarse steps, of which a section has `section`.
+type Watch {
+  section: Int,
+  seen: Int = 0,
+  swings: Int = 0,
+  largest: F64 = 0.0,
+  is_cyclic: Bool = false,
+
+  // Sections that begin before this step are looked at closely. Every value rests on the first.
+  wary_until: Int = 1,
+} where section >= 1
+
+// Looks at one step in each section up to `goal`, and at several if there's a swing nearby. Part of
+// a section is left for later, unless `is_urgent`. `swing_among` looks at one of a range of steps.
+fn Watch.look_up_to(edit self, goal: Int, is_urgent: Bool, swing_among: fn(Int, Int) -> Swing) {
+  while goal - @seen >= if is_urgent { 1 } else { @section } {
+    decreases goal - @seen
+
+    (start, width) = (@seen, min(goal - @seen, @section))
+    @seen += width
+    if start >= @wary_until and swing_among(start, start + width).size == 0.0 { continue }
+
+    parts = min(width, enough_swings)
+    var swings = 0, corners = 0
+    for part in 0..parts {
+      found = swing_among(start + width * part / parts, start + width * (part + 1) / parts)
+      if found.is_corner { corners += 1 } else if found.size > 0.0 { swings += 1 }
+      @largest = max(@largest, found.size)
+    }
+
+    // Corners only count in a crowd, since any table of values has some.
+    crowd = if corners >= 3 { swings + corners } else { swings }
+    @swings += swings
+    @is_cyclic = @is_cyclic or @swings >= enough_swings or 2 * crowd > parts
+    if swings > 0 { @wary_until = start + wary_sections * @section }
+  }
+}
+
+// The coarse step over which stretches of two passes begin to part most sharply, as they do at the
+// edge of a pulse.
+fn sharpest_parting(coarse: [F64], fine: [F64]) -> Int {
+  require coarse.size >= 1, fine.size == 2 * coarse.size - 1
+
+  var found = 0, sharpest = 0.0, last_change = 0.0, apart = fine[0] - coarse[0]
+  for end in 1..coarse.size {
+    next = fine[2 * end] - coarse[end]
+    change = (next - apart).abs()
+    if change - last_change > sharpest { (found, sharpest) = (end - 1, change - last_change) }
+    (apart, last_change) = (next, change)
+  }
+
+  found
+}
+
+// The load's swing within this coarse step. Its size is how far it could move y, if it was kept up.
+simd fn swing_at(
+  forcing: fn(F64) -> F64,
+  response: fn(F64, F64) -> F64,
+  memory: Memory,
+  fine: Pass,
+  step: Int,
+) -> Swing {
+  (value, duration) = (fine.values[2 * step + 1], time_of(2, fine.steps, memory.until))
+  in_forcing = swing.within(forcing, step, duration)
+  in_response = swing.within(time => response(time, value), step, duration)
+  effect = in_response.size * memory.magnitude
+  if effect > in_forcing.size { Swing { ..in_response, size: effect } } else { in_forcing }
+}
+
+// A pass whose step is `ratio` times the fine one's. It ends just short of the others.
+type Third { ratio: F64, memory: Memory, pass: Pass }
+
+// Returns none if the kernel is refused at this step.
+fn Third.start(
+  forcing: fn(F64) -> F64,
+  kernel: fn(F64) -> F64,
+  response: fn(F64, F64) -> F64,
+  memory: Memory,
+  fine_steps: Size,
+  budget: Int,
+) -> Third? {
+  require 1 <= fine_steps <= budget
+
+  claim if result is some(third) { third.pass.steps <= budget }
+
+  var multiple = fine_steps
+  while multiple < ample_steps and multiple <= budget / 2 { multiple *= 2 }
+
+  steps = Size((F64(multiple) / golden).to_int_clamped(1, multiple))
+  var own = memory.up_to(memory.until * min(golden * F64(steps) / F64(multiple), 1.0))
+  plan = own.plan(kernel, steps) catch _ { return none }
+  pass = Pass.start(forcing, response, own, plan, :alone)
+  Third { ratio: golden * F64(fine_steps) / F64(multiple), memory: own, pass }
+}
+
+// How far it is from the fine pass, just before that one's step. Returns none if it stops sooner.
+//
+// The forcing is taken off, since it may swing between the steps. What's left of the fine pass is
+// taken to be a parabola over its last two, give or take the change in its bend.
+fn Third.gap_at(
+  edit self,
+  forcing: fn(F64) -> F64,
+  response: fn(F64, F64) -> F64,
+  fine: Pass,
+  step: Int,
+  until: F64,
+) -> F64? {
+  own_step = (F64(step) / @ratio).to_int_clamped(0, @pass.steps)
+  @pass.reach(forcing, response, @memory, own_step)
+  own = (try @pass.values.get(own_step)) - forcing(time_of(own_step, @pass.steps, @memory.until))
+
+  [a, b, c, d] = arrays.map([max(step - 3, 0), step - 2, step - 1, step], at => {
+    fine.values[at] - forcing(time_of(at, fine.steps, until))
+  })
+
+  (back, bend) = (F64(step) - @ratio * F64(own_step), d - 2.0 * c + b)
+  expected = d - back * (d - c) + back * (back - 1.0) / 2.0 * bend
+  unsure = (bend - if step > 2 { c - 2.0 * b + a } else { 0.0 }).abs()
+  gap = (own - expected).abs() - unsure
+  if gap.is_finite() { gap } else { none }
+}
