@@ -2,15 +2,9 @@
 
 import math { tau }
 import volterra { Options, Problem, Solution, solve, solve_fractional }
+import ./equations { expect_right }
 
 const loose = Options { absolute_tolerance: 1e-4, relative_tolerance: 1e-4 }
-
-// A difference between passes only estimates an error, so this allows three tolerances.
-fn expect_right(solution: Solution, exact: fn(F64) -> F64, options: Options) {
-  for at, time in solution.times {
-    expect solution.values[at].is_near(exact(time), 3.0 * options.tolerance_at(exact(time)))
-  }
-}
 
 test "400 cycles of a response aren't taken for nothing" {
   solution = solve_fractional(0.5, [0.0], (t, _) => (tau * t).sin(), 400.0)

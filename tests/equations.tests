@@ -1,5 +1,7 @@
 // Equations of many kinds, for tests to generate.
 
+import volterra { Options, Solution }
+
 pub type Kernel =
   | power
   | weibull
@@ -78,3 +80,10 @@ pub data Equation { forcing: Forcing, kernel: Kernel, parameter: F64, response: 
 pub const odd_end = 2.012_345_678
 
 pub type Steps = Int where 1 <= it <= 1200
+
+// A difference between passes only estimates an error, so this allows three tolerances.
+pub fn expect_right(solution: Solution, exact: fn(F64) -> F64, options: Options) {
+  for at, time in solution.times {
+    expect solution.values[at].is_near(exact(time), 3.0 * options.tolerance_at(exact(time)))
+  }
+}
