@@ -15,38 +15,100 @@ pub data Step { known: F64, weight: F64 }
 // A value that's been tried, with its response and how far it is from solving the step.
 pub data Trial { value: F64, response: F64, residual: F64 }
 
-// Returns the root beside `guess`, or none if there's none to be found. `pace` is how far the value
-// has lately been moving in a step.
+// A search ends at a root, or at the last float of the response's domain on the way to one.
+pub type Found = root(Trial) | edge(Trial)
+
+pub fn Step.solve(self, response: fn(F64) -> F64, guess: F64, pace: F64 = 0.0) -> Trial? {
+  if @search(response, guess, pace) is some(:root(trial)) { trial } else { none }
+}
+
+// Looks for the root beside `guess`. `pace` is how far the value has lately been moving in a step.
 //
 // The search starts within that pace, and its strides at most double. Nothing else says how far
 // apart the roots are, and a longer stride could leap over the nearest.
-pub fn Step.solve(self, response: fn(F64) -> F64, guess: F64, pace: F64 = 0.0) -> Trial? {
-  claim if result is some(root) { root.value.is_finite() }
+pub fn Step.search(self, response: fn(F64) -> F64, guess: F64, pace: F64) -> Found? {
+  claim if result is some(:root(trial) | :edge(trial)) { trial.value.is_finite() }
 
-  var here = try (@try_value(response, guess) else @try_value(response, @known))
-  if @is_solved_by(here) { return here }
+  var here = try @first_trial(response, guess, pace)
+  if @is_solved_by(here) { return :root(here) }
 
   var stride = max(min(here.residual.abs(), pace), resolution(here.value)).copysign(-here.residual)
   for _ in 0..max_trials {
     next = @try_value(response, here.value + stride) else {
       // The stride left the response's domain.
+      if stride.abs() <= @least_stride(here) {
+        return @approach_edge(response, here, here.value + stride)
+      }
+
       stride /= 2.0
-      if here.value + stride == here.value { return none }
       continue
     }
 
-    if @is_solved_by(next) { return next }
-    if here.residual < 0.0 < next.residual { return @narrow(response, here, next) }
-    if next.residual < 0.0 < here.residual { return @narrow(response, next, here) }
+    if @has_passed_root(here, next) { return :root(try @root_up_to(response, here, next)) }
 
     // Follow the secant if it leads on toward zero, and otherwise look farther.
     left = next.residual / here.residual
     stride *= if left < 1.0 { min(left / (1.0 - left), 2.0) } else { 2.0 }
-    stride = max(stride.abs(), resolution(max(next.value.abs(), @noise()))).copysign(stride)
+    stride = max(stride.abs(), @least_stride(next)).copysign(stride)
     here = next
   }
 
   none
+}
+
+// If the domain has moved since the last step, the guess may be outside it.
+fn Step.first_trial(self, response: fn(F64) -> F64, guess: F64, pace: F64) -> Trial? {
+  claim if result is some(trial) { trial.value.is_finite() }
+
+  if (@try_value(response, guess) else @try_value(response, @known)) is some(trial) { return trial }
+
+  var reach = max(max(pace, (@known - guess).abs()), resolution(guess))
+  for _ in 0..max_trials {
+    if not reach.is_finite() { break }
+    beside = @try_value(response, guess + reach) else @try_value(response, guess - reach)
+    if beside is not none { return beside }
+    reach *= 2.0
+  }
+
+  none
+}
+
+// Closes in on the edge between a trial and a value that's outside the domain, unless a root comes
+// first. It halves the count of floats between them, since near zero that's far quicker.
+fn Step.approach_edge(self, response: fn(F64) -> F64, from: Trial, to: F64) -> Found? {
+  require from.value.is_finite()
+
+  claim if result is some(:root(trial) | :edge(trial)) { trial.value.is_finite() }
+
+  var inside = copy from, outside = to
+  for _ in 0..64 {
+    (near, far) = (inside.value.ordered_bits(), outside.ordered_bits())
+    gap = max(near, far) - min(near, far)
+    if gap <= 1 { break }
+
+    middle = F64.from_ordered_bits(min(near, far) + gap / 2)
+    next = @try_value(response, middle) else {
+      outside = middle
+      continue
+    }
+
+    if @has_passed_root(inside, next) { return :root(try @root_up_to(response, inside, next)) }
+    inside = next
+  }
+
+  // A response that only overflows has blown up.
+  if outside.is_finite() and response(outside).is_nan() { :edge(inside) } else { none }
+}
+
+fn Step.has_passed_root(self, here: Trial, next: Trial) -> Bool {
+  @is_solved_by(next) or (here.residual < 0.0) != (next.residual < 0.0)
+}
+
+fn Step.root_up_to(self, response: fn(F64) -> F64, here: Trial, next: Trial) -> Trial? {
+  claim if result is some(root) and next.value.is_finite() { root.value.is_finite() }
+
+  if @is_solved_by(next) { return next }
+  if here.residual < 0.0 { @narrow(response, here, next) } else { @narrow(response, next, here) }
 }
 
 // Half the smaller of the last two moves, since one alone may have been a jump.
@@ -115,9 +177,11 @@ fn Step.is_solved_by(self, trial: Trial) -> Bool {
   trial.residual.abs() <= 2.0 * resolution(max(trial.value.abs(), @known.abs()))
 }
 
-// The rounding in the known part. Near zero it stands in for a value's size, or a search from there
+// Near zero, the rounding in the known part stands in for the value's size, or a search from there
 // would have to double its stride a thousand times.
-fn Step.noise(self) -> F64 { resolution(@known) }
+fn Step.least_stride(self, from: Trial) -> F64 {
+  resolution(max(from.value.abs(), resolution(@known)))
+}
 
 // A distance that's just large enough to move this value to another float.
 fn resolution(value: F64) -> F64 { F64.epsilon() * max(value.abs(), F64.smallest_normal()) }

@@ -34,6 +34,21 @@ test "the search stays inside the response's domain" {
   expect Step { known: 1.0, weight: 1.0 }.solve(_ => F64.nan(), 1.0) is none
 }
 
+test "a search that's stopped by the domain ends on its last float" (edge: i16, decades: Decades) {
+  (place, side) = (F64(edge) / 7.0, each(1.0, -1.0))
+  found = Step { known: place - side * 0.01.powi(decades / 2), weight: 1.0 }.search(
+    y => -side * (side * (y - place)).sqrt(),
+    place + side * each(0.0, 3.0, -0.5),
+    0.0,
+  )
+
+  expect found is some(:edge(trial)) and trial.value == place
+}
+
+test "a response that overflows has no edge" {
+  expect Step { known: 3.0, weight: 0.1 }.search(y => y.exp(), 3.0, 0.0) is none
+}
+
 test "a jump holds the value, with the response that it takes" {
   held = Step { known: 2.25, weight: 1.0 }.solve(y => if y < 2.0 { 1.0 } else { -1.0 }, 3.0)
   expect held is some(trial)
