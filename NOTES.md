@@ -13,6 +13,8 @@ There are none.
 6. I never get an infinity or a NaN as a value.
 7. A steady cyclic load gives me the right answer or a failure, within the limit that README.md
    states.
+8. Holding y at an edge never hides that the equation has driven it beyond by more than my
+   tolerance.
 
 ## Other rules
 - There's one unknown, in an equation of the second kind, and derivatives are Caputo's.
@@ -59,7 +61,10 @@ There are none.
 - A step overshoots across a barrier if it goes past where it would have come to rest, to where the
   response pushes it onward again. No later value of that pass is agreed, even if y comes back,
   unless the barrier is narrower than the tolerance.
-- A solution that runs along the edge of the response's domain can fail with `:no_solution`. Extend
-  the response, as in `-max(y, 0.0).sqrt()`.
+- The response's domain ends where it turns NaN, and y(0) has to be inside it. A step that would go
+  beyond is held on the last float inside, and counts the response there. The excess stays in the
+  history, so it has to be made up before y leaves the edge again.
+- Once the excess is beyond the tolerance, the pass stops. The time that's blamed is the last at which
+  the excess was within a thousandth of the tolerance, plus twice what it was on arrival.
 - A response that jumps as y crosses some level, as dry friction does, can hold y at that level.
 - `until` has to be from 1e-200 to 1e200, so that the times and ages fit in a float.

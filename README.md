@@ -80,6 +80,11 @@ A call that can't give a solution fails with a `Problem` that says why (core/pro
 - If an equation has several resting states, a step that's too long can overshoot into the wrong
   one. The step is then halved, so a very stiff start far from rest can run out of budget.
   `solve_with_steps` doesn't look for this.
+- A response may be NaN beyond some edge, as `y.sqrt()` is below zero. The solution can come to rest
+  there, and leave again. If it's driven beyond by more than your tolerance, the call fails with
+  `:no_solution` and the time that it left. That can also happen if no step within the budget is
+  short enough for a very fast start, or if the tolerance is purely relative and the edge is at
+  zero. `solve_with_steps` has no tolerance, so it may fail at any edge.
 - A jump in the forcing or the response converges slowly, and may need a looser tolerance. If it's
   at one of the returned times, let that time keep the old value: write `t <= 5.0`, and not `t < 5.0`.
 - Rounding in a block is relative to its largest terms. So the budget can run out on a kernel that
@@ -111,6 +116,8 @@ A call that can't give a solution fails with a `Problem` that says why (core/pro
 **Of a pass:**
 - Once started, it stops only for a forcing that wasn't finite or a step for which no solution was
   found. One that has all of its values hasn't stopped.
+- A step that follows one that was held at an edge is held too, if and only if it would be no more
+  than the tolerance beyond. The step that arrives may be excused more, as its own error.
 - It goes in batches of 32 steps. When it's taken to a step, it asks for no forcing beyond that
   step's batch, and it never changes those values afterward. Whether two passes agree on a value
   doesn't depend on later values either. The rest of the rule on later forcing is only tested.
@@ -136,6 +143,8 @@ equations:
   link has the width of its blocks.
 - That a doubt covers the real error, and how far an unstable equation magnifies it.
 - That a misread cycle is found, on generated waves with round numbers of cycles.
+- That an edge is found, that the step that arrives there is only excused its own error, and which
+  time is blamed for leaving.
 - That a step takes the nearest root, and that an overshoot into another resting state is found.
 - That a failure such as `:no_solution` is only reported once no shorter step is within the budget.
 - That later forcing changes no bit of an earlier value, in the same batch or over a whole call.

@@ -74,7 +74,7 @@ pub fn find_slips(
     if magnification * watch.largest <= allowed { continue }
 
     if third is none {
-      third = Third.start(forcing, kernel, response, memory, fine.steps, options.max_steps)
+      third = Third.start(forcing, kernel, response, memory, fine.steps, options)
     }
 
     var gap: F64? = none
@@ -167,19 +167,19 @@ fn Third.start(
   response: fn(F64, F64) -> F64,
   memory: Memory,
   fine_steps: Size,
-  budget: Int,
+  options: Options,
 ) -> Third? {
-  require 1 <= fine_steps <= budget
+  require 1 <= fine_steps <= options.max_steps
 
-  claim if result is some(third) { third.pass.steps <= budget }
+  claim if result is some(third) { third.pass.steps <= options.max_steps }
 
   var multiple = fine_steps
-  while multiple < ample_steps and multiple <= budget / 2 { multiple *= 2 }
+  while multiple < ample_steps and multiple <= options.max_steps / 2 { multiple *= 2 }
 
   steps = Size((F64(multiple) / golden).to_int_clamped(1, multiple))
   var own = memory.up_to(memory.until * min(golden * F64(steps) / F64(multiple), 1.0))
   plan = own.plan(kernel, steps) catch _ { return none }
-  pass = Pass.start(forcing, response, own, plan, :alone)
+  pass = Pass.start(forcing, response, own, plan, :alone, options)
   Third { ratio: golden * F64(fine_steps) / F64(multiple), memory: own, pass }
 }
 

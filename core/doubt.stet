@@ -70,7 +70,7 @@ pub fn first_doubtful(
 
     // The difference may have grown for another reason, such as a jump in the response, so the
     // effect of the doubts is measured.
-    if nudged is none { nudged = fine.nudged(forcing, response, memory) }
+    if nudged is none { nudged = fine.nudged(forcing, response, memory, options) }
     if edit nudged is some(twin) {
       twin.reach(forcing, response, memory, step)
       moved = twin.values.get(step) else return doubtful

@@ -78,7 +78,7 @@ fn halve(
   var memory = Memory.new(until, options.kernel_accuracy, origin)
 
   // The first pass is short, and finds most bad forcings at once.
-  var coarse = attempt(forcing, kernel, response, edit memory, steps, :to_the_end)
+  var coarse = attempt(forcing, kernel, response, edit memory, steps, :to_the_end, options)
   var settled = List<Estimate>()
   loop {
     invariant are_sound(settled, options) and settled.size <= options.intervals
@@ -87,7 +87,7 @@ fn halve(
     decreases options.max_steps - steps
 
     steps *= 2
-    var fine = attempt(forcing, kernel, response, edit memory, steps, pace)
+    var fine = attempt(forcing, kernel, response, edit memory, steps, pace, options)
     has_put_off = has_put_off or not fine.is_over()
 
     settle_pair(
@@ -146,8 +146,8 @@ fn settle_pair(
   if not is_held_up_by_fit { return }
 
   memory.give_up_outline()
-  coarse = attempt(forcing, kernel, response, edit memory, coarse.steps, :to_the_end)
-  fine = attempt(forcing, kernel, response, edit memory, fine.steps, :to_the_end)
+  coarse = attempt(forcing, kernel, response, edit memory, coarse.steps, :to_the_end, options)
+  fine = attempt(forcing, kernel, response, edit memory, fine.steps, :to_the_end, options)
   _ = settle_trusted(
     forcing,
     kernel,
@@ -391,6 +391,7 @@ fn attempt(
   edit memory: Memory,
   steps: Size,
   pace: Pace,
+  options: Options,
 ) -> Pass fails Problem {
   require steps >= 1
 
@@ -405,7 +406,7 @@ fn attempt(
   }
 
   can_wait = pace is :as_needed and plan.is_outlined()
-  var pass = Pass.start(forcing, response, memory, plan)
+  var pass = Pass.start(forcing, response, memory, plan, :compared, options)
   if not can_wait { pass.finish(forcing, response, memory) }
   check_can_go_on(pass)
   pass

@@ -2,12 +2,14 @@
 // later.
 
 import ./batch { Batch, Filter, batch_size, lanes, rows }
+import ./edge { Holder }
 import ./leap { Leaper, Steps }
 import ./memory { Memory, Past, Plan }
+import ./options { Options }
 import ./overshoot { Ends }
 import ./problem { Problem }
 import ./slip { Slip }
-import ./step { Step }
+import ./step { Step, Trial }
 
 // The values from time zero on, as far as the pass has been taken. A pass that stops early keeps
 // those that it had found.
@@ -70,7 +72,7 @@ spec fn begins_with(values: [F64], earlier: [F64]) -> Bool {
 // raised by its doubt.
 pub type Purpose = compared | nudged | alone
 
-type Progress { leaper: Leaper, past: Past, ends: Ends, purpose: Purpose }
+type Progress { leaper: Leaper, past: Past, ends: Ends, holder: Holder, purpose: Purpose }
 
 // The past has been given one batch for each batch of values, and has room for the rest.
 spec fn Progress.is_up_to(self, values: [F64], steps: Int) -> Bool {
@@ -85,12 +87,14 @@ pub fn Pass.not_started(steps: Size, take reason: Problem) -> Pass {
   Pass { steps, values: [], stopped_by: reason, progress: none }
 }
 
+// With `options`, y may be held at the edge of the response's domain, within their tolerance.
 pub fn Pass.start(
   forcing: fn(F64) -> F64,
   response: fn(F64, F64) -> F64,
   memory: Memory,
   take plan: Plan,
   purpose: Purpose = :compared,
+  options: Options? = none,
 ) -> Pass {
   claim result.steps == plan.steps
   claim is_stop_of_a_step(result.stopped_by)
@@ -105,9 +109,11 @@ pub fn Pass.start(
 
   weights = Filter.new(batch.filled_by(age => plan.weights.by_age.get(age) else 0.0))
   outlined_plan: Plan? = if plan.is_outlined() { plan } else { none }
+  ends = Ends.of(plan.weights)
   progress = Progress {
     leaper: Leaper.new(weights, start),
-    ends: Ends.of(plan.weights),
+    ends,
+    holder: Holder.new(options, ends, steps, memory.until),
     past: memory.begin(plan, first_response),
     purpose,
   }
@@ -124,10 +130,11 @@ pub fn Pass.nudged(
   forcing: fn(F64) -> F64,
   response: fn(F64, F64) -> F64,
   memory: Memory,
+  options: Options,
 ) -> Pass? {
   claim if result is some(twin) { twin.steps == @steps }
 
-  Pass.start(forcing, response, memory, try @outlined_plan, :nudged)
+  Pass.start(forcing, response, memory, try @outlined_plan, :nudged, options)
 }
 
 // Goes on until the value at this step is known, or the pass stops.
@@ -147,6 +154,10 @@ pub fn Pass.reach(
     start = @values.size
     @stopped_by =
       progress.advance(forcing, response, memory, @steps, step, edit @values, edit @doubts)
+    if @stopped_by is not none and progress.holder.left_at is some(time) {
+      @stopped_by = :no_solution(time)
+    }
+
     if progress.purpose is :compared {
       progress.ends.find_overshoots(response, @values, start, @steps, memory.until, edit @slips)
     }
@@ -223,8 +234,17 @@ simd fn Progress.advance(
     if not (wanted == batch_size
         and latest.solved == batch_size
         and push_all(edit values, latest.values)) {
-      stopped_by =
-        push_singly(forcing, response, times, past, @leaper, wanted, edit latest, edit values)
+      stopped_by = push_singly(
+        forcing,
+        response,
+        times,
+        past,
+        @leaper,
+        wanted,
+        edit @holder,
+        edit latest,
+        edit values,
+      )
       if stopped_by is not none { return stopped_by }
     }
 
@@ -276,6 +296,7 @@ fn push_singly(
   past: Batch,
   leaper: Leaper,
   wanted: Int,
+  edit holder: Holder,
   edit steps: Steps,
   edit values: List<F64>,
 ) -> Problem? {
@@ -290,7 +311,10 @@ fn push_singly(
     identical(time, batch.item(times, values.size - old values.size))
   }
 
-  claim if result is some(:no_solution(_)) { Step.solve returned none }
+  claim if result is some(:no_solution(_)) {
+    Step.search returned none or Holder.hold returned none
+  }
+
   claim if are_finite(old values) { are_finite(values) }
 
   for place in 0..wanted {
@@ -309,11 +333,20 @@ fn push_singly(
       sum += leaper.weights.at(place - earlier) * batch.item(steps.responses, earlier)
     }
 
-    root = Step { known: forced + sum, weight: leaper.weights.at(0) }.solve(
+    before = values[values.size - 1]
+    found = Step { known: forced + sum, weight: leaper.weights.at(0) }.search(
       value => response(time, value),
-      values[values.size - 1],
+      before,
       step.pace_of(values),
     ) else return :no_solution(time)
+
+    root = match found {
+      :root(trial) => trial
+      :edge(trial) => {
+        held = holder.hold(response, values.size, before, trial) else return :no_solution(time)
+        Trial { ..trial, response: held }
+      }
+    }
 
     steps.values[place / lanes][place % lanes] = root.value
     steps.responses[place / lanes][place % lanes] = root.response

@@ -23,8 +23,8 @@ pub type Problem =
   // The forcing is infinite or NaN at this time.
   | forcing_not_finite(F64)
 
-  // No finite value solves the step at this time. Usually the solution has blown up, or has left
-  // the response's domain.
+  // No finite value solves the step at this time. Usually the solution has blown up. Or it left the
+  // response's domain at this time, and went on to more than the tolerance beyond.
   | no_solution(F64)
 
   // No two passes within the budget agreed. This is the best solution so far, and its errors show

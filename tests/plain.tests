@@ -14,13 +14,16 @@ pub fn pass(
   response: fn(F64, F64) -> F64,
   until: F64,
   steps: Size,
-  accuracy: F64 = 1e-10,
+  options: Options? = none,
 ) -> Pass {
-  weighed = weights.weigh(kernel, until, steps, accuracy) catch reason {
+  weighed = weights.weigh(kernel, until, steps, options?.kernel_accuracy else 1e-10) catch reason {
     return Pass { values: [], stopped_by: reason }
   }
 
   var values = List<F64>(), responses = List<F64>()
+
+  // How far beyond the edge each of the latest steps would have been, if they were held there.
+  var excesses = List<F64>()
   for at in 0..=steps {
     time = time_of(at, steps, until)
     forced = forcing(time)
@@ -37,13 +40,45 @@ pub fn pass(
 
     var past = weighed.first[at - 1] * responses[0]
     for earlier in 1..at { past += weighed.by_age[at - earlier] * responses[earlier] }
-    root = Step { known: forced + past, weight: weighed.by_age[0] }.solve(
+    found = Step { known: forced + past, weight: weighed.by_age[0] }.search(
       value => response(time, value),
       values[at - 1],
-    ) else return Pass { values, stopped_by: :no_solution(time) }
+      0.0,
+    )
 
-    values.push(root.value)
-    responses.push(root.response)
+    if found is some(:root(root)) {
+      values.push(root.value)
+      responses.push(root.response)
+      excesses.clear()
+      continue
+    }
+
+    (some(:edge(edge)), some(asked)) = (found, options)
+      else return Pass { values, stopped_by: :no_solution(time) }
+
+    // The step that arrives isn't blamed for how far the earlier response alone would overrun. That
+    // takes y to get there in a finite time, as it does with a square root.
+    (latest, earlier, inward) = (weighed.by_age[0], weighed.first[0], edge.residual.sign())
+    push = inward * earlier * (edge.response - responses[at - 1])
+    overrun = if excesses.is_empty() and latest * earlier > 0.0 {
+      (push - (edge.value - values[at - 1]).abs()).clamp(0.0, edge.residual.abs())
+    } else {
+      0.0
+    }
+
+    tolerance = asked.tolerance_at(edge.value)
+    excess = edge.residual.abs() - overrun
+    if excess > tolerance {
+      rested = excesses.find_last_where(small => small <= 2.0 * excesses[0] + tolerance / 1000.0)
+      left = at - excesses.size + (rested else 0)
+      return Pass { values, stopped_by: :no_solution(time_of(left, steps, until)) }
+    }
+
+    excesses.push(excess)
+    values.push(edge.value)
+    responses.push(
+      edge.response + if overrun > 0.0 { inward * overrun / (latest + earlier) } else { 0.0 }
+    )
   }
 
   Pass { values, stopped_by: none }
@@ -59,7 +94,7 @@ pub fn solve(
   var steps = first_steps(options), coarse: List<F64>? = none
   var values = List<F64>(), errors = List<F64>()
   loop {
-    fine = pass(forcing, kernel, response, until, steps, options.kernel_accuracy)
+    fine = pass(forcing, kernel, response, until, steps, options)
     if fine.stopped_by is some(reason) and is_fatal(reason, fine.values) { fail reason }
 
     stride = steps / options.intervals
