@@ -6,7 +6,7 @@ There are none.
 ## Rules that must always hold
 1. Every earlier step enters each history sum exactly once.
 2. Later forcing never affects earlier values beyond rounding.
-3. A kernel that's too singular to integrate is refused.
+3. A kernel that's too singular at some age is refused, whatever it does at later ages.
 4. I only get a solution if two step sizes agreed on it, within my tolerance, and not through an
    error of the kernel's fit that they share, or by both overshooting to the wrong resting state.
 5. The step keeps halving until then, and never past my budget. If the budget runs out, I'm told.
@@ -33,6 +33,8 @@ There are none.
   spoil early values. Where the kernel is too noisy for that, it's relative to the whole integral.
   The part that's extrapolated to age zero is judged as if the kernel never outgrew its first
   hundredth.
+- A pole at a later age is judged by the kernel's size before it. It's told from a peak, a jump or
+  noise by the kernel's still rising, at least as fast as distance^(-1/3), within 3e-14 of its age.
 - Each pass looks at the kernel in places that are at most 0.224 of a step apart. A narrower spike
   may be seen or missed.
 - Your functions are called on one thread, so they may have effects. They're never called beyond

@@ -97,7 +97,8 @@ A call that can't give a solution fails with a `Problem` that says why (core/pro
 - Nothing is promised for a tolerance below `kernel_accuracy`, since a block may be summed with that
   much error in every pass.
 - A singularity at age zero may be accepted if it's too faint to show at `kernel_accuracy`, as in
-  `age^-0.9 + 1e-12 / age`.
+  `age^-0.9 + 1e-12 / age`. A pole at a later age is refused however the kernel grows afterward,
+  unless it's that faint beside the integral up to there, or is lost in the kernel's own noise.
 
 ## What's proved
 **Of a call,** for any functions that you could pass (proved.stet):
@@ -149,5 +150,5 @@ equations:
 - That a failure such as `:no_solution` is only reported once no shorter step is within the budget.
 - That later forcing changes no bit of an earlier value, in the same batch or over a whole call.
 - Which kernels are refused: powers of -1 or below at many scales and beside other terms, and poles
-  at other ages. A very faint one can get through. Powers above -1 are tested to be
-  accepted, and to have their integrals.
+  at other ages, before many kinds of growth. Finite peaks are tested to be accepted. So are powers
+  above -1, and to have their integrals.

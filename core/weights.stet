@@ -3,6 +3,7 @@
 // The response is taken to be a straight line between steps, and the kernel is integrated against
 // those lines as accurately as it can be. So the kernel needn't be smooth, or even finite at zero.
 
+import ./pole
 import ./problem { Problem }
 import ./quadrature { Piece, Rule, total_error, total_magnitude }
 import ./singularity
@@ -158,6 +159,13 @@ fn refine_all(
     refine_for_early_times(kernel, edit shells, edit cells, accuracy, rule)
   } catch e {
     fail :kernel_not_finite(e.age)
+  }
+
+  // This is each piece's goal for a kernel whose mean size is 1.
+  share = accuracy * (cells.last()?.high else shells[0].high) / (16.0 * F64(pieces))
+  pole.rule_out(kernel, shells, cells, accuracy, share) catch found {
+    if not kernel(found.age).is_finite() { fail :kernel_not_finite(found.age) }
+    fail :kernel_too_rough(found.age)
   }
 
   // The magnitude is added up again, since a pole or a spike makes the first estimate far too

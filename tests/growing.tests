@@ -86,5 +86,6 @@ test "a kernel that's mostly noise while it's small is still solved, and without
     1.0,
   )
 
-  expect solution.values[100].is_near(1.0, 1e-9) and calls < 150_000
+  // About a fifth of the calls go to telling its noise from a pole.
+  expect solution.values[100].is_near(1.0, 1e-9) and calls < 190_000
 }
