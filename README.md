@@ -117,8 +117,8 @@ A call that can't give a solution fails with a `Problem` that says why (core/pro
 **Of a pass:**
 - Once started, it stops only for a forcing that wasn't finite or a step for which no solution was
   found. One that has all of its values hasn't stopped.
-- A step that follows one that was held at an edge is held too, if and only if it would be no more
-  than the tolerance beyond. The step that arrives may be excused more, as its own error.
+- The rule for staying at an edge allows it if and only if the step would be no more than the
+  tolerance beyond. The step that arrives may be excused more, as its own error.
 - It goes in batches of 32 steps. When it's taken to a step, it asks for no forcing beyond that
   step's batch, and it never changes those values afterward. Whether two passes agree on a value
   doesn't depend on later values either. The rest of the rule on later forcing is only tested.
@@ -144,8 +144,8 @@ equations:
   link has the width of its blocks.
 - That a doubt covers the real error, and how far an unstable equation magnifies it.
 - That a misread cycle is found, on generated waves with round numbers of cycles.
-- That an edge is found, that the step that arrives there is only excused its own error, and which
-  time is blamed for leaving.
+- That an edge is found and its rule applied, that a drive beyond it adds up, that the step that
+  arrives is only excused its own error, and which time is blamed for leaving.
 - That a step takes the nearest root, and that an overshoot into another resting state is found.
 - That a failure such as `:no_solution` is only reported once no shorter step is within the budget.
 - That later forcing changes no bit of an earlier value, in the same batch or over a whole call.

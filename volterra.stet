@@ -85,7 +85,7 @@ pub fn solve_fractional(
 }
 
 // Makes one pass with `steps` equal steps, and returns the `steps + 1` values from time 0 to
-// `until`. Nothing estimates their error.
+// `until`. Nothing estimates their error, and it may fail at the edge of the response's domain.
 pub fn solve_with_steps(
   forcing: fn(F64) -> F64,
   kernel: fn(F64) -> F64,

@@ -44,7 +44,7 @@ pub fn Holder.hold(
   before: F64,
   edge: Trial,
 ) -> F64? {
-  require step >= 1
+  require step >= 1, edge.residual.is_finite()
 
   // Only the step that arrives is excused any of its excess, and nothing within tolerance is
   // refused.

@@ -1,5 +1,6 @@
 // A plain version of the solver, to compare the real one with. It integrates the kernel over every
 // step, sums the whole past for each value, finds one value at a time, and finishes every pass.
+// It has no doubts and looks for no cycles, so a match also shows that those changed nothing.
 
 import volterra { Options, Problem, Solution }
 import ../core/options { first_steps }
