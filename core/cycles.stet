@@ -8,7 +8,6 @@
 //
 // Nothing that's decided about a value depends on a later time.
 
-import arrays
 import ./doubt
 import ./march { Pass }
 import ./memory { Memory }
@@ -199,9 +198,9 @@ fn Third.gap_at(
   @pass.reach(forcing, response, @memory, own_step)
   own = (try @pass.values.get(own_step)) - forcing(time_of(own_step, @pass.steps, @memory.until))
 
-  [a, b, c, d] = arrays.map([max(step - 3, 0), step - 2, step - 1, step], at => {
+  [a, b, c, d] = [max(step - 3, 0), step - 2, step - 1, step].map(at => {
     fine.values[at] - forcing(time_of(at, fine.steps, until))
-  })
+  }) else panic("there are four")
 
   (back, bend) = (F64(step) - @ratio * F64(own_step), d - 2.0 * c + b)
   expected = d - back * (d - c) + back * (back - 1.0) / 2.0 * bend

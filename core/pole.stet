@@ -5,7 +5,6 @@
 // error that's too large may be only noise or a jump, so it's followed down to a few floats, to see
 // whether the kernel still rises there.
 
-import arrays
 import ./quadrature { Piece }
 
 // A part is split until its width is this share of its age, which takes fewer than `max_depth`
@@ -114,7 +113,7 @@ fn Part.rough_halves(self, kernel: fn(F64) -> F64, allowed: F64, oldest: F64) ->
 // close, and so is each side of a jump.
 fn rises_toward(kernel: fn(F64) -> F64, age: F64, oldest: F64) -> Bool {
   [-1.0, 1.0].any(side => {
-    sizes = arrays.map([2.0, 8.0, 32.0, 128.0], widths => {
+    sizes = [2.0, 8.0, 32.0, 128.0].map(widths => {
       kernel(min(age * (1.0 + side * widths * least_width), oldest)).abs()
     })
 

@@ -19,6 +19,8 @@ pub data Trial { value: F64, response: F64, residual: F64 }
 pub type Found = root(Trial) | edge(Trial)
 
 pub fn Step.solve(self, response: fn(F64) -> F64, guess: F64, pace: F64 = 0.0) -> Trial? {
+  claim if result is some(root) { root.value.is_finite() }
+
   if @search(response, guess, pace) is some(:root(trial)) { trial } else { none }
 }
 
