@@ -307,6 +307,7 @@ fn finish_pair(
   var latest = compare_passes(coarse, fine, options)
   prove count > options.intervals
     or agreement.is_within(latest[count], options) == agree_on(coarse, fine, count, options)
+  proof strides_double(coarse.steps, options.intervals)
   prove 2 * step_of(count, coarse, options) == count * (fine.steps / options.intervals)
   prove every at in 0..latest.size {
     2 * step_of(at, coarse, options) == at * (fine.steps / options.intervals)
@@ -314,6 +315,12 @@ fn finish_pair(
 
   doubt.show_in_errors(edit latest, fine, options)
   latest
+}
+
+proof fn strides_double(steps: Int, intervals: Int) {
+  require intervals >= 1, steps % intervals == 0
+
+  claim 2 * steps / intervals == 2 * (steps / intervals)
 }
 
 // Returns the solution after the last pass, if all of its values were settled.
