@@ -1,8 +1,8 @@
 // Cyclic loads, whose cycles the first passes may step right over.
 
 import math { tau }
-import volterra { Options, Problem, Solution, solve, solve_fractional }
-import ./equations { expect_right }
+import volterra { Options, solve, solve_fractional }
+import ./equations { expect_right, expect_right_or_failure }
 
 const loose = Options { absolute_tolerance: 1e-4, relative_tolerance: 1e-4 }
 
@@ -42,19 +42,6 @@ test "a cosine isn't taken for a constant" {
 test "801 cycles aren't taken for one" {
   solution = solve(_ => 0.0, _ => 1.0, (t, _) => (tau * t).sin(), 801.0, loose)
   expect_right(solution, t => (1.0 - (tau * t).cos()) / tau, loose)
-}
-
-// A call may fail for want of steps. One that succeeds may keep an early value that the last pass
-// puts up to ten tolerances off, as README.md says.
-fn expect_right_or_failure(
-  solving: fn() -> Solution fails Problem,
-  exact: fn(F64) -> F64,
-  options: Options,
-) {
-  solution = solving() catch :out_of_budget(_) | :missed_detail(_) { return }
-  for at, value in solution.values {
-    expect value.is_near(exact(solution.times[at]), 10.0 * options.tolerance_at(value))
-  }
 }
 
 // Each has a cycle of 1, and a parameter from 0 to 1.

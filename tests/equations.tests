@@ -1,6 +1,6 @@
 // Equations of many kinds, for tests to generate.
 
-import volterra { Options, Solution }
+import volterra { Options, Problem, Solution }
 
 pub type Kernel =
   | power
@@ -85,5 +85,18 @@ pub type Steps = Int where 1 <= it <= 1200
 pub fn expect_right(solution: Solution, exact: fn(F64) -> F64, options: Options) {
   for at, time in solution.times {
     expect solution.values[at].is_near(exact(time), 3.0 * options.tolerance_at(exact(time)))
+  }
+}
+
+// A call may fail for want of steps. One that succeeds may keep an early value that the last pass
+// puts up to ten tolerances off, as README.md says.
+pub fn expect_right_or_failure(
+  solving: fn() -> Solution fails Problem,
+  exact: fn(F64) -> F64,
+  options: Options,
+) {
+  solution = solving() catch :out_of_budget(_) | :missed_detail(_) { return }
+  for at, value in solution.values {
+    expect value.is_near(exact(solution.times[at]), 10.0 * options.tolerance_at(value))
   }
 }

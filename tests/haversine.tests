@@ -2,8 +2,9 @@
 // very same zigzag through them.
 
 import math { pi, tau }
-import volterra { Options, solve, solve_fractional }
-import ./equations { expect_right }
+import random
+import volterra { Options, Problem, Solution, solve, solve_fractional }
+import ./equations { expect_right, expect_right_or_failure }
 
 fn haversine(t: F64) -> F64 { (1.0 - (tau * t).cos()) / 2.0 }
 
@@ -88,4 +89,118 @@ test "whole cycles are still added up, however many there are" {
   until = each(200.0, 1000.0, 2600.0, 100_200.0, 1e6)
   solution = solve(_ => 0.0, _ => 1.0, (t, _) => haversine(t), until)
   expect_right(solution, t => t / 2.0, Options {})
+}
+
+// The load is a slow ramp and a cycle with one harmonic, which drive y' = load - (rate + pull) · y.
+// The kernel forgets at that rate, and the response pulls y back. The load is scaled so that the
+// cycle moves y by about as much whatever those two are.
+data Rig { rate: F64, pull: F64, phase: F64, harmonic: F64, share: F64, ramp: F64 }
+
+fn Rig.solve(self, until: F64, options: Options) -> Solution fails Problem {
+  solve(
+    _ => 0.0,
+    age => (-@rate * age).exp(),
+    (t, y) => {
+      cycle = (tau * t + @phase).cos() + @share * (@harmonic * tau * t).cos()
+      @scale() * (cycle + @ramp * t) - @pull * y
+    },
+    until,
+    options,
+  )
+}
+
+fn Rig.scale(self) -> F64 { tau + @rate + @pull }
+
+fn Rig.exact(self, t: F64) -> F64 {
+  decay = @rate + @pull
+  ramp = @ramp * (t + (-decay * t).expm1() / decay) / decay
+  @scale()
+    * (driven(decay, tau, @phase, t) + @share * driven(decay, @harmonic * tau, 0.0, t) + ramp)
+}
+
+// The solution of y' = cos(speed · t + phase) - decay · y that starts from zero.
+fn driven(decay: F64, speed: F64, phase: F64, t: F64) -> F64 {
+  now = decay * (speed * t + phase).cos() + speed * (speed * t + phase).sin()
+  start = decay * phase.cos() + speed * phase.sin()
+  (now - start * (-decay * t).exp()) / (decay * decay + speed * speed)
+}
+
+table Recall | rate: F64 | pull: F64 {
+  lasting    | 0.001     | 0.0
+  slow       | 0.3       | 0.0
+  brief      | 5.0       | 0.0
+  fleeting   | 1000.0    | 0.0
+  damped     | 0.0       | 1.0
+  stiff      | 5.0       | 1000.0
+}
+
+type Quarters = Int where 1 <= it <= 40
+type Doublings = Int where 0 <= it <= 12
+type Harmonic = Int where 2 <= it <= 5
+type Digits = Int where 2 <= it <= 6
+
+// The first pass steps by a whole number of quarter cycles, or nearly. A value may be up to ten
+// tolerances off where the cycle's effect is near the tolerance, as README.md says.
+test "a smooth cycle gives the right answer or a failure, whatever its count, phase and memory" (
+  recall: Recall,
+  quarters: Quarters,
+  doublings: Doublings,
+  harmonic: Harmonic,
+  digits: Digits,
+  seed: u32,
+) {
+  var rng = random.new(seed)
+  (intervals, first_steps) = [(1, 256), (10, 320), (100, 400), (1000, 1000)][rng.below(4)]
+  cycles = (first_steps / 4 * quarters) << [0, doublings][rng.below(2)]
+  until = F64(cycles) + [0.0, 0.0, 1.0, rng.float()][rng.below(4)]
+  rig = Rig {
+    rate: recall.rate,
+    pull: recall.pull,
+    phase: [0.0, pi, tau * rng.float()][rng.below(3)],
+    harmonic: F64(harmonic),
+    share: [0.0, 0.3, 0.003][rng.below(3)],
+    ramp: F64(rng.below(2)) / until,
+  }
+
+  options = Options { ..within(0.1.powi(digits)), intervals, max_steps: 13_000 }
+  expect_right_or_failure(() => rig.solve(until, options), t => rig.exact(t), options)
+}
+
+test "a smooth cycle that the budget can follow is solved" {
+  (recall, phase) = (each(Recall.slow, Recall.brief, Recall.damped), each(0.0, 1.0))
+  (until, intervals) = each((200.0, 100), (600.0, 100), (800.0, 100), (160.0, 10), (320.0, 10))
+  rig = Rig { rate: recall.rate, pull: recall.pull, phase, harmonic: 3.0, share: 0.3, ramp: 1e-3 }
+  options = Options { ..within(1e-2), intervals }
+  expect_right(rig.solve(until, options), t => rig.exact(t), options)
+}
+
+test "a cycle that y keeps up with is solved, though no pass could follow it" {
+  (rate, pull) = each((1e5, 0.0), (5.0, 1e6))
+  rig = Rig { rate, pull, phase: 0.0, harmonic: 3.0, share: 0.0, ramp: 0.0 }
+  options = within(1e-4)
+  expect_right(rig.solve(each(1e6, 5e6), options), t => rig.exact(t), options)
+}
+
+// The square of a sine is a haversine, and the kernel is so faint that y is nearly the forcing.
+test "a cycle that the response makes from the forcing is followed" {
+  solution = solve(t => (pi * t).sin(), age => 1e-4 * fading(age), (_, y) => y * y, 1000.0)
+  expect_right(solution, t => if t == 0.0 { 0.0 } else { 1e-4 * kept }, Options {})
+}
+
+type Tenths = Int where 1 <= it <= 9
+
+test "a haversine that starts later changes no bit of an earlier value" (delay: Tenths) {
+  (start, options) = (100.0 * F64(delay), within(1e-2))
+  [calm, shaken] = [0.0, 1.0].map(
+    size => solve(
+      _ => 0.0,
+      fading,
+      (t, _) => (t / 300.0).sin() + size * haversine(max(t - start, 0.0)),
+      1000.0,
+      options,
+    )
+  ) else panic("there are two")
+
+  expect shaken.values[..=10 * delay] == calm.values[..=10 * delay]
+  expect shaken.values[100].is_near(calm.values[100] + kept, 3e-2)
 }
