@@ -102,7 +102,7 @@ pub inline fn Leaper.finish_batch(edit self, last_value: F64) {
   for order in 0..trend_size { difference -= replace(edit @trend[order], difference) }
 }
 
-fn slope_at(response: fn(F64) -> F64, value: F64) -> F64 {
+pub fn slope_at(response: fn(F64) -> F64, value: F64) -> F64 {
   beside = if value == 0.0 { 1.0 / 4096.0 } else { value - value / 4096.0 }
   (response(beside) - response(value)) / (beside - value)
 }
@@ -140,7 +140,7 @@ inline fn guess(trend: [F64; trend_size]) -> Batch {
   values
 }
 
-inline fn finite_or(value: F64, fallback: F64) -> F64 {
+pub inline fn finite_or(value: F64, fallback: F64) -> F64 {
   if value.abs() < F64.infinity() { value } else { fallback }
 }
 

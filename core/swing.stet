@@ -14,8 +14,9 @@ const longest_drift = 0.2325
 // A bend below this share of the values is rounding, which the close places magnify.
 const least_bend = 1e-10
 
-// The size is that of the cycle or the jump, or somewhat more. A corner bends only one way.
-pub data Swing { size: F64 = 0.0, is_corner: Bool = false }
+// The size is that of the cycle or the jump, or somewhat more. The height is the farthest that
+// it was seen from a straight line across the step. A corner bends only one way.
+pub data Swing { size: F64 = 0.0, height: F64 = 0.0, is_corner: Bool = false }
 
 // A function's swing within the step that has this number. A smooth curve has a size of 0.
 pub inline fn within(function: fn(F64) -> F64, step: Int, duration: F64) -> Swing {
@@ -31,7 +32,9 @@ pub inline fn within(function: fn(F64) -> F64, step: Int, duration: F64) -> Swin
   if spread == 0.0 { return Swing {} }
 
   // Where the function isn't finite, anything may be going on.
-  if not spread.is_finite() { return Swing { size: F64.infinity() } }
+  if not spread.is_finite() {
+    return Swing { size: F64.infinity(), height: F64.infinity() }
+  }
 
   // The times are rounded too, by a share of a step that grows with its number.
   noise = least_bend * (values[0].abs() + F64(step) * spread)
@@ -43,7 +46,14 @@ pub inline fn within(function: fn(F64) -> F64, step: Int, duration: F64) -> Swin
 
   var up = 0.0, down = 0.0
   for bend in bends { (up, down) = (max(up, bend), max(down, -bend)) }
-  Swing { size: min(up + down, spread), is_corner: min(up, down) <= noise }
+
+  var height = 0.0
+  for at in 0..probes {
+    line = values[0] + places[at] * (values[probes - 1] - values[0])
+    height = max(height, (values[at] - line).abs())
+  }
+
+  Swing { size: min(up + down, spread), height, is_corner: min(up, down) <= noise }
 }
 
 inline fn total(values: Probes) -> F64 { math.sum_of(values, value => value.abs()) }

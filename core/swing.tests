@@ -24,6 +24,11 @@ test "a jump is seen anywhere but at the very ends of a step" (place: u8, step: 
   expect within(t => if t <= F64(step) { 5.0 } else { 6.0 }, step, 1.0) == Swing {}
 }
 
+test "the height of half a wave is its distance from a straight line" (step: u16) {
+  found = within(t => 7.0 * t + (tau * t / 2.0).sin(), step, 1.0)
+  expect 0.7 < found.height <= 1.0
+}
+
 test "a kink or a root is only a corner" (place: u8, step: u16) {
   middle = 0.01 * (F64(step) + (F64(place) + 0.5) / 256.0)
   expect within(t => 1.0 + (t - middle).abs(), step, 0.01).is_corner
