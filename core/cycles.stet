@@ -4,17 +4,20 @@
 // One pass's steps are every other step of the next. So both can step over whole cycles, and take
 // them for a constant, or can give each pulse of a train the same wrong width. That's why the load
 // is looked at inside some of the steps. Once it has been seen to keep swinging there, each value
-// is checked against a third pass, whose steps have nothing in common with theirs.
+// is checked against a third pass, whose steps have nothing in common with theirs. Where that can't
+// tell, because the steps don't follow the load, a witness is asked (witness.stet).
 //
 // Nothing that's decided about a value depends on a later time.
 
 import ./doubt
+import ./last_step { Recent }
 import ./march { Pass }
 import ./memory { Memory }
 import ./options { Options }
 import ./slip { Slip }
 import ./swing { Swing }
 import ./weights { time_of }
+import ./witness { Witness }
 
 // The coarse steps are cut into this many sections, unless those would be shorter than the least.
 const sections = 100
@@ -58,7 +61,7 @@ pub fn find_slips(
 
   stride = coarse.steps / options.intervals
   var watch = Watch { section: max(coarse.steps.ceil_div(sections), least_section) }
-  var third: Third? = none
+  var third: Third? = none, witness = Witness.not_needed
   for at in 1..end {
     step = at * stride
     watch.look_up_to(step, at == 1 or at == options.intervals, (low, high) => {
@@ -76,15 +79,56 @@ pub fn find_slips(
       third = Third.start(forcing, kernel, response, memory, fine.steps, options)
     }
 
-    var gap: F64? = none
+    var gap: Gap? = none
     if edit third is some(other) {
       gap = other.gap_at(forcing, response, fine, 2 * step, memory.until)
     }
 
+    var size = F64.infinity()
+    if gap is some(found) {
+      size = found.size - found.unsure
+      if size <= allowed
+          and needs_witness(forcing, response, memory, fine, step, found, watch.largest, allowed) {
+        size = witness.error_at(forcing, kernel, response, memory, fine, at, allowed, options)
+      }
+    }
+
     // Each slip is at least twice the last, so there are never many.
-    size = gap else F64.infinity()
     if size > allowed { fine.add_slip(Slip { step: 2 * step, size: 2.0 * size }) }
   }
+}
+
+// The third pass is this far from the fine one, give or take `unsure`.
+data Gap { size: F64, unsure: F64 }
+
+// Whether the third pass may have let a wrong value through at this coarse step. It may if the load
+// swings just before, unless the gap and the effect of one step's swing are both surely allowed.
+// `largest` is the size of the largest swing so far.
+fn needs_witness(
+  forcing: fn(F64) -> F64,
+  response: fn(F64, F64) -> F64,
+  memory: Memory,
+  fine: Pass,
+  step: Int,
+  gap: Gap,
+  largest: F64,
+  allowed: F64,
+) -> Bool {
+  time = time_of(2 * step, fine.steps, memory.until)
+  recent = Recent.new(forcing, response, time, fine.values[2 * step])
+  gain = recent.gain(memory.newest_weight).abs()
+
+  // A zigzag changes its bend by at least twice its height.
+  is_close = max(gap.size, gap.unsure / 2.0) <= allowed
+
+  // This spares faint noise a closer look. The swing may have been in either function.
+  if is_close and gain * largest * max(recent.slope.abs(), 1.0 / memory.magnitude) <= allowed {
+    return false
+  }
+
+  duration = time_of(2, fine.steps, memory.until)
+  height = recent.swing_height(forcing, response, step, duration) else return false
+  not (is_close and gain * height <= allowed)
 }
 
 // What has been found in the first `seen` coarse steps, of which a section has `section`.
@@ -193,7 +237,7 @@ fn Third.gap_at(
   fine: Pass,
   step: Int,
   until: F64,
-) -> F64? {
+) -> Gap? {
   own_step = (F64(step) / @ratio).to_int_clamped(0, @pass.steps)
   @pass.reach(forcing, response, @memory, own_step)
   own = (try @pass.values.get(own_step)) - forcing(time_of(own_step, @pass.steps, @memory.until))
@@ -205,6 +249,6 @@ fn Third.gap_at(
   (back, bend) = (F64(step) - @ratio * F64(own_step), d - 2.0 * c + b)
   expected = d - back * (d - c) + back * (back - 1.0) / 2.0 * bend
   unsure = (bend - if step > 2 { c - 2.0 * b + a } else { 0.0 }).abs()
-  gap = (own - expected).abs() - unsure
-  if gap.is_finite() { gap } else { none }
+  size = (own - expected).abs()
+  if (size - unsure).is_finite() { Gap { size, unsure } } else { none }
 }

@@ -21,6 +21,9 @@ pub type Memory {
 
   // The integral of the kernel's absolute value, as the last plan found it.
   pub readonly magnitude: F64 = 0.0,
+
+  // How much the response at a step counts in that step's own value, in the last plan.
+  pub readonly newest_weight: F64 = 0.0,
 }
 
 // A caller's kernel may hide a spike anywhere, so its outline is checked at the ages of every step.
@@ -80,6 +83,7 @@ pub fn Memory.plan(edit self, kernel: fn(F64) -> F64, steps: Size) -> Plan fails
 
     if youngest is some(found) and (@origin is :package_power or @outline.check(kernel, steps)) {
       @magnitude = @outline.magnitude + found.magnitude
+      @newest_weight = found.by_age[0]
       return Plan { steps, levels: @outline.levels.size, weights: found }
     }
 
@@ -88,6 +92,7 @@ pub fn Memory.plan(edit self, kernel: fn(F64) -> F64, steps: Size) -> Plan fails
 
   whole = weights.weigh(kernel, @until, steps, @accuracy)
   @magnitude = whole.magnitude
+  @newest_weight = whole.by_age[0]
   Plan { steps, levels: 0, weights: whole }
 }
 
