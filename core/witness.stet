@@ -16,13 +16,15 @@ import ./weights { time_of }
 // not be small.
 const ample_steps = 10_000
 
-// A witness that disagrees may be the one that's off, so the next has this many times its steps.
+// A witness that disagrees may be the one that's off. So a value may be put to this many more, each
+// with `refinement` times the steps of the last.
+const appeals = 2
 const refinement = 16
 
 pub type Witness = not_needed | kernel_refused | started(Memory, Pass)
 
-// How far the fine pass's value with this number seems to be off. It's infinite if the witness
-// can't get there. While it's more than is allowed, but falling, a finer witness is asked.
+// How far the fine pass's value with this number seems to be off. While that's more than is
+// allowed, but falling, a finer witness is asked.
 pub fn Witness.error_at(
   edit self,
   forcing: fn(F64) -> F64,
@@ -40,32 +42,51 @@ pub fn Witness.error_at(
     self = start(forcing, kernel, response, memory, max(2 * fine.steps, ample_steps), options)
   }
 
-  value = fine.values[at * (fine.steps / options.intervals)]
-  recent = Recent.new(forcing, response, time_of(at, options.intervals, memory.until), value)
+  var error = @judge(forcing, kernel, response, fine, at, options.intervals)
   var last_error = F64.infinity()
-  while edit self is :started(own_memory, pass) {
-    step = at * (pass.steps / options.intervals)
-    pass.reach(forcing, response, own_memory, step)
-    own = pass.values.get(step) else break
+  for _ in 0..appeals {
+    :started(_, pass) = self else break
+    steps = pass.steps
+    if not (allowed < error < last_error / 2.0) or steps > options.max_steps / 2 { break }
+
+    self = start(forcing, kernel, response, memory, refinement * steps, options)
+    (last_error, error) = (error, @judge(forcing, kernel, response, fine, at, options.intervals))
+  }
+
+  error
+}
+
+// How far this witness puts the fine pass's value off. That's infinite if it can't get there.
+fn Witness.judge(
+  edit self,
+  forcing: fn(F64) -> F64,
+  kernel: fn(F64) -> F64,
+  response: fn(F64, F64) -> F64,
+  fine: Pass,
+  at: Int,
+  intervals: Int,
+) -> F64 {
+  require 1 <= at <= intervals
+
+  if edit self is :started(memory, pass) {
+    step = at * (pass.steps / intervals)
+    pass.reach(forcing, response, memory, step)
+    value = fine.values[at * (fine.steps / intervals)]
+    gap = (pass.values.get(step) else return F64.infinity()) - value
 
     // Passes that end at the same time all take the cycle at the same phase. So what a brief memory
-    // makes of it is the same in each, and doesn't show in their difference. Nor does the rest, if
-    // the budget kept the witness's step close to the fine one's.
+    // makes of it is the same in each, and doesn't show in their gap. Nor does the rest, if the
+    // budget kept the witness's step close to the fine one's.
+    recent = Recent.new(forcing, response, time_of(at, intervals, memory.until), value)
     missed = recent.missed(forcing, kernel, response, time_of(1, pass.steps, memory.until))
     shared = missed.whole - if 2 * pass.steps >= 3 * fine.steps { missed.lasting } else { 0.0 }
 
     // That only corrects the witness if the memory is over within the step, and y isn't stiff.
-    // Otherwise it's so rough that it could cancel a real difference.
-    stiffness = recent.slope * recent.gain(own_memory.newest_weight)
+    // Otherwise it's so rough that it could cancel a real gap.
+    stiffness = recent.slope * recent.gain(memory.newest_weight)
     is_sharp = missed.lasting.abs() + (stiffness * shared).abs() <= shared.abs() / 8.0
-    error = if is_sharp { (own + shared - value).abs() } else { (own - value).abs() + shared.abs() }
-    if not error.is_finite() { break }
-    if error <= allowed or error > last_error / 2.0 or pass.steps > options.max_steps / 2 {
-      return error
-    }
-
-    last_error = error
-    self = start(forcing, kernel, response, memory, refinement * pass.steps, options)
+    error = if is_sharp { (gap + shared).abs() } else { gap.abs() + shared.abs() }
+    if error.is_finite() { return error }
   }
 
   F64.infinity()
