@@ -5,14 +5,14 @@ There are none.
 
 ## Rules that must always hold
 1. Every earlier step enters each history sum exactly once.
-2. Later forcing never affects earlier values beyond rounding.
+2. Later forcing never affects earlier values beyond rounding, and nor does a cycle that starts later.
 3. A kernel that's too singular at some age is refused, whatever it does at later ages.
 4. I only get a solution if two step sizes agreed on it, within my tolerance, and not through an
    error of the kernel's fit that they share, or by both overshooting to the wrong resting state.
 5. The step keeps halving until then, and never past my budget. If the budget runs out, I'm told.
 6. I never get an infinity or a NaN as a value.
-7. A steady cyclic load gives me the right answer or a failure, within the limit that README.md
-   states.
+7. A steady cyclic load gives me the right answer or a failure, within the limits that README.md
+   states. A smooth one does so at any phase and for any number of cycles.
 8. Holding y at an edge never hides that the equation has driven it beyond by more than my
    tolerance.
 
@@ -58,6 +58,10 @@ There are none.
   inside most of those in one hundredth of the run, where corners count too. From then on, a value
   isn't agreed if the third pass is beyond the tolerance from it, or stops before it. In the best
   solution so far, its error and the later ones are raised to twice that distance.
+- If a cyclic load swings in the two coarse steps before a value, by enough to move it beyond the
+  tolerance, the witness has to agree too. One that disagrees may be replaced by one with 16 times
+  the steps, twice at most for a value. A value that no witness within the budget confirms isn't
+  agreed, even if it happens to be right, since rule 7 comes first.
 - If a step has several solutions, the one beside the previous value is taken. If it has none, or
   the kernel swings too fast, the step is halved, and that's reported only when the budget runs out.
 - A step overshoots across a barrier if it goes past where it would have come to rest, to where the

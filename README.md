@@ -65,8 +65,10 @@ A call that can't give a solution fails with a `Problem` that says why (core/pro
 - Two passes can step over whole cycles of your forcing or response, or give every pulse of a train
   the same wrong width. So in each hundredth of the run, the load is looked at in eight places
   inside a step. If it keeps swinging or jumping there, each value also has to match a third pass,
-  whose step is an irrational multiple of theirs. Beyond these limits, or with `solve_with_steps`,
-  take several times as many steps as there are cycles:
+  whose step is an irrational multiple of theirs. Where the steps are too long to follow the load,
+  it also has to match a *witness*, which is a finer pass with a prime number of steps in each
+  interval. Beyond these limits, or with `solve_with_steps`, take several times as many steps as
+  there are cycles:
   - A cycle has to last for a few hundredths of the run. Its first values can be settled before
     it's noticed, mostly if it starts late or its effect is near the tolerance. They're then up to
     ten tolerances off, which their errors show, or the call fails with `:missed_detail`.
@@ -77,6 +79,8 @@ A call that can't give a solution fails with a `Problem` that says why (core/pro
 - Looking for cycles takes about 800 calls of the forcing and of the response for a pair of passes,
   which only shows in the shortest calls. Noise, or many jumps or corners, can bring on the third
   pass too. If the budget allows, it has at least 6,000 steps, and 0.62 of the finer pass's.
+  If their effect is near the tolerance, they can bring on a witness, with twice the finer pass's
+  steps or more. The budget has to leave room for that, or a value that's right can go unconfirmed.
 - If an equation has several resting states, a step that's too long can overshoot into the wrong
   one. The step is then halved, so a very stiff start far from rest can run out of budget.
   `solve_with_steps` doesn't look for this.
@@ -143,7 +147,8 @@ equations:
 - The arithmetic of the weights, the blocks, and a batch's times and its own sums, and that each
   link has the width of its blocks.
 - That a doubt covers the real error, and how far an unstable equation magnifies it.
-- That a misread cycle is found, on generated waves with round numbers of cycles.
+- That a misread cycle is found, on generated waves with round numbers of cycles, at any phase, and
+  with lasting, brief or stiff memories. So is what a witness makes of a value.
 - That an edge is found and its rule applied, that a drive beyond it adds up, that the step that
   arrives is only excused its own error, and which time is blamed for leaving.
 - That a step takes the nearest root, and that an overshoot into another resting state is found.
