@@ -5,7 +5,8 @@ There are none.
 
 ## Rules that must always hold
 1. Every earlier step enters each history sum exactly once.
-2. Later forcing never affects earlier values beyond rounding, and nor does a cycle that starts later.
+2. Later forcing never affects earlier values beyond rounding, and nor does a cycle that starts
+   later.
 3. A kernel that's too singular at some age is refused, whatever it does at later ages.
 4. I only get a solution if two step sizes agreed on it, within my tolerance, and not through an
    error of the kernel's fit that they share, or by both overshooting to the wrong resting state.
