@@ -4,23 +4,28 @@
 There are none.
 
 ## Rules that must always hold
-1. Every earlier step enters each history sum exactly once.
+1. Every earlier step enters each history sum exactly once, and so does every stretch on either side
+   of a switch.
 2. Later forcing never affects earlier values beyond rounding, and nor does a cycle that starts
-   later.
+   later. Nor does adding, moving or removing a later switch.
 3. A kernel that's too singular at some age is refused, whatever it does at later ages.
 4. I only get a solution if two step sizes agreed on it, within my tolerance, and not through an
    error of the kernel's fit that they share, or by both overshooting to the wrong resting state.
-5. The step keeps halving until then, and never past my budget. If the budget runs out, I'm told.
-6. I never get an infinity or a NaN as a value.
+5. The step keeps halving until then, and never past my budget, which counts equal steps. If the
+   budget runs out, I'm told.
+6. I never get an infinity or a NaN as a value, at a returned time or at a switch.
 7. A steady cyclic load gives me the right answer or a failure, within the limits that README.md
    states. A smooth one does so at any phase and for any number of cycles.
 8. Holding y at an edge never hides that the equation has driven it beyond by more than my
    tolerance.
+9. With every jump listed, I get the right answer or a failure, however brief a pulse is and however
+   close to a returned time.
 
 ## Other rules
 - There's one unknown, in an equation of the second kind, and derivatives are Caputo's.
-- Passes are compared at the returned times, and a value is kept from the first halving at which it
-  and all the earlier ones agreed. A lone pulse between those times may still be misjudged.
+- Passes are compared at the returned times and on both sides of each switch, and a value is kept
+  from the first halving at which it and all the earlier ones agreed. A lone pulse between those
+  times may still be misjudged, unless it's listed.
 - A block may be summed approximately, within `kernel_accuracy`. Agreement isn't enough where the
   shared fit, a transform's rounding or an overshoot could put a value beyond the tolerance.
 - Nothing is promised where an unstable equation magnifies rounding to the size of the tolerance, or
@@ -75,3 +80,10 @@ There are none.
   the excess was within a thousandth of the tolerance, plus twice what it was on arrival.
 - A response that jumps as y crosses some level, as dry friction does, can hold y at that level.
 - `until` has to be from 1e-200 to 1e200, so that the times and ages fit in a float.
+- Switches that are the same moment are listed once, at the earliest of their times, or at `until` if
+  that's sooner. So is a chain of them, each within 1e-14 of the next.
+- The two sides of a switch are settled one after the other, so that the size of the jump can't
+  change the value before it. The switch's error is the larger of theirs.
+- Your functions are never asked about the moment of a switch. The forcing on each side is its limit
+  from that side, and a jump that's no more than it moves within that moment counts as none.
+- A switch that throws y beyond the edge by no more than the tolerance leaves it on the edge.
