@@ -89,7 +89,7 @@ pub fn weigh_youngest(
 
 // Limits the kernel's magnitude to what it would be if it never outgrew its young ages. The tail's
 // error is in every value, so the kernel's later size is no excuse for it.
-fn without_growth(kernel: fn(F64) -> F64, until: F64, magnitude: F64) -> F64 {
+pub fn without_growth(kernel: fn(F64) -> F64, until: F64, magnitude: F64) -> F64 {
   limit = young_parts * quadrature.magnitude_below(kernel, until / young_parts)
   if limit < magnitude { limit } else { magnitude }
 }
