@@ -479,7 +479,7 @@ const from_later_half: Matrix =
 const signs = [polynomial.filled_by(power => F64(1 - 2 * (power % 2))), [1.0; size]]
 
 // Restates a polynomial for the earlier half of its block, which is half 0, or for the later.
-inline fn hand_down(powers: Terms, half: Int) -> Terms {
+pub inline fn hand_down(powers: Terms, half: Int) -> Terms {
   var even = polynomial.zeros, odd = polynomial.zeros
   for power in 0..size {
     for row in 0..=power / lanes {
