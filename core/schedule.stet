@@ -1,0 +1,148 @@
+// Turns the caller's list of switches into the steps of the first pass, and marks the steps whose
+// values are returned. Nothing that's laid out before a mark depends on a later switch.
+
+import ./mesh { Leg, Mesh, Stretch }
+import ./weights { time_of }
+
+// Times that are this close, relatively, are the same moment. It allows for their own rounding.
+const same_moment = 1e-14 + 2.0 * F64.epsilon()
+
+// The caller's functions are asked about times that are at least this far from a switch.
+const clearance = same_moment + 2.0 * F64.epsilon()
+
+pub type Schedule {
+  pub readonly mesh: Mesh,
+
+  // The steps of the returned times and of both sides of each switch, in order.
+  pub readonly marks: List<Int>,
+
+  // The number of each returned time's mark.
+  pub readonly returned: List<Int>,
+  pub readonly switches: List<Marked> = [],
+}
+
+// A switch, and the numbers of its marks.
+pub data Marked { time: F64, before: Int, after: Int }
+
+// The first pass has this many equal steps, with a whole number in each interval.
+pub fn Schedule.new(times: [F64], until: F64, steps: Size, intervals: Int) -> Schedule {
+  require 1 <= intervals <= steps
+
+  stride = steps / intervals
+  if times.is_empty() {
+    return Schedule {
+      mesh: Mesh.plain(until, steps),
+      marks: List.filled_by(intervals + 1, at => at * stride),
+      returned: List.filled_by(intervals + 1, at => at),
+    }
+  }
+
+  var walk = Walk { mesh: Mesh.empty(until, steps), stride }
+  var switches = List<Marked>(), last: Instant? = none
+  for instant in instants_among(times) {
+    if walk.here.step == steps or not instant.is_by(until) { break }
+
+    if instant.first > 0.0 {
+      walk.go_to(walk.point_at(instant), between(last, instant, until))
+    }
+
+    before = walk.mark(walk.mesh.steps)
+    has_pause = instant.first > 0.0 and walk.here.step < steps
+    after = if has_pause { walk.mark(walk.mesh.steps + 1) } else { before }
+    switches.push(Marked { time: min(instant.first, until), before, after })
+    last = instant
+  }
+
+  walk.go_to(walk.point_after(steps), between(last, none, until))
+  Schedule { mesh: walk.mesh, marks: walk.marks, returned: walk.returned, switches }
+}
+
+// A run of listed times, each of which is the same moment as the next.
+data Instant { first: F64, last: F64 }
+
+fn instants_among(times: [F64]) -> List<Instant> {
+  var instants = List<Instant>()
+  for time in times.map(listed => listed.abs()).sorted() {
+    if edit instants.last() is some(latest) and is_no_later(time, latest.last) {
+      latest.last = time
+    } else {
+      instants.push(Instant { first: time, last: time })
+    }
+  }
+
+  instants
+}
+
+fn is_no_later(time: F64, other: F64) -> Bool { time - other <= same_moment * time }
+fn Instant.is_by(self, time: F64) -> Bool { is_no_later(@first, time) }
+fn Instant.is_at(self, time: F64) -> Bool { @is_by(time) and is_no_later(time, @last) }
+
+fn between(from: Instant?, to: Instant?, until: F64) -> Stretch {
+  low = from.map(one => one.last + max(clearance * one.last, F64.smallest_normal())) else 0.0
+  high = to.map(one => one.first - max(clearance * one.first, F64.smallest_normal())) else until
+  stretch = Stretch { from: from?.first, to: to?.first, low, high }
+  if low <= high { return stretch }
+
+  // No time is clear of both ends, so the middle stands for all of it.
+  middle = min(((from?.last else 0.0) + (to?.first else until)) / 2.0, until)
+  Stretch { ..stretch, low: middle, high: middle }
+}
+
+// A time, which is at the end of this many equal steps or else inside the next.
+data Point { time: F64, step: Size, is_inside: Bool = false }
+
+// The schedule as far as `here`. Every `stride`th equal step ends at a returned time.
+type Walk {
+  mesh: Mesh,
+  stride: Int,
+  here: Point = Point { time: 0.0, step: 0 },
+  marks: List<Int> = [0],
+  returned: List<Int> = [0],
+}
+
+fn Walk.point_after(self, step: Size) -> Point {
+  Point { time: time_of(step, @mesh.clock.ticks, @mesh.clock.span), step }
+}
+
+// A point keeps the time that was listed, so that a brief pulse keeps its width.
+fn Walk.point_at(self, instant: Instant) -> Point {
+  (time, steps) = (instant.first, @mesh.clock.ticks)
+  nearest =
+    @point_after(Size((time / @mesh.clock.span * F64(steps)).round().to_int_clamped(0, steps)))
+  if nearest.step <= @here.step { return Point { time, step: @here.step, is_inside: true } }
+  if instant.is_at(nearest.time) { return Point { ..nearest, time } }
+  Point { time, step: nearest.step - Int(time < nearest.time), is_inside: true }
+}
+
+fn Walk.go_to(edit self, goal: Point, stretch: Stretch) {
+  if @here.is_inside and @here.step < goal.step { @add_leg(@toward(goal, @here.step + 1), stretch) }
+  if @here.step < goal.step { @add_leg(@toward(goal, goal.step), stretch) }
+  if goal.is_inside { @add_leg(goal, stretch) }
+}
+
+// The end of this step, which may be the goal itself.
+fn Walk.toward(self, goal: Point, step: Size) -> Point {
+  if step == goal.step and not goal.is_inside { goal } else { @point_after(step) }
+}
+
+fn Walk.add_leg(edit self, end: Point, stretch: Stretch) {
+  @mesh.add(
+    if @here.is_inside or end.is_inside {
+      Leg.cut(@here.time, end.time, stretch, 1)
+    } else {
+      @mesh.equal_leg(@here.time, end.time, stretch, @here.step, end.step)
+    }
+  )
+
+  for interval in @here.step / @stride + 1..=end.step / @stride {
+    @returned.push(@mark(@mesh.steps - (end.step - interval * @stride)))
+  }
+
+  @here = end
+}
+
+// Returns the number of this step's mark, which is new unless it's the last.
+fn Walk.mark(edit self, step: Int) -> Int {
+  if @marks.last() != step { @marks.push(step) }
+  @marks.size - 1
+}

@@ -1,0 +1,64 @@
+// The first pass has a step for each unit of time, up to 8, and every other one is returned.
+fn schedule_of(times: [F64]) -> Schedule { Schedule.new(times, 8.0, 8, 4) }
+
+fn Schedule.time_of_mark(self, at: Int) -> F64 { @mesh.time_at(@marks[at]) }
+
+test "a step with switches in it is cut into legs" {
+  schedule = schedule_of([2.75, 2.5, 6.0])
+  legs = schedule.mesh.legs
+  expect legs.map(leg => leg.end) == [2.0, 2.5, 2.75, 3.0, 6.0, 8.0]
+  expect legs.map(leg => leg.steps) == [2, 1, 1, 1, 3, 2]
+  expect legs.map(leg => leg.pause) == [0, 0, 1, 1, 0, 1]
+  expect schedule.marks == [0, 2, 3, 4, 5, 6, 8, 10, 11, 13]
+  expect schedule.returned == [0, 1, 6, 7, 9]
+}
+
+test "times that are the same moment make one switch, and those beyond the end make none" {
+  near = each(0.0, 1e-15, 1e-14)
+  schedule =
+    schedule_of([9.0, 2.5 * (1.0 + near), 2.5, 4.0 * (1.0 - near), 8.0 * (1.0 + near), -0.0])
+  expect schedule.switches.map(one => one.time) == [0.0, 2.5, 4.0 * (1.0 - near), 8.0]
+  expect schedule.switches.map(one => (one.before, one.after)) == [(0, 0), (2, 3), (4, 5), (7, 7)]
+  expect schedule.returned == [0, 1, 4, 6, 7]
+  expect schedule_of([2.5, 2.5 * (1.0 + 2e-14)]).switches.size == 2
+}
+
+test "a schedule whose switches are all beyond the end is like none" {
+  expect schedule_of([8.001, 1e308]) == schedule_of([])
+}
+
+// A time that's on an eighth of a step, or only just beside one.
+data Draw { eighths: u8, floats: i8, is_tiny: Bool }
+
+fn Draw.time(self) -> F64 {
+  if @is_tiny { return 0.5.powi(5 * Int(@eighths)) }
+  F64(@eighths % 70) / 8.0 * (1.0 + F64(@floats) * F64.epsilon())
+}
+
+test "the legs cover the run once, keep clear of each switch, and have a mark at each time" (
+  draws: List<Draw>,
+) {
+  times = draws.map(draw => draw.time())
+  schedule = schedule_of(times)
+  var time = 0.0, step = 0
+  for leg in schedule.mesh.halved().legs {
+    expect leg.start == time and leg.end > time and leg.first == step + leg.pause
+    expect (leg.duration() * F64(leg.steps)).is_near(leg.end - leg.start, 1e-12)
+    expect 0.0 <= leg.stretch.low <= leg.stretch.high <= 8.0
+    expect leg.stretch.low == leg.stretch.high
+      or not times.any(
+        one => leg.stretch.low <= one * (1.0 + 1e-14) and one * (1.0 - 1e-14) <= leg.stretch.high
+      )
+    (time, step) = (leg.end, leg.first + leg.steps)
+  }
+
+  expect time.is_near(8.0, 1e-12) and step == 2 * schedule.mesh.steps
+  expect schedule.marks.is_sorted() and schedule.returned.size == 5
+  for interval, at in schedule.returned {
+    expect schedule.time_of_mark(at).is_near(2.0 * F64(interval), 1e-12)
+  }
+
+  for one in schedule.switches {
+    expect [one.before, one.after].all(at => min(schedule.time_of_mark(at), 8.0) == one.time)
+  }
+}
