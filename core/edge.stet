@@ -6,7 +6,7 @@
 
 import ./options { Options }
 import ./overshoot { Ends }
-import ./step { Trial }
+import ./step { Step, Trial }
 import ./weights { time_of }
 
 // An excess below this share of the tolerance doesn't yet mark the time at which y left.
@@ -33,6 +33,42 @@ data Stay { last_step: Int, first_excess: F64, rested_until: F64 }
 
 pub fn Holder.new(options: Options?, ends: Ends, steps: Int, until: F64) -> Holder {
   Holder { options, ends, steps, until }
+}
+
+// Goes on to a leg whose times are its step numbers, and which begins `elapsed` steps after the
+// last one did. A stay at the edge carries over, unless a switch has ended it.
+pub fn Holder.begin_leg(edit self, ends: Ends, steps: Int, elapsed: Int, is_still_held: Bool) {
+  @stay = if is_still_held and @stay is some(stay) and stay.last_step == @steps {
+    Stay { ..stay, last_step: 0, rested_until: stay.rested_until - F64(elapsed) }
+  } else {
+    none
+  }
+
+  (@ends, @steps, @until) = (ends, steps, F64(steps))
+}
+
+// Returns where y lands when a switch throws it from `before` to `thrown`. That's the edge if it's
+// only just beyond, and none if it's farther.
+pub fn Holder.land(self, response: fn(F64) -> F64, before: F64, thrown: F64) -> Trial? {
+  claim if result is some(landed) {
+    landed.value.is_finite()
+      and (landed.value == thrown
+        or (@options is some(asked)
+          and (landed.value - thrown).abs()
+            <= asked.absolute_tolerance + asked.relative_tolerance * landed.value.abs()))
+  }
+
+  if not thrown.is_finite() { return none }
+
+  answer = response(thrown)
+  if answer.is_finite() {
+    return Trial { value: thrown, response: answer, residual: 0.0 }
+  }
+
+  options = try @options
+  some(:root(nearest) | :edge(nearest)) =
+    Step { known: thrown, weight: 0.0 }.search(response, before, 0.0) else return none
+  if (nearest.value - thrown).abs() <= options.tolerance_at(nearest.value) { nearest } else { none }
 }
 
 // Returns the response to record for holding this step at the edge, or none if the step goes too

@@ -1,13 +1,15 @@
-// Steps through an equation once, with equal steps. A pass can be put aside, and taken further
-// later.
+// Steps through an equation once, with equal steps or else in legs of them (relay.stet). A pass can
+// be put aside, and taken further later.
 
 import ./batch { Batch, Filter, batch_size, lanes, rows }
 import ./edge { Holder }
 import ./leap { Leaper, Steps }
 import ./memory { Memory, Past, Plan }
+import ./mesh { Mesh }
 import ./options { Options }
 import ./overshoot { Ends }
 import ./problem { Problem }
+import ./relay { Relay, Route }
 import ./slip { Slip }
 import ./step { Step, Trial }
 
@@ -19,8 +21,9 @@ pub type Pass {
   pub readonly stopped_by: Problem?,
 
   // For each batch, how far the kernel's fit, or a transform's rounding, could have put its sums
-  // off.
+  // off. With switches, fewer steps may share one.
   doubts: List<F64> = [],
+  steps_per_doubt: Int = batch_size,
 
   // The slips that have been found in its values.
   pub readonly slips: List<Slip> = [],
@@ -28,8 +31,12 @@ pub type Pass {
   // A pass that uses the fit keeps its plan, which is small, so that it can be made again.
   outlined_plan: Plan? = none,
 
-  // This is dropped once the pass has ended or stopped.
-  progress: Box<Progress>?,
+  // Only a pass with switches has a route.
+  route: Frozen<Route>? = none,
+
+  // It has one of these until it has ended or stopped.
+  progress: Box<Progress>? = none,
+  relay: Box<Relay>? = none,
 }
   claim every value in @values { value.is_finite() }
   claim @values.size <= @steps + 1
@@ -41,11 +48,17 @@ pub type Pass {
   // One that has all of its values hasn't stopped, and any other can go on unless it has.
   claim @stopped_by is none or @values.size <= @steps
   claim if @stopped_by is none {
-    @values.size >= 1 and (@progress is not none or @values.size > @steps)
+    @values.size >= 1 and (@progress is not none or @relay is not none or @values.size > @steps)
   }
 
   claim if @progress is some(progress) { progress.is_up_to(@values, @steps) }
-  claim if @outlined_plan is some(plan) { plan.steps == @steps }
+  claim if @route is some(route) {
+    route.mesh.steps == @steps and @progress is none
+  } else {
+    @relay is none and if @outlined_plan is some(plan) { plan.steps == @steps }
+  }
+
+  claim @steps_per_doubt >= 1
 
   // A value that's been found never changes, and a pass that has stopped stays as it is.
   claim every method { continues(self, old self) }
@@ -57,6 +70,7 @@ pub spec fn is_stop_of_a_step(stopped_by: Problem?) -> Bool {
 pub spec fn continues(pass: Pass, earlier: Pass) -> Bool {
   pass.steps == earlier.steps
     and pass.uses_fit() == earlier.uses_fit()
+    and pass.steps_per_doubt == earlier.steps_per_doubt
     and begins_with(pass.values, earlier.values)
     and begins_with(pass.doubts, earlier.doubts)
     and slip.begin_with(pass.slips, earlier.slips)
@@ -64,7 +78,7 @@ pub spec fn continues(pass: Pass, earlier: Pass) -> Bool {
       or (pass.stopped_by is not none and pass.values.size == earlier.values.size))
 }
 
-spec fn begins_with(values: [F64], earlier: [F64]) -> Bool {
+pub spec fn begins_with(values: [F64], earlier: [F64]) -> Bool {
   earlier.size <= values.size and every at, value in earlier { identical(values[at], value) }
 }
 
@@ -72,10 +86,65 @@ spec fn begins_with(values: [F64], earlier: [F64]) -> Bool {
 // raised by its doubt.
 pub type Purpose = compared | nudged | alone
 
-type Progress { leaper: Leaper, past: Past, ends: Ends, holder: Holder, purpose: Purpose }
+pub type Progress {
+  leaper: Leaper,
+  past: Past,
+  pub readonly ends: Ends,
+  pub readonly holder: Holder,
+  pub readonly purpose: Purpose,
+
+  // The time of the last step.
+  until: F64,
+
+  // If this starts with the first response, the later ones are added to it.
+  pub record: List<F64> = [],
+}
+
+pub fn Progress.new(
+  memory: Memory,
+  take plan: Plan,
+  until: F64,
+  start: F64,
+  first_response: F64,
+  purpose: Purpose,
+  options: Options?,
+) -> Progress {
+  claim result.is_up_to([start], plan.steps)
+
+  ends = Ends.of(plan.weights)
+  Progress {
+    leaper: leaper_for(plan, start),
+    ends,
+    holder: Holder.new(options, ends, plan.steps, until),
+    past: memory.begin(plan, first_response),
+    purpose,
+    until,
+  }
+}
+
+// Starts again for the next leg, whose times are its step numbers.
+pub fn Progress.begin_leg(
+  edit self,
+  memory: Memory,
+  take plan: Plan,
+  first: Trial,
+  elapsed: Int,
+  is_still_held: Bool,
+) {
+  claim @is_up_to([first.value], plan.steps)
+
+  (@leaper, @ends) = (leaper_for(plan, first.value), Ends.of(plan.weights))
+  (@until, @record) = (F64(plan.steps), [first.response])
+  @holder.begin_leg(@ends, plan.steps, elapsed, is_still_held)
+  @past = memory.begin(plan, first.response)
+}
+
+fn leaper_for(plan: Plan, start: F64) -> Leaper {
+  Leaper.new(Filter.new(batch.filled_by(age => plan.weights.by_age.get(age) else 0.0)), start)
+}
 
 // The past has been given one batch for each batch of values, and has room for the rest.
-spec fn Progress.is_up_to(self, values: [F64], steps: Int) -> Bool {
+pub spec fn Progress.is_up_to(self, values: [F64], steps: Int) -> Bool {
   values.size == @past.batches() * batch_size + 1 and @past.reaches(steps)
 }
 
@@ -84,7 +153,7 @@ pub fn Pass.not_started(steps: Size, take reason: Problem) -> Pass {
 
   claim result.steps == steps and not result.uses_fit()
 
-  Pass { steps, values: [], stopped_by: reason, progress: none }
+  Pass { steps, values: [], stopped_by: reason }
 }
 
 // With `options`, y may be held at the edge of the response's domain, within their tolerance.
@@ -107,20 +176,68 @@ pub fn Pass.start(
   first_response = response(0.0, start)
   if not first_response.is_finite() { return Pass.not_started(steps, :no_solution(0.0)) }
 
-  weights = Filter.new(batch.filled_by(age => plan.weights.by_age.get(age) else 0.0))
   outlined_plan: Plan? = if plan.is_outlined() { plan } else { none }
-  ends = Ends.of(plan.weights)
-  progress = Progress {
-    leaper: Leaper.new(weights, start),
-    ends,
-    holder: Holder.new(options, ends, steps, memory.until),
-    past: memory.begin(plan, first_response),
-    purpose,
-  }
+  progress = Progress.new(memory, plan, memory.until, start, first_response, purpose, options)
 
   var values: List<F64> = [start]
   values.reserve(steps)
   Pass { steps, values, stopped_by: none, outlined_plan, progress: Box.of(progress) }
+}
+
+// Starts a pass with the steps of this mesh. `plan` is for the equal ones.
+pub fn Pass.start_on(
+  forcing: fn(F64) -> F64,
+  kernel: fn(F64) -> F64,
+  response: fn(F64, F64) -> F64,
+  memory: Memory,
+  take plan: Plan,
+  mesh: Mesh,
+  purpose: Purpose,
+  options: Options,
+) -> Pass fails Problem {
+  require mesh.has_switches() or plan.steps == mesh.steps
+
+  claim if succeeds {
+    result.steps == mesh.steps and (plan.is_outlined() or not result.uses_fit())
+  }
+
+  claim succeeds or fails :too_singular | :kernel_not_finite(_)
+
+  if not mesh.has_switches() {
+    return Pass.start(forcing, response, memory, plan, purpose, options)
+  }
+
+  route = Frozen.of(Route.new(kernel, memory, plan, mesh))
+  start_relay(forcing, response, memory, plan, route, purpose, options)
+}
+
+fn start_relay(
+  forcing: fn(F64) -> F64,
+  response: fn(F64, F64) -> F64,
+  memory: Memory,
+  plan: Plan,
+  route: Frozen<Route>,
+  purpose: Purpose,
+  options: Options,
+) -> Pass {
+  claim result.steps == route.mesh.steps and (plan.is_outlined() or not result.uses_fit())
+
+  steps = route.mesh.steps
+  (relay, start) = Relay.start(forcing, response, memory, plan, route, purpose, options) catch e {
+    return Pass.not_started(steps, e)
+  }
+
+  var values: List<F64> = [start]
+  values.reserve(steps)
+  Pass {
+    steps,
+    values,
+    stopped_by: none,
+    steps_per_doubt: route.steps_per_doubt(),
+    outlined_plan: if plan.is_outlined() { plan } else { none },
+    route,
+    relay: Box.of(relay),
+  }
 }
 
 // Starts this pass again, with each sum raised by its doubt. Returns none if it doesn't use the
@@ -134,7 +251,9 @@ pub fn Pass.nudged(
 ) -> Pass? {
   claim if result is some(twin) { twin.steps == @steps }
 
-  Pass.start(forcing, response, memory, try @outlined_plan, :nudged, options)
+  plan = try @outlined_plan
+  route = @route else return Pass.start(forcing, response, memory, plan, :nudged, options)
+  start_relay(forcing, response, memory, plan, route, :nudged, options)
 }
 
 // Goes on until the value at this step is known, or the pass stops.
@@ -161,9 +280,12 @@ pub fn Pass.reach(
     if progress.purpose is :compared {
       progress.ends.find_overshoots(response, @values, start, @steps, memory.until, edit @slips)
     }
+  } else if edit @relay is some(relay) {
+    @stopped_by =
+      relay.advance(forcing, response, memory, step, edit @values, edit @doubts, edit @slips)
   }
 
-  if @stopped_by is not none or @values.size > @steps { @progress = none }
+  if @stopped_by is not none or @values.size > @steps { (@progress, @relay) = (none, none) }
 }
 
 pub fn Pass.finish(
@@ -187,14 +309,14 @@ pub fn Pass.is_over(self) -> Bool { @stopped_by is not none or @values.size > @s
 pub fn Pass.doubt_at(self, step: Int) -> F64 {
   require 0 <= step < @values.size
 
-  if step == 0 { 0.0 } else { @doubts[(step - 1) / batch_size] }
+  if step == 0 { 0.0 } else { @doubts[(step - 1) / @steps_per_doubt] }
 }
 
 pub spec fn Pass.known_doubt(self, step: Int) -> F64? {
-  if step == 0 { 0.0 } else { @doubts.get((step - 1) / batch_size) }
+  if step == 0 { 0.0 } else { @doubts.get((step - 1) / @steps_per_doubt) }
 }
 
-simd fn Progress.advance(
+pub simd fn Progress.advance(
   edit self,
   forcing: fn(F64) -> F64,
   response: fn(F64, F64) -> F64,
@@ -220,7 +342,7 @@ simd fn Progress.advance(
     decreases steps + 1 - values.size
 
     done = values.size - 1
-    times = times_after(done, steps, memory.until)
+    times = times_after(done, steps, @until)
     var past = @past.next_sums(memory)
     doubt = @past.doubt()
     doubts.push(doubt)
@@ -245,9 +367,13 @@ simd fn Progress.advance(
         edit latest,
         edit values,
       )
-      if stopped_by is not none { return stopped_by }
+      if stopped_by is not none {
+        @note(latest.responses, values.size)
+        return stopped_by
+      }
     }
 
+    @note(latest.responses, values.size)
     @leaper.finish_batch(latest.values[rows - 1][lanes - 1])
     @past.push(latest.responses)
   }
@@ -255,7 +381,13 @@ simd fn Progress.advance(
   none
 }
 
-spec fn are_finite(values: [F64]) -> Bool {
+// Brings a record of the responses up to this many, from the latest batch.
+inline fn Progress.note(edit self, latest: Batch, count: Int) {
+  if @record.is_empty() { return }
+  for place in 0..count - @record.size { @record.push(batch.item(latest, place)) }
+}
+
+pub spec fn are_finite(values: [F64]) -> Bool {
   every value in values { value.is_finite() }
 }
 

@@ -13,7 +13,7 @@ import ./weights { KeptShells, Weights }
 
 pub type Memory {
   pub readonly until: F64,
-  accuracy: F64,
+  pub readonly accuracy: F64,
   origin: Origin,
   outline: Outline,
   shells: KeptShells,
@@ -35,6 +35,25 @@ pub type Origin = caller | package_power
 pub data Plan { steps: Size, levels: Size, weights: Weights }
 
 pub fn Plan.is_outlined(self) -> Bool { @levels > 0 }
+
+// The plan for a leg that takes only some of the steps. It keeps the weights for whole blocks, so
+// that the leg's sums don't depend on where it ends.
+pub fn Plan.cut_to(self, steps: Size) -> Plan {
+  claim result.steps == steps
+
+  if @is_outlined() { return Plan { ..self, steps } }
+
+  var count = batch_size
+  while count < steps { count *= 2 }
+
+  weights = Weights {
+    by_age: copy @weights.by_age.first_items(count),
+    first: copy @weights.first.first_items(count),
+    magnitude: @weights.magnitude,
+  }
+
+  Plan { steps, levels: 0, weights }
+}
 
 pub fn Memory.new(until: F64, accuracy: F64, origin: Origin = :caller) -> Memory {
   Memory {

@@ -52,6 +52,8 @@ pub inline fn Leg.asked_time(self, reading: F64) -> F64 {
 }
 
 pub type Mesh {
+  pub readonly until: F64,
+
   // The equal steps are the ticks of this.
   pub readonly clock: StepClock,
   pub readonly legs: List<Leg> = [],
@@ -62,7 +64,7 @@ pub type Mesh {
 }
 
 pub fn Mesh.empty(until: F64, equal_steps: Size) -> Mesh {
-  Mesh { clock: StepClock { span: until, ticks: equal_steps } }
+  Mesh { until, clock: StepClock { span: until, ticks: equal_steps } }
 }
 
 pub fn Mesh.plain(until: F64, steps: Size) -> Mesh {
@@ -99,7 +101,13 @@ pub fn Mesh.halved(self) -> Mesh {
     pause: 2 * leg.pause,
   })
 
-  Mesh { clock: StepClock { ..@clock, ticks: 2 * @clock.ticks }, legs, steps: 2 * @steps, scale: 2 * @scale }
+  Mesh {
+    until: @until,
+    clock: StepClock { ..@clock, ticks: 2 * @clock.ticks },
+    legs,
+    steps: 2 * @steps,
+    scale: 2 * @scale,
+  }
 }
 
 // The last leg that has begun before this step, and how many of its own steps lead up to it. After

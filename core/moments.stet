@@ -1,7 +1,8 @@
 // A stretch of the response, known by its moments. That's all that a panel of the kernel needs.
 //
 // In the stretch, y runs from -1 at the latest time to 1 at the earliest. Term n is the integral of
-// y^n / n! times the response. The factorials turn each change of variable into a plain convolution.
+// y^n / n! times the response. The factorials turn each change of variable into a plain
+// convolution.
 
 import ./batch { batch_size }
 import ./polynomial { Terms, size }

@@ -35,6 +35,7 @@ pub fn Ends.of(weights: Weights) -> Ends {
 
 // Adds the overshoots among a pass's values from `start` on. Each that's added is at least twice
 // the last, so there are never many. Whether a step is added doesn't depend on any later one.
+// If the values are one leg's, the pass has `offset` steps before them.
 pub fn Ends.find_overshoots(
   self,
   response: fn(F64, F64) -> F64,
@@ -43,6 +44,7 @@ pub fn Ends.find_overshoots(
   steps: Int,
   until: F64,
   edit found: List<Slip>,
+  offset: Int = 0,
 ) {
   require start >= 1
 
@@ -63,7 +65,7 @@ pub fn Ends.find_overshoots(
       time = time_of(step, steps, until)
       earlier_response = response(time_of(step - 1, steps, until), before)
       size = @barrier_crossed(y => response(time, y), earlier_response, before, value) else continue
-      if size > largest { found.push(Slip { step, size: 2.0 * size }) }
+      if size > largest { found.push(Slip { step: offset + step, size: 2.0 * size }) }
     }
   }
 }

@@ -30,23 +30,31 @@ pub fn Share.followed_by(self, older: Share) -> Share {
 pub type Youth { tail: Share, power: F64, totals: List<Share> }
 
 // `magnitude` is the integral of the kernel's absolute value up to `until`.
-pub fn Youth.new(kernel: fn(F64) -> F64, until: F64, step: F64, magnitude: F64, accuracy: F64)
-    -> Youth fails Problem {
+pub fn Youth.new(
+  kernel: fn(F64) -> F64,
+  until: F64,
+  step: F64,
+  magnitude: F64,
+  accuracy: F64,
+) -> Youth fails Problem {
   claim succeeds or fails :too_singular | :kernel_not_finite(_)
 
   descent =
     singularity.descend(kernel, step, weights.without_growth(kernel, until, magnitude), accuracy)
 
-  // Any shell may be all that a brief pulse sees of the kernel, so each is as accurate as it can be.
+  // Any shell may be all that a brief pulse sees of the kernel, so each is as accurate as it can
+  // be.
   var shells = List<Piece>()
   for shell in reverse descent.shells {
     var splits = splits_per_shell
-    shells.push({
-      closer = quadrature.measure_closely(kernel, shell.low, shell.high)
-      quadrature.refine(kernel, closer, accuracy * closer.magnitude, edit splits, :sixteen_points)
-    } catch _ {
-      shell
-    })
+    shells.push(
+      {
+        closer = quadrature.measure_closely(kernel, shell.low, shell.high)
+        quadrature.refine(kernel, closer, accuracy * closer.magnitude, edit splits, :sixteen_points)
+      } catch _ {
+        shell
+      }
+    )
   }
 
   (youngest, has_died_away) = (shells[0], descent.tail_factor == 0.0)
@@ -61,9 +69,13 @@ pub fn Youth.new(kernel: fn(F64) -> F64, until: F64, step: F64, magnitude: F64, 
 
   var total = tail, totals = List<Share>()
   for shell in shells {
-    total = total.followed_by(
-      Share { width: shell.low, mass: shell.mass, moment: shell.moment, error: shell.error }
-    )
+    total = total.followed_by(Share {
+      width: shell.low,
+      mass: shell.mass,
+      moment: shell.moment,
+      error: shell.error,
+    })
+
     totals.push(total)
   }
 
@@ -83,5 +95,10 @@ pub fn Youth.share_up_to(self, age: F64) -> Share {
   if age >= @tail.width { return @tail }
 
   part = (age / @tail.width).pow(@power)
-  Share { width: age, mass: part * @tail.mass, moment: part * @tail.moment, error: part * @tail.error }
+  Share {
+    width: age,
+    mass: part * @tail.mass,
+    moment: part * @tail.moment,
+    error: part * @tail.error,
+  }
 }
