@@ -20,7 +20,7 @@ pub port Caller {
 pub fn solve_any(until: F64, options: Options) -> Solution fails Problem {
   claim terminates
   claim if succeeds { singularity.has_accepted() }
-  claim before halving.attempt(steps: taken) { taken <= options.max_steps }
+  claim before halving.attempt(mesh: laid) { laid.clock.ticks <= options.max_steps }
   claim if fails :out_of_budget(best) { best.steps <= options.max_steps < 2 * best.steps }
   claim if fails :out_of_budget(best) { halving.shows_disagreement(best, options) }
   claim if succeeds { halving.keeps_its_promise(result, options) }
@@ -39,7 +39,7 @@ pub fn solve_any(until: F64, options: Options) -> Solution fails Problem {
 pub fn solve_any_fractional(order: F64, initial: [F64], until: F64, options: Options) -> Solution
     fails Problem {
   claim terminates
-  claim before halving.attempt(steps: taken) { taken <= options.max_steps }
+  claim before halving.attempt(mesh: laid) { laid.clock.ticks <= options.max_steps }
   claim if fails :out_of_budget(best) { best.steps <= options.max_steps < 2 * best.steps }
   claim if fails :out_of_budget(best) { halving.shows_disagreement(best, options) }
   claim if succeeds { halving.keeps_its_promise(result, options) }

@@ -20,6 +20,7 @@ import ./core/solution
 pub type Options = options.Options
 pub type Problem = problem.Problem
 pub type Solution = solution.Solution
+pub type Switch = solution.Switch
 
 // Solves the equation from time 0 to `until`, halving the step until two solutions agree.
 pub fn solve(

@@ -18,19 +18,19 @@ pub fn Estimate.is_agreed(self, options: Options) -> Bool {
   @error < F64.infinity() and @error <= options.tolerance_at(@value)
 }
 
-// Returns the fine pass's value at every `stride`th coarse step, as far as the fine pass got.
-pub fn compare(coarse: [F64], fine: [F64], stride: Int) -> List<Estimate> {
-  require stride >= 1
-
-  claim result.size == fine.size.ceil_div(2 * stride)
-  claim every at, estimate in result { is_honest(estimate, coarse, fine, at * stride) }
+// Returns the fine pass's value at each of these coarse steps, as far as the fine pass got.
+pub fn compare(coarse: [F64], fine: [F64], marks: [Int]) -> List<Estimate> {
+  claim result.size == marks.size
+    or (result.size < marks.size and 2 * marks[result.size] >= fine.size)
+  claim every at, estimate in result { is_honest(estimate, coarse, fine, marks[at]) }
   claim every at, estimate in result {
     every options: Options {
-      is_within(estimate, options) == agree_at(coarse, fine, at * stride, options)
+      is_within(estimate, options) == agree_at(coarse, fine, marks[at], options)
     }
   }
 
-  List.filled_by(fine.size.ceil_div(2 * stride), at => estimate_at(coarse, fine, at * stride))
+  reached = marks.find_where(step => 2 * step >= fine.size) else marks.size
+  List.filled_by(reached, at => estimate_at(coarse, fine, marks[at]))
 }
 
 pub fn estimate_at(coarse: [F64], fine: [F64], step: Int) -> Estimate {

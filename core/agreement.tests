@@ -5,15 +5,15 @@ test "an error is the largest difference in the last few coarse steps" {
   fine[4] = -3.0
   fine[19] = 9.0  // The coarse pass has no step here.
   fine[20] = 1.0
-  estimates = compare(coarse, fine, 5)
+  estimates = compare(coarse, fine, [0, 5, 10])
   expect estimates.map(estimate => estimate.value) == [0.0, 0.0, 1.0]
   expect estimates.map(estimate => estimate.error) == [0.0, 3.0, 1.0]
 }
 
 test "passes that stopped early are compared as far as they got" {
-  errors = compare([1.0, 1.0], List.filled(6, 1.0), 1).map(estimate => estimate.error)
+  errors = compare([1.0, 1.0], List.filled(6, 1.0), [0, 1, 2, 3]).map(estimate => estimate.error)
   expect errors == [0.0, 0.0, F64.infinity()]
-  expect compare([1.0, 1.0], [], 1).is_empty()
+  expect compare([1.0, 1.0], [], [0, 1]).is_empty()
 }
 
 test "settling keeps what's settled, and stops at the first disagreement" {

@@ -14,6 +14,7 @@ import ./last_step { Recent }
 import ./march { Pass }
 import ./memory { Memory }
 import ./options { Options }
+import ./schedule { Schedule }
 import ./slip { Slip }
 import ./swing { Swing }
 import ./weights { time_of }
@@ -49,6 +50,7 @@ pub fn find_slips(
   memory: Memory,
   coarse: Pass,
   edit fine: Pass,
+  schedule: Schedule,
   start: Size,
   end: Size,
   options: Options,
@@ -57,7 +59,7 @@ pub fn find_slips(
 
   claim march.continues(fine, old fine) and fine.values.size == old fine.values.size
 
-  if start >= end { return }
+  if start >= end or schedule.mesh.has_switches() { return }
 
   stride = coarse.steps / options.intervals
   var watch = Watch { section: max(coarse.steps.ceil_div(sections), least_section) }

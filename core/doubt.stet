@@ -23,37 +23,35 @@ const least_share = 1e-6
 // The number of a value that can't be trusted, and whether it might be without the fit.
 pub data Doubtful { at: Size, blames_fit: Bool }
 
-// Two passes agree on the values numbered `start..end`. Returns the first of those that the fit, a
-// transform's rounding or a slip could have put off by more than the tolerance.
+// Two passes agree at the coarse steps `marks[start..end]`. Returns the first of those that the
+// fit, a transform's rounding or a slip could have put off by more than the tolerance.
 pub fn first_doubtful(
   forcing: fn(F64) -> F64,
   response: fn(F64, F64) -> F64,
   memory: Memory,
   coarse: Pass,
   fine: Pass,
+  marks: [Int],
   start: Size,
   end: Size,
   options: Options,
 ) -> Doubtful? {
-  require 1 <= options.intervals <= coarse.steps
+  require end <= marks.size
 
   claim if result is some(found) { start <= found.at < end }
-  claim every at in start..(result?.at else end) {
-    is_slight(fine, 2 * (at * (coarse.steps / options.intervals)), options) == true
-  }
+  claim every at in start..(result?.at else end) { is_slight(fine, 2 * marks[at], options) == true }
 
   claim if result is some(found) {
     if found.blames_fit {
       fine.uses_fit()
     } else {
-      is_slight(fine, 2 * (found.at * (coarse.steps / options.intervals)), options) == false
+      is_slight(fine, 2 * marks[found.at], options) == false
     }
   }
 
-  stride = coarse.steps / options.intervals
   var closeness = Closeness {}, nudged: Pass? = none
   for at in start..end {
-    step = 2 * (at * stride)
+    step = 2 * marks[at]
     tolerance = options.tolerance_at(fine.values[step])
     has_slipped = slip_at(fine, step, options) is not none
     doubtful = Doubtful { at, blames_fit: fine.uses_fit() and not has_slipped }
@@ -123,11 +121,11 @@ fn Closeness.look_up_to(edit self, coarse: Pass, fine: Pass, last_step: Int) {
 }
 
 // Raises the error of each of a pass's values whose doubt is beyond the tolerance, so that it
-// doesn't look agreed if the budget has run out.
-pub fn show_in_errors(edit estimates: [Estimate], pass: Pass, options: Options) {
-  require options.intervals >= 1
+// doesn't look agreed if the budget has run out. `marks` are steps of the pass before.
+pub fn show_in_errors(edit estimates: [Estimate], pass: Pass, marks: [Int], options: Options) {
+  proved require estimates.size <= marks.size
   proved require every at, estimate in estimates {
-    pass.values.get(at * (pass.steps / options.intervals)) == estimate.value
+    pass.values.get(2 * marks[at]) == estimate.value
   }
 
   claim every at, estimate in estimates {
@@ -137,12 +135,11 @@ pub fn show_in_errors(edit estimates: [Estimate], pass: Pass, options: Options) 
   }
 
   claim every at, estimate in estimates {
-    is_slight(pass, at * (pass.steps / options.intervals), options) != false
-      or not agreement.is_within(estimate, options)
+    is_slight(pass, 2 * marks[at], options) != false or not agreement.is_within(estimate, options)
   }
 
   for at, edit estimate in estimates {
-    step = at * (pass.steps / options.intervals)
+    step = 2 * marks[at]
     doubt = pass.doubt_at(step)
     if not (doubt <= options.tolerance_at(pass.values[step])) {
       estimate.error = if doubt.is_nan() { F64.infinity() } else { max(estimate.error, doubt) }

@@ -21,10 +21,11 @@ fn trusted(
   var memory = Memory.new(until, options.kernel_accuracy)
   coarse = pass_of(forcing, kernel, edit memory, 400)
   fine = pass_of(forcing, kernel, edit memory, 800)
-  estimates = agreement.compare(coarse.values, fine.values, 400 / options.intervals)
+  marks = List.filled_by(options.intervals + 1, at => at * 400 / options.intervals)
+  estimates = agreement.compare(coarse.values, fine.values, marks)
   agreed = estimates.find_where(estimate => not estimate.is_agreed(options)) else estimates.size
-  count =
-    first_doubtful(forcing, (_, y) => y, memory, coarse, fine, 0, agreed, options)?.at else agreed
+  count = first_doubtful(forcing, (_, y) => y, memory, coarse, fine, marks, 0, agreed, options)?.at
+    else agreed
   estimates[..count].map(estimate => estimate.value)
 }
 

@@ -5,10 +5,12 @@ import ./cycles
 import ./doubt
 import ./march { Pass }
 import ./memory { Memory, Origin }
+import ./mesh { Mesh }
 import ./options { Options, first_steps }
 import ./problem { Problem }
+import ./schedule { Schedule }
 import ./singularity
-import ./solution { Solution }
+import ./solution { Solution, Switch }
 import ./weights { time_of }
 
 // An estimate can be a few times too small by chance. But if the last pass is more than this many
@@ -23,7 +25,7 @@ pub fn solve(
   options: Options,
   origin: Origin,
 ) -> Solution fails Problem {
-  claim before attempt(steps: taken) { taken <= options.max_steps }
+  claim before attempt(mesh: laid) { laid.clock.ticks <= options.max_steps }
   claim if succeeds { singularity.has_accepted() }
   claim if succeeds { keeps_its_promise(result, options) }
   claim if succeeds {
@@ -64,7 +66,7 @@ fn halve(
   pace: Pace,
   edit has_put_off: Bool,
 ) -> Solution fails Problem {
-  claim before attempt(steps: taken) { taken <= options.max_steps }
+  claim before attempt(mesh: laid) { laid.clock.ticks <= options.max_steps }
   claim if succeeds { singularity.has_accepted() }
   claim if succeeds { keeps_its_promise(result, options) }
   claim if succeeds {
@@ -77,17 +79,21 @@ fn halve(
   var steps = first_steps(options)
   var memory = Memory.new(until, options.kernel_accuracy, origin)
 
+  // This is always the coarse pass's schedule.
+  var schedule = Schedule.new(options.switches, until, steps, options.intervals)
+
   // The first pass is short, and finds most bad forcings at once.
-  var coarse = attempt(forcing, kernel, response, edit memory, steps, :to_the_end, options)
+  var coarse = attempt(forcing, kernel, response, edit memory, schedule.mesh, :to_the_end, options)
   var settled = List<Estimate>()
   loop {
-    invariant are_sound(settled, options) and settled.size <= options.intervals
+    invariant are_sound(settled, options) and settled.size < schedule.marks.size
     invariant were_agreed(settled, options)
     invariant singularity.has_accepted()
     decreases options.max_steps - steps
 
     steps *= 2
-    var fine = attempt(forcing, kernel, response, edit memory, steps, pace, options)
+    var fine =
+      attempt(forcing, kernel, response, edit memory, schedule.mesh.halved(), pace, options)
     has_put_off = has_put_off or not fine.is_over()
 
     settle_pair(
@@ -97,10 +103,11 @@ fn halve(
       edit memory,
       edit coarse,
       edit fine,
+      schedule,
       edit settled,
       options,
     )
-    if settled.size == options.intervals + 1 or steps > options.max_steps / 2 {
+    if settled.size == schedule.marks.size or steps > options.max_steps / 2 {
       latest = finish_pair(
         forcing,
         kernel,
@@ -108,13 +115,15 @@ fn halve(
         memory,
         edit coarse,
         edit fine,
+        schedule,
         settled.size,
         options,
       )
-      return conclude(settled, latest, until, steps, options)
+      return conclude(settled, latest, schedule, until, steps, options)
     }
 
     coarse = fine
+    schedule.halve()
   }
 }
 
@@ -126,10 +135,11 @@ fn settle_pair(
   edit memory: Memory,
   edit coarse: Pass,
   edit fine: Pass,
+  schedule: Schedule,
   edit settled: List<Estimate>,
   options: Options,
 ) fails Problem {
-  proved require are_a_pair(coarse, fine, options), settled.size <= options.intervals
+  proved require are_a_pair(coarse, fine, schedule, options), settled.size < schedule.marks.size
 
   claim never fails :out_of_budget(_)
   claim coarse.steps == old coarse.steps and fine.steps == old fine.steps
@@ -139,15 +149,27 @@ fn settle_pair(
   claim every at in old settled.size..settled.size { was_agreed(settled[at], at, options) }
 
   // So the step is only halved if the passes disagree, or their agreement is in doubt.
-  claim if succeeds { is_done_or_held_up(coarse, fine, settled.size, options) }
+  claim if succeeds {
+    is_done_or_held_up(coarse, fine, schedule, settled.size, options)
+  }
 
-  is_held_up_by_fit =
-    settle_trusted(forcing, kernel, response, memory, edit coarse, edit fine, edit settled, options)
+  is_held_up_by_fit = settle_trusted(
+    forcing,
+    kernel,
+    response,
+    memory,
+    edit coarse,
+    edit fine,
+    schedule,
+    edit settled,
+    options,
+  )
   if not is_held_up_by_fit { return }
 
   memory.give_up_outline()
-  coarse = attempt(forcing, kernel, response, edit memory, coarse.steps, :to_the_end, options)
-  fine = attempt(forcing, kernel, response, edit memory, fine.steps, :to_the_end, options)
+  coarse = attempt(forcing, kernel, response, edit memory, schedule.mesh, :to_the_end, options)
+  fine =
+    attempt(forcing, kernel, response, edit memory, schedule.mesh.halved(), :to_the_end, options)
   _ = settle_trusted(
     forcing,
     kernel,
@@ -155,6 +177,7 @@ fn settle_pair(
     memory,
     edit coarse,
     edit fine,
+    schedule,
     edit settled,
     options,
   )
@@ -169,10 +192,11 @@ fn settle_trusted(
   memory: Memory,
   edit coarse: Pass,
   edit fine: Pass,
+  schedule: Schedule,
   edit settled: List<Estimate>,
   options: Options,
 ) -> Bool fails Problem {
-  proved require are_a_pair(coarse, fine, options), settled.size <= options.intervals
+  proved require are_a_pair(coarse, fine, schedule, options), settled.size < schedule.marks.size
 
   claim never fails :out_of_budget(_)
   claim coarse.steps == old coarse.steps and fine.steps == old fine.steps
@@ -181,14 +205,22 @@ fn settle_trusted(
   claim every at in old settled.size..settled.size { was_agreed(settled[at], at, options) }
   claim if succeeds {
     if result {
-      (old fine).uses_fit() and settled.size <= options.intervals
+      (old fine).uses_fit() and settled.size < schedule.marks.size
     } else {
-      is_done_or_held_up(coarse, fine, settled.size, options)
+      is_done_or_held_up(coarse, fine, schedule, settled.size, options)
     }
   }
 
-  agreed =
-    advance_while_agreed(forcing, response, memory, edit coarse, edit fine, settled.size, options)
+  agreed = advance_while_agreed(
+    forcing,
+    response,
+    memory,
+    edit coarse,
+    edit fine,
+    schedule,
+    settled.size,
+    options,
+  )
   check_can_go_on(coarse)
   check_can_go_on(fine)
 
@@ -199,23 +231,31 @@ fn settle_trusted(
     memory,
     coarse,
     edit fine,
+    schedule,
     settled.size,
     agreed,
     options,
   )
 
-  doubtful =
-    doubt.first_doubtful(forcing, response, memory, coarse, fine, settled.size, agreed, options)
-  settle_passes(edit settled, coarse, fine, doubtful?.at else agreed, options)
+  doubtful = doubt.first_doubtful(
+    forcing, response, memory, coarse, fine, schedule.marks, settled.size, agreed, options,
+  )
+  settle_passes(edit settled, coarse, fine, schedule, doubtful?.at else agreed, options)
   doubtful is some(found) and found.blames_fit
 }
 
 // Either all the values are settled, or these passes can't settle the next.
-spec fn is_done_or_held_up(coarse: Pass, fine: Pass, count: Int, options: Options) -> Bool {
-  count == options.intervals + 1
-    or (count <= options.intervals
-      and (disagree_on(coarse, fine, count, options)
-        or doubt.is_slight(fine, 2 * step_of(count, coarse, options), options) == false))
+spec fn is_done_or_held_up(
+  coarse: Pass,
+  fine: Pass,
+  schedule: Schedule,
+  count: Int,
+  options: Options,
+) -> Bool {
+  count == schedule.marks.size
+    or (count < schedule.marks.size
+      and (disagree_on(coarse, fine, schedule, count, options)
+        or doubt.is_slight(fine, 2 * step_of(count, schedule), options) == false))
 }
 
 spec fn keeps(settled: [Estimate], earlier: [Estimate]) -> Bool {
@@ -238,30 +278,28 @@ fn settle_passes(
   edit settled: List<Estimate>,
   coarse: Pass,
   fine: Pass,
+  schedule: Schedule,
   count: Size,
   options: Options,
 ) {
-  require 1 <= options.intervals <= coarse.steps
-  proved require are_a_pair(coarse, fine, options)
+  proved require are_a_pair(coarse, fine, schedule, options), count <= schedule.marks.size
   proved require every at in settled.size..count {
-    doubt.is_slight(fine, 2 * step_of(at, coarse, options), options) == true
+    doubt.is_slight(fine, 2 * step_of(at, schedule), options) == true
   }
 
   claim if are_sound(old settled, options) { are_sound(settled, options) }
   claim keeps(settled, old settled) and settled.size <= max(old settled.size, count)
   claim every at in old settled.size..settled.size {
-    agree_on(coarse, fine, at, options) and was_agreed(settled[at], at, options)
+    agree_on(coarse, fine, schedule, at, options) and was_agreed(settled[at], at, options)
   }
 
-  claim settled.size >= count or not agree_on(coarse, fine, settled.size, options)
+  claim settled.size >= count or not agree_on(coarse, fine, schedule, settled.size, options)
 
-  settle(edit settled, compare_passes(coarse, fine, options).first_items(count), options)
+  settle(edit settled, compare_passes(coarse, fine, schedule).first_items(count), options)
 }
 
-fn compare_passes(coarse: Pass, fine: Pass, options: Options) -> List<Estimate> {
-  require 1 <= options.intervals <= coarse.steps
-
-  compare(coarse.values, fine.values, coarse.steps / options.intervals)
+fn compare_passes(coarse: Pass, fine: Pass, schedule: Schedule) -> List<Estimate> {
+  compare(coarse.values, fine.values, schedule.marks)
 }
 
 // Takes the last two passes to the end, and compares them at every time. `count` values are
@@ -273,21 +311,23 @@ fn finish_pair(
   memory: Memory,
   edit coarse: Pass,
   edit fine: Pass,
+  schedule: Schedule,
   count: Size,
   options: Options,
 ) -> List<Estimate> fails Problem {
-  proved require are_a_pair(coarse, fine, options), is_done_or_held_up(coarse, fine, count, options)
+  proved require are_a_pair(coarse, fine, schedule, options),
+    is_done_or_held_up(coarse, fine, schedule, count, options)
 
   claim never fails :out_of_budget(_)
-  claim if succeeds { result.size == options.intervals + 1 }
+  claim if succeeds { result.size == schedule.marks.size }
   claim if succeeds and count < result.size { not agreement.is_within(result[count], options) }
 
   coarse.finish(forcing, response, memory)
   fine.finish(forcing, response, memory)
 
   // The values that aren't settled have their errors shown too.
-  both_found =
-    min(coarse.values.size, fine.values.size.ceil_div(2)).ceil_div(coarse.steps / options.intervals)
+  found = min(coarse.values.size, fine.values.size.ceil_div(2))
+  both_found = schedule.marks.partition_point(step => step < found)
   cycles.find_slips(
     forcing,
     kernel,
@@ -295,43 +335,35 @@ fn finish_pair(
     memory,
     coarse,
     edit fine,
+    schedule,
     count,
     both_found,
     options,
   )
 
-  prove is_done_or_held_up(coarse, fine, count, options)
+  prove is_done_or_held_up(coarse, fine, schedule, count, options)
   check_can_go_on(coarse)
   if fine.stopped_by is some(reason) { fail reason }
 
-  var latest = compare_passes(coarse, fine, options)
-  prove count > options.intervals
-    or agreement.is_within(latest[count], options) == agree_on(coarse, fine, count, options)
-  proof strides_double(coarse.steps, options.intervals)
-  prove 2 * step_of(count, coarse, options) == count * (fine.steps / options.intervals)
-  prove every at in 0..latest.size {
-    2 * step_of(at, coarse, options) == at * (fine.steps / options.intervals)
-  }
+  var latest = compare_passes(coarse, fine, schedule)
+  prove count >= schedule.marks.size
+    or agreement.is_within(latest[count], options)
+      == agree_on(coarse, fine, schedule, count, options)
 
-  doubt.show_in_errors(edit latest, fine, options)
+  doubt.show_in_errors(edit latest, fine, schedule.marks, options)
   latest
 }
 
-proof fn strides_double(steps: Int, intervals: Int) {
-  require intervals >= 1, steps % intervals == 0
-
-  claim 2 * steps / intervals == 2 * (steps / intervals)
-}
-
-// Returns the solution after the last pass, if all of its values were settled.
+// Returns the solution after the last pass, if the values at all of its marks were settled.
 fn conclude(
   settled: [Estimate],
   latest: [Estimate],
+  schedule: Schedule,
   until: F64,
   steps: Int,
   options: Options,
 ) -> Solution fails Problem {
-  require latest.size == options.intervals + 1
+  require latest.size == schedule.marks.size, schedule.returned.size == options.intervals + 1
 
   claim if succeeds and are_sound(settled, options) and steps <= options.max_steps {
     keeps_its_promise(result, options)
@@ -339,23 +371,20 @@ fn conclude(
 
   claim if succeeds {
     has_its_times(result, until, options)
-      and settled.size == result.values.size
-      and every at, value in result.values {
-        identical(value, settled[at].value) and result.errors[at] >= settled[at].error
-      }
+      and settled.size == latest.size
+      and reports(result, settled, schedule)
   }
 
-  claim if fails :out_of_budget(best) {
-    best.steps == steps and settled.size != options.intervals + 1
-  }
+  claim if fails :out_of_budget(best) { best.steps == steps and settled.size != latest.size }
 
   claim if fails :out_of_budget(best) and settled.size < latest.size {
     agreement.is_within(latest[settled.size], options) or shows_disagreement(best, options)
   }
 
-  best = best_solution(settled, latest, until, steps)
-  if settled.size != options.intervals + 1 { fail :out_of_budget(best) }
-  check_against_last_pass(best, options)
+  estimates = best_estimates(settled, latest)
+  best = solution_of(estimates, schedule, until, steps)
+  if settled.size != latest.size { fail :out_of_budget(best) }
+  check_against_last_pass(estimates, schedule, options)
   best
 }
 
@@ -367,26 +396,26 @@ fn advance_while_agreed(
   memory: Memory,
   edit coarse: Pass,
   edit fine: Pass,
+  schedule: Schedule,
   first: Size,
   options: Options,
 ) -> Size {
-  proved require are_a_pair(coarse, fine, options), first <= options.intervals + 1
+  proved require are_a_pair(coarse, fine, schedule, options), first <= schedule.marks.size
 
   claim march.continues(coarse, old coarse) and march.continues(fine, old fine)
-  claim first <= result <= options.intervals + 1
-  claim every at in first..result { agree_on(coarse, fine, at, options) }
-  claim result > options.intervals or disagree_on(coarse, fine, result, options)
+  claim first <= result <= schedule.marks.size
+  claim every at in first..result { agree_on(coarse, fine, schedule, at, options) }
+  claim result == schedule.marks.size or disagree_on(coarse, fine, schedule, result, options)
 
-  stride = coarse.steps / options.intervals
-  for at in first..=options.intervals {
-    step = at * stride
+  for at in first..schedule.marks.size {
+    step = schedule.marks[at]
     coarse.reach(forcing, response, memory, step)
     fine.reach(forcing, response, memory, 2 * step)
     if 2 * step >= fine.values.size { return at }
     if not estimate_at(coarse.values, fine.values, step).is_agreed(options) { return at }
   }
 
-  options.intervals + 1
+  schedule.marks.size
 }
 
 // Starts a pass for the halving. One that has a weight for every step is finished at once, so that
@@ -396,24 +425,22 @@ fn attempt(
   kernel: fn(F64) -> F64,
   response: fn(F64, F64) -> F64,
   edit memory: Memory,
-  steps: Size,
+  mesh: Mesh,
   pace: Pace,
   options: Options,
 ) -> Pass fails Problem {
-  require steps >= 1
-
-  claim before Pass.start(plan: _) { singularity.has_accepted() }
-  claim if succeeds { result.steps == steps and singularity.has_accepted() }
+  claim before Pass.start_on(plan: _) { singularity.has_accepted() }
+  claim if succeeds { result.steps == mesh.steps and singularity.has_accepted() }
   claim if succeeds and pace is :to_the_end { result.is_over() }
   claim if old memory.is_rough { memory.is_rough and (fails or not result.uses_fit()) }
   claim never fails :out_of_budget(_)
 
-  plan = memory.plan(kernel, steps) catch :kernel_too_rough(age) {
-    return Pass.not_started(steps, :kernel_too_rough(age))
+  plan = memory.plan(kernel, mesh.clock.ticks) catch :kernel_too_rough(age) {
+    return Pass.not_started(mesh.steps, :kernel_too_rough(age))
   }
 
   can_wait = pace is :as_needed and plan.is_outlined()
-  var pass = Pass.start(forcing, response, memory, plan, :compared, options)
+  var pass = Pass.start_on(forcing, kernel, response, memory, plan, mesh, :compared, options)
   if not can_wait { pass.finish(forcing, response, memory) }
   check_can_go_on(pass)
   pass
@@ -432,57 +459,97 @@ fn check_can_go_on(pass: Pass) fails Problem {
 
 // Takes the settled values, and the last pass's for the rest. A settled value's error is raised if
 // the last pass shows it to be larger.
-fn best_solution(settled: [Estimate], latest: [Estimate], until: F64, steps: Int) -> Solution {
-  claim result.steps == steps and result.times.size == latest.size
-  claim result.values.size == latest.size and result.errors.size == latest.size
-  claim every at, time in result.times { identical(time, time_of(at, latest.size - 1, until)) }
-  claim every at, error in result.errors {
-    error.is_nan() or error >= if at < settled.size { settled[at].error } else { latest[at].error }
+fn best_estimates(settled: [Estimate], latest: [Estimate]) -> List<Estimate> {
+  claim result.size == latest.size
+  claim every at, best in result {
+    chosen = if at < settled.size { settled[at] } else { latest[at] }
+    identical(best.value, chosen.value) and (best.error.is_nan() or best.error >= chosen.error)
   }
 
-  claim every at, value in result.values {
-    identical(value, if at < settled.size { settled[at].value } else { latest[at].value })
-  }
-
-  var best = Solution { times: [], values: [], errors: [], steps }
-  for at, newest in latest {
-    chosen = if at < settled.size { settled[at] } else { newest }
-    best.times.push(time_of(at, latest.size - 1, until))
-    best.values.push(chosen.value)
-    best.errors.push(max(chosen.error, (chosen.value - newest.value).abs()))
-  }
-
-  best
+  List.filled_by(latest.size, at => {
+    chosen = if at < settled.size { settled[at] } else { latest[at] }
+    Estimate { ..chosen, error: max(chosen.error, (chosen.value - latest[at].value).abs()) }
+  })
 }
 
-fn check_against_last_pass(best: Solution, options: Options) fails Problem {
-  for at, value in best.values {
-    if not (best.errors[at] <= max_tolerances * options.tolerance_at(value)) {
-      fail :missed_detail(best.times[at])
+// Sorts the estimates at the marks into the returned values and the switches.
+fn solution_of(estimates: [Estimate], schedule: Schedule, until: F64, steps: Int) -> Solution {
+  require estimates.size == schedule.marks.size
+
+  intervals = schedule.returned.size - 1
+  Solution {
+    times: List.filled_by(intervals + 1, at => time_of(at, intervals, until)),
+    values: schedule.returned.map(at => estimates[at].value),
+    errors: schedule.returned.map(at => estimates[at].error),
+    steps,
+    switches: schedule.switches.map(marked => {
+      (before, after) = (estimates[marked.before], estimates[marked.after])
+      Switch {
+        time: marked.time,
+        before: before.value,
+        after: after.value,
+        error: max(before.error, after.error),
+      }
+    }),
+  }
+}
+
+fn check_against_last_pass(estimates: [Estimate], schedule: Schedule, options: Options)
+    fails Problem {
+  for at, estimate in estimates {
+    if not (estimate.error <= max_tolerances * options.tolerance_at(estimate.value)) {
+      fail :missed_detail(schedule.mesh.time_at(schedule.marks[at]))
     }
   }
 }
 
-// One pass has twice the steps of the other, and both have a step at each time that was asked for.
-spec fn are_a_pair(coarse: Pass, fine: Pass, options: Options) -> Bool {
-  1 <= options.intervals <= coarse.steps
-    and coarse.steps % options.intervals == 0
+// The solution has the values of these estimates, which are the schedule's marks', and errors that
+// are no less.
+spec fn reports(solution: Solution, estimates: [Estimate], schedule: Schedule) -> Bool {
+  solution.values.size == schedule.returned.size
+    and solution.errors.size == schedule.returned.size
+    and solution.switches.size == schedule.switches.size
+    and every at, number in schedule.returned {
+      shows(solution.values[at], solution.errors[at], estimates, number)
+    }
+    and every at, marked in schedule.switches {
+      one = solution.switches[at]
+      identical(one.time, marked.time)
+        and shows(one.before, one.error, estimates, marked.before)
+        and shows(one.after, one.error, estimates, marked.after)
+    }
+}
+
+spec fn shows(value: F64, error: F64, estimates: [Estimate], number: Int) -> Bool {
+  0 <= number < estimates.size
+    and identical(value, estimates[number].value)
+    and (error.is_nan() or error >= estimates[number].error)
+}
+
+// One pass has twice the steps of the other, which has those of the schedule.
+spec fn are_a_pair(coarse: Pass, fine: Pass, schedule: Schedule, options: Options) -> Bool {
+  coarse.steps == schedule.mesh.steps
     and fine.steps == 2 * coarse.steps
+    and schedule.is_for(options)
 }
 
-// The coarse step of the time with this number.
-spec fn step_of(at: Int, coarse: Pass, options: Options) -> Int {
-  at * (coarse.steps / max(options.intervals, 1))
-}
+// The coarse step of the mark with this number.
+spec fn step_of(at: Int, schedule: Schedule) -> Int { schedule.marks.get(at) else -1 }
 
-spec fn agree_on(coarse: Pass, fine: Pass, at: Int, options: Options) -> Bool {
-  agreement.agree_at(coarse.values, fine.values, step_of(at, coarse, options), options)
+spec fn agree_on(coarse: Pass, fine: Pass, schedule: Schedule, at: Int, options: Options) -> Bool {
+  agreement.agree_at(coarse.values, fine.values, step_of(at, schedule), options)
 }
 
 // They don't agree, and it's not because either was put aside too soon.
-spec fn disagree_on(coarse: Pass, fine: Pass, at: Int, options: Options) -> Bool {
-  step = step_of(at, coarse, options)
-  not agree_on(coarse, fine, at, options)
+spec fn disagree_on(
+  coarse: Pass,
+  fine: Pass,
+  schedule: Schedule,
+  at: Int,
+  options: Options,
+) -> Bool {
+  step = step_of(at, schedule)
+  not agree_on(coarse, fine, schedule, at, options)
     and (coarse.stopped_by is not none or step < coarse.values.size)
     and (fine.stopped_by is not none or 2 * step < fine.values.size)
 }
@@ -494,10 +561,18 @@ pub spec fn keeps_its_promise(solution: Solution, options: Options) -> Bool {
     and solution.times.size == solution.values.size
     and solution.errors.size == solution.values.size
     and every at, value in solution.values {
-      value.is_finite()
-        and solution.errors[at]
-          <= 10.0 * (options.absolute_tolerance + options.relative_tolerance * value.abs())
+      value.is_finite() and is_nearly_within(solution.errors[at], value, options)
     }
+    and every one in solution.switches {
+      one.before.is_finite()
+        and one.after.is_finite()
+        and (is_nearly_within(one.error, one.before, options)
+          or is_nearly_within(one.error, one.after, options))
+    }
+}
+
+spec fn is_nearly_within(error: F64, value: F64, options: Options) -> Bool {
+  error <= 10.0 * (options.absolute_tolerance + options.relative_tolerance * value.abs())
 }
 
 // The times are the ends of equal intervals, and the last is exactly `until`.
@@ -510,44 +585,72 @@ pub spec fn has_its_times(solution: Solution, until: F64, options: Options) -> B
   }
 }
 
+// Each value was agreed at its mark in the call's schedule, on both sides of every switch too.
 pub spec fn is_all_agreed(solution: Solution, options: Options) -> Bool {
-  every at, value in solution.values {
-    at < solution.errors.size
-      and was_agreed(Estimate { value, error: solution.errors[at] }, at, options)
+  any Schedule.new(_, _, _, _) returned first {
+    solution.values.size == first.returned.size
+      and solution.errors.size == first.returned.size
+      and solution.switches.size == first.switches.size
+      and every at, value in solution.values {
+        was_agreed(Estimate { value, error: solution.errors[at] }, first.returned[at], options)
+      }
+      and every at, one in solution.switches {
+        was_agreed(
+          Estimate { value: one.before, error: one.error },
+          first.switches[at].before,
+          options,
+        )
+          and was_agreed(
+            Estimate { value: one.after, error: one.error },
+            first.switches[at].after,
+            options,
+          )
+      }
   }
 }
 
-// This call compared two passes that agree on the time with this number, within one tolerance, and
+// This call compared two passes that agree at the mark with this number, within one tolerance, and
 // the value is the finer one's. Its doubt there is within the tolerance too, and its error is at
 // least the difference between the passes.
 spec fn was_agreed(estimate: Estimate, at: Int, options: Options) -> Bool {
-  any compare_passes(coarse, fine, _) returned _ {
-    vouch_for(coarse, fine, estimate.value, at, options)
-      and estimate.error >= difference_at(coarse, fine, at, options)
+  any compare_passes(coarse, fine, schedule) returned _ {
+    vouch_for(coarse, fine, schedule, estimate.value, at, options)
+      and estimate.error >= difference_at(coarse, fine, schedule, at)
   }
 }
 
-spec fn difference_at(coarse: Pass, fine: Pass, at: Int, options: Options) -> F64 {
+spec fn difference_at(coarse: Pass, fine: Pass, schedule: Schedule, at: Int) -> F64 {
   opaque
 
-  step = step_of(at, coarse, options)
+  step = step_of(at, schedule)
   ((fine.values.get(2 * step) else F64.nan()) - (coarse.values.get(step) else F64.nan())).abs()
 }
 
-spec fn vouch_for(coarse: Pass, fine: Pass, value: F64, at: Int, options: Options) -> Bool {
+spec fn vouch_for(
+  coarse: Pass,
+  fine: Pass,
+  schedule: Schedule,
+  value: F64,
+  at: Int,
+  options: Options,
+) -> Bool {
   opaque
 
-  step = 2 * step_of(at, coarse, options)
-  are_a_pair(coarse, fine, options)
-    and agree_on(coarse, fine, at, options)
+  step = 2 * step_of(at, schedule)
+  are_a_pair(coarse, fine, schedule, options)
+    and agree_on(coarse, fine, schedule, at, options)
     and identical(value, fine.values[step])
     and doubt.is_slight(fine, step, options) == true
 }
 
-// Some value's error is beyond the tolerance.
+// Some value's error is beyond the tolerance, at a returned time or on one side of a switch.
 pub spec fn shows_disagreement(best: Solution, options: Options) -> Bool {
   any at, value in best.values {
     at < best.errors.size
       and not agreement.is_within(Estimate { value, error: best.errors[at] }, options)
   }
+    or any one in best.switches {
+      not agreement.is_within(Estimate { value: one.before, error: one.error }, options)
+        or not agreement.is_within(Estimate { value: one.after, error: one.error }, options)
+    }
 }

@@ -17,12 +17,16 @@ pub data Options {
   // that the first two passes could both miss it.
   min_steps: Int = 256,
 
-  // The budget. No pass takes more steps than this.
+  // The budget. No pass takes more equal steps than this.
   max_steps: Int = 2_000_000,
 
   // The relative error that's allowed in the kernel's integrals, from 1e-14 to 1e-4. Raise it for a
   // kernel that's itself only an approximation.
   kernel_accuracy: F64 = default_kernel_accuracy,
+
+  // The times at which the forcing or the response may jump or turn a corner, in any order. Those
+  // beyond the end are ignored.
+  switches: List<F64> = [],
 }
 
 pub fn Options.tolerance_at(self, value: F64) -> F64 {
@@ -45,6 +49,9 @@ pub fn first_steps(options: Options) -> Size fails Problem {
   check_tolerance(options.absolute_tolerance, "absolute_tolerance")
   check_tolerance(options.relative_tolerance, "relative_tolerance")
   check_kernel_accuracy(options.kernel_accuracy)
+  if not options.switches.all(time => 0.0 <= time < F64.infinity()) {
+    fail :out_of_range("switches")
+  }
 
   var steps = checked_count(options.intervals, "intervals")
   while steps < options.min_steps { steps = checked_count(2 * steps, "min_steps") }

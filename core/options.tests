@@ -15,6 +15,7 @@ test "an option that's out of range is named" {
   expect first_steps(Options { absolute_tolerance: bad }) fails :out_of_range("absolute_tolerance")
   expect first_steps(Options { relative_tolerance: bad }) fails :out_of_range("relative_tolerance")
   expect first_steps(Options { kernel_accuracy: bad }) fails :out_of_range("kernel_accuracy")
+  expect first_steps(Options { switches: [1.0, bad] }) fails :out_of_range("switches")
   expect first_steps(Options { intervals: each(0, -1, Int.max_value()) }) fails :out_of_range(
     "intervals"
   )

@@ -1,7 +1,8 @@
-// Turns the caller's list of switches into the steps of the first pass, and marks the steps whose
+// Turns the caller's list of switches into the steps of a pass, and marks the steps whose
 // values are returned. Nothing that's laid out before a mark depends on a later switch.
 
 import ./mesh { Leg, Mesh, Stretch }
+import ./options { Options }
 import ./weights { time_of }
 
 // Times that are this close, relatively, are the same moment. It allows for their own rounding.
@@ -24,12 +25,24 @@ pub type Schedule {
 // A switch, and the numbers of its marks.
 pub data Marked { time: F64, before: Int, after: Int }
 
+// It returns the times that were asked for. Without switches, those are its only marks, and they
+// divide its steps equally.
+pub spec fn Schedule.is_for(self, options: Options) -> Bool {
+  @returned.size == options.intervals + 1
+    and if options.switches.is_empty() {
+      @switches.is_empty() and @marks.size == @returned.size and every at, step in @marks {
+        @returned[at] == at and step * options.intervals == at * @mesh.steps
+      }
+    }
+}
+
 // The first pass has this many equal steps, with a whole number in each interval.
 pub fn Schedule.new(times: [F64], until: F64, steps: Size, intervals: Int) -> Schedule {
   require 1 <= intervals <= steps
 
   stride = steps / intervals
-  if times.is_empty() {
+  instants = instants_among(times).filter(instant => instant.is_by(until))
+  if instants.is_empty() {
     return Schedule {
       mesh: Mesh.plain(until, steps),
       marks: List.filled_by(intervals + 1, at => at * stride),
@@ -39,8 +52,8 @@ pub fn Schedule.new(times: [F64], until: F64, steps: Size, intervals: Int) -> Sc
 
   var walk = Walk { mesh: Mesh.empty(until, steps), stride }
   var switches = List<Marked>(), last: Instant? = none
-  for instant in instants_among(times) {
-    if walk.here.step == steps or not instant.is_by(until) { break }
+  for instant in instants {
+    if walk.here.step == steps { break }
 
     if instant.first > 0.0 {
       walk.go_to(walk.point_at(instant), between(last, instant, until))
@@ -55,6 +68,16 @@ pub fn Schedule.new(times: [F64], until: F64, steps: Size, intervals: Int) -> Sc
 
   walk.go_to(walk.point_after(steps), between(last, none, until))
   Schedule { mesh: walk.mesh, marks: walk.marks, returned: walk.returned, switches }
+}
+
+// Makes it the schedule of the next pass.
+pub fn Schedule.halve(edit self) {
+  self = Schedule {
+    mesh: @mesh.halved(),
+    marks: @marks.map(step => 2 * step),
+    returned: @returned,
+    switches: @switches,
+  }
 }
 
 // A run of listed times, each of which is the same moment as the next.

@@ -1,12 +1,21 @@
-// The three lists have the same size, with an item for each of the times that were asked for.
+// The first three lists have the same size, with an item for each of the times that were asked for.
 pub data Solution {
   times: List<F64>,
+
+  // Where a time is a switch, this has the value just before it.
   values: List<F64>,
 
   // How much each value changed when the step was halved, or its distance from the last pass if
   // that's more. It's an estimate, and not a bound.
   errors: List<F64>,
 
-  // The number of steps in the last pass.
+  // The number of equal steps in the last pass.
   steps: Int,
+
+  // One for each distinct switch in the run, in order.
+  switches: List<Switch> = [],
 }
+
+// The values just before and just after a switch, which differ only if the forcing jumps. At time
+// zero or at the end, both are the side that's inside the run. The error covers both.
+pub data Switch { time: F64, before: F64, after: F64, error: F64 }

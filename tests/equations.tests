@@ -88,6 +88,20 @@ pub fn expect_right(solution: Solution, exact: fn(F64) -> F64, options: Options)
   }
 }
 
+// `exact` is also told whether it's asked for the side after a switch.
+pub fn expect_right_on_both_sides(
+  solution: Solution,
+  exact: fn(F64, Bool) -> F64,
+  options: Options,
+) {
+  expect_right(solution, time => exact(time, false), options)
+  for one in solution.switches {
+    (before, after) = (exact(one.time, false), exact(one.time, true))
+    expect one.before.is_near(before, 3.0 * options.tolerance_at(before))
+    expect one.after.is_near(after, 3.0 * options.tolerance_at(after))
+  }
+}
+
 // A call may fail for want of steps. One that succeeds may keep an early value that the last pass
 // puts up to ten tolerances off, as README.md says.
 pub fn expect_right_or_failure(
