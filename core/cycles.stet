@@ -7,17 +7,18 @@
 // is checked against a third pass, whose steps have nothing in common with theirs. Where that can't
 // tell, because the steps don't follow the load, a witness is asked (witness.stet).
 //
+// Only the insides of steps are looked at, so a switch that's listed is never taken for a swing.
 // Nothing that's decided about a value depends on a later time.
 
 import ./doubt
 import ./last_step { Recent }
 import ./march { Pass }
 import ./memory { Memory }
+import ./mesh { Mesh, StepClock }
 import ./options { Options }
 import ./schedule { Schedule }
 import ./slip { Slip }
 import ./swing { Swing }
-import ./weights { time_of }
 import ./witness { Witness }
 
 // The coarse steps are cut into this many sections, unless those would be shorter than the least.
@@ -41,8 +42,11 @@ const golden = (1.0 + 5.0.sqrt()) / 2.0
 // third pass's step is halved as if the fine pass had at least this many.
 const ample_steps = 10_000
 
+// Each leg that's cut has a prime number of steps in the third pass, which is at least this one.
+const least_cut_steps = 61
+
 // Adds a slip to the fine pass wherever a misread cycle puts a value beyond the tolerance. Both
-// passes have the values numbered `start..end`.
+// passes have the values at the marks numbered `start..end`.
 pub fn find_slips(
   forcing: fn(F64) -> F64,
   kernel: fn(F64) -> F64,
@@ -55,20 +59,22 @@ pub fn find_slips(
   end: Size,
   options: Options,
 ) {
-  require 1 <= options.intervals <= coarse.steps
+  require end <= schedule.marks.size
 
   claim march.continues(fine, old fine) and fine.values.size == old fine.values.size
 
-  if start >= end or schedule.mesh.has_switches() { return }
+  if start >= end { return }
 
-  stride = coarse.steps / options.intervals
-  var watch = Watch { section: max(coarse.steps.ceil_div(sections), least_section) }
-  var third: Third? = none, witness = Witness.not_needed
+  (mesh, marks) = (schedule.mesh.halved(), schedule.marks)
+  var watch = Watch { section: max(schedule.mesh.clock.ticks.ceil_div(sections), least_section) }
+  var third: Third? = none, witness = Witness.not_needed, has_just_begun = true
   for at in 1..end {
-    step = at * stride
-    watch.look_up_to(step, at == 1 or at == options.intervals, (low, high) => {
+    // A stretch between switches may be far shorter than a section, and still hold a burst.
+    (step, is_switch) = (marks[at], schedule.mesh.is_at_switch(marks[at]))
+    is_urgent = replace(edit has_just_begun, is_switch) or is_switch or at == marks.size - 1
+    watch.look_up_to(step, is_urgent, (low, high) => {
       likeliest = sharpest_parting(coarse.values[low..=high], fine.values[2 * low..=2 * high])
-      swing_at(forcing, response, memory, fine, low + likeliest)
+      swing_at(forcing, response, memory, fine, mesh, low + likeliest)
     })
 
     if at < start or not watch.is_cyclic { continue }
@@ -78,20 +84,38 @@ pub fn find_slips(
     if magnification * watch.largest <= allowed { continue }
 
     if third is none {
-      third = Third.start(forcing, kernel, response, memory, fine.steps, options)
+      third = Third.start(forcing, kernel, response, memory, mesh, options)
     }
 
     var gap: Gap? = none
-    if edit third is some(other) {
-      gap = other.gap_at(forcing, response, fine, 2 * step, memory.until)
-    }
+    if edit third is some(other) { gap = other.gap_at(forcing, response, fine, mesh, 2 * step) }
 
     var size = F64.infinity()
     if gap is some(found) {
       size = found.size - found.unsure
       if size <= allowed
-          and needs_witness(forcing, response, memory, fine, step, found, watch.largest, allowed) {
-        size = witness.error_at(forcing, kernel, response, memory, fine, at, allowed, options)
+          and needs_witness(
+            forcing,
+            response,
+            memory,
+            fine,
+            mesh,
+            2 * step,
+            found,
+            watch.largest,
+            allowed,
+          ) {
+        size = witness.error_at(
+          forcing,
+          kernel,
+          response,
+          memory,
+          fine,
+          mesh,
+          2 * step,
+          allowed,
+          options,
+        )
       }
     }
 
@@ -103,7 +127,7 @@ pub fn find_slips(
 // The third pass is this far from the fine one, give or take `unsure`.
 data Gap { size: F64, unsure: F64 }
 
-// Whether the third pass may have let a wrong value through at this coarse step. It may if the load
+// Whether the third pass may have let a wrong value through at this fine step. It may if the load
 // swings just before, unless the gap and the effect of one step's swing are both surely allowed.
 // `largest` is the size of the largest swing so far.
 fn needs_witness(
@@ -111,13 +135,14 @@ fn needs_witness(
   response: fn(F64, F64) -> F64,
   memory: Memory,
   fine: Pass,
+  mesh: Mesh,
   step: Int,
   gap: Gap,
   largest: F64,
   allowed: F64,
 ) -> Bool {
-  time = time_of(2 * step, fine.steps, memory.until)
-  recent = Recent.new(forcing, response, time, fine.values[2 * step])
+  (leg, taken) = mesh.leg_into(step)
+  recent = Recent.new(forcing, response, leg, taken, fine.values[leg.first + taken])
   gain = recent.gain(memory.newest_weight).abs()
 
   // A zigzag changes its bend by at least twice its height.
@@ -128,8 +153,8 @@ fn needs_witness(
     return false
   }
 
-  duration = time_of(2, fine.steps, memory.until)
-  height = recent.swing_height(forcing, response, step, duration) else return false
+  (end, duration) = ((leg.offset + taken) / 2, 2.0 * leg.duration())
+  height = recent.swing_height(forcing, response, end, duration) else return false
   not (is_close and gain * height <= allowed)
 }
 
@@ -193,17 +218,22 @@ simd fn swing_at(
   response: fn(F64, F64) -> F64,
   memory: Memory,
   fine: Pass,
+  mesh: Mesh,
   step: Int,
 ) -> Swing {
-  (value, duration) = (fine.values[2 * step + 1], time_of(2, fine.steps, memory.until))
-  in_forcing = swing.within(forcing, step, duration)
-  in_response = swing.within(time => response(time, value), step, duration)
+  (leg, taken) = mesh.leg_into(2 * step + 1)
+  if taken == leg.steps { return Swing {} }
+
+  (value, tick, duration) =
+    (fine.values[2 * step + 1], (leg.offset + taken) / 2, 2.0 * leg.duration())
+  in_forcing = swing.within(time => forcing(leg.asked_time(time)), tick, duration)
+  in_response = swing.within(time => response(leg.asked_time(time), value), tick, duration)
   effect = in_response.size * memory.magnitude
   if effect > in_forcing.size { Swing { ..in_response, size: effect } } else { in_forcing }
 }
 
 // A pass whose step is `ratio` times the fine one's. It ends just short of the others.
-type Third { ratio: F64, memory: Memory, pass: Pass }
+type Third { ratio: F64, memory: Memory, mesh: Mesh, pass: Pass }
 
 // Returns none if the kernel is refused at this step.
 fn Third.start(
@@ -211,21 +241,27 @@ fn Third.start(
   kernel: fn(F64) -> F64,
   response: fn(F64, F64) -> F64,
   memory: Memory,
-  fine_steps: Size,
+  fine: Mesh,
   options: Options,
 ) -> Third? {
-  require 1 <= fine_steps <= options.max_steps
+  require 1 <= fine.clock.ticks <= options.max_steps
 
-  claim if result is some(third) { third.pass.steps <= options.max_steps }
+  claim if result is some(third) { third.mesh.clock.ticks <= options.max_steps }
 
-  var multiple = fine_steps
+  var multiple = fine.clock.ticks
   while multiple < ample_steps and multiple <= options.max_steps / 2 { multiple *= 2 }
 
   steps = Size((F64(multiple) / golden).to_int_clamped(1, multiple))
   var own = memory.up_to(memory.until * min(golden * F64(steps) / F64(multiple), 1.0))
-  plan = own.plan(kernel, steps) catch _ { return none }
-  pass = Pass.start(forcing, response, own, plan, :alone, options)
-  Third { ratio: golden * F64(fine_steps) / F64(multiple), memory: own, pass }
+  mesh = witness.lay_out(fine, StepClock { span: own.until, ticks: steps }, least_cut_steps)
+  pass = {
+    plan = own.plan(kernel, steps)
+    Pass.start_on(forcing, kernel, response, own, plan, mesh, :alone, options)
+  } catch _ {
+    return none
+  }
+
+  Third { ratio: golden * F64(fine.clock.ticks) / F64(multiple), memory: own, mesh, pass }
 }
 
 // How far it is from the fine pass, just before that one's step. Returns none if it stops sooner.
@@ -237,20 +273,32 @@ fn Third.gap_at(
   forcing: fn(F64) -> F64,
   response: fn(F64, F64) -> F64,
   fine: Pass,
+  mesh: Mesh,
   step: Int,
-  until: F64,
 ) -> Gap? {
-  own_step = (F64(step) / @ratio).to_int_clamped(0, @pass.steps)
-  @pass.reach(forcing, response, @memory, own_step)
-  own = (try @pass.values.get(own_step)) - forcing(time_of(own_step, @pass.steps, @memory.until))
+  (leg, taken) = mesh.leg_into(step)
+  if not leg.is_equal or mesh.is_at_switch(step) {
+    // Here the two have a time in common.
+    common = @mesh.step_at(leg.end)
+    @pass.reach(forcing, response, @memory, common)
+    apart = (try @pass.values.get(common)) - fine.values[leg.first + taken]
+    return Gap { size: apart.abs(), unsure: 0.0 }
+  }
 
-  [a, b, c, d] = [max(step - 3, 0), step - 2, step - 1, step].map(at => {
-    fine.values[at] - forcing(time_of(at, fine.steps, until))
+  tick = leg.offset + taken
+  own_tick = (F64(tick) / @ratio).to_int_clamped(0, @mesh.clock.ticks)
+  own_time = @mesh.clock.time_at(own_tick)
+  own_step = @mesh.step_at(own_time)
+  @pass.reach(forcing, response, @memory, own_step)
+  own = (try @pass.values.get(own_step)) - forcing(leg.asked_time(own_time))
+
+  [a, b, c, d] = [max(taken - 3, 0), taken - 2, taken - 1, taken].map(at => {
+    fine.values[leg.first + at] - forcing(leg.asked_time(leg.reading(at)))
   }) else panic("there are four")
 
-  (back, bend) = (F64(step) - @ratio * F64(own_step), d - 2.0 * c + b)
+  (back, bend) = (F64(tick) - @ratio * F64(own_tick), d - 2.0 * c + b)
   expected = d - back * (d - c) + back * (back - 1.0) / 2.0 * bend
-  unsure = (bend - if step > 2 { c - 2.0 * b + a } else { 0.0 }).abs()
+  unsure = (bend - if taken > 2 { c - 2.0 * b + a } else { 0.0 }).abs()
   size = (own - expected).abs()
   if (size - unsure).is_finite() { Gap { size, unsure } } else { none }
 }

@@ -1,24 +1,29 @@
 // Estimates what a value loses because the step that ends at it takes the load for a straight line.
 
 import ./leap { finite_or, slope_at }
+import ./mesh { Leg }
 import ./swing
 
 // The step is cut into shells, each older than the last by this ratio. The youngest is a billionth.
 const shells = 120
 const shell_ratio = 2.0.pow(0.25)
 
-// The equation just before some time. `history` is what y has there besides the forcing, `level` is
-// the response, and `slope` is how that changes with y.
-pub type Recent { time: F64, history: F64, level: F64, pub readonly slope: F64 }
+// The equation just before some `time` on a leg's clock. `history` is what y has there besides the
+// forcing, `level` is the response, and `slope` is how that changes with y.
+pub type Recent { leg: Leg, time: F64, history: F64, level: F64, pub readonly slope: F64 }
 
+// y has this value after `taken` of the leg's steps.
 pub fn Recent.new(
   forcing: fn(F64) -> F64,
   response: fn(F64, F64) -> F64,
-  time: F64,
+  leg: Leg,
+  taken: Int,
   value: F64,
 ) -> Recent {
-  slope = finite_or(slope_at(y => response(time, y), value), 0.0)
-  Recent { time, history: value - forcing(time), level: response(time, value), slope }
+  time = leg.reading(taken)
+  asked = leg.asked_time(time)
+  slope = finite_or(slope_at(y => response(asked, y), value), 0.0)
+  Recent { leg, time, history: value - forcing(asked), level: response(asked, value), slope }
 }
 
 // The response at an earlier time, if y moved with the forcing alone and stayed in its domain.
@@ -28,7 +33,8 @@ inline fn Recent.load_at(
   response: fn(F64, F64) -> F64,
   time: F64,
 ) -> F64 {
-  finite_or(response(time, @history + forcing(time)), @level)
+  asked = @leg.asked_time(time)
+  finite_or(response(asked, @history + forcing(asked)), @level)
 }
 
 // How far a change in the load moves y, where the kernel gives it this weight. A stiff response

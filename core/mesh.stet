@@ -16,6 +16,9 @@ pub data Stretch { from: F64? = none, to: F64? = none, low: F64, high: F64 }
 // A clock that begins at `origin`, and ticks `ticks` times in `span`.
 pub data StepClock { origin: F64 = 0.0, span: F64, ticks: Size }
 
+pub fn StepClock.time_at(self, tick: Int) -> F64 { @origin + time_of(tick, @ticks, @span) }
+fn StepClock.tick_at(self, place: F64) -> Size { Size(place.to_int_clamped(0, @ticks)) }
+
 pub data Leg {
   start: F64,
   end: F64,
@@ -110,6 +113,57 @@ pub fn Mesh.halved(self) -> Mesh {
   }
 }
 
+// The same switches among other equal steps, which are the ticks of `clock`. Each leg that's cut
+// takes `cut_steps`. Where an equal leg no longer begins or ends on a tick, one step is cut off it.
+pub fn Mesh.on_clock(self, clock: StepClock, cut_steps: Size) -> Mesh {
+  claim result.clock.ticks == clock.ticks
+
+  if not @has_switches() { return Mesh.plain(clock.span, clock.ticks) }
+
+  var mesh = Mesh { until: @until, clock }
+  for leg in @legs {
+    if not leg.is_equal {
+      mesh.add(Leg.cut(leg.start, leg.end, leg.stretch, cut_steps))
+      continue
+    }
+
+    (start, end) = (@place_on(clock, leg.offset), @place_on(clock, leg.offset + leg.steps))
+    (from, to) = (clock.tick_at(start.ceil()), clock.tick_at(end.floor()))
+    first = if F64(from) == start {
+      leg.start
+    } else {
+      clock.time_at(from).clamp(leg.start, leg.end)
+    }
+
+    last = if F64(to) == end { leg.end } else { clock.time_at(to).clamp(first, leg.end) }
+    if leg.start < first { mesh.add(Leg.cut(leg.start, first, leg.stretch, 1)) }
+    if from < to { mesh.add(mesh.equal_leg(first, last, leg.stretch, from, to)) }
+    if last < leg.end { mesh.add(Leg.cut(last, leg.end, leg.stretch, 1)) }
+  }
+
+  mesh
+}
+
+// How many ticks of another clock it takes to reach this equal step.
+fn Mesh.place_on(self, other: StepClock, step: Int) -> F64 {
+  F64(step) * F64(other.ticks) / F64(@clock.ticks) * (@clock.span / other.span)
+}
+
+// The step that's nearest to this time. At a switch, it's the one before the pause.
+pub fn Mesh.step_at(self, time: F64) -> Int {
+  leg = @legs[min(@legs.partition_point(leg => leg.end < time), @legs.size - 1)]
+  if time >= leg.end { return leg.first + leg.steps }
+
+  place = (time - leg.clock.origin) / leg.clock.span * F64(leg.clock.ticks)
+  leg.first + (leg.clock.tick_at(place.round()) - leg.offset).clamp(0, leg.steps)
+}
+
+// Whether this step is on either side of a switch that comes after time zero.
+pub fn Mesh.is_at_switch(self, step: Int) -> Bool {
+  (leg, taken) = @leg_into(step)
+  taken == leg.steps and leg.ends_at_switch()
+}
+
 // The last leg that has begun before this step, and how many of its own steps lead up to it. After
 // a switch, that's the leg that ended there.
 pub fn Mesh.leg_into(self, step: Int) -> (Leg, Int) {
@@ -119,5 +173,5 @@ pub fn Mesh.leg_into(self, step: Int) -> (Leg, Int) {
 
 pub fn Mesh.time_at(self, step: Int) -> F64 {
   (leg, taken) = @leg_into(step)
-  if taken == leg.steps { leg.end } else { leg.clock.origin + leg.reading(taken) }
+  if taken == leg.steps { leg.end } else { leg.clock.time_at(leg.offset + taken) }
 }

@@ -93,12 +93,17 @@ pub fn expect_right_on_both_sides(
   solution: Solution,
   exact: fn(F64, Bool) -> F64,
   options: Options,
+  tolerances: F64 = 3.0,
 ) {
-  expect_right(solution, time => exact(time, false), options)
+  var found =
+    List.filled_by(solution.times.size, at => (solution.times[at], false, solution.values[at]))
   for one in solution.switches {
-    (before, after) = (exact(one.time, false), exact(one.time, true))
-    expect one.before.is_near(before, 3.0 * options.tolerance_at(before))
-    expect one.after.is_near(after, 3.0 * options.tolerance_at(after))
+    found.extend([(one.time, false, one.before), (one.time, true, one.after)])
+  }
+
+  for (time, is_after, value) in found {
+    right = exact(time, is_after)
+    expect value.is_near(right, tolerances * options.tolerance_at(right))
   }
 }
 

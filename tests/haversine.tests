@@ -4,7 +4,7 @@
 import math { pi, tau }
 import random
 import volterra { Options, Problem, Solution, solve, solve_fractional }
-import ./equations { expect_right, expect_right_or_failure }
+import ./equations { expect_right, expect_right_on_both_sides, expect_right_or_failure }
 
 fn haversine(t: F64) -> F64 { (1.0 - (tau * t).cos()) / 2.0 }
 
@@ -52,6 +52,15 @@ test "a memory that's briefer than a step keeps the right share of the cycle" {
   options = Options { ..within(1e-5), intervals }
   solution = solve(_ => 0.0, fading, (t, _) => haversine(t), until, options)
   expect_right(solution, t => if t == 0.0 { 0.0 } else { kept }, options)
+}
+
+test "so it does up to a switch that turns the cycle off" {
+  options = Options { ..within(1e-5), switches: [500.25] }
+  solution =
+    solve(_ => 0.0, fading, (t, _) => if t <= 500.25 { haversine(t) } else { 0.0 }, 1000.0, options)
+  expect_right(solution, t => if 0.0 < t <= 500.0 { 0.061_227_3 } else { 0.0 }, options)
+  [off] = solution.switches else panic("there's one switch")
+  expect off.before.is_near(0.051_276_8, 3e-5) and off.after == off.before
 }
 
 test "if the budget can't follow a haversine, the errors show it" {
@@ -164,6 +173,59 @@ test "a smooth cycle gives the right answer or a failure, whatever its count, ph
 
   options = Options { ..within(0.1.powi(digits)), intervals, max_steps: 13_000 }
   expect_right_or_failure(() => rig.solve(until, options), t => rig.exact(t), options)
+}
+
+// The cycle runs for whole steps of the first pass or from anywhere to anywhere, and a few more
+// switches are listed for nothing. It has the same allowance of ten tolerances.
+test "so does one that runs between switches" (
+  recall: Recall,
+  quarters: Quarters,
+  doublings: Doublings,
+  digits: Digits,
+  seed: u32,
+) {
+  var rng = random.new(seed)
+  (intervals, first_steps) = [(1, 256), (10, 320), (100, 400), (1000, 1000)][rng.below(4)]
+  until = F64((first_steps / 4 * quarters) << [0, doublings][rng.below(2)])
+  switches = List.filled_by(2 + rng.below(4), _ => {
+    until * [F64(rng.below(first_steps)) / F64(first_steps), rng.float()][rng.below(2)]
+  })
+
+  (on, off) = (min(switches[0], switches[1]), max(switches[0], switches[1]))
+  (decay, phase) = (recall.rate + recall.pull, [0.0, tau * rng.float()][rng.below(2)])
+  options = Options { ..within(0.1.powi(digits)), intervals, max_steps: 13_000, switches }
+  solution = solve(
+    _ => 0.0,
+    age => (-recall.rate * age).exp(),
+    (t, y) => (if on < t < off { (tau + decay) * (tau * t + phase).cos() } else { 0.0 })
+      - recall.pull * y,
+    until,
+    options,
+  ) catch :out_of_budget(_) | :missed_detail(_) {
+    return
+  }
+
+  expect_right_on_both_sides(
+    solution,
+    (t, _) => (tau + decay) * driven(decay, tau, phase + tau * on, t.clamp(on, off) - on)
+      * (-decay * max(t - off, 0.0)).exp(),
+    options,
+    tolerances: 10.0,
+  )
+}
+
+test "a burst of whole cycles is followed, however brief it is" {
+  (cycles, width) = (each(1.0, 2.0, 4.0, 16.0), each(0.01, 1e-7))
+  options = Options { ..within(1e-4), switches: [3.53, 3.53 + width] }
+  solution = solve(
+    _ => 0.0,
+    _ => 2.0 / width,
+    (t, _) => haversine(cycles * ((t - 3.53) / width).clamp(0.0, 1.0)),
+    10.0,
+    options,
+  )
+
+  expect_right_on_both_sides(solution, (t, _) => if t > 3.53 { 1.0 } else { 0.0 }, options)
 }
 
 test "a smooth cycle that the budget can follow is solved" {
