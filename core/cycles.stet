@@ -67,12 +67,10 @@ pub fn find_slips(
 
   (mesh, marks) = (schedule.mesh.halved(), schedule.marks)
   var watch = Watch { section: max(schedule.mesh.clock.ticks.ceil_div(sections), least_section) }
-  var third: Third? = none, witness = Witness.not_needed, has_just_begun = true
+  var third: Third? = none, witness = Witness.not_needed
   for at in 1..end {
-    // A stretch between switches may be far shorter than a section, and still hold a burst.
-    (step, is_switch) = (marks[at], schedule.mesh.is_at_switch(marks[at]))
-    is_urgent = replace(edit has_just_begun, is_switch) or is_switch or at == marks.size - 1
-    watch.look_up_to(step, is_urgent, (low, high) => {
+    step = marks[at]
+    watch.look_up_to(step, schedule.mesh, (low, high) => {
       likeliest = sharpest_parting(coarse.values[low..=high], fine.values[2 * low..=2 * high])
       swing_at(forcing, response, memory, fine, mesh, low + likeliest)
     })
@@ -166,13 +164,33 @@ type Watch {
   largest: F64 = 0.0,
   is_cyclic: Bool = false,
 
-  // Sections that begin before this step are looked at closely. Every value rests on the first.
-  wary_until: Int = 1,
+  // Sections that begin before this step are looked at closely.
+  wary_until: Int = 0,
+  legs_passed: Size = 0,
 } where section >= 1
+
+// Looks at each leg as if the run began there, since its load and its step may be unlike the last
+// one's. Its first section is looked at closely, and in time for its first value.
+fn Watch.look_up_to(edit self, goal: Int, mesh: Mesh, swing_among: fn(Int, Int) -> Swing) {
+  for leg in mesh.legs[@legs_passed..] {
+    if goal <= leg.first { break }
+
+    (is_new, end) = (@seen <= leg.first, leg.first + leg.steps)
+    if is_new {
+      (@seen, @wary_until) = (leg.first, max(@wary_until, leg.first + 1))
+    }
+
+    // A leg that merely ends here does so for a later switch, which mustn't have a say.
+    is_over = goal > end or (goal == end and (leg.ends_at_switch() or end == mesh.steps))
+    @look_in_leg(min(goal, end), is_new or is_over, swing_among)
+    if not is_over { break }
+    @legs_passed += 1
+  }
+}
 
 // Looks at one step in each section up to `goal`, and at several if there's a swing nearby. Part of
 // a section is left for later, unless `is_urgent`. `swing_among` looks at one of a range of steps.
-fn Watch.look_up_to(edit self, goal: Int, is_urgent: Bool, swing_among: fn(Int, Int) -> Swing) {
+fn Watch.look_in_leg(edit self, goal: Int, is_urgent: Bool, swing_among: fn(Int, Int) -> Swing) {
   while goal - @seen >= if is_urgent { 1 } else { @section } {
     decreases goal - @seen
 
@@ -222,8 +240,6 @@ simd fn swing_at(
   step: Int,
 ) -> Swing {
   (leg, taken) = mesh.leg_into(2 * step + 1)
-  if taken == leg.steps { return Swing {} }
-
   (value, tick, duration) =
     (fine.values[2 * step + 1], (leg.offset + taken) / 2, 2.0 * leg.duration())
   in_forcing = swing.within(time => forcing(leg.asked_time(time)), tick, duration)

@@ -214,6 +214,24 @@ test "so does one that runs between switches" (
   )
 }
 
+// The steps just after the switch are short enough to follow the cycle, and the next ones aren't.
+test "a cycle that begins shortly before a value isn't missed in the steps between" {
+  (on, off, until, intervals) = each((645.961, 656.0, 2048.0, 1), (173.798, 365.7, 400.0, 100))
+  options = Options { ..within(1e-3), intervals, switches: [on, off] }
+  solution = solve(
+    _ => 0.0,
+    fading,
+    (t, _) => if on < t < off { 11.0 * (tau * t).cos() } else { 0.0 },
+    until,
+    options,
+  )
+  expect_right_on_both_sides(
+    solution,
+    (t, _) => 11.0 * driven(5.0, tau, tau * on, t.clamp(on, off) - on) * fading(max(t - off, 0.0)),
+    options,
+  )
+}
+
 test "a burst of whole cycles is followed, however brief it is" {
   (cycles, width) = (each(1.0, 2.0, 4.0, 16.0), each(0.01, 1e-7))
   options = Options { ..within(1e-4), switches: [3.53, 3.53 + width] }
