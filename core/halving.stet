@@ -80,7 +80,7 @@ fn halve(
   var memory = Memory.new(until, options.kernel_accuracy, origin)
 
   // This is always the coarse pass's schedule.
-  var schedule = Schedule.new(options.switches, until, steps, options.intervals)
+  var schedule = Schedule.new(kernel, options.switches, until, steps, options.intervals)
 
   // The first pass is short, and finds most bad forcings at once.
   var coarse = attempt(forcing, kernel, response, edit memory, schedule.mesh, :to_the_end, options)
@@ -587,7 +587,7 @@ pub spec fn has_its_times(solution: Solution, until: F64, options: Options) -> B
 
 // Each value was agreed at its mark in the call's schedule, on both sides of every switch too.
 pub spec fn is_all_agreed(solution: Solution, options: Options) -> Bool {
-  any Schedule.new(_, _, _, _) returned first {
+  any Schedule.new(until: _) returned first {
     solution.values.size == first.returned.size
       and solution.errors.size == first.returned.size
       and solution.switches.size == first.switches.size

@@ -11,6 +11,11 @@ const same_moment = 1e-14 + 2.0 * F64.epsilon()
 // The caller's functions are asked about times that are at least this far from a switch.
 const clearance = same_moment + 2.0 * F64.epsilon()
 
+// After a brief stretch, each leg ends this many times as long after it as the last one did. So
+// many legs can cross the whole range of floats.
+const grading = 4.0
+const max_grades = 1100
+
 pub type Schedule {
   pub readonly mesh: Mesh,
 
@@ -37,7 +42,13 @@ pub spec fn Schedule.is_for(self, options: Options) -> Bool {
 }
 
 // The first pass has this many equal steps, with a whole number in each interval.
-pub fn Schedule.new(times: [F64], until: F64, steps: Size, intervals: Int) -> Schedule {
+pub fn Schedule.new(
+  kernel: fn(F64) -> F64,
+  times: [F64],
+  until: F64,
+  steps: Size,
+  intervals: Int,
+) -> Schedule {
   require 1 <= intervals <= steps
 
   stride = steps / intervals
@@ -55,9 +66,7 @@ pub fn Schedule.new(times: [F64], until: F64, steps: Size, intervals: Int) -> Sc
   for instant in instants {
     if walk.here.step == steps { break }
 
-    if instant.first > 0.0 {
-      walk.go_to(walk.point_at(instant), between(last, instant, until))
-    }
+    if instant.first > 0.0 { walk.cross(kernel, between(last, instant, until), instant) }
 
     before = walk.mark(walk.mesh.steps)
     has_pause = instant.first > 0.0 and walk.here.step < steps
@@ -66,7 +75,10 @@ pub fn Schedule.new(times: [F64], until: F64, steps: Size, intervals: Int) -> Sc
     last = instant
   }
 
-  walk.go_to(walk.point_after(steps), between(last, none, until))
+  if walk.here.step < steps {
+    walk.cross(kernel, between(last, none, until), Instant { first: until, last: until })
+  }
+
   Schedule { mesh: walk.mesh, marks: walk.marks, returned: walk.returned, switches }
 }
 
@@ -121,6 +133,9 @@ type Walk {
   here: Point = Point { time: 0.0, step: 0 },
   marks: List<Int> = [0],
   returned: List<Int> = [0],
+
+  // How long the last stretch lasted.
+  last_length: F64 = F64.infinity(),
 }
 
 fn Walk.point_after(self, step: Size) -> Point {
@@ -135,6 +150,24 @@ fn Walk.point_at(self, instant: Instant) -> Point {
   if nearest.step <= @here.step { return Point { time, step: @here.step, is_inside: true } }
   if instant.is_at(nearest.time) { return Point { ..nearest, time } }
   Point { time, step: nearest.step - Int(time < nearest.time), is_inside: true }
+}
+
+// Lays out a stretch, from here to its end.
+//
+// After a brief pulse, y follows the kernel's shape. If that falls steeply over the first step, as
+// it does from a singularity, then the legs begin on the scale of the pulse and grow from there.
+fn Walk.cross(edit self, kernel: fn(F64) -> F64, stretch: Stretch, end: Instant) {
+  (start, step) = (copy @here.time, @point_after(1).time)
+  var age = @last_length
+  for _ in 0..max_grades {
+    age *= grading
+    cut = Instant { first: start + age, last: start + age }
+    if not (age < step) or end.is_by(cut.first) { break }
+    if kernel(age).abs() > 1.1 * kernel(step).abs() { @go_to(@point_at(cut), stretch) }
+  }
+
+  @go_to(@point_at(end), stretch)
+  @last_length = end.first - start
 }
 
 fn Walk.go_to(edit self, goal: Point, stretch: Stretch) {

@@ -1,5 +1,7 @@
 // The first pass has a step for each unit of time, up to 8, and every other one is returned.
-fn schedule_of(times: [F64]) -> Schedule { Schedule.new(times, 8.0, 8, 4) }
+fn schedule_of(times: [F64], power: F64 = 0.0) -> Schedule {
+  Schedule.new(age => age.pow(power), times, 8.0, 8, 4)
+}
 
 fn Schedule.time_of_mark(self, at: Int) -> F64 { @mesh.time_at(@marks[at]) }
 
@@ -11,6 +13,13 @@ test "a step with switches in it is cut into legs" {
   expect legs.map(leg => leg.pause) == [0, 0, 1, 1, 0, 1]
   expect schedule.marks == [0, 2, 3, 4, 5, 6, 8, 10, 11, 13]
   expect schedule.returned == [0, 1, 6, 7, 9]
+}
+
+test "the legs after a brief stretch grow from its length, if the kernel falls steeply" {
+  pulse = [2.875, 2.875 + 1.0 / 128.0]
+  expect schedule_of(pulse, -0.5).mesh.legs[3..].map(leg => 128.0 * (leg.end - pulse[1]))
+    == [4.0, 15.0, 16.0, 64.0, 143.0, 655.0]
+  expect schedule_of(pulse, 0.5) == schedule_of(pulse)
 }
 
 test "times that are the same moment make one switch, and those beyond the end make none" {
@@ -39,7 +48,7 @@ test "the legs cover the run once, keep clear of each switch, and have a mark at
   draws: List<Draw>,
 ) {
   times = draws.map(draw => draw.time())
-  schedule = schedule_of(times)
+  schedule = schedule_of(times, each(0.0, -0.5))
   var time = 0.0, step = 0
   for leg in schedule.mesh.halved().legs {
     expect leg.start == time and leg.end > time and leg.first == step + leg.pause

@@ -93,6 +93,18 @@ test "a dose of order one half is followed, and a second changes no earlier valu
   expect two.switches[..2].map(each => each.after) == one.switches.map(each => each.after)
 }
 
+test "so is an injection, which leaves y with the kernel's own singularity" {
+  end = 3.53 + each(1e-3, 1e-6)
+  (rate, options) = (1.0 / (end - 3.53), Options { switches: [3.53, end] })
+  solution =
+    solve_fractional(0.5, [0.0], (t, y) => rate * one_if(3.53 <= t < end) - y, 10.0, options)
+  expect_right_on_both_sides(
+    solution,
+    (t, _) => rate * (relaxed(t - end) - relaxed(t - 3.53)),
+    options,
+  )
+}
+
 test "a jump in the forcing relaxes, even just before a returned time" {
   drop = each(pi, 2.9999)
   options = Options { switches: [drop] }
