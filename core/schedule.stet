@@ -16,6 +16,11 @@ const clearance = same_moment + 2.0 * F64.epsilon()
 const grading = 4.0
 const max_grades = 1100
 
+// A first pass with more equal steps has fewer halvings left in the budget. So a leg that's cut
+// begins with a step for each this many of them, up to a limit.
+const steps_per_cut_step = 400
+const max_cut_steps = 64
+
 pub type Schedule {
   pub readonly mesh: Mesh,
 
@@ -182,13 +187,12 @@ fn Walk.toward(self, goal: Point, step: Size) -> Point {
 }
 
 fn Walk.add_leg(edit self, end: Point, stretch: Stretch) {
-  @mesh.add(
-    if @here.is_inside or end.is_inside {
-      Leg.cut(@here.time, end.time, stretch, 1)
-    } else {
-      @mesh.equal_leg(@here.time, end.time, stretch, @here.step, end.step)
-    }
-  )
+  if @here.is_inside or end.is_inside {
+    steps = (@mesh.clock.ticks / steps_per_cut_step).clamp(1, max_cut_steps)
+    @mesh.add(Leg.cut(@here.time, end.time, stretch, Size(steps)))
+  } else {
+    @mesh.add(@mesh.equal_leg(@here.time, end.time, stretch, @here.step, end.step))
+  }
 
   for interval in @here.step / @stride + 1..=end.step / @stride {
     @returned.push(@mark(@mesh.steps - (end.step - interval * @stride)))

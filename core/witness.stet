@@ -133,7 +133,8 @@ pub fn lay_out(mesh: Mesh, clock: StepClock, least_steps: Int) -> Mesh {
 
   claim result.clock.ticks == clock.ticks
 
-  steps = F64(mesh.scale) * F64(clock.ticks) / F64(mesh.clock.ticks)
+  cut_steps = mesh.legs.first_where(leg => not leg.is_equal)?.steps else 0
+  steps = F64(cut_steps) * F64(clock.ticks) / F64(mesh.clock.ticks)
   mesh.on_clock(clock, Size(prime_up_to(steps.to_int_clamped(least_steps))))
 }
 

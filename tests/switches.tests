@@ -94,8 +94,8 @@ test "a dose of order one half is followed, and a second changes no earlier valu
 }
 
 test "so is an injection, which leaves y with the kernel's own singularity" {
-  end = 3.53 + each(1e-3, 1e-6)
-  (rate, options) = (1.0 / (end - 3.53), Options { switches: [3.53, end] })
+  (end, intervals) = each((3.531, 100), (3.530_001, 100), (3.530_001, 10_000))
+  (rate, options) = (1.0 / (end - 3.53), Options { intervals, switches: [3.53, end] })
   solution =
     solve_fractional(0.5, [0.0], (t, y) => rate * one_if(3.53 <= t < end) - y, 10.0, options)
   expect_right_on_both_sides(
