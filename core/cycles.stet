@@ -182,7 +182,8 @@ fn Watch.look_up_to(edit self, goal: Int, mesh: Mesh, swing_among: fn(Int, Int) 
 
     // A leg that merely ends here does so for a later switch, which mustn't have a say.
     is_over = goal > end or (goal == end and (leg.ends_at_switch() or end == mesh.steps))
-    @look_in_leg(min(goal, end), is_new or is_over, swing_among)
+    is_switched = leg.first > 0 or (is_over and mesh.has_switches())
+    @look_in_leg(min(goal, end), is_new or is_over, is_switched, swing_among)
     if not is_over { break }
     @legs_passed += 1
   }
@@ -190,7 +191,13 @@ fn Watch.look_up_to(edit self, goal: Int, mesh: Mesh, swing_among: fn(Int, Int) 
 
 // Looks at one step in each section up to `goal`, and at several if there's a swing nearby. Part of
 // a section is left for later, unless `is_urgent`. `swing_among` looks at one of a range of steps.
-fn Watch.look_in_leg(edit self, goal: Int, is_urgent: Bool, swing_among: fn(Int, Int) -> Swing) {
+fn Watch.look_in_leg(
+  edit self,
+  goal: Int,
+  is_urgent: Bool,
+  is_switched: Bool,
+  swing_among: fn(Int, Int) -> Swing,
+) {
   while goal - @seen >= if is_urgent { 1 } else { @section } {
     decreases goal - @seen
 
@@ -206,8 +213,9 @@ fn Watch.look_in_leg(edit self, goal: Int, is_urgent: Bool, swing_among: fn(Int,
       @largest = max(@largest, found.size)
     }
 
-    // Corners only count in a crowd, since any table of values has some.
-    crowd = if corners >= 3 { swings + corners } else { swings }
+    // Corners only count in a crowd, since any table of values has some. But a leg may have too
+    // few steps for one, and a cycle can look like a corner by chance.
+    crowd = if corners >= 3 or is_switched { swings + corners } else { swings }
     @swings += swings
     @is_cyclic = @is_cyclic or @swings >= enough_swings or 2 * crowd > parts
     if swings > 0 { @wary_until = start + wary_sections * @section }

@@ -232,6 +232,22 @@ test "a cycle that begins shortly before a value isn't missed in the steps betwe
   )
 }
 
+test "nor is one that fills a single step, and looks like a corner there" {
+  (on, off) = (60_480.0, 61_440.0)
+  options = Options { intervals: 1, max_steps: 13_000, switches: [on, off] }
+  expect_right_or_failure(
+    () => solve(
+      _ => 0.0,
+      _ => 1.0,
+      (t, _) => if on < t < off { (tau * t).cos() } else { 0.0 },
+      245_760.0,
+      options,
+    ),
+    _ => 0.0,
+    options,
+  )
+}
+
 test "a burst of whole cycles is followed, however brief it is" {
   (cycles, width) = (each(1.0, 2.0, 4.0, 16.0), each(0.01, 1e-7))
   options = Options { ..within(1e-4), switches: [3.53, 3.53 + width] }

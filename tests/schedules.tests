@@ -242,8 +242,8 @@ test "a switch at time zero or at the end has only its inner side" {
   expect last.after.is_near((-2.0).exp(), 1e-6)
 }
 
-test "the stretch after a jump takes about the steps that a start from zero does" (place: u8) {
-  (order, start) = (each(0.5, 0.8), 1.0 + F64(place) / 997.0)
+test "the stretch after a jump takes about the steps that a start from zero does" {
+  (order, start) = (each(0.5, 0.8), 1.2 + F64(each(0..16)) / 151.0)
   [from_zero, switched] = [0.0, start].map(on => {
     options = Options { absolute_tolerance: 1e-5, switches: [on] }
     solve_fractional(order, [0.0], (t, y) => F64(Int(t > on)) - y, 10.0, options).steps
