@@ -17,8 +17,10 @@ const grading = 4.0
 const max_grades = 1100
 
 // A first pass with more equal steps has fewer halvings left in the budget. So a leg that's cut
-// begins with a step for each this many of them, up to a limit.
+// begins with a step for each this many of them, within limits. One would be too few, since an
+// S-shaped ramp has its midpoint on a straight line.
 const steps_per_cut_step = 400
+const min_cut_steps = 2
 const max_cut_steps = 64
 
 pub type Schedule {
@@ -187,8 +189,10 @@ fn Walk.toward(self, goal: Point, step: Size) -> Point {
 }
 
 fn Walk.add_leg(edit self, end: Point, stretch: Stretch) {
-  if @here.is_inside or end.is_inside {
-    steps = (@mesh.clock.ticks / steps_per_cut_step).clamp(1, max_cut_steps)
+  // A lone equal step is cut too, unless it's a later switch that ends it at a returned time.
+  is_lone = end.step == @here.step + 1 and (stretch.to == end.time or end.step % @stride != 0)
+  if @here.is_inside or end.is_inside or is_lone {
+    steps = (@mesh.clock.ticks / steps_per_cut_step).clamp(min_cut_steps, max_cut_steps)
     @mesh.add(Leg.cut(@here.time, end.time, stretch, Size(steps)))
   } else {
     @mesh.add(@mesh.equal_leg(@here.time, end.time, stretch, @here.step, end.step))

@@ -9,9 +9,9 @@ test "a step with switches in it is cut into legs" {
   schedule = schedule_of([2.75, 2.5, 6.0])
   legs = schedule.mesh.legs
   expect legs.map(leg => leg.end) == [2.0, 2.5, 2.75, 3.0, 6.0, 8.0]
-  expect legs.map(leg => leg.steps) == [2, 1, 1, 1, 3, 2]
+  expect legs.map(leg => leg.steps) == [2, 2, 2, 2, 3, 2]
   expect legs.map(leg => leg.pause) == [0, 0, 1, 1, 0, 1]
-  expect schedule.marks == [0, 2, 3, 4, 5, 6, 8, 10, 11, 13]
+  expect schedule.marks == [0, 2, 4, 5, 7, 8, 11, 13, 14, 16]
   expect schedule.returned == [0, 1, 6, 7, 9]
 }
 

@@ -97,8 +97,8 @@ fn pass_on(kernel: Kernel, switches: [F64], mesh: Mesh, stage: Int) -> List<F64>
   pass.values
 }
 
-fn mesh_of(switches: [F64], halvings: Int) -> Mesh {
-  var mesh = Schedule.new(_ => 1.0, switches, until, 4, 2).mesh
+fn mesh_of(switches: [F64], halvings: Int, intervals: Int = 4) -> Mesh {
+  var mesh = Schedule.new(_ => 1.0, switches, until, 4, intervals).mesh
   for _ in 0..halvings { mesh = mesh.halved() }
   mesh
 }
@@ -125,14 +125,14 @@ test "a pass through switches matches the plain method" (
   stage: u8,
 ) {
   switches = switches_at(places)
-  mesh = mesh_of(switches, halvings)
+  mesh = mesh_of(switches, halvings, 2)
   plain = plain_pass(kernel, switches, times_of(mesh))
   values = pass_on(kernel, switches, mesh, Int(stage) + 1)
   expect values.size == plain.size
   for at, value in values { expect value.is_near(plain[at], 1e-8) }
 }
 
-test "a later switch changes no bit of a pass, before the first pass's step that it's in" (
+test "a later switch changes no bit of a pass, up to the last returned time before it" (
   kernel: Kernel,
   places: List<u8>,
   halvings: Halvings,

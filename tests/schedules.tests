@@ -109,6 +109,23 @@ test "a brief pulse that acts on y itself is followed through" (seed: u32) {
   )
 }
 
+// The widths are less than a step of the first pass, exactly one, and two.
+test "a ramp that's S-shaped isn't taken for a straight one" {
+  (start, width) = (each(0.0, 3.5, 3.53), each(1e-3, 0.025, 0.05))
+  solution = solve(
+    _ => 0.0,
+    age => 1.0 / age.sqrt(),
+    (t, _) => {
+      share = ((t - start) / width).clamp(0.0, 1.0)
+      share * share * (3.0 - 2.0 * share)
+    },
+    10.0,
+    Options { switches: [start, start + width] },
+  )
+
+  expect solution.switches[1].before.is_near(48.0 / 35.0 * width.sqrt(), 3e-6)
+}
+
 test "a huge pulse in the forcing leaves none of its rounding in the value after it" {
   pulse = Pulse { on: 3.53, off: 3.53 + 1e-12, size: 1.0 }
   solution = solve(t => pulse.at(t), _ => 0.3, (t, _) => pulse.at(t), 10.0, Options {
