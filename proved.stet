@@ -76,18 +76,22 @@ pub fn solve_any_with_steps(until: F64, steps: Int, kernel_accuracy: F64) -> Lis
 
 // A pass is taken on a batch at a time, and never changes a value that it has found. So if it asks
 // for no forcing beyond the batch that it's solving, later forcing can't affect an earlier batch.
+// One with switches also asks about each side of a switch, so for that it's only tested.
 pub fn reach_any(edit pass: Pass, memory: Memory, step: Int) {
   require step <= pass.steps
 
   claim march.continues(pass, old pass)
   claim before Caller.forcing(time) {
-    last march.times_after(done, _, _) returned times
-      and done < step
-      and any place in 0..batch_size { identical(time, batch.item(times, place)) }
+    (old pass).has_switches()
+      or (last march.times_after(done, _, _) returned times
+        and done < step
+        and any place in 0..batch_size { identical(time, batch.item(times, place)) })
   }
 
   // If it blames the forcing, then the forcing did return something that isn't finite.
-  claim if (old pass).stopped_by is none and pass.stopped_by is some(:forcing_not_finite(blamed)) {
+  claim if not (old pass).has_switches()
+      and (old pass).stopped_by is none
+      and pass.stopped_by is some(:forcing_not_finite(blamed)) {
     any Caller.forcing(time) returned forced { identical(time, blamed) and not forced.is_finite() }
   }
 

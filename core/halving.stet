@@ -8,7 +8,7 @@ import ./memory { Memory, Origin }
 import ./mesh { Mesh }
 import ./options { Options, first_steps }
 import ./problem { Problem }
-import ./schedule { Schedule }
+import ./schedule { Schedule, is_shown }
 import ./singularity
 import ./solution { Solution, Switch }
 import ./weights { time_of }
@@ -83,12 +83,17 @@ fn halve(
   var schedule = Schedule.new(kernel, options.switches, until, steps, options.intervals)
 
   // The first pass is short, and finds most bad forcings at once.
+  spec first = schedule
   var coarse = attempt(forcing, kernel, response, edit memory, schedule.mesh, :to_the_end, options)
   var settled = List<Estimate>()
   loop {
     invariant are_sound(settled, options) and settled.size < schedule.marks.size
     invariant were_agreed(settled, options)
     invariant singularity.has_accepted()
+    invariant coarse.steps == schedule.mesh.steps and schedule.mesh.clock.ticks == steps
+    invariant schedule.is_for(options) and 2 * steps <= options.max_steps
+    invariant identical(schedule.returned, first.returned)
+      and identical(schedule.switches, first.switches)
     decreases options.max_steps - steps
 
     steps *= 2
@@ -383,6 +388,7 @@ fn conclude(
 
   estimates = best_estimates(settled, latest)
   best = solution_of(estimates, schedule, until, steps)
+  proof every_shortfall_shows(best, estimates, schedule, settled.size, options)
   if settled.size != latest.size { fail :out_of_budget(best) }
   check_against_last_pass(estimates, schedule, options)
   best
@@ -476,6 +482,21 @@ fn best_estimates(settled: [Estimate], latest: [Estimate]) -> List<Estimate> {
 fn solution_of(estimates: [Estimate], schedule: Schedule, until: F64, steps: Int) -> Solution {
   require estimates.size == schedule.marks.size
 
+  claim reports(result, estimates, schedule) and result.steps == steps
+  claim result.times.size == schedule.returned.size
+  claim every at, time in result.times {
+    identical(time, time_of(at, result.times.size - 1, until))
+  }
+
+  claim every at, error in result.errors {
+    identical(error, estimates[schedule.returned[at]].error)
+  }
+
+  claim every at, one in result.switches {
+    marked = schedule.switches[at]
+    identical(one.error, max(estimates[marked.before].error, estimates[marked.after].error))
+  }
+
   intervals = schedule.returned.size - 1
   Solution {
     times: List.filled_by(intervals + 1, at => time_of(at, intervals, until)),
@@ -496,6 +517,11 @@ fn solution_of(estimates: [Estimate], schedule: Schedule, until: F64, steps: Int
 
 fn check_against_last_pass(estimates: [Estimate], schedule: Schedule, options: Options)
     fails Problem {
+  claim succeeds or fails :missed_detail(_)
+  claim if succeeds {
+    every estimate in estimates { is_nearly_within(estimate.error, estimate.value, options) }
+  }
+
   for at, estimate in estimates {
     if not (estimate.error <= max_tolerances * options.tolerance_at(estimate.value)) {
       fail :missed_detail(schedule.mesh.time_at(schedule.marks[at]))
@@ -526,6 +552,33 @@ spec fn shows(value: F64, error: F64, estimates: [Estimate], number: Int) -> Boo
     and (error.is_nan() or error >= estimates[number].error)
 }
 
+// Each mark is a returned time or a side of a switch, so its error is in the solution.
+proof fn every_shortfall_shows(
+  solution: Solution,
+  estimates: [Estimate],
+  schedule: Schedule,
+  number: Int,
+  options: Options,
+) {
+  require reports(solution, estimates, schedule), estimates.size == schedule.marks.size, number >= 0
+
+  claim number >= estimates.size
+    or agreement.is_within(estimates[number], options)
+    or shows_disagreement(solution, options)
+
+  if number >= estimates.size { return }
+
+  prove is_shown(number, schedule.returned, schedule.switches)
+  if schedule.returned.find(number) is some(at) {
+    prove shows(solution.values[at], solution.errors[at], estimates, number)
+  } else if schedule.switches.find_where(one => one.before == number or one.after == number)
+      is some(at) {
+    one = solution.switches[at]
+    prove shows(one.before, one.error, estimates, number)
+      or shows(one.after, one.error, estimates, number)
+  }
+}
+
 // One pass has twice the steps of the other, which has those of the schedule.
 spec fn are_a_pair(coarse: Pass, fine: Pass, schedule: Schedule, options: Options) -> Bool {
   coarse.steps == schedule.mesh.steps
@@ -534,7 +587,9 @@ spec fn are_a_pair(coarse: Pass, fine: Pass, schedule: Schedule, options: Option
 }
 
 // The coarse step of the mark with this number.
-spec fn step_of(at: Int, schedule: Schedule) -> Int { schedule.marks.get(at) else -1 }
+spec fn step_of(at: Int, schedule: Schedule) -> Int {
+  if 0 <= at < schedule.marks.size { schedule.marks[at] } else { -1 }
+}
 
 spec fn agree_on(coarse: Pass, fine: Pass, schedule: Schedule, at: Int, options: Options) -> Bool {
   agreement.agree_at(coarse.values, fine.values, step_of(at, schedule), options)

@@ -58,6 +58,7 @@ pub type Pass {
     @relay is none and if @outlined_plan is some(plan) { plan.steps == @steps }
   }
 
+  claim if @relay is some(relay) { relay.is_up_to(@values, @steps) }
   claim @steps_per_doubt >= 1
 
   // A value that's been found never changes, and a pass that has stopped stays as it is.
@@ -302,6 +303,8 @@ pub fn Pass.finish(
 pub fn Pass.add_slip(edit self, found: Slip) { @slips.push(found) }
 
 pub fn Pass.uses_fit(self) -> Bool { @outlined_plan is not none }
+
+pub spec fn Pass.has_switches(self) -> Bool { @route is not none }
 
 pub fn Pass.is_over(self) -> Bool { @stopped_by is not none or @values.size > @steps }
 

@@ -65,12 +65,25 @@ pub type Mesh {
   // Every leg and every pause has a multiple of this many steps.
   pub readonly scale: Size = 1,
 }
+  // Each step belongs to exactly one leg, or to the pause before it.
+  claim every at, leg in @legs {
+    leg.first + leg.steps <= @steps
+      and if at == 0 {
+        leg.first == 0
+      } else {
+        leg.first == @legs[at - 1].first + @legs[at - 1].steps + leg.pause
+      }
+  }
+
+  claim @steps == if @legs.last() is some(leg) { leg.first + leg.steps } else { 0 }
 
 pub fn Mesh.empty(until: F64, equal_steps: Size) -> Mesh {
   Mesh { until, clock: StepClock { span: until, ticks: equal_steps } }
 }
 
 pub fn Mesh.plain(until: F64, steps: Size) -> Mesh {
+  claim result.steps == steps and result.clock.ticks == steps
+
   var mesh = Mesh.empty(until, steps)
   mesh.add(mesh.equal_leg(0.0, until, Stretch { low: 0.0, high: until }, 0, steps))
   mesh

@@ -40,9 +40,24 @@ pub fn Route.new(kernel: fn(F64) -> F64, memory: Memory, plan: Plan, mesh: Mesh)
 }
 
 // Each leg has a whole number of runs of this many steps, and so does a batch. They share a doubt.
-pub fn Route.steps_per_doubt(self) -> Int { @mesh.scale.gcd(batch_size) }
+pub fn Route.steps_per_doubt(self) -> Int {
+  claim result >= 1
+
+  @mesh.scale.gcd(batch_size)
+}
 
 pub type Relay { route: Frozen<Route>, plan: Plan, ledger: Ledger, lap: Lap, progress: Progress }
+
+// The pass has these values, which end with those of the present leg.
+pub spec fn Relay.is_up_to(self, values: [F64], steps: Int) -> Bool {
+  @route.mesh.steps == steps
+    and @lap.number < @route.mesh.legs.size
+    and identical(@lap.leg, @route.mesh.legs[@lap.number])
+    and values.size == @lap.leg.first + @lap.values.size
+    and 1 <= @lap.values.size <= @lap.leg.steps + 1
+    and are_finite(@lap.values)
+    and (@lap.values.size > @lap.leg.steps or @progress.is_up_to(@lap.values, @lap.leg.steps))
+}
 
 // The leg that's under way.
 type Lap {
@@ -73,7 +88,9 @@ pub fn Relay.start(
   options: Options,
 ) -> (Relay, F64) fails Problem {
   claim succeeds or fails :forcing_not_finite(_) | :no_solution(_)
-  claim if succeeds { result.1.is_finite() }
+  claim if succeeds {
+    result.1.is_finite() and result.0.is_up_to([result.1], route.mesh.steps)
+  }
 
   (leg, ledger) = (route.mesh.legs[0], Ledger.new())
   start = if leg.begins_at_switch() { opening_of(forcing, leg).limit } else { forcing(0.0) }
@@ -101,6 +118,10 @@ fn Lap.new(
   number: Size,
   start: F64,
 ) -> (Lap, Plan) {
+  claim number < route.mesh.legs.size and identical(result.0.leg, route.mesh.legs[number])
+  claim result.0.number == number and result.1.steps == result.0.leg.steps
+  claim result.0.values.size == 1 and identical(result.0.values[0], start)
+
   leg = route.mesh.legs[number]
   room = leg.clock.ticks - leg.offset
   earlier = ledger.sums_for(route.profile, Outlook {
@@ -126,6 +147,8 @@ fn Lap.new(
 
 // Returns a plan for a leg whose steps aren't the equal ones, and the total error of its weights.
 fn weigh(profile: Profile, leg: Leg) -> (Plan, F64) {
+  claim result.0.steps == leg.steps
+
   step = leg.duration()
   var weights = Weights { by_age: [], first: [], magnitude: 0.0 }, error = 0.0
   for age in 0..leg.steps {
@@ -150,7 +173,24 @@ pub fn Relay.advance(
   edit doubts: List<F64>,
   edit slips: List<Slip>,
 ) -> Problem? {
+  spec steps = old @route.mesh.steps
+
+  proved require @is_up_to(values, @route.mesh.steps), values.size <= goal <= @route.mesh.steps
+
+  claim begins_with(values, old values) and values.size <= steps + 1
+  claim begins_with(doubts, old doubts) and slip.begin_with(slips, old slips)
+  claim if result is none {
+    values.size > goal and @is_up_to(values, steps)
+  } else {
+    values.size <= steps
+  }
+
+  claim is_stop_of_a_step(result)
+  claim if are_finite(old values) { are_finite(values) }
+
   for _ in @lap.number..@route.mesh.legs.size {
+    invariant @is_up_to(values, steps)
+
     stopped_by = @run_lap(forcing, response, memory, goal, edit values, edit doubts, edit slips)
     if stopped_by is not none or values.size > goal { return stopped_by }
 
@@ -171,6 +211,21 @@ fn Relay.run_lap(
   edit doubts: List<F64>,
   edit slips: List<Slip>,
 ) -> Problem? {
+  spec steps = old @route.mesh.steps
+
+  proved require @is_up_to(values, @route.mesh.steps)
+
+  claim begins_with(values, old values) and values.size <= steps + 1
+  claim begins_with(doubts, old doubts) and slip.begin_with(slips, old slips)
+  claim if result is none {
+    @is_up_to(values, steps) and (values.size > goal or @lap.values.size > @lap.leg.steps)
+  } else {
+    values.size <= steps
+  }
+
+  claim is_stop_of_a_step(result)
+  claim if are_finite(old values) { are_finite(values) }
+
   (leg, closing, start) = (copy @lap.leg, copy @lap.closing, copy @lap.values.size)
   own_goal = min(goal - leg.first, leg.steps)
   if own_goal < start { return none }
@@ -226,6 +281,9 @@ inline fn forcing_in(forcing: fn(F64) -> F64, leg: Leg, closing: Side?, step: In
 
 // Adds the doubts of its steps from `start` on, one for each `width` of them.
 fn Lap.add_doubts(edit self, start: Int, responses: [F64], width: Int, edit doubts: List<F64>) {
+  claim begins_with(doubts, old doubts)
+  claim identical(self, Lap { ..old self, largest_response: @largest_response })
+
   for first in start..@values.size by width {
     var inherited = 0.0
     for step in first..min(first + width, @values.size) {
@@ -247,6 +305,21 @@ fn Relay.change_legs(
   edit values: List<F64>,
   edit doubts: List<F64>,
 ) fails Problem {
+  proved require @is_up_to(values, @route.mesh.steps), @lap.values.size > @lap.leg.steps
+
+  claim begins_with(values, old values) and begins_with(doubts, old doubts)
+  claim if succeeds {
+    @is_up_to(values, old @route.mesh.steps)
+  } else {
+    values.size == old values.size
+  }
+
+  claim succeeds or fails :forcing_not_finite(_) | :no_solution(_)
+  claim if are_finite(old values) { are_finite(values) }
+
+  // The leg that has just ended goes into the history once.
+  claim Ledger.add.calls.size == 1
+
   (finished, closing) = (copy @lap.leg, copy @lap.closing)
   before = @lap.values[finished.steps]
   @ledger.add(@progress.record, finished.end, finished.duration())
@@ -254,6 +327,7 @@ fn Relay.change_legs(
 
   leg = copy lap.leg
   var first = Trial { value: before, response: @progress.record[finished.steps], residual: 0.0 }
+  var has_jumped = false
   if closing is some(side) {
     opening = opening_of(forcing, leg)
     if not opening.limit.is_finite() { fail :forcing_not_finite(leg.start) }
@@ -263,11 +337,11 @@ fn Relay.change_legs(
     thrown = if has_jumped { opening.limit + lap.earlier.values[0] } else { before }
     first = @progress.holder.land(y => response(leg.stretch.low, y), before, thrown)
       else fail :no_solution(leg.start)
-
-    doubt = doubts[doubts.size - 1] + if has_jumped { lap.earlier.doubts[0] } else { 0.0 }
-    values.grow_by(leg.pause, if has_jumped { first.value } else { before })
-    doubts.grow_by(leg.pause / @route.steps_per_doubt(), doubt)
   }
+
+  doubt = doubts[doubts.size - 1] + if has_jumped { lap.earlier.doubts[0] } else { 0.0 }
+  values.grow_by(leg.pause, if has_jumped { first.value } else { before })
+  doubts.grow_by(leg.pause / @route.steps_per_doubt(), doubt)
 
   is_still_held = first.value == before or first.residual != 0.0
   @progress.begin_leg(memory, own, first, leg.first - finished.first, is_still_held)

@@ -33,19 +33,34 @@ pub type Schedule {
   pub readonly returned: List<Int>,
   pub readonly switches: List<Marked> = [],
 }
+  claim every step in @marks { step >= 0 }
+  claim @marks.is_sorted()
+
+  // No value is compared that the caller won't see.
+  claim @marks.size >= 1
+    and every number in 0..@marks.size { is_shown(number, @returned, @switches) }
 
 // A switch, and the numbers of its marks.
 pub data Marked { time: F64, before: Int, after: Int }
 
-// It returns the times that were asked for. Without switches, those are its only marks, and they
-// divide its steps equally.
+pub spec fn is_shown(number: Int, returned: [Int], switches: [Marked]) -> Bool {
+  any one in returned { one == number }
+    or any one in switches { one.before == number or one.after == number }
+}
+
+// Its last mark is its last step. If no switch was listed, then the returned times are its only
+// marks, and divide its steps equally.
 pub spec fn Schedule.is_for(self, options: Options) -> Bool {
-  @returned.size == options.intervals + 1
-    and if options.switches.is_empty() {
-      @switches.is_empty() and @marks.size == @returned.size and every at, step in @marks {
-        @returned[at] == at and step * options.intervals == at * @mesh.steps
-      }
-    }
+  @ends_at_mark() and (not options.switches.is_empty() or @is_plain(options.intervals))
+}
+
+spec fn Schedule.ends_at_mark(self) -> Bool { @marks[@marks.size - 1] == @mesh.steps }
+
+spec fn Schedule.is_plain(self, intervals: Int) -> Bool {
+  @switches.is_empty()
+    and @marks.size == intervals + 1
+    and @returned.size == intervals + 1
+    and every at, step in @marks { @returned[at] == at and step * intervals == at * @mesh.steps }
 }
 
 // The first pass has this many equal steps, with a whole number in each interval.
@@ -56,11 +71,14 @@ pub fn Schedule.new(
   steps: Size,
   intervals: Int,
 ) -> Schedule {
-  require 1 <= intervals <= steps
+  require 1 <= intervals <= steps, steps % intervals == 0
+
+  claim result.mesh.clock.ticks == steps and result.ends_at_mark()
+  claim if times.is_empty() { result.is_plain(intervals) }
 
   stride = steps / intervals
   instants = instants_among(times).filter(instant => instant.is_by(until))
-  if instants.is_empty() {
+  if times.is_empty() or instants.is_empty() {
     return Schedule {
       mesh: Mesh.plain(until, steps),
       marks: List.filled_by(intervals + 1, at => at * stride),
@@ -68,17 +86,20 @@ pub fn Schedule.new(
     }
   }
 
-  var walk = Walk { mesh: Mesh.empty(until, steps), stride }
-  var switches = List<Marked>(), last: Instant? = none
+  var walk = Walk {
+    schedule: Schedule { mesh: Mesh.empty(until, steps), marks: [0], returned: [0] },
+    stride,
+  }
+
+  var last: Instant? = none
   for instant in instants {
     if walk.here.step == steps { break }
 
     if instant.first > 0.0 { walk.cross(kernel, between(last, instant, until), instant) }
-
-    before = walk.mark(walk.mesh.steps)
-    has_pause = instant.first > 0.0 and walk.here.step < steps
-    after = if has_pause { walk.mark(walk.mesh.steps + 1) } else { before }
-    switches.push(Marked { time: min(instant.first, until), before, after })
+    walk.schedule.mark_switch(
+      min(instant.first, until),
+      instant.first > 0.0 and walk.here.step < steps,
+    )
     last = instant
   }
 
@@ -86,17 +107,38 @@ pub fn Schedule.new(
     walk.cross(kernel, between(last, none, until), Instant { first: until, last: until })
   }
 
-  Schedule { mesh: walk.mesh, marks: walk.marks, returned: walk.returned, switches }
+  if walk.schedule.marks.last() != walk.schedule.mesh.steps { panic("the end is a returned time") }
+  walk.schedule
 }
 
 // Makes it the schedule of the next pass.
 pub fn Schedule.halve(edit self) {
-  self = Schedule {
-    mesh: @mesh.halved(),
-    marks: @marks.map(step => 2 * step),
-    returned: @returned,
-    switches: @switches,
+  claim @mesh.steps == 2 * old @mesh.steps and @mesh.clock.ticks == 2 * old @mesh.clock.ticks
+  claim @marks.size == old @marks.size and every at, step in @marks { step == 2 * (old @marks)[at] }
+  claim identical(@returned, old @returned) and identical(@switches, old @switches)
+  claim every intervals: Int {
+    if (old self).is_plain(intervals) { @is_plain(intervals) }
   }
+
+  @mesh = @mesh.halved()
+  @marks = @marks.map(step => 2 * step)
+}
+
+fn Schedule.mark_returned(edit self, step: Size) {
+  require step >= @marks[@marks.size - 1]
+
+  @returned.push(@marks.size)
+  @marks.push(step)
+}
+
+// Marks a switch at the end of the last leg, which may be a returned time already.
+fn Schedule.mark_switch(edit self, time: F64, has_two_sides: Bool) {
+  require @mesh.steps >= @marks[@marks.size - 1]
+
+  if @marks.last() != @mesh.steps { @marks.push(@mesh.steps) }
+  before = @marks.size - 1
+  if has_two_sides { @marks.push(@mesh.steps + 1) }
+  @switches.push(Marked { time, before, after: @marks.size - 1 })
 }
 
 // A run of listed times, each of which is the same moment as the next.
@@ -135,25 +177,24 @@ data Point { time: F64, step: Size, is_inside: Bool = false }
 
 // The schedule as far as `here`. Every `stride`th equal step ends at a returned time.
 type Walk {
-  mesh: Mesh,
+  schedule: Schedule,
   stride: Int,
   here: Point = Point { time: 0.0, step: 0 },
-  marks: List<Int> = [0],
-  returned: List<Int> = [0],
 
   // How long the last stretch lasted.
   last_length: F64 = F64.infinity(),
 }
 
 fn Walk.point_after(self, step: Size) -> Point {
-  Point { time: time_of(step, @mesh.clock.ticks, @mesh.clock.span), step }
+  Point { time: time_of(step, @schedule.mesh.clock.ticks, @schedule.mesh.clock.span), step }
 }
 
 // A point keeps the time that was listed, so that a brief pulse keeps its width.
 fn Walk.point_at(self, instant: Instant) -> Point {
-  (time, steps) = (instant.first, @mesh.clock.ticks)
-  nearest =
-    @point_after(Size((time / @mesh.clock.span * F64(steps)).round().to_int_clamped(0, steps)))
+  (time, steps) = (instant.first, @schedule.mesh.clock.ticks)
+  nearest = @point_after(
+    Size((time / @schedule.mesh.clock.span * F64(steps)).round().to_int_clamped(0, steps))
+  )
   if nearest.step <= @here.step { return Point { time, step: @here.step, is_inside: true } }
   if instant.is_at(nearest.time) { return Point { ..nearest, time } }
   Point { time, step: nearest.step - Int(time < nearest.time), is_inside: true }
@@ -192,21 +233,17 @@ fn Walk.add_leg(edit self, end: Point, stretch: Stretch) {
   // A lone equal step is cut too, unless it's a later switch that ends it at a returned time.
   is_lone = end.step == @here.step + 1 and (stretch.to == end.time or end.step % @stride != 0)
   if @here.is_inside or end.is_inside or is_lone {
-    steps = (@mesh.clock.ticks / steps_per_cut_step).clamp(min_cut_steps, max_cut_steps)
-    @mesh.add(Leg.cut(@here.time, end.time, stretch, Size(steps)))
+    steps = (@schedule.mesh.clock.ticks / steps_per_cut_step).clamp(min_cut_steps, max_cut_steps)
+    @schedule.mesh.add(Leg.cut(@here.time, end.time, stretch, Size(steps)))
   } else {
-    @mesh.add(@mesh.equal_leg(@here.time, end.time, stretch, @here.step, end.step))
+    @schedule.mesh.add(
+      @schedule.mesh.equal_leg(@here.time, end.time, stretch, @here.step, end.step)
+    )
   }
 
   for interval in @here.step / @stride + 1..=end.step / @stride {
-    @returned.push(@mark(@mesh.steps - (end.step - interval * @stride)))
+    @schedule.mark_returned(@schedule.mesh.steps - (end.step - interval * @stride))
   }
 
   @here = end
-}
-
-// Returns the number of this step's mark, which is new unless it's the last.
-fn Walk.mark(edit self, step: Int) -> Int {
-  if @marks.last() != step { @marks.push(step) }
-  @marks.size - 1
 }

@@ -234,9 +234,9 @@ test "a cycle that begins shortly before a value isn't missed in the steps betwe
 
 test "nor is one that fills a single step, and looks like a corner there" {
   (on, off) = (60_480.0, 61_440.0)
-  options = Options { intervals: 1, max_steps: 13_000, switches: [on, off] }
-  expect_right_or_failure(
-    () => solve(
+  options = Options { intervals: 1, switches: [on, off] }
+  expect_right(
+    solve(
       _ => 0.0,
       _ => 1.0,
       (t, _) => if on < t < off { (tau * t).cos() } else { 0.0 },
