@@ -46,7 +46,8 @@ There are none.
 - Your functions are called on one thread, so they may have effects. They're never called beyond
   `until`, but may be called up to 31 steps past the one at which a pass stops. The response is also
   asked about guesses, which are finite but may be far from the solution. It and the forcing are
-  asked about times between the steps too.
+  asked about times between the steps too. The forcing is asked about the end of a leg that ends at a
+  switch as soon as that leg begins.
 - A kernel may jump, but may be infinite only at age zero. The forcing has to be finite, at time zero
   too.
 - A value's error is the largest difference between two passes over the last four coarse steps, or
@@ -84,6 +85,11 @@ There are none.
   that's sooner. So is a chain of them, each within 1e-14 of the next.
 - The two sides of a switch are settled one after the other, so that the size of the jump can't
   change the value before it. The switch's error is the larger of theirs.
-- Your functions are never asked about the moment of a switch. The forcing on each side is its limit
+- Your functions aren't asked about the moment of a switch, unless the next is so close that no time
+  is clear of both. The forcing on each side is its limit
   from that side, and a jump that's no more than it moves within that moment counts as none.
+- The parts of a first step that's cut by switches are halved with the equal steps, but the budget
+  doesn't count them, so many switches can make a pass several times its size.
+- After a switch, a load is also cyclic if it swings or turns a corner in most of the steps that are
+  looked at in one leg, however few it has.
 - A switch that throws y beyond the edge by no more than the tolerance leaves it on the edge.

@@ -35,12 +35,37 @@ fn main() {
 }
 ```
 
+If your load switches at times that you know, list them. Here a plastic bar creeps under a load for
+5 hours, and then recovers:
+
+```stet
+import local/volterra { Options }
+
+fn load(hours: F64) -> F64 {
+  if hours < 5.0 { 1.0 } else { 0.0 }
+}
+
+fn main() {
+  strain = volterra.solve(
+    forcing: hours => load(hours),
+    kernel: age => 0.1 * age.pow(-0.7),
+    response: (hours, _) => load(hours),
+    until: 10.0,
+    options: Options { switches: [5.0] },
+  )
+
+  release = strain.switches[0]
+  Console.print("The peak is {release.before}, and it drops at once to {release.after}")
+  Console.print("After 10 hours, {strain.values[100]} is left")  // 1.540219, 0.540219 and 0.124869
+}
+```
+
 demo/main.stet models a plastic, a pump and a gel. In bench/, main.stet times single passes,
 sweep.stet times a fit's 300 calls, and unusual.stet times equations that miss the fast paths.
 
 | Call | What it returns |
 |-|-|
-| `solve(forcing, kernel, response, until, options)` | A `Solution`, with `times`, `values`, `errors` and the `steps` of its last pass |
+| `solve(forcing, kernel, response, until, options)` | A `Solution`, with `times`, `values`, `errors`, the equal `steps` of its last pass, and `switches` |
 | `solve_fractional(order, initial, response, until, options)` | The same, where Caputo's derivative of y equals `response(t, y)`. `initial` is y(0), y'(0) and so on, as many as the order rounded up |
 | `solve_with_steps(forcing, kernel, response, until, steps)` | The value at each step of a single pass, with no error estimate |
 
@@ -49,19 +74,44 @@ sweep.stet times a fit's 300 calls, and unusual.stet times equations that miss t
 | `intervals` | 100 | The solution is returned at time 0 and at the end of each of this many equal intervals |
 | `absolute_tolerance`, `relative_tolerance` | 1e-6 | Two solutions agree if they differ by at most absolute + relative · \|y\|. Lower the first if your values are far below 1 |
 | `min_steps` | 256 | The fewest steps in the first pass |
-| `max_steps` | 2,000,000 | The budget, which is the most steps in any pass. A step takes 12 to 20 bytes with a smooth kernel, and otherwise about 100 |
+| `max_steps` | 2,000,000 | The budget, which is the most equal steps in any pass. A step takes 12 to 20 bytes with a smooth kernel, and otherwise about 100 |
 | `kernel_accuracy` | 1e-10 | The relative error allowed in the kernel's integrals. Raise it for a noisy kernel, and keep it below your tolerance, since all the passes share that error |
+| `switches` | None | The times at which the forcing or the response may jump or turn a corner |
 
 A call that can't give a solution fails with a `Problem` that says why (core/problem.stet), such as
 `:too_singular`, or `:no_solution(time)` for a blow-up. If the budget runs out, it fails with
 `:out_of_budget(best)`, which holds the best solution so far and its errors.
 
+## Switches
+List them in any order. They needn't fit the steps or the returned times, and a time at which nothing
+happens is harmless. Those beyond `until` are ignored, and one that's negative or isn't finite is
+refused. Times within 1e-14 of each other, relatively, are the same moment, and what your functions
+return at that moment doesn't matter.
+
+The solution has a `Switch` for each distinct one, in order, with its `time`, the values `before` and
+`after` it, and an `error` that covers both. The two differ only if the forcing jumps. A returned time
+that's a switch has the value before it. At time zero and at the end, the side that's inside the run
+stands for both. The values at switches have to be agreed like any other, so in the `best` of a call
+that runs out of budget, it may be only their errors that are too large.
+
+The stretch after a switch takes about as many steps as a start from time zero. A step of the first
+pass that has switches in it is cut at each, and the parts are halved along with the equal steps. So
+a pulse gets steps of its own, however brief it is. The budget doesn't count those:
+- Each switch adds about as much as three steps of the first pass, and several times that after a
+  brief pulse under a singular kernel. With 2,000 switches, a creep test takes about a tenth of a
+  second. A call that needs the whole default budget takes about 8 seconds and 900 MB.
+- So if you have many switches, don't lower `min_steps`, which would allow more halvings.
+- After the first switch, a step takes two or three times as long. It takes ten times as long or more
+  if the kernel jumps, swings or has many kinks.
+
 ## What to watch for
-- An error is an estimate, and not a bound. Passes are only compared at the returned times, and a
-  value is kept from the first halving that agreed on it. A pulse or a spike that's much narrower
-  than the first step can be missed altogether, so raise `min_steps` if you have one.
-- A lone pulse with sharp edges that lies wholly between two returned times can get the wrong width
-  in both passes, even if it spans several steps. Raise `intervals` until a returned time falls in it.
+- An error is an estimate, and not a bound. Passes are only compared at the returned times and the
+  switches, and a value is kept from the first halving that agreed on it. A pulse or a spike that's
+  much narrower than the first step can be missed altogether, unless you list its ends as switches.
+  If you don't know them, raise `min_steps`.
+- A lone pulse with sharp edges that aren't listed can get the wrong width in both passes, if it lies
+  wholly between two returned times, even if it spans several steps. List its ends, or else raise
+  `intervals` until a returned time falls in it.
 - Two passes can step over whole cycles of your forcing or response, or give every pulse of a train
   the same wrong width. So in each hundredth of the run, the load is looked at in eight places
   inside a step. If it keeps swinging or jumping there, each value also has to match a third pass,
@@ -72,12 +122,14 @@ A call that can't give a solution fails with a `Problem` that says why (core/pro
   - A cycle has to last for a few hundredths of the run. Its first values can be settled before
     it's noticed, mostly if it starts late or its effect is near the tolerance. They're then up to
     ten tolerances off, which their errors show, or the call fails with `:missed_detail`.
-  - Pulses can be missed if they fill less than a quarter of their cycle, or if there are fewer than
-    about twenty. A load that has only corners, such as a triangle wave, needs a few hundred cycles.
+  - Pulses that aren't listed can be missed if they fill less than a quarter of their cycle, or if
+    there are fewer than about twenty. A load that has only corners, such as a triangle wave, needs a
+    few hundred cycles. A train of listed pulses has no such limits, and a cycle that runs between
+    switches is looked for afresh after each.
   - A cycle is ignored if a thousand times its size would be within the tolerance. In a response,
     its size is first multiplied by the integral of the kernel's absolute value.
 - Looking for cycles takes about 800 calls of the forcing and of the response for a pair of passes,
-  which only shows in the shortest calls. Noise, or many jumps or corners, can bring on the third
+  which only shows in the shortest calls. Noise, or many unlisted jumps or corners, can bring on the third
   pass too. If the budget allows, it has at least 6,000 steps, and 0.62 of the finer pass's.
   If their effect is near the tolerance, they can bring on a witness, with twice the finer pass's
   steps or more. The budget has to leave room for that, or a value that's right can go unconfirmed.
@@ -86,11 +138,14 @@ A call that can't give a solution fails with a `Problem` that says why (core/pro
   `solve_with_steps` doesn't look for this.
 - A response may be NaN beyond some edge, as `y.sqrt()` is below zero. The solution can come to rest
   there, and leave again. If it's driven beyond by more than your tolerance, the call fails with
-  `:no_solution` and the time that it left. That can also happen if no step within the budget is
+  `:no_solution` and the time that it left, which may be that of a switch. That can also happen if no step within the budget is
   short enough for a very fast start, or if the tolerance is purely relative and the edge is at
   zero. `solve_with_steps` has no tolerance, so it may fail at any edge.
-- A jump in the forcing or the response converges slowly, and may need a looser tolerance. If it's
-  at one of the returned times, let that time keep the old value: write `t <= 5.0`, and not `t < 5.0`.
+- A jump in the forcing or the response that isn't listed converges slowly, and may need a looser
+  tolerance. If it's at one of the returned times, let that time keep the old value: write `t <= 5.0`,
+  and not `t < 5.0`. `solve_with_steps` takes no switches.
+- A listed jump is as hard as a start from there would be. So one that throws a very stiff equation
+  far from rest can run out of budget, and so can an injection if the order is below about 0.3.
 - Rounding in a block is relative to its largest terms. So the budget can run out on a kernel that
   grows exponentially, or on a purely relative tolerance for a solution that decays to nearly zero.
 - All the passes share one fit of a smooth kernel, which is good to about 11 digits of the history
@@ -106,26 +161,30 @@ A call that can't give a solution fails with a `Problem` that says why (core/pro
 
 ## What's proved
 **Of a call,** for any functions that you could pass (proved.stet):
-- It ends if your functions do, and no pass takes more steps than the budget.
-- A solution has one finite value for each time, and the times are the ends of equal intervals.
-- Each value is that of a pass which agreed with one of half as many steps, within one tolerance, at
-  that time and the three coarse steps before. Its *doubt* is within the tolerance too. That's the
+- It ends if your functions do, and no pass takes more equal steps than the budget.
+- A solution has one finite value for each time, and the times are the ends of equal intervals. The
+  values on both sides of each of its switches are finite too.
+- Each of those values is that of a pass which agreed with one of half as many steps, within one
+  tolerance, at that step and the three coarse steps before. Without switches, it's the step of that
+  time. With them, finding the step is only tested. Its *doubt* is within the tolerance too. That's the
   package's own figure for what the kernel's fit or a transform's rounding added to its sum, and for
   any overshoot or misread cycle that was found up to there.
 - A value's error is at least the difference between those two passes.
 - Two passes are taken far enough to settle all that they can, so the step is only halved if they
   disagree, or a doubt is too large. Settling more values never changes those already settled.
 - It fails with `:out_of_budget` only when another halving would exceed the budget, and then some
-  error in `best` is beyond the tolerance.
+  error in `best` is beyond the tolerance, at a returned time or a switch.
 
 **Of a pass:**
 - Once started, it stops only for a forcing that wasn't finite or a step for which no solution was
   found. One that has all of its values hasn't stopped.
 - The rule for staying at an edge allows it if and only if the step would be no more than the
-  tolerance beyond. The step that arrives may be excused more, as its own error.
-- It goes in batches of 32 steps. When it's taken to a step, it asks for no forcing beyond that
-  step's batch, and it never changes those values afterward. Whether two passes agree on a value
-  doesn't depend on later values either. The rest of the rule on later forcing is only tested.
+  tolerance beyond. The step that arrives may be excused more, as its own error. The rule for a
+  switch never moves y to the edge from farther than the tolerance.
+- It goes in batches of 32 steps, and never changes a value that it has found. When one without
+  switches is taken to a step, it asks for no forcing beyond that step's batch. Whether two passes
+  agree on a value doesn't depend on later values either. The rest of the rule on later forcing is
+  only tested.
 - It isn't started until the kernel has been integrated down to age zero without being refused.
 
 **Of the history,** every earlier batch enters each sum exactly once, and no later one does:
@@ -133,11 +192,13 @@ A call that can't give a solution fails with a `Problem` that says why (core/pro
   for its distance, and its ring still holds it. The outline's levels are nested as that requires.
 - With any other, it's proved of the schedule, and that the code adds each block that's due to just
   the sums that it's for.
+- A pass with switches goes in *legs*, and that holds within each. Every step belongs to just one
+  leg, and a leg is put in the history once, as it ends. Summing the earlier legs is only tested.
 
 These proofs follow which numbers go where, and stop at the arithmetic. None says that a value is
 accurate, or that any equation gets solved.
 
-**Checked on every call:** no value that's returned is more than ten tolerances from the last pass.
+**Checked on every call:** no value that's returned, at a switch or not, is more than ten tolerances from the last pass.
 Your kernel is only treated as smooth if it matches its polynomials in at least five places in each
 step.
 
@@ -146,6 +207,10 @@ equations:
 - That equations do get solved, and how accurately.
 - The arithmetic of the weights, the blocks, and a batch's times and its own sums, and that each
   link has the width of its blocks.
+- That each step of an earlier leg enters each sum once, and that a pass through switches matches the
+  plain version.
+- That listed pulses give the right answer, from 1e-12 wide and that close to a returned time. So is
+  which times are the same moment, which side each value is from, and what a switch does at an edge.
 - That a doubt covers the real error, and how far an unstable equation magnifies it.
 - That a misread cycle is found, on generated waves with round numbers of cycles, at any phase, and
   with lasting, brief or stiff memories. So is what a witness makes of a value.
@@ -153,7 +218,8 @@ equations:
   arrives is only excused its own error, and which time is blamed for leaving.
 - That a step takes the nearest root, and that an overshoot into another resting state is found.
 - That a failure such as `:no_solution` is only reported once no shorter step is within the budget.
-- That later forcing changes no bit of an earlier value, in the same batch or over a whole call.
+- That later forcing changes no bit of an earlier value, in the same batch or over a whole call, and
+  nor does a later switch.
 - Which kernels are refused: powers of -1 or below at many scales and beside other terms, and poles
   at other ages, before many kinds of growth. Finite peaks are tested to be accepted. So are powers
   above -1, and to have their integrals.

@@ -5,6 +5,7 @@
 // The kernel says how much the past counts at each age. It may be infinite at age zero, where it's
 // never called. Each function is called many times and in no fixed order, and has to give the same
 // answer for the same arguments. A response may return NaN for a value outside its domain.
+// If the forcing or the response jumps at times that you know, list them in `Options.switches`.
 
 pub module
 

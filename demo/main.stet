@@ -10,7 +10,7 @@ fn creep() -> Solution {
     kernel: age => 0.1 * age.pow(-0.7),
     response: (hours, _strain) => load(hours),
     until: 10.0,
-    options: Options { intervals: 5, absolute_tolerance: 1e-4 },
+    options: Options { intervals: 5, switches: [5.0] },
   )
 }
 
@@ -47,6 +47,11 @@ fn print_solution(title: Str, solution: Solution) {
   for at, time in solution.times {
     value = solution.values[at].to_fixed(6)
     Console.print("{time.to_fixed(0).pad_start(5)}  {value} ± {solution.errors[at].to_fixed(6)}")
+  }
+
+  for one in solution.switches {
+    (before, after) = (one.before.to_fixed(6), one.after.to_fixed(6))
+    Console.print("  At {one.time}, it goes from {before} to {after} ± {one.error.to_fixed(6)}")
   }
 }
 

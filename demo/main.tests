@@ -11,6 +11,12 @@ test "the bar creeps, and then recovers" {
   )
 }
 
+test "its strain peaks as it's let go, and the instant part comes back at once" {
+  [release] = creep().switches else panic("there's one switch")
+  expect release.before.is_near(1.0 + 5.0.pow(0.3) / 3.0, release.error + 1e-10)
+  expect release.after.is_near(5.0.pow(0.3) / 3.0, release.error + 1e-10)
+}
+
 test "the gel's dye follows the closed form" {
   expect_within_errors(diffusion(), days => days.exp() * days.sqrt().erfc())
 }
