@@ -129,8 +129,8 @@ a pulse gets steps of its own, however brief it is. The budget doesn't count tho
   - A cycle is ignored if a thousand times its size would be within the tolerance. In a response,
     its size is first multiplied by the integral of the kernel's absolute value.
 - Looking for cycles takes about 800 calls of the forcing and of the response for a pair of passes,
-  which only shows in the shortest calls. Noise, or many unlisted jumps or corners, can bring on the third
-  pass too. If the budget allows, it has at least 6,000 steps, and 0.62 of the finer pass's.
+  which only shows in the shortest calls. Noise, or many unlisted jumps or corners, can bring on the
+  third pass too. If the budget allows, it has at least 6,000 steps, and 0.62 of the finer pass's.
   If their effect is near the tolerance, they can bring on a witness, with twice the finer pass's
   steps or more. The budget has to leave room for that, or a value that's right can go unconfirmed.
 - If an equation has several resting states, a step that's too long can overshoot into the wrong
@@ -138,9 +138,9 @@ a pulse gets steps of its own, however brief it is. The budget doesn't count tho
   `solve_with_steps` doesn't look for this.
 - A response may be NaN beyond some edge, as `y.sqrt()` is below zero. The solution can come to rest
   there, and leave again. If it's driven beyond by more than your tolerance, the call fails with
-  `:no_solution` and the time that it left, which may be that of a switch. That can also happen if no step within the budget is
-  short enough for a very fast start, or if the tolerance is purely relative and the edge is at
-  zero. `solve_with_steps` has no tolerance, so it may fail at any edge.
+  `:no_solution` and the time that it left, which may be that of a switch. That can also happen if
+  no step within the budget is short enough for a very fast start, or if the tolerance is purely
+  relative and the edge is at zero. `solve_with_steps` has no tolerance, so it may fail at any edge.
 - A jump in the forcing or the response that isn't listed converges slowly, and may need a looser
   tolerance. If it's at one of the returned times, let that time keep the old value: write `t <= 5.0`,
   and not `t < 5.0`. `solve_with_steps` takes no switches.
