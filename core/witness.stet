@@ -81,8 +81,8 @@ fn Witness.judge(
     // Passes that end at the same time all take the cycle at the same phase. So what a brief memory
     // makes of it is the same in each, and doesn't show in their gap. Nor does the rest, if the
     // budget kept the witness's step close to the fine one's.
-    (leg, taken) = own.leg_into(own_step)
-    recent = Recent.new(forcing, response, leg, taken, value)
+    (leg, _) = own.leg_into(own_step)
+    recent = Recent.new(forcing, response, fine_leg, fine_taken, value)
     missed = recent.missed(forcing, kernel, response, leg.duration())
     is_finer = 2 * leg.clock.ticks >= 3 * fine_leg.clock.ticks
     shared = missed.whole - if is_finer { missed.lasting } else { 0.0 }
