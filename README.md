@@ -177,7 +177,8 @@ a pulse gets steps of its own, however brief it is. The budget doesn't count tho
 
 **Of a pass:**
 - Once started, it stops only for a forcing that wasn't finite or a step for which no solution was
-  found. One that has all of its values hasn't stopped.
+  found. With switches, that it gives the true one of those reasons is only tested. One that has all
+  of its values hasn't stopped.
 - The rule for staying at an edge allows it if and only if the step would be no more than the
   tolerance beyond. The step that arrives may be excused more, as its own error. The rule for a
   switch never moves y to the edge from farther than the tolerance.
@@ -192,8 +193,8 @@ a pulse gets steps of its own, however brief it is. The budget doesn't count tho
   for its distance, and its ring still holds it. The outline's levels are nested as that requires.
 - With any other, it's proved of the schedule, and that the code adds each block that's due to just
   the sums that it's for.
-- A pass with switches goes in *legs*, and that holds within each. Every step belongs to just one
-  leg, and a leg is put in the history once, as it ends. Summing the earlier legs is only tested.
+- A pass with switches goes in *legs*, and that holds within each. No step belongs to two legs,
+  and a leg is put in the history once, as the next begins. Summing the earlier legs is only tested.
 
 These proofs follow which numbers go where, and stop at the arithmetic. None says that a value is
 accurate, or that any equation gets solved.

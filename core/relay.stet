@@ -189,6 +189,7 @@ pub fn Relay.advance(
   claim if are_finite(old values) { are_finite(values) }
 
   for _ in @lap.number..@route.mesh.legs.size {
+    // Each leg carries on from the last value of the one before.
     invariant @is_up_to(values, steps)
 
     stopped_by = @run_lap(forcing, response, memory, goal, edit values, edit doubts, edit slips)
