@@ -13,19 +13,20 @@ There are none.
    error of the kernel's fit that they share, or by both overshooting to the wrong resting state.
 5. The step keeps halving until then, and never past my budget, which counts equal steps. If the
    budget runs out, I'm told.
-6. I never get an infinity or a NaN as a value, at a returned time or at a switch.
+6. I never get an infinity or a NaN as a value, at a returned time, a switch or a reading.
 7. A steady cyclic load gives me the right answer or a failure, within the limits that README.md
    states. A smooth one does so at any phase and for any number of cycles.
 8. Holding y at an edge never hides that the equation has driven it beyond by more than my
    tolerance.
 9. With every jump listed, I get the right answer or a failure, however brief a pulse is and however
-   close to a returned time.
+   close to a returned time or a reading.
+10. The solution's readings line up with my list, one for one, even if the budget runs out.
 
 ## Other rules
 - There's one unknown, in an equation of the second kind, and derivatives are Caputo's.
-- Passes are compared at the returned times and on both sides of each switch, and a value is kept
-  from the first halving at which it and all the earlier ones agreed. A lone pulse between those
-  times may still be misjudged, unless it's listed.
+- Passes are compared at the returned times, at the readings and on both sides of each switch, and a
+  value is kept from the first halving at which it and all the earlier ones agreed. A lone pulse
+  between those times may still be misjudged, unless it's listed.
 - A block may be summed approximately, within `kernel_accuracy`. Agreement isn't enough where the
   shared fit, a transform's rounding or an overshoot could put a value beyond the tolerance.
 - Nothing is promised where an unstable equation magnifies rounding to the size of the tolerance, or
@@ -88,8 +89,16 @@ There are none.
 - Your functions aren't asked about the moment of a switch, unless the next is so close that no time
   is clear of both. The forcing on each side is its limit
   from that side, and a jump that's no more than it moves within that moment counts as none.
-- The parts of a first step that's cut by switches are halved with the equal steps, but the budget
-  doesn't count them, so many switches can make a pass several times its size.
-- After a switch, a load is also cyclic if it swings or turns a corner in most of the steps that are
-  looked at in one leg, however few it has.
+- The parts of a first step that's cut by switches or readings are halved with the equal steps, but
+  the budget doesn't count them, so many of those can make a pass several times its size.
+- After a switch, or a reading that ends a leg, a load is also cyclic if it swings or turns a corner
+  in most of the steps that are looked at in one leg, however few it has.
 - A switch that throws y beyond the edge by no more than the tolerance leaves it on the edge.
+- A reading isn't a switch. Your functions are asked about its time, and it never moves a switch or
+  joins two into one.
+- A reading at a returned time or a switch changes nothing else in the solution. Any other ends a
+  leg, and changes no bit of an earlier value.
+- A reading at a switch has the error of the side before it, which may be less than the switch's.
+- A reading that's the same moment as both a returned time and a switch has the returned time's
+  value, even if those two aren't the same moment as each other.
+- Two readings that are the same moment, but not the same float, each get a value of their own.
