@@ -76,20 +76,20 @@ pub fn solve_any_with_steps(until: F64, steps: Int, kernel_accuracy: F64) -> Lis
 
 // A pass is taken on a batch at a time, and never changes a value that it has found. So if it asks
 // for no forcing beyond the batch that it's solving, later forcing can't affect an earlier batch.
-// One with switches also asks about each side of a switch, so for that it's only tested.
+// One in legs has other times, and asks about each side of a switch, so for that it's only tested.
 pub fn reach_any(edit pass: Pass, memory: Memory, step: Int) {
   require step <= pass.steps
 
   claim march.continues(pass, old pass)
   claim before Caller.forcing(time) {
-    (old pass).has_switches()
+    (old pass).is_in_legs()
       or (last march.times_after(done, _, _) returned times
         and done < step
         and any place in 0..batch_size { identical(time, batch.item(times, place)) })
   }
 
   // If it blames the forcing, then the forcing did return something that isn't finite.
-  claim if not (old pass).has_switches()
+  claim if not (old pass).is_in_legs()
       and (old pass).stopped_by is none
       and pass.stopped_by is some(:forcing_not_finite(blamed)) {
     any Caller.forcing(time) returned forced { identical(time, blamed) and not forced.is_finite() }

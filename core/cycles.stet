@@ -182,7 +182,7 @@ fn Watch.look_up_to(edit self, goal: Int, mesh: Mesh, swing_among: fn(Int, Int) 
 
     // A leg that merely ends here does so for a later switch, which mustn't have a say.
     is_over = goal > end or (goal == end and (leg.ends_at_switch() or end == mesh.steps))
-    is_switched = leg.first > 0 or (is_over and mesh.has_switches())
+    is_switched = leg.first > 0 or (is_over and mesh.is_in_legs())
     @look_in_leg(min(goal, end), is_new or is_over, is_switched, swing_among)
     if not is_over { break }
     @legs_passed += 1

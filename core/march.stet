@@ -21,7 +21,7 @@ pub type Pass {
   pub readonly stopped_by: Problem?,
 
   // For each batch, how far the kernel's fit, or a transform's rounding, could have put its sums
-  // off. With switches, fewer steps may share one.
+  // off. In legs, fewer steps may share one.
   doubts: List<F64> = [],
   steps_per_doubt: Int = batch_size,
 
@@ -31,7 +31,7 @@ pub type Pass {
   // A pass that uses the fit keeps its plan, which is small, so that it can be made again.
   outlined_plan: Plan? = none,
 
-  // Only a pass with switches has a route.
+  // Only a pass in legs has a route.
   route: Frozen<Route>? = none,
 
   // It has one of these until it has ended or stopped.
@@ -196,7 +196,7 @@ pub fn Pass.start_on(
   purpose: Purpose,
   options: Options,
 ) -> Pass fails Problem {
-  require mesh.has_switches() or plan.steps == mesh.steps
+  require mesh.is_in_legs() or plan.steps == mesh.steps
 
   claim if succeeds {
     result.steps == mesh.steps and (plan.is_outlined() or not result.uses_fit())
@@ -204,7 +204,7 @@ pub fn Pass.start_on(
 
   claim succeeds or fails :too_singular | :kernel_not_finite(_)
 
-  if not mesh.has_switches() {
+  if not mesh.is_in_legs() {
     return Pass.start(forcing, response, memory, plan, purpose, options)
   }
 
@@ -304,7 +304,7 @@ pub fn Pass.add_slip(edit self, found: Slip) { @slips.push(found) }
 
 pub fn Pass.uses_fit(self) -> Bool { @outlined_plan is not none }
 
-pub spec fn Pass.has_switches(self) -> Bool { @route is not none }
+pub spec fn Pass.is_in_legs(self) -> Bool { @route is not none }
 
 pub fn Pass.is_over(self) -> Bool { @stopped_by is not none or @values.size > @steps }
 

@@ -101,8 +101,9 @@ pub fn Mesh.add(edit self, leg: Leg) {
   @steps += pause + leg.steps
 }
 
-pub fn Mesh.has_switches(self) -> Bool {
-  @legs[0].stretch.from is not none or @legs[0].stretch.to is not none
+// Otherwise it's plain, with equal steps throughout and no switch at either end.
+pub fn Mesh.is_in_legs(self) -> Bool {
+  @legs.size > 1 or @legs[0].stretch.from is not none or @legs[0].stretch.to is not none
 }
 
 pub fn Mesh.halved(self) -> Mesh {
@@ -126,12 +127,12 @@ pub fn Mesh.halved(self) -> Mesh {
   }
 }
 
-// The same switches among other equal steps, which are the ticks of `clock`. Each leg that's cut
+// The same legs among other equal steps, which are the ticks of `clock`. Each leg that's cut
 // takes `cut_steps`. Where an equal leg no longer begins or ends on a tick, one step is cut off it.
 pub fn Mesh.on_clock(self, clock: StepClock, cut_steps: Size) -> Mesh {
   claim result.clock.ticks == clock.ticks
 
-  if not @has_switches() { return Mesh.plain(clock.span, clock.ticks) }
+  if not @is_in_legs() { return Mesh.plain(clock.span, clock.ticks) }
 
   var mesh = Mesh { until: @until, clock }
   for leg in @legs {

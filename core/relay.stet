@@ -17,7 +17,7 @@ import ./slip { Slip }
 import ./step { Trial }
 import ./weights { Weights }
 
-// What a pass with switches needs besides its plan.
+// What a pass in legs needs besides its plan.
 pub data Route { mesh: Mesh, profile: Profile }
 
 // `plan` is for the mesh's equal steps, and is the last that `memory` made.

@@ -4,7 +4,7 @@
 import volterra { Options }
 import ../core/march { Pass }
 import ../core/memory { Memory }
-import ../core/mesh { Mesh }
+import ../core/mesh { Leg, Mesh, Stretch }
 import ../core/schedule { Schedule }
 import ../core/step { Step }
 
@@ -128,6 +128,20 @@ test "a pass through switches matches the plain method" (
   mesh = mesh_of(switches, halvings, 2)
   plain = plain_pass(kernel, switches, times_of(mesh))
   values = pass_on(kernel, switches, mesh, Int(stage) + 1)
+  expect values.size == plain.size
+  for at, value in values { expect value.is_near(plain[at], 1e-8) }
+}
+
+test "so does one that's cut where there's no switch" (kernel: Kernel, halvings: Halvings) {
+  stretch = Stretch { low: 0.0, high: until }
+  var mesh = Mesh.empty(until, 4)
+  mesh.add(mesh.equal_leg(0.0, 1.0, stretch, 0, 2))
+  mesh.add(Leg.cut(1.0, 1.1, stretch, 2))
+  mesh.add(Leg.cut(1.1, 1.5, stretch, 2))
+  mesh.add(mesh.equal_leg(1.5, until, stretch, 3, 4))
+  for _ in 0..halvings { mesh = mesh.halved() }
+
+  (plain, values) = (plain_pass(kernel, [], times_of(mesh)), pass_on(kernel, [], mesh, 1000))
   expect values.size == plain.size
   for at, value in values { expect value.is_near(plain[at], 1e-8) }
 }
