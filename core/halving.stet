@@ -80,7 +80,7 @@ fn halve(
   var memory = Memory.new(until, options.kernel_accuracy, origin)
 
   // This is always the coarse pass's schedule.
-  var schedule = Schedule.new(kernel, options.switches, until, steps, options.intervals)
+  var schedule = Schedule.new(kernel, options.switches, [], until, steps, options.intervals)
 
   // The first pass is short, and finds most bad forcings at once.
   spec first = schedule
@@ -568,7 +568,7 @@ proof fn every_shortfall_shows(
 
   if number >= estimates.size { return }
 
-  prove is_shown(number, schedule.returned, schedule.switches)
+  prove is_shown(number, schedule.returned, schedule.switches, schedule.readings)
   if schedule.returned.find(number) is some(at) {
     prove shows(solution.values[at], solution.errors[at], estimates, number)
   } else if schedule.switches.find_where(one => one.before == number or one.after == number)

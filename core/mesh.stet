@@ -1,8 +1,8 @@
 // Lays out the steps of one pass.
 //
-// A pass goes in legs. Most take the equal steps. But where a switch falls inside a step of the
-// first pass, each part of that step is a leg, and is halved along with the others. Otherwise two
-// passes could share a step between two close switches, and agree on its error.
+// A pass goes in legs. Most take the equal steps. But where a switch or a reading falls inside a
+// step of the first pass, each part of that step is a leg, and is halved along with the others.
+// Otherwise two passes could share a step between two close switches, and agree on its error.
 //
 // The steps are numbered through all the legs. At a switch, a few more steps take no time, and hold
 // the value just after it. So that value is compared and settled like any other.

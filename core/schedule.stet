@@ -1,5 +1,5 @@
-// Turns the caller's list of switches into the steps of a pass, and marks the steps whose
-// values are returned. Nothing that's laid out before a mark depends on a later switch.
+// Turns the caller's switches and readings into the steps of a pass, and marks the steps whose
+// values are returned. Nothing that's laid out before a mark depends on a later switch or reading.
 
 import ./mesh { Leg, Mesh, Stretch }
 import ./options { Options }
@@ -23,33 +23,40 @@ const steps_per_cut_step = 400
 const min_cut_steps = 2
 const max_cut_steps = 64
 
+// A reading has this for its mark until it's been given one.
+const unmarked = -1
+
 pub type Schedule {
   pub readonly mesh: Mesh,
 
-  // The steps of the returned times and of both sides of each switch, in order.
+  // The steps of the returned times, the readings and both sides of each switch, in order.
   pub readonly marks: List<Int>,
 
   // The number of each returned time's mark.
   pub readonly returned: List<Int>,
   pub readonly switches: List<Marked> = [],
+
+  // The number of each reading's mark, in the caller's order.
+  pub readonly readings: List<Int> = [],
 }
   claim every step in @marks { step >= 0 }
   claim @marks.is_sorted()
 
   // No value is compared that the caller won't see.
   claim @marks.size >= 1
-    and every number in 0..@marks.size { is_shown(number, @returned, @switches) }
+    and every number in 0..@marks.size { is_shown(number, @returned, @switches, @readings) }
 
 // A switch, and the numbers of its marks.
 pub data Marked { time: F64, before: Int, after: Int }
 
-pub spec fn is_shown(number: Int, returned: [Int], switches: [Marked]) -> Bool {
+pub spec fn is_shown(number: Int, returned: [Int], switches: [Marked], readings: [Int]) -> Bool {
   any one in returned { one == number }
     or any one in switches { one.before == number or one.after == number }
+    or any one in readings { one == number }
 }
 
-// Its last mark is its last step. If no switch was listed, then the returned times are its only
-// marks, and divide its steps equally.
+// Its last mark is its last step. If no switch or reading was listed, then the returned times are
+// its only marks, and divide its steps equally.
 pub spec fn Schedule.is_for(self, options: Options) -> Bool {
   @ends_at_mark() and (not options.switches.is_empty() or @is_plain(options.intervals))
 }
@@ -67,6 +74,7 @@ spec fn Schedule.is_plain(self, intervals: Int) -> Bool {
 pub fn Schedule.new(
   kernel: fn(F64) -> F64,
   times: [F64],
+  readings: [F64],
   until: F64,
   steps: Size,
   intervals: Int,
@@ -74,11 +82,12 @@ pub fn Schedule.new(
   require 1 <= intervals <= steps, steps % intervals == 0
 
   claim result.mesh.clock.ticks == steps and result.ends_at_mark()
-  claim if times.is_empty() { result.is_plain(intervals) }
+  claim result.readings.size == readings.size
+  claim if times.is_empty() and readings.is_empty() { result.is_plain(intervals) }
 
   stride = steps / intervals
   instants = instants_among(times).filter(instant => instant.is_by(until))
-  if times.is_empty() or instants.is_empty() {
+  if readings.is_empty() and (times.is_empty() or instants.is_empty()) {
     return Schedule {
       mesh: Mesh.plain(until, steps),
       marks: List.filled_by(intervals + 1, at => at * stride),
@@ -86,9 +95,19 @@ pub fn Schedule.new(
     }
   }
 
+  places = readings.map(time => place_of(time, instants, until, intervals))
   var walk = Walk {
-    schedule: Schedule { mesh: Mesh.empty(until, steps), marks: [0], returned: [0] },
+    schedule: Schedule {
+      mesh: Mesh.empty(until, steps),
+      marks: [0],
+      returned: [0],
+      readings: List.filled(readings.size, unmarked),
+    },
     stride,
+    stops: List
+      .filled_by(readings.size, number => Stop { time: readings[number], number })
+      .filter(stop => places[stop.number] is :elsewhere)
+      .sorted_by(stop => -stop.time),
   }
 
   var last: Instant? = none
@@ -104,9 +123,10 @@ pub fn Schedule.new(
   }
 
   if walk.here.step < steps {
-    walk.cross(kernel, between(last, none, until), Instant { first: until, last: until })
+    walk.cross(kernel, between(last, none, until), Instant.at(until))
   }
 
+  walk.schedule.share_marks(places)
   if walk.schedule.marks.last() != walk.schedule.mesh.steps { panic("the end is a returned time") }
   walk.schedule
 }
@@ -116,6 +136,7 @@ pub fn Schedule.halve(edit self) {
   claim @mesh.steps == 2 * old @mesh.steps and @mesh.clock.ticks == 2 * old @mesh.clock.ticks
   claim @marks.size == old @marks.size and every at, step in @marks { step == 2 * (old @marks)[at] }
   claim identical(@returned, old @returned) and identical(@switches, old @switches)
+  claim identical(@readings, old @readings)
   claim every intervals: Int {
     if (old self).is_plain(intervals) { @is_plain(intervals) }
   }
@@ -141,8 +162,46 @@ fn Schedule.mark_switch(edit self, time: F64, has_two_sides: Bool) {
   @switches.push(Marked { time, before, after: @marks.size - 1 })
 }
 
+// Marks a reading at the end of the last leg, which may be another reading's already.
+fn Schedule.mark_reading(edit self, number: Size) {
+  require @mesh.steps >= @marks[@marks.size - 1], @readings[number] == unmarked
+
+  if @marks.last() != @mesh.steps { @marks.push(@mesh.steps) }
+  @readings[number] = @marks.size - 1
+}
+
+// Gives each reading that's at a returned time or a switch the mark that's there.
+fn Schedule.share_marks(edit self, places: [Place]) {
+  for number, edit mark in @readings {
+    if mark != unmarked { continue }
+
+    mark = match places[number] {
+      :returned(at) => @returned[at]
+      :switch(at) => @switches[at].before
+      :elsewhere => panic("the walk stopped there")
+    }
+  }
+}
+
+// A reading may be the same moment as the returned time or the switch with some number.
+type Place = returned(Int) | switch(Int) | elsewhere
+
+fn place_of(time: F64, instants: [Instant], until: F64, intervals: Int) -> Place {
+  nearest = (time / until * F64(intervals)).round().to_int_clamped(0, intervals)
+  if Instant.at(time).is_at(time_of(nearest, intervals, until)) { return :returned(nearest) }
+
+  next = instants.partition_point(instant => not is_no_later(time, instant.last))
+  if instants.get(next) is some(instant) and instant.is_at(time) {
+    :switch(next)
+  } else {
+    :elsewhere
+  }
+}
+
 // A run of listed times, each of which is the same moment as the next.
 data Instant { first: F64, last: F64 }
+
+fn Instant.at(time: F64) -> Instant { Instant { first: time, last: time } }
 
 fn instants_among(times: [F64]) -> List<Instant> {
   var instants = List<Instant>()
@@ -150,7 +209,7 @@ fn instants_among(times: [F64]) -> List<Instant> {
     if edit instants.last() is some(latest) and is_no_later(time, latest.last) {
       latest.last = time
     } else {
-      instants.push(Instant { first: time, last: time })
+      instants.push(Instant.at(time))
     }
   }
 
@@ -175,10 +234,16 @@ fn between(from: Instant?, to: Instant?, until: F64) -> Stretch {
 // A time, which is at the end of this many equal steps or else inside the next.
 data Point { time: F64, step: Size, is_inside: Bool = false }
 
+// A reading that needs a leg to end at its time, and its number in the caller's list.
+data Stop { time: F64, number: Size }
+
 // The schedule as far as `here`. Every `stride`th equal step ends at a returned time.
 type Walk {
   schedule: Schedule,
   stride: Int,
+
+  // Those that are still to come, with the earliest last.
+  stops: List<Stop>,
   here: Point = Point { time: 0.0, step: 0 },
 
   // How long the last stretch lasted.
@@ -209,16 +274,30 @@ fn Walk.cross(edit self, kernel: fn(F64) -> F64, stretch: Stretch, end: Instant)
   var age = @last_length
   for _ in 0..max_grades {
     age *= grading
-    cut = Instant { first: start + age, last: start + age }
+    cut = Instant.at(start + age)
     if not (age < step) or end.is_by(cut.first) { break }
-    if kernel(age).abs() > 1.1 * kernel(step).abs() { @go_to(@point_at(cut), stretch) }
+    if kernel(age).abs() > 1.1 * kernel(step).abs() { @read_up_to(cut, stretch) }
   }
 
-  @go_to(@point_at(end), stretch)
+  @read_up_to(end, stretch)
   @last_length = end.first - start
 }
 
+// Goes to this instant, and stops for each reading on the way.
+fn Walk.read_up_to(edit self, end: Instant, stretch: Stretch) {
+  while @stops.last() is some(stop) and stop.time <= end.first {
+    decreases @stops.size
+
+    @go_to(@point_at(Instant.at(stop.time)), stretch)
+    @schedule.mark_reading(stop.number)
+    _ = @stops.pop()
+  }
+
+  @go_to(@point_at(end), stretch)
+}
+
 fn Walk.go_to(edit self, goal: Point, stretch: Stretch) {
+  if goal.time == @here.time { return }
   if @here.is_inside and @here.step < goal.step { @add_leg(@toward(goal, @here.step + 1), stretch) }
   if @here.step < goal.step { @add_leg(@toward(goal, goal.step), stretch) }
   if goal.is_inside { @add_leg(goal, stretch) }

@@ -1,6 +1,6 @@
 // The first pass has a step for each unit of time, up to 8, and every other one is returned.
-fn schedule_of(times: [F64], power: F64 = 0.0) -> Schedule {
-  Schedule.new(age => age.pow(power), times, 8.0, 8, 4)
+fn schedule_of(times: [F64], power: F64 = 0.0, readings: [F64] = []) -> Schedule {
+  Schedule.new(age => age.pow(power), times, readings, 8.0, 8, 4)
 }
 
 fn Schedule.time_of_mark(self, at: Int) -> F64 { @mesh.time_at(@marks[at]) }
@@ -36,6 +36,35 @@ test "a schedule whose switches are all beyond the end is like none" {
   expect schedule_of([8.001, 1e308]) == schedule_of([])
 }
 
+test "a reading ends a leg, and has no pause after it" {
+  schedule = schedule_of([], readings: [5.0, 2.5, 5.0])
+  expect schedule.mesh.legs.map(leg => leg.end) == [2.0, 2.5, 3.0, 5.0, 8.0]
+  expect schedule.mesh.legs.all(leg => leg.pause == 0) and schedule.switches.is_empty()
+  expect schedule.marks == [0, 2, 4, 7, 8, 9, 11]
+  expect schedule.readings == [4, 2, 4]
+}
+
+test "one at a returned time or a switch takes that mark, and adds no leg" {
+  near = 1.0 + each(-1e-14, 0.0, 1e-14)
+  schedule = schedule_of([2.5, 6.0], readings: [8.0 * near, 2.5 * near, -0.0, 6.0 * near])
+  expect schedule.mesh == schedule_of([2.5, 6.0]).mesh
+  expect schedule.readings == [7, 2, 0, 5] and schedule.returned == [0, 1, 4, 5, 7]
+  expect schedule_of([], readings: [4.0 * near]).mesh == schedule_of([]).mesh
+}
+
+test "readings don't join switches, or carry each other to one" {
+  times = List.filled_by(5, at => 2.5 * (1.0 + 0.8e-14 * F64(at)))
+  joined = schedule_of([times[0], times[4]], readings: times)
+  [first, second] = joined.switches else panic("there are two")
+  expect joined.readings
+    == [first.before, first.before, first.after + 1, second.before, second.before]
+}
+
+test "a reading just where a leg would have ended after a brief stretch adds no other" {
+  pulse = [2.875, 2.875 + 1.0 / 128.0]
+  expect schedule_of(pulse, -0.5, [pulse[1] + 4.0 / 128.0]).mesh == schedule_of(pulse, -0.5).mesh
+}
+
 // A time that's on an eighth of a step, or only just beside one.
 data Draw { eighths: u8, floats: i8, is_tiny: Bool }
 
@@ -46,9 +75,11 @@ fn Draw.time(self) -> F64 {
 
 test "the legs cover the run once, keep clear of each switch, and have a mark at each time" (
   draws: List<Draw>,
+  read_at: List<Draw>,
 ) {
   times = draws.map(draw => draw.time())
-  schedule = schedule_of(times, each(0.0, -0.5))
+  readings = read_at.map(draw => draw.time()).filter(time => is_no_later(time, 8.0))
+  schedule = schedule_of(times, each(0.0, -0.5), readings)
   var time = 0.0, step = 0
   for leg in schedule.mesh.halved().legs {
     expect leg.start == time and leg.end > time and leg.first == step + leg.pause
@@ -69,5 +100,15 @@ test "the legs cover the run once, keep clear of each switch, and have a mark at
 
   for one in schedule.switches {
     expect [one.before, one.after].all(at => min(schedule.time_of_mark(at), 8.0) == one.time)
+  }
+
+  expect schedule.switches.map(one => one.time) == schedule_of(times).switches.map(one => one.time)
+  expect schedule.readings.size == readings.size
+  for number, at in schedule.readings {
+    if schedule.returned.has(at) or schedule.switches.any(one => one.before == at) {
+      expect schedule.time_of_mark(at).is_near(readings[number], 1e-13 * readings[number])
+    } else {
+      expect schedule.time_of_mark(at) == readings[number]
+    }
   }
 }
