@@ -6,6 +6,7 @@
 // never called. Each function is called many times and in no fixed order, and has to give the same
 // answer for the same arguments. A response may return NaN for a value outside its domain.
 // If the forcing or the response jumps at times that you know, list them in `Options.switches`.
+// To get the values at times of your own, list those in `Options.readings`.
 
 pub module
 
@@ -20,6 +21,7 @@ import ./core/solution
 
 pub type Options = options.Options
 pub type Problem = problem.Problem
+pub type Reading = solution.Reading
 pub type Solution = solution.Solution
 pub type Switch = solution.Switch
 

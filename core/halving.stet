@@ -8,9 +8,9 @@ import ./memory { Memory, Origin }
 import ./mesh { Mesh }
 import ./options { Options, first_steps }
 import ./problem { Problem }
-import ./schedule { Schedule, is_shown }
+import ./schedule { Schedule, check_readings, is_shown }
 import ./singularity
-import ./solution { Solution, Switch }
+import ./solution { Reading, Solution, Switch }
 import ./weights { time_of }
 
 // An estimate can be a few times too small by chance. But if the last pass is more than this many
@@ -34,6 +34,8 @@ pub fn solve(
 
   claim if fails :out_of_budget(best) { best.steps <= options.max_steps < 2 * best.steps }
   claim if fails :out_of_budget(best) { shows_disagreement(best, options) }
+
+  check_readings(options.readings, until)
 
   var has_put_off = false
   halve(
@@ -80,7 +82,8 @@ fn halve(
   var memory = Memory.new(until, options.kernel_accuracy, origin)
 
   // This is always the coarse pass's schedule.
-  var schedule = Schedule.new(kernel, options.switches, [], until, steps, options.intervals)
+  var schedule =
+    Schedule.new(kernel, options.switches, options.readings, until, steps, options.intervals)
 
   // The first pass is short, and finds most bad forcings at once.
   spec first = schedule
@@ -387,7 +390,7 @@ fn conclude(
   }
 
   estimates = best_estimates(settled, latest)
-  best = solution_of(estimates, schedule, until, steps)
+  best = solution_of(estimates, schedule, options.readings, until, steps)
   proof every_shortfall_shows(best, estimates, schedule, settled.size, options)
   if settled.size != latest.size { fail :out_of_budget(best) }
   check_against_last_pass(estimates, schedule, options)
@@ -478,9 +481,15 @@ fn best_estimates(settled: [Estimate], latest: [Estimate]) -> List<Estimate> {
   })
 }
 
-// Sorts the estimates at the marks into the returned values and the switches.
-fn solution_of(estimates: [Estimate], schedule: Schedule, until: F64, steps: Int) -> Solution {
-  require estimates.size == schedule.marks.size
+// Sorts the estimates at the marks into the returned values, the switches and the readings.
+fn solution_of(
+  estimates: [Estimate],
+  schedule: Schedule,
+  readings: [F64],
+  until: F64,
+  steps: Int,
+) -> Solution {
+  require estimates.size == schedule.marks.size, readings.size == schedule.readings.size
 
   claim reports(result, estimates, schedule) and result.steps == steps
   claim result.times.size == schedule.returned.size
@@ -511,6 +520,10 @@ fn solution_of(estimates: [Estimate], schedule: Schedule, until: F64, steps: Int
         after: after.value,
         error: max(before.error, after.error),
       }
+    }),
+    readings: List.filled_by(readings.size, at => {
+      estimate = estimates[schedule.readings[at]]
+      Reading { time: readings[at], value: estimate.value, error: estimate.error }
     }),
   }
 }

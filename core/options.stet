@@ -27,6 +27,9 @@ pub data Options {
   // The times at which the forcing or the response may jump or turn a corner, in any order. Those
   // beyond the end are ignored.
   switches: List<F64> = [],
+
+  // Other times at which the value is wanted, from zero to the end, in any order.
+  readings: List<F64> = [],
 }
 
 pub fn Options.tolerance_at(self, value: F64) -> F64 {

@@ -3,6 +3,7 @@
 
 import ./mesh { Leg, Mesh, Stretch }
 import ./options { Options }
+import ./problem { Problem }
 import ./weights { time_of }
 
 // Times that are this close, relatively, are the same moment. It allows for their own rounding.
@@ -58,7 +59,11 @@ pub spec fn is_shown(number: Int, returned: [Int], switches: [Marked], readings:
 // Its last mark is its last step. If no switch or reading was listed, then the returned times are
 // its only marks, and divide its steps equally.
 pub spec fn Schedule.is_for(self, options: Options) -> Bool {
-  @ends_at_mark() and (not options.switches.is_empty() or @is_plain(options.intervals))
+  @ends_at_mark()
+    and @readings.size == options.readings.size
+    and (not options.switches.is_empty()
+      or not options.readings.is_empty()
+      or @is_plain(options.intervals))
 }
 
 spec fn Schedule.ends_at_mark(self) -> Bool { @marks[@marks.size - 1] == @mesh.steps }
@@ -68,6 +73,13 @@ spec fn Schedule.is_plain(self, intervals: Int) -> Bool {
     and @marks.size == intervals + 1
     and @returned.size == intervals + 1
     and every at, step in @marks { @returned[at] == at and step * intervals == at * @mesh.steps }
+}
+
+// A reading may be at any time in the run, or at the same moment as its end.
+pub fn check_readings(readings: [F64], until: F64) fails Problem {
+  if not readings.all(time => 0.0 <= time < F64.infinity() and is_no_later(time, until)) {
+    fail :out_of_range("readings")
+  }
 }
 
 // The first pass has this many equal steps, with a whole number in each interval.

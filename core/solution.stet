@@ -1,4 +1,4 @@
-// The first three lists have the same size, with an item for each of the times that were asked for.
+// The first three lists have the same size, with an item for each of the equally spaced times.
 pub data Solution {
   times: List<F64>,
 
@@ -14,8 +14,14 @@ pub data Solution {
 
   // One for each distinct switch in the run, in order.
   switches: List<Switch> = [],
+
+  // One for each time in the option `readings`, in the same order.
+  readings: List<Reading> = [],
 }
 
 // The values just before and just after a switch, which differ only if the forcing jumps. At time
 // zero or at the end, both are the side that's inside the run. The error covers both.
 pub data Switch { time: F64, before: F64, after: F64, error: F64 }
+
+// The time is exactly the one that was listed. At a switch, this has the value just before it.
+pub data Reading { time: F64, value: F64, error: F64 }
