@@ -70,6 +70,8 @@ There are none.
   tolerance, the witness has to agree too. One that disagrees may be replaced by one with 16 times
   the steps, twice at most for a value. A value that no witness within the budget confirms isn't
   agreed, even if it happens to be right, since rule 7 comes first.
+- A value that comes less than a coarse step after the end of a leg isn't agreed either, if a cycle
+  that the leg's last step missed would still put it beyond the tolerance.
 - If a step has several solutions, the one beside the previous value is taken. If it has none, or
   the kernel swings too fast, the step is halved, and that's reported only when the budget runs out.
 - A step overshoots across a barrier if it goes past where it would have come to rest, to where the

@@ -117,6 +117,10 @@ pub fn find_slips(
       }
     }
 
+    if size <= allowed {
+      size = left_over(forcing, kernel, response, fine, mesh, 2 * marks[at - 1], 2 * step)
+    }
+
     // Each slip is at least twice the last, so there are never many.
     if size > allowed { fine.add_slip(Slip { step: 2 * step, size: 2.0 * size }) }
   }
@@ -154,6 +158,34 @@ fn needs_witness(
   (end, duration) = ((leg.offset + taken) / 2, 2.0 * leg.duration())
   height = recent.swing_height(forcing, response, end, duration) else return false
   not (is_close and gain * height <= allowed)
+}
+
+// Every pass ends a leg at the same phase of a cycle, so they share what a brief memory makes of
+// it. If this fine step comes very soon after that, its own steps are smooth, and no witness is
+// asked. Returns the most that's left here from any leg that has ended since the last mark.
+fn left_over(
+  forcing: fn(F64) -> F64,
+  kernel: fn(F64) -> F64,
+  response: fn(F64, F64) -> F64,
+  fine: Pass,
+  mesh: Mesh,
+  last_mark: Int,
+  step: Int,
+) -> F64 {
+  var largest = 0.0
+  for leg in mesh.legs_ending_between(last_mark, step) {
+    (delay, duration) = (mesh.time_at(step) - leg.end, 2.0 * leg.duration())
+    if delay > duration { continue }
+
+    recent = Recent.new(forcing, response, leg, leg.steps, fine.values[leg.first + leg.steps])
+    end = (leg.offset + leg.steps) / 2
+    if recent.swing_height(forcing, response, end, duration) is none { continue }
+
+    missed = recent.missed(forcing, kernel, response, leg.duration(), delay)
+    largest = max(largest, (missed.whole - missed.lasting).abs())
+  }
+
+  largest
 }
 
 // What has been found in the first `seen` coarse steps, of which a section has `section`.

@@ -64,23 +64,27 @@ pub simd fn Recent.swing_height(
 pub data Missed { whole: F64 = 0.0, lasting: F64 = 0.0 }
 
 // Integrates the load's distance from a straight line, over a last step of this duration. The older
-// shells may hold many cycles, so each is only a sample, but the young ones follow any cycle.
+// shells may hold many cycles, so each is only a sample, but the young ones follow any cycle. With
+// a `delay`, it's what is still missing that long after the step.
 pub fn Recent.missed(
   self,
   forcing: fn(F64) -> F64,
   kernel: fn(F64) -> F64,
   response: fn(F64, F64) -> F64,
   duration: F64,
+  delay: F64 = 0.0,
 ) -> Missed {
   rise = @load_at(forcing, response, max(@time - duration, 0.0)) - @level
-  youngest = kernel(duration / shell_ratio.powi(shells))
+  oldest = delay + duration
+  youngest = kernel(oldest / shell_ratio.powi(shells))
   var missed = Missed {}, low = 0.0, integral = 0.0, reply = 0.0, area = 0.0
   for shell in reverse 0..shells {
-    high = duration / shell_ratio.powi(shell)
+    high = oldest / shell_ratio.powi(shell)
     (age, width) = ((low + high) / 2.0, high - low)
     integral += width * kernel(age)
     next = @reply(integral, kernel(high) / youngest)
-    off = @load_at(forcing, response, @time - age) - @level - rise * age / duration
+    back = max(age - delay, 0.0)
+    off = @load_at(forcing, response, @time - back) - @level - rise * back / duration
     area += width * off
     missed = Missed {
       whole: missed.whole + (next - reply) * off,

@@ -185,6 +185,12 @@ pub fn Mesh.leg_into(self, step: Int) -> (Leg, Int) {
   (leg, min(step - leg.first, leg.steps))
 }
 
+// The legs that end after one step and before another.
+pub fn Mesh.legs_ending_between(self, after: Int, before: Int) -> [Leg] {
+  first = @legs.partition_point(leg => leg.first + leg.steps <= after)
+  @legs[first..][..@legs[first..].partition_point(leg => leg.first + leg.steps < before)]
+}
+
 pub fn Mesh.time_at(self, step: Int) -> F64 {
   (leg, taken) = @leg_into(step)
   if taken == leg.steps { leg.end } else { leg.clock.time_at(leg.offset + taken) }

@@ -83,9 +83,15 @@ pub type Steps = Int where 1 <= it <= 1200
 
 // A difference between passes only estimates an error, so this allows three tolerances.
 pub fn expect_right(solution: Solution, exact: fn(F64) -> F64, options: Options) {
-  for at, time in solution.times {
-    expect solution.values[at].is_near(exact(time), 3.0 * options.tolerance_at(exact(time)))
+  for (time, value) in values_in(solution) {
+    expect value.is_near(exact(time), 3.0 * options.tolerance_at(exact(time)))
   }
+}
+
+// Each returned time and each reading, with its value.
+fn values_in(solution: Solution) -> List<(F64, F64)> {
+  List.filled_by(solution.times.size, at => (solution.times[at], solution.values[at]))
+    + solution.readings.map(one => (one.time, one.value))
 }
 
 // `exact` is also told whether it's asked for the side after a switch.
@@ -95,8 +101,7 @@ pub fn expect_right_on_both_sides(
   options: Options,
   tolerances: F64 = 3.0,
 ) {
-  var found =
-    List.filled_by(solution.times.size, at => (solution.times[at], false, solution.values[at]))
+  var found = values_in(solution).map(((time, value)) => (time, false, value))
   for one in solution.switches {
     found.extend([(one.time, false, one.before), (one.time, true, one.after)])
   }
@@ -115,7 +120,7 @@ pub fn expect_right_or_failure(
   options: Options,
 ) {
   solution = solving() catch :out_of_budget(_) | :missed_detail(_) { return }
-  for at, value in solution.values {
-    expect value.is_near(exact(solution.times[at]), 10.0 * options.tolerance_at(value))
+  for (time, value) in values_in(solution) + solution.switches.map(one => (one.time, one.before)) {
+    expect value.is_near(exact(time), 10.0 * options.tolerance_at(value))
   }
 }

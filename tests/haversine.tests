@@ -248,6 +248,21 @@ test "nor is one that fills a single step, and looks like a corner there" {
   )
 }
 
+// The cycle is at a peak at the returned times, where even the first passes get it right. It's at
+// another phase at the end of the step that comes just before this time.
+test "what one step misses of a cycle isn't passed on to a value just after it" {
+  (rate, pull, until, intervals, time) = each(
+    (5.0, 1000.0, 523_623.0, 1, 110_451.726_562_547_45),
+    (1000.0, 0.0, 944_879.0, 1, 797_241.656_251_131_6),
+    (1e4, 0.0, 392_500.0, 100, 295_356.250_000_487_1),
+  )
+
+  rig = Rig { rate, pull, phase: 0.0, harmonic: 2.0, share: 0.0, ramp: 0.0 }
+  plain = Options { ..within(1e-5), intervals, max_steps: 13_000 }
+  options = each(Options { ..plain, readings: [time] }, Options { ..plain, switches: [time] })
+  expect_right_or_failure(() => rig.solve(until, options), t => rig.exact(t), options)
+}
+
 test "a burst of whole cycles is followed, however brief it is" {
   (cycles, width) = (each(1.0, 2.0, 4.0, 16.0), each(0.01, 1e-7))
   options = Options { ..within(1e-4), switches: [3.53, 3.53 + width] }
