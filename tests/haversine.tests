@@ -248,6 +248,34 @@ test "nor is one that fills a single step, and looks like a corner there" {
   )
 }
 
+// The returned times are at peaks. Each reading is anywhere, at the end of a step or beside one.
+test "a smooth cycle gives the right readings or a failure" (
+  recall: Recall,
+  digits: Digits,
+  seed: u32,
+) {
+  var rng = random.new(seed)
+  until = F64(10 + 10 * rng.below(10.pow(1 + rng.below(5))))
+  readings = List.filled_by(1 + rng.below(3), _ => {
+    step = until * F64(1 + rng.below(319)) / 320.0
+    [until * rng.float(), step, step + (rng.float() - 0.3) * 0.1.powi(2 + rng.below(6))][rng.below(
+      3
+    )]
+  })
+
+  rig = Rig {
+    rate: recall.rate,
+    pull: recall.pull,
+    phase: 0.0,
+    harmonic: 2.0,
+    share: 0.0,
+    ramp: 0.0,
+  }
+
+  options = Options { ..within(0.1.powi(digits)), intervals: 10, max_steps: 6000, readings }
+  expect_right_or_failure(() => rig.solve(until, options), t => rig.exact(t), options)
+}
+
 // The cycle is at a peak at the returned times, where even the first passes get it right. It's at
 // another phase at the end of the step that comes just before this time.
 test "what one step misses of a cycle isn't passed on to a value just after it" {

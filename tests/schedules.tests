@@ -95,6 +95,27 @@ test "listed pulses give the right answer, however brief and however close to a 
   expect_right_on_both_sides(solution, (t, _) => linear.exact(pulses, t), options)
 }
 
+test "so do readings inside them and just after them" (linear: Linear, seed: u32) {
+  var rng = random.new(seed)
+  pulses = pulses_of(seed)
+  readings = pulses.flat_map(
+    pulse => [0.1 + 0.8 * rng.float(), 1.1 + rng.float(), 5.0].map(widths => {
+      min(pulse.on + widths * (pulse.off - pulse.on), 10.0)
+    })
+  )
+
+  options = Options { ..options_for(pulses), readings }
+  solution = solve(
+    _ => 0.0,
+    age => linear.kernel(age),
+    (t, y) => pulses.sum(pulse => pulse.at(t)) - linear.pull * y,
+    10.0,
+    options,
+  )
+
+  expect_right_on_both_sides(solution, (t, _) => linear.exact(pulses, t), options)
+}
+
 // y' = rate · (1 - y) while it lasts, so no pass may take it in one step.
 test "a brief pulse that acts on y itself is followed through" (seed: u32) {
   pulse = pulses_of(seed)[0]
