@@ -26,6 +26,8 @@ pub fn solve_any(until: F64, options: Options) -> Solution fails Problem {
   claim if succeeds { halving.keeps_its_promise(result, options) }
   claim if succeeds { halving.has_its_times(result, until, options) }
   claim if succeeds { halving.is_all_agreed(result, options) }
+  claim if succeeds { halving.has_its_readings(result, options.readings) }
+  claim if fails :out_of_budget(best) { halving.has_its_readings(best, options.readings) }
 
   volterra.solve(
     time => Caller.forcing(time),
@@ -45,6 +47,8 @@ pub fn solve_any_fractional(order: F64, initial: [F64], until: F64, options: Opt
   claim if succeeds { halving.keeps_its_promise(result, options) }
   claim if succeeds { halving.has_its_times(result, until, options) }
   claim if succeeds { halving.is_all_agreed(result, options) }
+  claim if succeeds { halving.has_its_readings(result, options.readings) }
+  claim if fails :out_of_budget(best) { halving.has_its_readings(best, options.readings) }
 
   volterra.solve_fractional(
     order,

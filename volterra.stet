@@ -40,6 +40,8 @@ pub fn solve(
   claim if succeeds { halving.keeps_its_promise(result, options) }
   claim if succeeds { halving.has_its_times(result, until, options) }
   claim if succeeds { halving.is_all_agreed(result, options) }
+  claim if succeeds { halving.has_its_readings(result, options.readings) }
+  claim if fails :out_of_budget(best) { halving.has_its_readings(best, options.readings) }
 
   check_until(until)
   halving.solve(forcing, kernel, response, until, options, :caller)
@@ -61,6 +63,8 @@ pub fn solve_fractional(
   claim if succeeds { halving.keeps_its_promise(result, options) }
   claim if succeeds { halving.has_its_times(result, until, options) }
   claim if succeeds { halving.is_all_agreed(result, options) }
+  claim if succeeds { halving.has_its_readings(result, options.readings) }
+  claim if fails :out_of_budget(best) { halving.has_its_readings(best, options.readings) }
 
   fractional.check(order, initial)
   check_until(until)

@@ -34,6 +34,8 @@ pub fn solve(
 
   claim if fails :out_of_budget(best) { best.steps <= options.max_steps < 2 * best.steps }
   claim if fails :out_of_budget(best) { shows_disagreement(best, options) }
+  claim if succeeds { has_its_readings(result, options.readings) }
+  claim if fails :out_of_budget(best) { has_its_readings(best, options.readings) }
 
   check_readings(options.readings, until)
 
@@ -77,6 +79,8 @@ fn halve(
 
   claim if fails :out_of_budget(best) { best.steps <= options.max_steps < 2 * best.steps }
   claim if fails :out_of_budget(best) { shows_disagreement(best, options) }
+  claim if succeeds { has_its_readings(result, options.readings) }
+  claim if fails :out_of_budget(best) { has_its_readings(best, options.readings) }
 
   var steps = first_steps(options)
   var memory = Memory.new(until, options.kernel_accuracy, origin)
@@ -97,6 +101,7 @@ fn halve(
     invariant schedule.is_for(options) and 2 * steps <= options.max_steps
     invariant identical(schedule.returned, first.returned)
       and identical(schedule.switches, first.switches)
+      and identical(schedule.readings, first.readings)
     decreases options.max_steps - steps
 
     steps *= 2
@@ -383,6 +388,8 @@ fn conclude(
       and reports(result, settled, schedule)
   }
 
+  claim if succeeds { has_its_readings(result, options.readings) }
+  claim if fails :out_of_budget(best) { has_its_readings(best, options.readings) }
   claim if fails :out_of_budget(best) { best.steps == steps and settled.size != latest.size }
 
   claim if fails :out_of_budget(best) and settled.size < latest.size {
@@ -492,6 +499,7 @@ fn solution_of(
   require estimates.size == schedule.marks.size, readings.size == schedule.readings.size
 
   claim reports(result, estimates, schedule) and result.steps == steps
+  claim has_its_readings(result, readings)
   claim result.times.size == schedule.returned.size
   claim every at, time in result.times {
     identical(time, time_of(at, result.times.size - 1, until))
@@ -504,6 +512,10 @@ fn solution_of(
   claim every at, one in result.switches {
     marked = schedule.switches[at]
     identical(one.error, max(estimates[marked.before].error, estimates[marked.after].error))
+  }
+
+  claim every at, one in result.readings {
+    identical(one.error, estimates[schedule.readings[at]].error)
   }
 
   intervals = schedule.returned.size - 1
@@ -548,6 +560,7 @@ spec fn reports(solution: Solution, estimates: [Estimate], schedule: Schedule) -
   solution.values.size == schedule.returned.size
     and solution.errors.size == schedule.returned.size
     and solution.switches.size == schedule.switches.size
+    and solution.readings.size == schedule.readings.size
     and every at, number in schedule.returned {
       shows(solution.values[at], solution.errors[at], estimates, number)
     }
@@ -557,6 +570,9 @@ spec fn reports(solution: Solution, estimates: [Estimate], schedule: Schedule) -
         and shows(one.before, one.error, estimates, marked.before)
         and shows(one.after, one.error, estimates, marked.after)
     }
+    and every at, number in schedule.readings {
+      shows(solution.readings[at].value, solution.readings[at].error, estimates, number)
+    }
 }
 
 spec fn shows(value: F64, error: F64, estimates: [Estimate], number: Int) -> Bool {
@@ -565,7 +581,7 @@ spec fn shows(value: F64, error: F64, estimates: [Estimate], number: Int) -> Boo
     and (error.is_nan() or error >= estimates[number].error)
 }
 
-// Each mark is a returned time or a side of a switch, so its error is in the solution.
+// Each mark is a returned time, a side of a switch or a reading, so its error is in the solution.
 proof fn every_shortfall_shows(
   solution: Solution,
   estimates: [Estimate],
@@ -589,6 +605,8 @@ proof fn every_shortfall_shows(
     one = solution.switches[at]
     prove shows(one.before, one.error, estimates, number)
       or shows(one.after, one.error, estimates, number)
+  } else if schedule.readings.find(number) is some(at) {
+    prove shows(solution.readings[at].value, solution.readings[at].error, estimates, number)
   }
 }
 
@@ -637,6 +655,9 @@ pub spec fn keeps_its_promise(solution: Solution, options: Options) -> Bool {
         and (is_nearly_within(one.error, one.before, options)
           or is_nearly_within(one.error, one.after, options))
     }
+    and every one in solution.readings {
+      one.value.is_finite() and is_nearly_within(one.error, one.value, options)
+    }
 }
 
 spec fn is_nearly_within(error: F64, value: F64, options: Options) -> Bool {
@@ -653,12 +674,22 @@ pub spec fn has_its_times(solution: Solution, until: F64, options: Options) -> B
   }
 }
 
-// Each value was agreed at its mark in the call's schedule, on both sides of every switch too.
+// There's one entry for each listed time, in the same order, and it has that very time.
+pub spec fn has_its_readings(solution: Solution, listed: [F64]) -> Bool {
+  solution.readings.size == listed.size
+    and every at, one in solution.readings { identical(one.time, listed[at]) }
+}
+
+// Each value was agreed at its mark in the call's schedule, at every switch and reading too.
 pub spec fn is_all_agreed(solution: Solution, options: Options) -> Bool {
   any Schedule.new(until: _) returned first {
     solution.values.size == first.returned.size
       and solution.errors.size == first.returned.size
       and solution.switches.size == first.switches.size
+      and solution.readings.size == first.readings.size
+      and every at, one in solution.readings {
+        was_agreed(Estimate { value: one.value, error: one.error }, first.readings[at], options)
+      }
       and every at, value in solution.values {
         was_agreed(Estimate { value, error: solution.errors[at] }, first.returned[at], options)
       }
@@ -711,12 +742,16 @@ spec fn vouch_for(
     and doubt.is_slight(fine, step, options) == true
 }
 
-// Some value's error is beyond the tolerance, at a returned time or on one side of a switch.
+// Some value's error is beyond the tolerance, at a returned time, a reading or one side of a
+// switch.
 pub spec fn shows_disagreement(best: Solution, options: Options) -> Bool {
   any at, value in best.values {
     at < best.errors.size
       and not agreement.is_within(Estimate { value, error: best.errors[at] }, options)
   }
+    or any one in best.readings {
+      not agreement.is_within(Estimate { value: one.value, error: one.error }, options)
+    }
     or any one in best.switches {
       not agreement.is_within(Estimate { value: one.before, error: one.error }, options)
         or not agreement.is_within(Estimate { value: one.after, error: one.error }, options)
