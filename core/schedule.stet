@@ -77,6 +77,10 @@ spec fn Schedule.is_plain(self, intervals: Int) -> Bool {
 
 // A reading may be at any time in the run, or at the same moment as its end.
 pub fn check_readings(readings: [F64], until: F64) fails Problem {
+  claim succeeds or fails :out_of_range("readings")
+  claim if any time in readings { time < 0.0 or not time.is_finite() } { fails }
+  claim if until.is_finite() and every time in readings { 0.0 <= time <= until } { succeeds }
+
   if not readings.all(time => 0.0 <= time < F64.infinity() and is_no_later(time, until)) {
     fail :out_of_range("readings")
   }
