@@ -60,12 +60,31 @@ fn main() {
 }
 ```
 
+To compare a model with data, list the times of your readings. Here three orders are tried against
+the dye that was found in a gel:
+
+```stet
+import local/volterra { Options }
+
+const days = [0.3, 1.1, 2.75, 6.4, 9.9]
+const measured = [0.594, 0.412, 0.299, 0.207, 0.172]
+
+fn main() {
+  for order in [0.4, 0.5, 0.6] {
+    dye = volterra.solve_fractional(order, [1.0], (_, y) => -y, 10.0, Options { readings: days })
+    var worst = 0.0
+    for at, reading in dye.readings { worst = max(worst, (reading.value - measured[at]).abs()) }
+    Console.print("Order {order} is off by up to {worst.to_fixed(3)}")  // 0.057, 0.003 and 0.051
+  }
+}
+```
+
 demo/main.stet models a plastic, a pump and a gel. In bench/, main.stet times single passes,
 sweep.stet times a fit's 300 calls, and unusual.stet times equations that miss the fast paths.
 
 | Call | What it returns |
 |-|-|
-| `solve(forcing, kernel, response, until, options)` | A `Solution`, with `times`, `values`, `errors`, the equal `steps` of its last pass, and `switches` |
+| `solve(forcing, kernel, response, until, options)` | A `Solution`, with `times`, `values`, `errors`, the equal `steps` of its last pass, `switches` and `readings` |
 | `solve_fractional(order, initial, response, until, options)` | The same, where Caputo's derivative of y equals `response(t, y)`. `initial` is y(0), y'(0) and so on, as many as the order rounded up |
 | `solve_with_steps(forcing, kernel, response, until, steps)` | The value at each step of a single pass, with no error estimate |
 
@@ -77,6 +96,7 @@ sweep.stet times a fit's 300 calls, and unusual.stet times equations that miss t
 | `max_steps` | 2,000,000 | The budget, which is the most equal steps in any pass. A step takes 12 to 20 bytes with a smooth kernel, and otherwise about 100 |
 | `kernel_accuracy` | 1e-10 | The relative error allowed in the kernel's integrals. Raise it for a noisy kernel, and keep it below your tolerance, since all the passes share that error |
 | `switches` | None | The times at which the forcing or the response may jump or turn a corner |
+| `readings` | None | Other times at which you want the value |
 
 A call that can't give a solution fails with a `Problem` that says why (core/problem.stet), such as
 `:too_singular`, or `:no_solution(time)` for a blow-up. If the budget runs out, it fails with
@@ -104,11 +124,28 @@ a pulse gets steps of its own, however brief it is. The budget doesn't count tho
 - After the first switch, a step takes two or three times as long. It takes ten times as long or more
   if the kernel jumps, swings or has many kinks.
 
+## Readings
+List any times from zero to `until`, in any order. One that's negative, isn't finite or is later than
+the same moment as `until` is refused. `solve_with_steps` takes none.
+
+The solution has a `Reading` for each one that you listed, in your order, with that very `time`, its
+`value` and its `error`. So does the `best` of a call that runs out of budget. A reading at the same
+moment as a returned time has that time's value and error. One at a switch has the value before it,
+or at time zero the side that's inside the run. Neither costs anything.
+
+Any other reading is stepped to, and not interpolated, so it costs as much as a switch:
+- With 5,000 readings, order 0.5 takes under a second. A call that needs the whole default budget
+  takes about 15 seconds and 1.4 GB. The budget doesn't count their steps, so don't lower `min_steps`.
+- It has to be agreed like any other value. So one in a fast start or partway through a cycle can take
+  more halvings than the returned times do, and may be the only value that the budget falls short of.
+- Later values can move a little, since the steps aren't the same.
+- It isn't a switch, so a jump at that time still has to be listed.
+
 ## What to watch for
-- An error is an estimate, and not a bound. Passes are only compared at the returned times and the
-  switches, and a value is kept from the first halving that agreed on it. A pulse or a spike that's
-  much narrower than the first step can be missed altogether, unless you list its ends as switches.
-  If you don't know them, raise `min_steps`.
+- An error is an estimate, and not a bound. Passes are only compared at the returned times, the
+  switches and the readings, and a value is kept from the first halving that agreed on it. A pulse or
+  a spike that's much narrower than the first step can be missed altogether, unless you list its ends
+  as switches. If you don't know them, raise `min_steps`.
 - A lone pulse with sharp edges that aren't listed can get the wrong width in both passes, if it lies
   wholly between two returned times, even if it spans several steps. List its ends, or else raise
   `intervals` until a returned time falls in it.
@@ -163,27 +200,29 @@ a pulse gets steps of its own, however brief it is. The budget doesn't count tho
 **Of a call,** for any functions that you could pass (proved.stet):
 - It ends if your functions do, and no pass takes more equal steps than the budget.
 - A solution has one finite value for each time, and the times are the ends of equal intervals. The
-  values on both sides of each of its switches are finite too.
+  values on both sides of each of its switches are finite too, and so are its readings.
+- It has one reading for each time that you listed, in your order and with that very time. So does
+  `best`. That each value is taken from the step at its time is only tested.
 - Each of those values is that of a pass which agreed with one of half as many steps, within one
-  tolerance, at that step and the three coarse steps before. Without switches, it's the step of that
-  time. With them, finding the step is only tested. Its *doubt* is within the tolerance too. That's the
-  package's own figure for what the kernel's fit or a transform's rounding added to its sum, and for
-  any overshoot or misread cycle that was found up to there.
+  tolerance, at that step and the three coarse steps before. Without switches or readings, it's the
+  step of that time. With them, finding the step is only tested. Its *doubt* is within the tolerance
+  too. That's the package's own figure for what the kernel's fit or a transform's rounding added to
+  its sum, and for any overshoot or misread cycle that was found up to there.
 - A value's error is at least the difference between those two passes.
 - Two passes are taken far enough to settle all that they can, so the step is only halved if they
   disagree, or a doubt is too large. Settling more values never changes those already settled.
 - It fails with `:out_of_budget` only when another halving would exceed the budget, and then some
-  error in `best` is beyond the tolerance, at a returned time or a switch.
+  error in `best` is beyond the tolerance, at a returned time, a switch or a reading.
 
-**Of a pass:**
+**Of a pass,** which goes in *legs* if it has a switch, or a reading that isn't at a returned time:
 - Once started, it stops only for a forcing that wasn't finite or a step for which no solution was
-  found. With switches, that it gives the true one of those reasons is only tested. One that has all
+  found. In legs, that it gives the true one of those reasons is only tested. One that has all
   of its values hasn't stopped.
 - The rule for staying at an edge allows it if and only if the step would be no more than the
   tolerance beyond. The step that arrives may be excused more, as its own error. The rule for a
   switch never moves y to the edge from farther than the tolerance.
-- It goes in batches of 32 steps, and never changes a value that it has found. When one without
-  switches is taken to a step, it asks for no forcing beyond that step's batch. Whether two passes
+- It goes in batches of 32 steps, and never changes a value that it has found. When one that
+  isn't in legs is taken to a step, it asks for no forcing beyond that step's batch. Whether two passes
   agree on a value doesn't depend on later values either. The rest of the rule on later forcing is
   only tested.
 - It isn't started until the kernel has been integrated down to age zero without being refused.
@@ -193,15 +232,15 @@ a pulse gets steps of its own, however brief it is. The budget doesn't count tho
   for its distance, and its ring still holds it. The outline's levels are nested as that requires.
 - With any other, it's proved of the schedule, and that the code adds each block that's due to just
   the sums that it's for.
-- A pass with switches goes in *legs*, and that holds within each. No step belongs to two legs,
+- If a pass goes in legs, that holds within each. No step belongs to two legs,
   and a leg is put in the history once, as the next begins. Summing the earlier legs is only tested.
 
 These proofs follow which numbers go where, and stop at the arithmetic. None says that a value is
 accurate, or that any equation gets solved.
 
-**Checked on every call:** no value that's returned, at a switch or not, is more than ten tolerances from the last pass.
-Your kernel is only treated as smooth if it matches its polynomials in at least five places in each
-step.
+**Checked on every call:** no value that's returned, even at a switch or a reading, is more than ten
+tolerances from the last pass. Your kernel is only treated as smooth if it matches its polynomials in
+at least five places in each step.
 
 **Only tested,** against closed forms and a plain version of the method, mostly on generated
 equations:
@@ -212,6 +251,8 @@ equations:
   plain version.
 - That listed pulses give the right answer, from 1e-12 wide and that close to a returned time. So is
   which times are the same moment, which side each value is from, and what a switch does at an edge.
+- That a reading at a returned time or a switch has the value that's there, that a repeated one gets
+  equal entries, and that one beyond the end is refused.
 - That a doubt covers the real error, and how far an unstable equation magnifies it.
 - That a misread cycle is found, on generated waves with round numbers of cycles, at any phase, and
   with lasting, brief or stiff memories. So is what a witness makes of a value.
@@ -220,7 +261,7 @@ equations:
 - That a step takes the nearest root, and that an overshoot into another resting state is found.
 - That a failure such as `:no_solution` is only reported once no shorter step is within the budget.
 - That later forcing changes no bit of an earlier value, in the same batch or over a whole call, and
-  nor does a later switch.
+  nor does a later switch or reading.
 - Which kernels are refused: powers of -1 or below at many scales and beside other terms, and poles
   at other ages, before many kinds of growth. Finite peaks are tested to be accepted. So are powers
   above -1, and to have their integrals.
