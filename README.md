@@ -197,60 +197,68 @@ Any other reading is stepped to, and not interpolated, so it costs as much as a 
   unless it's that faint beside the integral up to there, or is lost in the kernel's own noise.
 
 ## What's proved
+The proofs follow which numbers go where, and stop at the arithmetic. None says that a value is
+accurate, that any equation gets solved, or that a call can't panic. Two passes can agree and both be
+wrong, and REVIEWS.md has cases in which they do.
+
 **Of a call,** for any functions that you could pass (proved.stet):
-- It ends if your functions do, and no pass takes more equal steps than the budget.
+- It ends if your functions do. `solve_with_steps` returns a finite value for time zero and each
+  step, and the rest of this list is about the other two calls.
+- No pass takes more equal steps than the budget. That leaves out the extra steps for switches and
+  readings.
 - A solution has one finite value for each time, and the times are the ends of equal intervals. The
   values on both sides of each of its switches are finite too, and so are its readings.
 - It has one reading for each time that you listed, in your order and with that very time. So does
-  `best`. That each value is taken from the step at its time is only tested.
-- Each of those values is that of a pass which agreed with one of half as many steps, within one
-  tolerance, at that step and the three coarse steps before. Without switches or readings, it's the
-  step of that time. With them, finding the step is only tested. Its *doubt* is within the tolerance
-  too. That's the package's own figure for what the kernel's fit or a transform's rounding added to
-  its sum, and for any overshoot or misread cycle that was found up to there.
-- A value's error is at least the difference between those two passes.
-- Two passes are taken far enough to settle all that they can, so the step is only halved if they
-  disagree, or a doubt is too large. Settling more values never changes those already settled.
+  `best`.
+- Each value in a solution comes from a pass that agreed with one of half as many steps, within one
+  tolerance, at that step and the three coarse steps before. Its error is at least their difference
+  at that step. Just after a switch, or where a reading cuts a step, those four steps may span almost
+  no time.
+- Without switches or readings, each value comes from the step at its own time. With them, that's
+  only tested.
+- Each value's *doubt* is within the tolerance too. That's the package's own figure for errors that
+  comparing the passes may not show: the kernel's fit, rounding in the sums, and any overshoot or
+  misread cycle that it has found.
+- The step is only halved if two passes disagree, one of them stops early, or a doubt is too large.
+  A value that's been agreed is never replaced.
 - It fails with `:out_of_budget` only when another halving would exceed the budget, and then some
   error in `best` is beyond the tolerance, at a returned time, a switch or a reading.
 
-**Of a pass,** which goes in *legs* if it has a switch, or a reading that isn't at a returned time:
-- Once started, it stops only for a forcing that wasn't finite or a step for which no solution was
-  found. In legs, that it gives the true one of those reasons is only tested. One that has all
-  of its values hasn't stopped.
-- The rule for staying at an edge allows it if and only if the step would be no more than the
-  tolerance beyond. The step that arrives may be excused more, as its own error. The rule for a
-  switch never moves y to the edge from farther than the tolerance.
-- It goes in batches of 32 steps, and never changes a value that it has found. When one that
-  isn't in legs is taken to a step, it asks for no forcing beyond that step's batch. Whether two passes
-  agree on a value doesn't depend on later values either. The rest of the rule on later forcing is
-  only tested.
-- It isn't started until the kernel has been integrated down to age zero without being refused.
+**Of a pass,** which goes in batches of 32 steps. It's split into *legs* if it has a switch, or a
+reading that isn't at a returned time:
+- It isn't started until the kernel has passed the test for being too singular at age zero. That
+  this refuses the right kernels is only tested.
+- Once started, it stops early only for a forcing that wasn't finite or a step for which no solution
+  was found. In legs, that it gives the true one of those reasons is only tested.
+- Later forcing never affects earlier values, but only parts of that are proved. A pass never changes
+  a value that it has found, and whether two passes agree on a value doesn't depend on later ones.
+  Without legs, a pass asks for no forcing beyond the batch that it's been told to reach.
+- A step that stays at the edge of the response's domain is allowed if and only if it would be no
+  more than the tolerance beyond. The step that first gets there may be excused more. A switch never
+  moves y to the edge from farther than the tolerance.
 
 **Of the history,** every earlier batch enters each sum exactly once, and no later one does:
-- With a smooth kernel, that's proved of the code that adds the blocks. Each comes through the link
-  for its distance, and its ring still holds it. The outline's levels are nested as that requires.
-- With any other, it's proved of the schedule, and that the code adds each block that's due to just
-  the sums that it's for.
-- If a pass goes in legs, that holds within each. No step belongs to two legs,
-  and a leg is put in the history once, as the next begins. Summing the earlier legs is only tested.
+- With a smooth kernel, that's proved of the code that adds the blocks.
+- With any other, it's proved of the order in which blocks fall due, and that the code adds each one
+  to just the sums that it's for.
+- If a pass goes in legs, that holds within each. No step belongs to two legs, and the history gets
+  one new leg as the next begins. Summing the earlier legs is only tested.
 
-These proofs follow which numbers go where, and stop at the arithmetic. None says that a value is
-accurate, or that any equation gets solved.
-
-**Checked on every call:** no value that's returned, even at a switch or a reading, is more than ten
-tolerances from the last pass. Your kernel is only treated as smooth if it matches its polynomials in
-at least five places in each step.
+**Checked on every call:** no value in a solution, even at a switch or a reading, is more than ten
+tolerances from the last pass. That doesn't cover `best`. Your kernel is only treated as smooth if it
+matches its polynomials in at least five places in each equal step.
 
 **Only tested,** against closed forms and a plain version of the method, mostly on generated
 equations:
 - That equations do get solved, and how accurately.
 - The arithmetic of the weights, the blocks, and a batch's times and its own sums, and that each
-  link has the width of its blocks.
+  block gets the weights for its width.
 - That each step of an earlier leg enters each sum once, and that a pass through switches matches the
   plain version.
-- That listed pulses give the right answer, from 1e-12 wide and that close to a returned time. So is
-  which times are the same moment, which side each value is from, and what a switch does at an edge.
+- That listed pulses give the right answer, from 1e-12 wide and that close to a returned time. They
+  may not if the kernel brings them back after a delay (REVIEWS.md).
+- That each distinct switch gets an entry, which times are the same moment, which side each value is
+  from, and what a switch does at an edge.
 - That a reading at a returned time or a switch has the value that's there, that a repeated one gets
   equal entries, and that one beyond the end is refused.
 - That a doubt covers the real error, and how far an unstable equation magnifies it.
