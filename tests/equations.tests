@@ -88,6 +88,11 @@ pub fn expect_right(solution: Solution, exact: fn(F64) -> F64, options: Options)
   }
 }
 
+// The same for one value, at the default tolerances.
+pub fn is_right(value: F64, exact: F64) -> Bool {
+  value.is_near(exact, 3.0 * Options {}.tolerance_at(exact))
+}
+
 // Each returned time and each reading, with its value.
 fn values_in(solution: Solution) -> List<(F64, F64)> {
   List.filled_by(solution.times.size, at => (solution.times[at], solution.values[at]))

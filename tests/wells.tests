@@ -3,6 +3,7 @@
 
 import math
 import volterra { Options, solve, solve_fractional }
+import ./equations { is_right }
 
 const options = Options {
   intervals: 10,
@@ -48,6 +49,33 @@ test "a stiff equation still runs away from a barrier, and to a state that it do
   solution =
     solve_fractional(0.5, [each(0.01, 0.9, 1.05)], (_, y) => 1e6 * cubic(y), 100.0, options)
   for value in solution.values[1..] { expect value.is_near(1.0, 1e-4) }
+}
+
+// It rests at 1 and at 5.
+fn two_wells(y: F64) -> F64 { -(y - 1.0) * (y - 2.0) * (y - 5.0) }
+
+test "a start isn't carried over a barrier to where the push is as strong again" {
+  rate = 1000.0 * F64(each(2..=6))
+  expect is_right(
+    solve_fractional(1.0, [0.5], (_, y) => rate * two_wells(y), 10.0).values[100],
+    1.0,
+  )
+}
+
+test "nor is it at a fractional order" {
+  solution =
+    solve_fractional(0.5, [0.0], (_, y) => -1000.0 * (y - 0.2) * (y - 0.3) * (y - 1.1), 10.0)
+  expect is_right(solution.values[100], 0.199_605)
+}
+
+test "nor with a brief memory" {
+  solution = solve(_ => 0.0, age => 200.0 * (-200.0 * age).exp(), (_, y) => y + two_wells(y), 10.0)
+  expect is_right(solution.values[100], 1.0)
+}
+
+test "a slip in the middle of a run stops in the next well" {
+  solution = solve(t => 4.0 * t, age => 1e5 * (-1e5 * age).exp(), (_, y) => -20.0 * y.sin(), 10.0)
+  expect is_right(solution.values[54], 7.094_614)
 }
 
 // Each rests at 1, and has a barrier at 0 with another state beyond it.
