@@ -2,7 +2,8 @@
 // state where its response is zero, so it stays between its start and the first that it comes to.
 
 import math
-import volterra { Options, solve, solve_fractional }
+import random
+import volterra { Options, Problem, Solution, solve, solve_fractional }
 import ./equations { is_right }
 
 const options = Options {
@@ -125,5 +126,73 @@ test "no value that's agreed has passed a resting state" (
   for at, value in solution.values {
     if not (solution.errors[at] <= loose.tolerance_at(value)) { break }
     expect min(start, 1.0) - 0.05 <= value - F64(middle) <= max(start, 1.0) + 0.05
+  }
+}
+
+// The values up to the first that doesn't look agreed, even if the budget runs out.
+fn agreed_values(solving: fn() -> Solution fails Problem, asked: Options) -> List<F64> {
+  solution = solving() catch :out_of_budget(best) { best }
+  for at, value in solution.values {
+    if not (solution.errors[at] <= asked.tolerance_at(value)) { return solution.values[..at] }
+  }
+
+  solution.values
+}
+
+type Memory = lasting | fractional | brief
+
+// From zero, y is pushed to the first of three states. Between that and the second it's pushed
+// back.
+test "y stops at the first of any three resting states, with any memory" (seed: u32) {
+  var rng = random.new(seed)
+  side = if rng.below(2) == 0 { 1.0 } else { -1.0 }
+  first = 0.1 + rng.float()
+  second = first + 0.1 + rng.float()
+  third = second + 0.1 + 3.0 * rng.float()
+  (power, rate) = (-0.7 * rng.float(), 10.0.pow(1.0 + 4.0 * rng.float()))
+  (memory, is_level) = (each(Memory.all), each(false, true))
+  loose = Options { ..options, absolute_tolerance: 1e-2, max_steps: 3000 }
+  values = agreed_values(
+    () => solve(
+      _ => 0.0,
+      age => match memory {
+        :lasting => rate
+        :fractional => rate / 10.0 * age.pow(power)
+        :brief => rate * (-rate * age).exp()
+      },
+      (_, y) => {
+        cubic = side * (first - side * y) * (second - side * y) * (third - side * y)
+        (if memory is :brief { y } else { 0.0 }) + if is_level { cubic.tanh() } else { cubic }
+      },
+      10.0,
+      loose,
+    ),
+    loose,
+  )
+
+  for value in values { expect side * value <= first + 0.03 }
+}
+
+// The load rises steadily, and y is held wherever y + grip · sin y is more than the load.
+test "y never slips past a well that would hold it" (seed: u32) {
+  var rng = random.new(seed)
+  (grip, speed) = (3.0 + 40.0 * rng.float(), 2.0 + 4.0 * rng.float())
+  rate = 10.0.pow(4.0 + 5.0 * rng.float())
+  loose = Options { intervals: 100, absolute_tolerance: 1e-2, max_steps: 3000 }
+  values = agreed_values(
+    () => solve(
+      t => speed * t,
+      age => rate * (-rate * age).exp(),
+      (_, y) => -grip * y.sin(),
+      10.0,
+      loose,
+    ),
+    loose,
+  )
+
+  for at, value in values {
+    wells = (value / math.tau).round()
+    last_peak = math.tau * (wells - 1.0) + (-1.0 / grip).acos()
+    expect wells < 1.0 or last_peak + grip * last_peak.sin() <= speed * F64(at) / 10.0 + 0.01
   }
 }
