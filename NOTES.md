@@ -21,6 +21,8 @@ There are none.
 9. With every jump listed, I get the right answer or a failure, however brief a pulse is and however
    close to a returned time or a reading.
 10. The solution's readings line up with my list, one for one, even if the budget runs out.
+11. I never get a solution that has passed a resting state which the equation can't pass, within the
+    limit that README.md states.
 
 ## Other rules
 - There's one unknown, in an equation of the second kind, and derivatives are Caputo's.
@@ -76,7 +78,8 @@ There are none.
   the kernel swings too fast, the step is halved, and that's reported only when the budget runs out.
 - A step overshoots across a barrier if it goes past where it would have come to rest, to where the
   response pushes it onward again. No later value of that pass is agreed, even if y comes back,
-  unless the barrier is narrower than the tolerance.
+  unless the barrier is narrower than the tolerance. A move is sudden if it's the first of a leg, or
+  differs from the last by more than half of itself.
 - The response's domain ends where it turns NaN, and y(0) has to be inside it. A step that would go
   beyond is held on the last float inside, and counts the response there. The excess stays in the
   history, so it has to be made up before y leaves the edge again.

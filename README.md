@@ -172,7 +172,9 @@ Any other reading is stepped to, and not interpolated, so it costs as much as a 
   steps or more. The budget has to leave room for that, or a value that's right can go unconfirmed.
 - If an equation has several resting states, a step that's too long can overshoot into the wrong
   one. The step is then halved, so a very stiff start far from rest can run out of budget.
-  `solve_with_steps` doesn't look for this.
+  `solve_with_steps` doesn't look for this. A barrier is a stretch of y over which the response
+  pushes back. One can be missed if it's narrower than the distance that y moves in a step, or than
+  1/64 of that where the move is sudden. If yours may be so narrow, raise `min_steps`.
 - A response may be NaN beyond some edge, as `y.sqrt()` is below zero. The solution can come to rest
   there, and leave again. If it's driven beyond by more than your tolerance, the call fails with
   `:no_solution` and the time that it left, which may be that of a switch. That can also happen if

@@ -6,18 +6,18 @@
 // do just the same. So their agreement means nothing from there on.
 
 import ./slip { Slip }
-import ./step { Step }
+import ./step { Step, move_parts }
 import ./weights { Weights, time_of }
 
 // A step can only overshoot if the response's change takes back at least this share of its move.
 const least_stiffness = 0.125
 
-// A barrier is looked for down to this many halvings of the move, or until the response is straight
-// to within this share of its fall.
+// A narrow barrier is looked for down to this many halvings of the move, or until the response is
+// straight to within this share of its fall.
 const halvings = 20
 const least_bend = 1e-6
 
-// A push that recovers by less than this share of itself is only drift or noise.
+// A push that recovers by less than this share of itself, or of the way, is only drift or noise.
 const least_recovery = 0.01
 
 // Moves below this share of the value are rounding.
@@ -97,26 +97,77 @@ fn Ends.barrier_crossed(
   value: F64,
 ) -> F64? {
   (move, latest_response) = (value - before, response(value))
-  if not (@latest * (response(before) - latest_response) / move >= least_stiffness) { return none }
-
-  onward = @latest * 1.0.copysign(move)
-  if find_barrier(y => onward * response(y), before, value) is none { return none }
 
   // A barrier before the resting place is one that the solution really crosses. That place is found
   // by a step that has its latest response throughout, which is less accurate but can't overshoot.
-  damped = try Step {
+  damped = Step {
     known: value - @latest * latest_response - @earlier * earlier_response,
     weight: @latest + @earlier,
-  }.solve(response, before, move.abs() / 1024.0)
+  }
 
-  if not ((value - damped.value) / move > 0.0) { return none }
-  find_barrier(y => onward * response(y), damped.value, value)
+  if wide_barrier(response, damped, before, value) is some(width) { return width }
+  if not (@latest * (response(before) - latest_response) / move >= least_stiffness) { return none }
+
+  onward = @latest * 1.0.copysign(move)
+  if narrow_barrier(y => onward * response(y), before, value) is none { return none }
+
+  rest = try damped.solve(response, before, move.abs() / 1024.0)
+  if not ((value - rest.value) / move > 0.0) { return none }
+  narrow_barrier(y => onward * response(y), rest.value, value)
+}
+
+// Returns the width of the parts of a move over which the onward push recovers, after the damped
+// step would have stopped. The ends of the move can't show that, since beyond a barrier the push
+// may be as strong as ever.
+simd fn wide_barrier(response: fn(F64) -> F64, damped: Step, from: F64, to: F64) -> F64? {
+  part = (to - from) / F64(move_parts)
+  var drives = [0.0; move_parts + 1]
+  for at in 0..=move_parts {
+    drives[at] = drive_at(response, damped, from + F64(at) * part, part)
+  }
+
+  var has_stopped = false, least_rise = F64.infinity(), width = 0.0
+  for at in 0..move_parts {
+    (drive, rise) = (drives[at], drives[at + 1] - drives[at] + part.abs())
+
+    // A push that only grows steadily is no barrier, unless it would set y moving again.
+    is_barrier = drive > 0.0 or rise - least_rise >= least_stiffness * part.abs()
+    if has_stopped and rise > least_recovery * part.abs() and is_barrier { width += part.abs() }
+    if rise < least_rise { least_rise = rise }
+
+    is_dip = at > 0 and drive < drives[at - 1] and drive <= drives[at + 1]
+    has_stopped = has_stopped
+      or drive <= 0.0
+      or (is_dip
+        and dips_to_zero(y => drive_at(response, damped, y, part), from + F64(at) * part, part))
+  }
+
+  if width > 0.0 { width } else { none }
+}
+
+// How much farther a step would take y from this value, in the direction of `move`.
+inline fn drive_at(response: fn(F64) -> F64, step: Step, value: F64, move: F64) -> F64 {
+  1.0.copysign(move) * (step.known + step.weight * response(value) - value)
+}
+
+// Closes in on the bottom of a dip, which is within `radius` of the middle.
+fn dips_to_zero(drive: fn(F64) -> F64, middle: F64, radius: F64) -> Bool {
+  var bottom = middle, lowest = drive(middle), reach = radius
+  for _ in 0..halvings {
+    reach /= 2.0
+    for place in [bottom - reach, bottom + reach] {
+      found = drive(place)
+      if found < lowest { (bottom, lowest) = (place, found) }
+    }
+  }
+
+  lowest <= 0.0
 }
 
 // Returns the width of a stretch between `from` and `to` over which the onward push grows. It may
 // be far narrower than the whole way, so the search closes in on the half where the push falls
 // least.
-fn find_barrier(push: fn(F64) -> F64, from: F64, to: F64) -> F64? {
+fn narrow_barrier(push: fn(F64) -> F64, from: F64, to: F64) -> F64? {
   var start = from, quarter = (to - from) / 4.0
   var (first, middle, last) = (push(from), push(from + 2.0 * quarter), push(to))
   for _ in 0..halvings {

@@ -7,6 +7,9 @@
 // Enough to cross the whole range of floats and back by doubling and halving.
 const max_trials = 10_000
 
+// A move that may have passed a root or a barrier is looked at in this many equal parts.
+pub const move_parts = 64
+
 // The smallest float above zero. At zero itself, a response such as sin y / y is NaN.
 const beside_zero = F64.epsilon() * F64.smallest_normal()
 
@@ -27,13 +30,15 @@ pub fn Step.solve(self, response: fn(F64) -> F64, guess: F64, pace: F64 = 0.0) -
 // Looks for the root beside `guess`. `pace` is how far the value has lately been moving in a step.
 //
 // The search starts within that pace, and its strides at most double. Nothing else says how far
-// apart the roots are, and a longer stride could leap over the nearest.
+// apart the roots are, and a longer stride could leap over the nearest. Even these could, if the
+// residual has to climb a hill first, as it does where y slips out of a well.
 pub fn Step.search(self, response: fn(F64) -> F64, guess: F64, pace: F64) -> Found? {
   claim if result is some(:root(trial) | :edge(trial)) { trial.value.is_finite() }
 
-  var here = try @first_trial(response, guess, pace)
-  if @is_solved_by(here) { return :root(here) }
+  first = try @first_trial(response, guess, pace)
+  if @is_solved_by(first) { return :root(first) }
 
+  var here = copy first, has_climbed = false
   var stride = max(min(here.residual.abs(), pace), resolution(here.value)).copysign(-here.residual)
   for _ in 0..max_trials {
     next = @try_value(response, here.value + stride) else {
@@ -46,7 +51,12 @@ pub fn Step.search(self, response: fn(F64) -> F64, guess: F64, pace: F64) -> Fou
       continue
     }
 
-    if @has_passed_root(here, next) { return :root(try @root_up_to(response, here, next)) }
+    if @has_passed_root(here, next) {
+      if has_climbed { return :root(try @first_root_between(response, first, next)) }
+      return :root(try @root_up_to(response, here, next))
+    }
+
+    has_climbed = has_climbed or next.residual / first.residual > 1.01
 
     // Follow the secant if it leads on toward zero, and otherwise look farther.
     left = next.residual / here.residual
@@ -111,6 +121,21 @@ fn Step.root_up_to(self, response: fn(F64) -> F64, here: Trial, next: Trial) -> 
 
   if @is_solved_by(next) { return next }
   if here.residual < 0.0 { @narrow(response, here, next) } else { @narrow(response, next, here) }
+}
+
+// Goes over the way between two trials again, in even strides. The second has passed a root.
+fn Step.first_root_between(self, response: fn(F64) -> F64, from: Trial, to: Trial) -> Trial? {
+  claim if result is some(root) and to.value.is_finite() { root.value.is_finite() }
+
+  stride = (to.value - from.value) / F64(move_parts)
+  var here = copy from
+  for part in 1..move_parts {
+    next = @try_value(response, from.value + F64(part) * stride) else continue
+    if @has_passed_root(here, next) { return @root_up_to(response, here, next) }
+    here = next
+  }
+
+  @root_up_to(response, here, to)
 }
 
 // Half the smaller of the last two moves, since one alone may have been a jump.

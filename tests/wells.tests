@@ -139,6 +139,21 @@ fn agreed_values(solving: fn() -> Solution fails Problem, asked: Options) -> Lis
   solution.values
 }
 
+test "a barrier that's far narrower than the move is found, if the push dips smoothly to it" {
+  values = agreed_values(
+    () => solve(
+      _ => 0.0,
+      age => 1e6 * (-1e6 * age).exp(),
+      (_, y) => y - (y - 0.86) * (y - 0.87) * (y - 2.3),
+      10.0,
+      options,
+    ),
+    options,
+  )
+
+  for value in values { expect value <= 0.861 }
+}
+
 type Memory = lasting | fractional | brief
 
 // From zero, y is pushed to the first of three states. Between that and the second it's pushed
