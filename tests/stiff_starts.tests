@@ -1,7 +1,8 @@
 // A step that's far too long for a stiff start can throw y to where no value solves the next. That
 // says nothing about the equation.
 
-import volterra { Options, Problem, Solution, solve_fractional }
+import random
+import volterra { Options, Problem, Solution, solve, solve_fractional }
 import ./equations { is_right }
 
 fn expect_last_or_no_budget(solving: fn() -> Solution fails Problem, exact: F64) {
@@ -28,4 +29,65 @@ test "a real blow-up still has none" {
   }
 
   expect false
+}
+
+const options = Options { intervals: 10, absolute_tolerance: 1e-3, max_steps: 3000 }
+
+// Each pushes y back to rest at 1. Well below that, it runs away or is NaN.
+type Restoring = logistic | quartic | gompertz | root
+
+fn Restoring.at(self, y: F64) -> F64 {
+  match self {
+    :logistic => y * (1.0 - y)
+    :quartic => 1.0 - y.powi(4)
+    :gompertz => -y * y.ln()
+    :root => 1.0 - y.pow(1.5)
+  }
+}
+
+// It begins above its resting state, or is knocked there at a switch.
+test "a response that pushes y back to rest is solved, or the budget is blamed" (seed: u32) {
+  var rng = random.new(seed)
+  (power, rate) = (min(0.1 - rng.float(), 0.0), 10.0.pow(6.0 * rng.float()))
+  start = 1.0 + 10.0.pow(3.0 * rng.float() - 1.0)
+  (restoring, is_knocked) = (each(Restoring.all), each(false, true))
+  solution = solve(
+    t => if is_knocked and t < 3.33 { 1.0 } else { start },
+    age => age.pow(power),
+    (_, y) => rate * restoring.at(y),
+    10.0,
+    Options { ..options, switches: if is_knocked { [3.33] } else { [] } },
+  ) catch reason {
+    expect reason is :out_of_budget(best)
+      and best.values.size == 11
+      and best.values.all(value => value.is_finite())
+    return
+  }
+
+  for value in solution.values { expect 0.99 <= value <= start }
+}
+
+// None of these comes to rest, though the push may ease on the way.
+type Runaway = square | uneven | pumped | stiffly_pumped
+
+fn Runaway.at(self, y: F64) -> F64 {
+  match self {
+    :square => y * y
+    :uneven => y * y * (1.1 + y.sin())
+    :pumped => -1.0 - y.sqrt()
+    :stiffly_pumped => -1.0 - 1000.0 * y.pow(1.5)
+  }
+}
+
+test "one that blows up or leaves its domain has no solution, however fast it is" (seed: u32) {
+  var rng = random.new(seed)
+  (order, rate) = (min(0.2 + rng.float(), 1.0), 10.0.pow(1.0 + 6.0 * rng.float()))
+  runaway = each(Runaway.all)
+  expect solve_fractional(
+    order,
+    [1.0 + 4.0 * rng.float()],
+    (_, y) => rate * runaway.at(y),
+    10.0,
+    options,
+  ) fails :no_solution(_)
 }
