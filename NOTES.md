@@ -80,6 +80,9 @@ There are none.
   response pushes it onward again. No later value of that pass is agreed, even if y comes back,
   unless the barrier is narrower than the tolerance. A move is sudden if it's the first of a leg, or
   differs from the last by more than half of itself.
+- The budget is blamed for a step with no solution, if that step or an earlier overshoot threw y past
+  a state where the response is zero, by more than the tolerance. A real blow-up that comes later
+  then goes unreported.
 - The response's domain ends where it turns NaN, and y(0) has to be inside it. A step that would go
   beyond is held on the last float inside, and counts the response there. The excess stays in the
   history, so it has to be made up before y leaves the edge again.

@@ -178,8 +178,12 @@ Any other reading is stepped to, and not interpolated, so it costs as much as a 
 - A response may be NaN beyond some edge, as `y.sqrt()` is below zero. The solution can come to rest
   there, and leave again. If it's driven beyond by more than your tolerance, the call fails with
   `:no_solution` and the time that it left, which may be that of a switch. That can also happen if
-  no step within the budget is short enough for a very fast start, or if the tolerance is purely
-  relative and the edge is at zero. `solve_with_steps` has no tolerance, so it may fail at any edge.
+  the tolerance is purely relative and the edge is at zero. `solve_with_steps` has no tolerance, so
+  it may fail at any edge.
+- A step that's far too long for a stiff start can throw y past its resting state, to where it blows
+  up or leaves the domain. If no step within the budget is short enough, the call fails with
+  `:out_of_budget`, and not `:no_solution`. From there on, `best` just repeats a value, with infinite
+  errors.
 - A jump in the forcing or the response that isn't listed converges slowly, and may need a looser
   tolerance. If it's at one of the returned times, let that time keep the old value: write `t <= 5.0`,
   and not `t < 5.0`. `solve_with_steps` takes no switches.

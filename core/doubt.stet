@@ -92,6 +92,13 @@ pub fn slip_at(pass: Pass, step: Int, options: Options) -> F64? {
   pass.slips.last_where(found => found.step <= step and found.size > allowed)?.size
 }
 
+// Whether a step threw y past a resting state, by more than the tolerance.
+pub fn was_thrown(pass: Pass, options: Options) -> Bool {
+  pass.slips.any(found => {
+    found.is_thrown and found.size > options.tolerance_at(pass.values[found.step - 1])
+  })
+}
+
 spec fn is_clear(slips: [Slip], step: Int, tolerance: F64) -> Bool {
   every found in slips { not (found.step <= step and found.size > tolerance) }
 }

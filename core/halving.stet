@@ -356,14 +356,19 @@ fn finish_pair(
 
   prove is_done_or_held_up(coarse, fine, schedule, count, options)
   check_can_go_on(coarse)
-  if fine.stopped_by is some(reason) { fail reason }
+  check_can_go_on(fine)
+  if fine.stopped_by is some(reason) and not doubt.was_thrown(fine, options) { fail reason }
 
   var latest = compare_passes(coarse, fine, schedule)
-  prove count >= schedule.marks.size
+  prove count >= latest.size
     or agreement.is_within(latest[count], options)
       == agree_on(coarse, fine, schedule, count, options)
 
   doubt.show_in_errors(edit latest, fine, schedule.marks, options)
+
+  // A pass that its own overshoot has stopped says nothing of the later values.
+  unknown = Estimate { ..latest[latest.size - 1], error: F64.infinity() }
+  latest.grow_to(schedule.marks.size, unknown)
   latest
 }
 

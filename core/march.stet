@@ -279,7 +279,15 @@ pub fn Pass.reach(
     }
 
     if progress.purpose is :compared {
-      progress.ends.find_overshoots(response, @values, start, @steps, memory.until, edit @slips)
+      progress.ends.find_overshoots(
+        response,
+        @values,
+        start,
+        @steps,
+        memory.until,
+        @stopped_by is not none,
+        edit @slips,
+      )
     }
   } else if edit @relay is some(relay) {
     @stopped_by =

@@ -3,7 +3,8 @@
 // A step takes the response to be a straight line from its last value. If it really dies away early
 // in the step, as after a stiff start, then y is carried too far. Usually it swings back. But if it
 // was carried over a barrier, it comes to rest on the other side, and a pass with half the step can
-// do just the same. So their agreement means nothing from there on.
+// do just the same. So their agreement means nothing from there on. It may also be thrown to where
+// it runs away, or out of the response's domain, and then the pass's stopping means nothing either.
 
 import ./slip { Slip }
 import ./step { Step, move_parts }
@@ -23,6 +24,12 @@ const least_recovery = 0.01
 // Moves below this share of the value are rounding.
 const least_move = 1e-12
 
+// A step that's this many times as long ends where the response is zero, if it ever is.
+const endless = 1e30
+
+// A first step that throws y onto the edge may be held there, and stop any of this many steps.
+const aftermath = 8
+
 // Steps are screened this many at a time, side by side.
 const screen_size = 64
 
@@ -35,7 +42,8 @@ pub fn Ends.of(weights: Weights) -> Ends {
 
 // Adds the overshoots among a pass's values from `start` on. Each that's added is at least twice
 // the last, so there are never many. Whether a step is added doesn't depend on any later one.
-// If the values are one leg's, the pass has `offset` steps before them.
+// If the values are one leg's, the pass has `offset` steps before them. If it `has_stopped`, the
+// step that has no value is looked at too.
 pub fn Ends.find_overshoots(
   self,
   response: fn(F64, F64) -> F64,
@@ -43,6 +51,7 @@ pub fn Ends.find_overshoots(
   start: Size,
   steps: Int,
   until: F64,
+  has_stopped: Bool,
   edit found: List<Slip>,
   offset: Int = 0,
 ) {
@@ -65,9 +74,41 @@ pub fn Ends.find_overshoots(
       time = time_of(step, steps, until)
       earlier_response = response(time_of(step - 1, steps, until), before)
       size = @barrier_crossed(y => response(time, y), earlier_response, before, value) else continue
-      if size > largest { found.push(Slip { step: offset + step, size: 2.0 * size }) }
+      if size > largest {
+        is_thrown = @throw(response, values, step, steps, until) is not none
+        found.push(Slip { step: offset + step, size: 2.0 * size, is_thrown })
+      }
     }
   }
+
+  if not has_stopped { return }
+
+  for step in [1, values.size] {
+    if step == 1 and values.size > aftermath { continue }
+    size = @throw(response, values, step, steps, until) else continue
+    found.push(Slip { step: offset + step, size, is_thrown: true })
+  }
+}
+
+// How far the earlier response alone would take y in this step, if that's past a state where the
+// response is zero. There's none on the way to a real blow-up.
+fn Ends.throw(
+  self,
+  response: fn(F64, F64) -> F64,
+  values: [F64],
+  step: Int,
+  steps: Int,
+  until: F64,
+) -> F64? {
+  (time, before, weight) = (time_of(step, steps, until), values[step - 1], @latest + @earlier)
+  move = weight * response(time_of(step - 1, steps, until), before)
+  rest = try Step { known: before, weight: endless * weight }.solve(y => response(time, y), before)
+  way = rest.value - before
+
+  // A state at the edge of the domain only counts at a start. Later, y may really be driven over
+  // it.
+  is_inside = response(time, rest.value + way / F64(move_parts)).is_finite()
+  if 0.0 < way / move <= 1.0 and (is_inside or step == 1) { move.abs() } else { none }
 }
 
 // Whether the last move is far from the one before, which it isn't where the step is short enough.

@@ -28,7 +28,8 @@ pub type Problem =
   | no_solution(F64)
 
   // No two passes within the budget agreed. This is the best solution so far, and its errors show
-  // where it falls short. An error is infinite where only the last pass found a value.
+  // where it falls short. An error is infinite where only the last pass found a value. If that
+  // pass overshot so far that it stopped, its last value is repeated, with an infinite error too.
   // Passes don't count as agreeing on a value that's as small as the rounding in its history, or on
   // one that follows an overshoot across a barrier or a cycle that they've both misread.
   | out_of_budget(Solution)

@@ -256,6 +256,7 @@ fn Relay.run_lap(
       start,
       leg.steps,
       F64(leg.steps),
+      stopped_by is not none,
       edit slips,
       leg.first,
     )

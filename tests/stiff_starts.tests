@@ -33,8 +33,8 @@ test "a real blow-up still has none" {
 
 const options = Options { intervals: 10, absolute_tolerance: 1e-3, max_steps: 3000 }
 
-// Each pushes y back to rest at 1. Well below that, it runs away or is NaN.
-type Restoring = logistic | quartic | gompertz | root
+// Each pushes y back to rest at 1. Below that, it runs away or is NaN.
+type Restoring = logistic | quartic | gompertz | root | edge
 
 fn Restoring.at(self, y: F64) -> F64 {
   match self {
@@ -42,6 +42,7 @@ fn Restoring.at(self, y: F64) -> F64 {
     :quartic => 1.0 - y.powi(4)
     :gompertz => -y * y.ln()
     :root => 1.0 - y.pow(1.5)
+    :edge => -(y - 1.0).pow(1.5)
   }
 }
 
@@ -88,6 +89,17 @@ test "one that blows up or leaves its domain has no solution, however fast it is
     [1.0 + 4.0 * rng.float()],
     (_, y) => rate * runaway.at(y),
     10.0,
+    options,
+  ) fails :no_solution(_)
+}
+
+test "nor has one whose forcing drives it over the edge where it would rest" {
+  power = each(-0.9, -0.5)
+  expect solve(
+    t => 1.0 - t * t,
+    age => age.pow(power),
+    (_, y) => -y.sqrt(),
+    2.0,
     options,
   ) fails :no_solution(_)
 }
