@@ -1,6 +1,7 @@
 // Kernels that swing many times in a step.
 
 import math
+import random
 import volterra { Options, Problem, Solution, solve }
 import ./equations { expect_right, is_right }
 
@@ -36,4 +37,24 @@ test "a kernel that rings in time with the steps, or nearly, isn't taken for a s
 
   expect is_right(solution.values[2], exact)
   expect_right(solution, t => ring.exact(t), Options {})
+}
+
+// Half of the rings are drawn near a whole number of cycles in a step of the second pass.
+test "any ring gives the right answer, or runs out of budget" (seed: u32) {
+  var rng = random.new(seed)
+  cycles = if rng.below(2) == 0 {
+    8.0 * F64(1 + rng.below(4)) + rng.float() - 0.5
+  } else {
+    2.0 + 30.0 * rng.float()
+  }
+
+  ring = Ring {
+    damping: 0.5 + 2.0 * rng.float(),
+    speed: math.tau * cycles,
+    stiffness: 10.0.pow(1.5 * rng.float()),
+  }
+
+  options = Options { intervals: 10, min_steps: 40, absolute_tolerance: 3e-3, max_steps: 6000 }
+  solution = ring.solve(options) catch :out_of_budget(_) { return }
+  expect_right(solution, t => ring.exact(t), options)
 }
