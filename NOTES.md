@@ -23,6 +23,8 @@ There are none.
 10. The solution's readings line up with my list, one for one, even if the budget runs out.
 11. I never get a solution that has passed a resting state which the equation can't pass, within the
     limit that README.md states.
+12. A kernel that rings gives me the right answer or a failure, within the limit that README.md
+    states.
 
 ## Other rules
 - There's one unknown, in an equation of the second kind, and derivatives are Caputo's.
@@ -74,6 +76,9 @@ There are none.
   agreed, even if it happens to be right, since rule 7 comes first.
 - A value that comes less than a coarse step after the end of a leg isn't agreed either, if a cycle
   that the leg's last step missed would still put it beyond the tolerance.
+- The steps have to follow the kernel's peaks even if the response feeds nothing back, unless those
+  are too faint to show at `kernel_accuracy`. Until they do, every error in the best solution so far
+  is infinite, apart from that at time zero.
 - If a step has several solutions, the one beside the previous value is taken. If it has none, or
   the kernel swings too fast, the step is halved, and that's reported only when the budget runs out.
 - A step overshoots across a barrier if it goes past where it would have come to rest, to where the

@@ -170,6 +170,11 @@ Any other reading is stepped to, and not interpolated, so it costs as much as a 
   third pass too. If the budget allows, it has at least 6,000 steps, and 0.62 of the finer pass's.
   If their effect is near the tolerance, they can bring on a witness, with twice the finer pass's
   steps or more. The budget has to leave room for that, or a value that's right can go unconfirmed.
+- After a start, a jump or a pulse, y takes on the kernel's shape. So no value is agreed until the
+  step is shorter than each of the kernel's peaks and troughs. That's about four steps for each cycle
+  of a kernel that rings, and with strong feedback it takes far more. A peak can be missed if it's
+  narrower than a quarter of the first step, which is `until` / 400 by default. If yours may be so
+  narrow, raise `min_steps`.
 - If an equation has several resting states, a step that's too long can overshoot into the wrong
   one. The step is then halved, so a very stiff start far from rest can run out of budget.
   `solve_with_steps` doesn't look for this. A barrier is a stretch of y over which the response

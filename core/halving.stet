@@ -10,6 +10,7 @@ import ./options { Options, first_steps }
 import ./problem { Problem }
 import ./schedule { Schedule, check_readings, is_shown }
 import ./singularity
+import ./slip { Slip }
 import ./solution { Reading, Solution, Switch }
 import ./weights { time_of }
 
@@ -464,6 +465,13 @@ fn attempt(
   var pass = Pass.start_on(forcing, kernel, response, memory, plan, mesh, :compared, options)
   if not can_wait { pass.finish(forcing, response, memory) }
   check_can_go_on(pass)
+
+  // Any pass but the first is compared with one of twice its step, which has to follow the kernel.
+  step = mesh.clock.time_at(1)
+  if mesh.scale > 1 and not memory.is_followed_by(kernel, 2.0 * step, F64(mesh.scale) * step) {
+    pass.add_slip(Slip { step: 1, size: F64.infinity() })
+  }
+
   pass
 }
 

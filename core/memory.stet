@@ -6,6 +6,7 @@
 import ./batch { Batch, batch_size }
 import ./history { History }
 import ./outline { Level, Outline }
+import ./peaks
 import ./problem { Problem }
 import ./singularity
 import ./summary { Summary }
@@ -24,6 +25,12 @@ pub type Memory {
 
   // How much the response at a step counts in that step's own value, in the last plan.
   pub readonly newest_weight: F64 = 0.0,
+
+  // The last plan's links cover the ages from here on, so the kernel is smooth there.
+  linked_from: F64 = 0.0,
+
+  // Some step has been found to follow the kernel's peaks, and so will any shorter one.
+  is_followed: Bool = false,
 }
 
 // A caller's kernel may hide a spike anywhere, so its outline is checked at the ages of every step.
@@ -103,6 +110,7 @@ pub fn Memory.plan(edit self, kernel: fn(F64) -> F64, steps: Size) -> Plan fails
     if youngest is some(found) and (@origin is :package_power or @outline.check(kernel, steps)) {
       @magnitude = @outline.magnitude + found.magnitude
       @newest_weight = found.by_age[0]
+      @linked_from = weights.time_of(cells, steps, @until)
       return Plan { steps, levels: @outline.levels.size, weights: found }
     }
 
@@ -112,7 +120,17 @@ pub fn Memory.plan(edit self, kernel: fn(F64) -> F64, steps: Size) -> Plan fails
   whole = weights.weigh(kernel, @until, steps, @accuracy)
   @magnitude = whole.magnitude
   @newest_weight = whole.by_age[0]
+  @linked_from = @until
   Plan { steps, levels: 0, weights: whole }
+}
+
+// Whether this step follows the kernel's peaks, from the `youngest` age on. It comes after a plan.
+pub fn Memory.is_followed_by(edit self, kernel: fn(F64) -> F64, step: F64, youngest: F64) -> Bool {
+  claim @is_rough == old @is_rough
+
+  @is_followed = @is_followed
+    or peaks.are_followed(kernel, youngest, @linked_from, @until, step, @accuracy * @magnitude)
+  @is_followed
 }
 
 // Has every later pass integrate the kernel for itself, so that no two share a fit.

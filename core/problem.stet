@@ -31,7 +31,8 @@ pub type Problem =
   // where it falls short. An error is infinite where only the last pass found a value. If that
   // pass overshot so far that it stopped, its last value is repeated, with an infinite error too.
   // Passes don't count as agreeing on a value that's as small as the rounding in its history, or on
-  // one that follows an overshoot across a barrier or a cycle that they've both misread.
+  // one that follows an overshoot across a barrier or a cycle that they've both misread. Nor
+  // do they while their steps are too long to follow the kernel, and then the errors are infinite.
   | out_of_budget(Solution)
 
   // Two early passes agreed on the value at this time, but the last pass shows that both were

@@ -1,9 +1,11 @@
 // A plain version of the solver, to compare the real one with. It integrates the kernel over every
 // step, sums the whole past for each value, finds one value at a time, and finishes every pass.
 // It has no doubts and looks for no cycles, so a match also shows that those changed nothing.
+// But nothing after time zero is agreed until a coarse step follows the kernel's peaks.
 
 import volterra { Options, Problem, Solution }
 import ../core/options { first_steps }
+import ../core/peaks
 import ../core/step { Step }
 import ../core/weights { time_of }
 
@@ -93,16 +95,18 @@ pub fn solve(
   options: Options,
 ) -> Solution fails Problem {
   var steps = first_steps(options), coarse: List<F64>? = none
-  var values = List<F64>(), errors = List<F64>()
+  var values = List<F64>(), errors = List<F64>(), is_followed = false
+  first_step = time_of(1, steps, until)
   loop {
     fine = pass(forcing, kernel, response, until, steps, options)
     if fine.stopped_by is some(reason) and is_fatal(reason, fine.values) { fail reason }
 
     stride = steps / options.intervals
     if coarse is some(earlier) {
+      is_followed = is_followed or follows(kernel, first_step, until, steps, options)
       for at in values.size..fine.values.size.ceil_div(stride) {
         value = fine.values[at * stride]
-        error = error_at(earlier, fine.values, at * stride / 2)
+        error = error_at(earlier, fine.values, at * stride / 2, is_followed)
         if not (error.is_finite() and error <= options.tolerance_at(value)) { break }
         values.push(value)
         errors.push(error)
@@ -114,7 +118,7 @@ pub fn solve(
 
         for at in values.size..=options.intervals {
           values.push(fine.values[at * stride])
-          errors.push(error_at(earlier, fine.values, at * stride / 2))
+          errors.push(error_at(earlier, fine.values, at * stride / 2, is_followed))
         }
 
         for at, edit error in errors {
@@ -147,8 +151,21 @@ fn is_fatal(reason: Problem, values: [F64]) -> Bool {
   }
 }
 
-fn error_at(coarse: [F64], fine: [F64], step: Int) -> F64 {
-  if step >= coarse.size { return F64.infinity() }
+// Whether twice the step of this pass follows the kernel, at every age from the youngest on.
+fn follows(
+  kernel: fn(F64) -> F64,
+  youngest: F64,
+  until: F64,
+  steps: Size,
+  options: Options,
+) -> Bool {
+  weighed = weights.weigh(kernel, until, steps, options.kernel_accuracy) catch _ { return false }
+  error = options.kernel_accuracy * weighed.magnitude
+  peaks.are_followed(kernel, youngest, until, until, 2.0 * time_of(1, steps, until), error)
+}
+
+fn error_at(coarse: [F64], fine: [F64], step: Int, is_followed: Bool) -> F64 {
+  if step >= coarse.size or (step > 0 and not is_followed) { return F64.infinity() }
 
   var error = 0.0
   for at in max(step - 3, 0)..=step { error = max(error, (fine[2 * at] - coarse[at]).abs()) }
