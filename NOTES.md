@@ -23,8 +23,8 @@ There are none.
 10. The solution's readings line up with my list, one for one, even if the budget runs out.
 11. I never get a solution that has passed a resting state which the equation can't pass, within the
     limit that README.md states.
-12. A kernel that rings gives me the right answer or a failure, within the limit that README.md
-    states.
+12. A kernel that rings or has a delay gives me the right answer or a failure, within the limit that
+    README.md states.
 
 ## Other rules
 - There's one unknown, in an equation of the second kind, and derivatives are Caputo's.

@@ -120,6 +120,11 @@ a pulse gets steps of its own, however brief it is. The budget doesn't count tho
 - Each switch adds about as much as three steps of the first pass, and several times that after a
   brief pulse under a singular kernel. With 2,000 switches, a creep test takes about a tenth of a
   second. A call that needs the whole default budget takes about 8 seconds and 900 MB.
+- A jump in the kernel brings each switch back that much later. That *echo* gets steps of its own
+  too, and costs as much as a switch. After a pulse that's briefer than the first step, so do the
+  kernel's corners and steep edges, and the second echoes of its four largest jumps. Only the 16
+  sharpest jumps, corners and edges count. If a kernel has more, raise `min_steps` until a step is
+  far shorter than your briefest pulse.
 - So if you have many switches, don't lower `min_steps`, which would allow more halvings.
 - After the first switch, a step takes two or three times as long. It takes ten times as long or more
   if the kernel jumps, swings or has many kinks.
@@ -266,8 +271,8 @@ equations:
   block gets the weights for its width.
 - That each step of an earlier leg enters each sum once, and that a pass through switches matches the
   plain version.
-- That listed pulses give the right answer, from 1e-12 wide and that close to a returned time. They
-  may not if the kernel brings them back after a delay (REVIEWS.md).
+- That listed pulses give the right answer, from 1e-12 wide and that close to a returned time. So do
+  their echoes, through a kernel with a delay.
 - That each distinct switch gets an entry, which times are the same moment, which side each value is
   from, and what a switch does at an edge.
 - That a reading at a returned time or a switch has the value that's there, that a repeated one gets

@@ -1,6 +1,7 @@
 // Halves the step until two passes agree, or the budget runs out.
 
 import ./agreement { Estimate, compare, estimate_at, settle }
+import ./breaks
 import ./cycles
 import ./doubt
 import ./march { Pass }
@@ -86,9 +87,15 @@ fn halve(
   var steps = first_steps(options)
   var memory = Memory.new(until, options.kernel_accuracy, origin)
 
+  var echoed = List<breaks.Break>()
+  if origin is :caller and not options.switches.is_empty() {
+    echoed = breaks.find(kernel, until, steps, options.kernel_accuracy)
+  }
+
   // This is always the coarse pass's schedule.
-  var schedule =
-    Schedule.new(kernel, options.switches, options.readings, until, steps, options.intervals)
+  var schedule = Schedule.new(
+    kernel, options.switches, options.readings, until, steps, options.intervals, echoed,
+  )
 
   // The first pass is short, and finds most bad forcings at once.
   spec first = schedule

@@ -1,6 +1,7 @@
 // Turns the caller's switches and readings into the steps of a pass, and marks the steps whose
 // values are returned. Nothing that's laid out before a mark depends on a later switch or reading.
 
+import ./breaks { Break }
 import ./mesh { Leg, Mesh, Stretch }
 import ./options { Options }
 import ./problem { Problem }
@@ -86,7 +87,8 @@ pub fn check_readings(readings: [F64], until: F64) fails Problem {
   }
 }
 
-// The first pass has this many equal steps, with a whole number in each interval.
+// The first pass has this many equal steps, with a whole number in each interval. `breaks` are the
+// kernel's.
 pub fn Schedule.new(
   kernel: fn(F64) -> F64,
   times: [F64],
@@ -94,6 +96,7 @@ pub fn Schedule.new(
   until: F64,
   steps: Size,
   intervals: Int,
+  breaks: [Break] = [],
 ) -> Schedule {
   require 1 <= intervals <= steps, steps % intervals == 0
 
@@ -124,6 +127,7 @@ pub fn Schedule.new(
       .filled_by(readings.size, number => Stop { time: readings[number], number })
       .filter(stop => places[stop.number] is :elsewhere)
       .sorted_by(stop => -stop.time),
+    echoes: echoes_of(instants, breaks, until, time_of(1, steps, until)),
   }
 
   var last: Instant? = none
@@ -247,6 +251,26 @@ fn between(from: Instant?, to: Instant?, until: F64) -> Stretch {
   Stretch { ..stretch, low: middle, high: middle }
 }
 
+// The times at which the kernel's breaks bring back both ends of each stretch that ends at a
+// switch, from the latest on. A corner only matters after a stretch that's briefer than a step.
+fn echoes_of(instants: [Instant], breaks: [Break], until: F64, step: F64) -> List<F64> {
+  var echoes = List<F64>(), start = 0.0
+  for instant in instants {
+    end = instant.first
+    for one in breaks {
+      if not (one.is_jump or end - start < step) { continue }
+
+      echoes.push(end + one.age)
+      if start + one.age > end { echoes.push(start + one.age) }
+    }
+
+    start = end
+  }
+
+  // One that took the place of the last step's end would leave no room for a switch there.
+  echoes.filter(time => time < until - 4.0 * clearance * until).sorted_by(time => -time)
+}
+
 // A time, which is at the end of this many equal steps or else inside the next.
 data Point { time: F64, step: Size, is_inside: Bool = false }
 
@@ -260,6 +284,7 @@ type Walk {
 
   // Those that are still to come, with the earliest last.
   stops: List<Stop>,
+  echoes: List<F64>,
   here: Point = Point { time: 0.0, step: 0 },
 
   // How long the last stretch lasted.
@@ -292,11 +317,24 @@ fn Walk.cross(edit self, kernel: fn(F64) -> F64, stretch: Stretch, end: Instant)
     age *= grading
     cut = Instant.at(start + age)
     if not (age < step) or end.is_by(cut.first) { break }
-    if kernel(age).abs() > 1.1 * kernel(step).abs() { @read_up_to(cut, stretch) }
+    if kernel(age).abs() > 1.1 * kernel(step).abs() { @echo_up_to(cut, stretch) }
+  }
+
+  @echo_up_to(end, stretch)
+  @last_length = end.first - start
+}
+
+// Goes to this instant, and ends a leg at each echo on the way.
+fn Walk.echo_up_to(edit self, end: Instant, stretch: Stretch) {
+  while @echoes.last() is some(time) and not end.is_by(time) {
+    decreases @echoes.size
+
+    echo = Instant.at(time)
+    _ = @echoes.pop()
+    if echo.first > stretch.low and not echo.is_by(@here.time) { @read_up_to(echo, stretch) }
   }
 
   @read_up_to(end, stretch)
-  @last_length = end.first - start
 }
 
 // Goes to this instant, and stops for each reading on the way.

@@ -22,6 +22,16 @@ test "the legs after a brief stretch grow from its length, if the kernel falls s
   expect schedule_of(pulse, 0.5) == schedule_of(pulse)
 }
 
+test "a leg ends at each echo of a switch, but a corner only echoes a brief stretch" {
+  found = [Break { age: 2.25, is_jump: true }, Break { age: 4.5 }]
+  brief = Schedule.new(_ => 1.0, [1.0, 1.125], [], 8.0, 8, 4, found)
+  expect brief.mesh.legs.map(leg => leg.end)
+    == [1.0, 1.125, 2.0, 2.25, 3.0, 3.25, 3.375, 4.0, 5.0, 5.5, 5.625, 6.0, 8.0]
+  expect brief.marks.size == schedule_of([1.0, 1.125]).marks.size
+  expect Schedule.new(_ => 1.0, [3.0], [], 8.0, 8, 4, found).mesh.legs.map(leg => leg.end)
+    == [3.0, 5.0, 5.25, 6.0, 8.0]
+}
+
 test "times that are the same moment make one switch, and those beyond the end make none" {
   near = each(0.0, 1e-15, 1e-14)
   schedule =
@@ -79,7 +89,9 @@ test "the legs cover the run once, keep clear of each switch, and have a mark at
 ) {
   times = draws.map(draw => draw.time())
   readings = read_at.map(draw => draw.time()).filter(time => is_no_later(time, 8.0))
-  schedule = schedule_of(times, each(0.0, -0.5), readings)
+  (power, ages) = (each(0.0, -0.5), each(0, 3))
+  found = [0.125, 1e-15, 2.0 - 1e-14][..ages].map(age => Break { age, is_jump: true })
+  schedule = Schedule.new(age => age.pow(power), times, readings, 8.0, 8, 4, found)
   var time = 0.0, step = 0
   for leg in schedule.mesh.halved().legs {
     expect leg.start == time and leg.end > time and leg.first == step + leg.pause

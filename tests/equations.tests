@@ -79,7 +79,9 @@ pub data Equation { forcing: Forcing, kernel: Kernel, parameter: F64, response: 
 // decide whether it has a solution.
 pub const odd_end = 2.012_345_678
 
-pub fn on(x: F64, from: F64, to: F64) -> F64 { if from < x < to { 1.0 } else { 0.0 } }
+pub fn on(x: F64, from: F64, to: F64) -> F64 {
+  if from < x < to { 1.0 } else { 0.0 }
+}
 
 pub type Steps = Int where 1 <= it <= 1200
 
