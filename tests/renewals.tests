@@ -1,5 +1,6 @@
 // Tests of kernels that aren't smooth, or that count nothing at first.
 
+import random
 import volterra { Options, solve }
 import ./equations { is_right, on }
 
@@ -78,4 +79,67 @@ test "lives in two stages give their count too" {
   solution =
     solve(t => 1.0 - (-t).exp() * (1.0 + t), age => age * (-age).exp(), (_, y) => y, 10_000.0)
   expect is_right(solution.values[100], 4999.75)
+}
+
+// Each kind has a parameter from 0 to 1.
+type Life = uniform | weibull
+
+fn Life.ended_by(self, parameter: F64, age: F64) -> F64 {
+  match self {
+    :uniform => ((age - parameter / 2.0) / (1.0 - parameter / 2.0)).clamp(0.0, 1.0)
+    :weibull => -(-max(age, 0.0).pow(1.5 + 2.0 * parameter)).expm1()
+  }
+}
+
+fn Life.density(self, parameter: F64, age: F64) -> F64 {
+  shape = 1.5 + 2.0 * parameter
+  match self {
+    :uniform => on(age, parameter / 2.0, 1.0) / (1.0 - parameter / 2.0)
+    :weibull => shape * age.pow(shape - 1.0) * (-age.pow(shape)).exp()
+  }
+}
+
+// The mean of this power of a life.
+fn Life.moment(self, parameter: F64, power: F64) -> F64 {
+  match self {
+    :uniform => (1.0 - (parameter / 2.0).pow(power + 1.0)) / (power + 1.0) / (1.0 - parameter / 2.0)
+    :weibull => (1.0 + power / (1.5 + 2.0 * parameter)).gamma()
+  }
+}
+
+type Start = at_zero | listed | unlisted
+
+// After many lives, the renewal theorem gives the count. Only a start that isn't listed may need
+// more steps than there are lives.
+test "any long count is right, wherever it starts" (seed: u32) {
+  var rng = random.new(seed)
+  (parameter, until) = (rng.float(), 10.0.pow(2.5 + 3.0 * rng.float()))
+  (life, kind) = (each(Life.all), each(Start.all))
+  start = if kind is :at_zero { 0.0 } else { until * rng.float() / 2.0 }
+  options = Options {
+    intervals: 5,
+    min_steps: 20,
+    absolute_tolerance: 1e-2,
+    relative_tolerance: 1e-8,
+    max_steps: if kind is :unlisted { 1300 } else { 11_000 },
+    switches: if kind is :listed { [start] } else { [] },
+  }
+
+  solution = solve(
+    t => life.ended_by(parameter, t - start),
+    age => life.density(parameter, age),
+    (_, y) => y,
+    until,
+    options,
+  ) catch :out_of_budget(_) {
+    expect kind is :unlisted
+    return
+  }
+
+  (mean, square) = (life.moment(parameter, 1.0), life.moment(parameter, 2.0))
+  for at, time in solution.times {
+    exact = (time - start) / mean + square / (2.0 * mean * mean) - 1.0
+    expect time < start + 30.0
+      or solution.values[at].is_near(exact, 3.0 * options.tolerance_at(exact))
+  }
 }
