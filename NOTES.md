@@ -23,8 +23,8 @@ There are none.
 10. The solution's readings line up with my list, one for one, even if the budget runs out.
 11. I never get a solution that has passed a resting state which the equation can't pass, within the
     limit that README.md states.
-12. A kernel that rings or has a delay gives me the right answer or a failure, within the limit that
-    README.md states.
+12. A kernel that's brief, rings or has a delay gives me the right answer or a failure, within the
+    limit that README.md states.
 
 ## Other rules
 - There's one unknown, in an equation of the second kind, and derivatives are Caputo's.
@@ -79,6 +79,11 @@ There are none.
 - The steps have to follow the kernel's peaks even if the response feeds nothing back, unless those
   are too faint to show at `kernel_accuracy`. Until they do, every error in the best solution so far
   is infinite, apart from that at time zero.
+- A memory is brief if the halving of the age that holds most of the kernel is within the first step.
+  It's looked for down to 1e-10 of that step. A start gets extra steps if the kernel's integral times
+  the response's slope is from 0.5 to 2, where y is the forcing.
+- A sway counts until it's below 1e-8 of the jump that began it, whatever the tolerance. An unstable
+  loop with a brief memory runs out of budget even if nothing disturbs it.
 - If a step has several solutions, the one beside the previous value is taken. If it has none, or
   the kernel swings too fast, the step is halved, and that's reported only when the budget runs out.
 - A step overshoots across a barrier if it goes past where it would have come to rest, to where the

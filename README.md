@@ -146,6 +146,23 @@ Any other reading is stepped to, and not interpolated, so it costs as much as a 
 - Later values can move a little, since the steps aren't the same.
 - It isn't a switch, so a jump at that time still has to be listed.
 
+## Kernels that are brief, ring or have a delay
+After a start, a jump or a pulse, y takes on the kernel's shape, and the steps have to follow what
+that feeds back. You get the right answer or a failure, with one limit: **a feature of the kernel can
+be missed if it's narrower than a quarter of the first step, or of its own age if that's less.** The
+first step is `until` / 400 by default. If your kernel may have such a feature, raise `min_steps`.
+- No value is agreed until the step is shorter than each of the kernel's peaks and troughs. That's
+  about four steps for each cycle of a ring, and with strong feedback it takes far more.
+- A memory that's briefer than the first step usually needs no shorter ones. But if the response
+  feeds y back about whole, as in a count of renewals, then time zero and each switch get extra steps
+  on the memory's own scale. Each costs about as much as five switches. So list the time at which a
+  count starts or changes pace. If you don't, the equal steps have to follow a single life, and a
+  change of less than half the pace can be missed.
+- Feedback can keep a brief ring or delay going for far longer than the memory lasts, or make it grow.
+  A trial pass over 32 lengths of the memory finds how long y sways, from the response's slope at the
+  values that are returned. The steps then have to follow that, so an unstable loop runs out of budget.
+  A sway with more than 256 cycles in one length of the memory is too fast to be found.
+
 ## What to watch for
 - An error is an estimate, and not a bound. Passes are only compared at the returned times, the
   switches and the readings, and a value is kept from the first halving that agreed on it. A pulse or
@@ -175,11 +192,6 @@ Any other reading is stepped to, and not interpolated, so it costs as much as a 
   third pass too. If the budget allows, it has at least 6,000 steps, and 0.62 of the finer pass's.
   If their effect is near the tolerance, they can bring on a witness, with twice the finer pass's
   steps or more. The budget has to leave room for that, or a value that's right can go unconfirmed.
-- After a start, a jump or a pulse, y takes on the kernel's shape. So no value is agreed until the
-  step is shorter than each of the kernel's peaks and troughs. That's about four steps for each cycle
-  of a kernel that rings, and with strong feedback it takes far more. A peak can be missed if it's
-  narrower than a quarter of the first step, which is `until` / 400 by default. If yours may be so
-  narrow, raise `min_steps`.
 - If an equation has several resting states, a step that's too long can overshoot into the wrong
   one. The step is then halved, so a very stiff start far from rest can run out of budget.
   `solve_with_steps` doesn't look for this. A barrier is a stretch of y over which the response
@@ -220,8 +232,8 @@ wrong, and REVIEWS.md has cases in which they do.
 **Of a call,** for any functions that you could pass (proved.stet):
 - It ends if your functions do. `solve_with_steps` returns a finite value for time zero and each
   step, and the rest of this list is about the other two calls.
-- No pass takes more equal steps than the budget. That leaves out the extra steps for switches and
-  readings.
+- No pass takes more equal steps than the budget. That leaves out the extra steps for switches,
+  readings, echoes and a brief memory, and the trial pass for a sway, which has at most 131,072.
 - A solution has one finite value for each time, and the times are the ends of equal intervals. The
   values on both sides of each of its switches are finite too, and so are its readings.
 - It has one reading for each time that you listed, in your order and with that very time. So does
@@ -230,18 +242,18 @@ wrong, and REVIEWS.md has cases in which they do.
   tolerance, at that step and the three coarse steps before. Its error is at least their difference
   at that step. Just after a switch, or where a reading cuts a step, those four steps may span almost
   no time.
-- Without switches or readings, each value comes from the step at its own time. With them, that's
-  only tested.
+- Without switches, readings or a memory that's briefer than the first step, each value comes from
+  the step at its own time. With them, that's only tested.
 - Each value's *doubt* is within the tolerance too. That's the package's own figure for errors that
-  comparing the passes may not show: the kernel's fit, rounding in the sums, and any overshoot or
-  misread cycle that it has found.
+  comparing the passes may not show: the kernel's fit, rounding in the sums, and any overshoot,
+  misread cycle or unfollowed kernel that it has found.
 - The step is only halved if two passes disagree, one of them stops early, or a doubt is too large.
   A value that's been agreed is never replaced.
 - It fails with `:out_of_budget` only when another halving would exceed the budget, and then some
   error in `best` is beyond the tolerance, at a returned time, a switch or a reading.
 
-**Of a pass,** which goes in batches of 32 steps. It's split into *legs* if it has a switch, or a
-reading that isn't at a returned time:
+**Of a pass,** which goes in batches of 32 steps. It's split into *legs* if it has a switch, a
+reading that isn't at a returned time, or extra steps for a brief memory:
 - It isn't started until the kernel has passed the test for being too singular at age zero. That
   this refuses the right kernels is only tested.
 - Once started, it stops early only for a forcing that wasn't finite or a step for which no solution
@@ -283,6 +295,8 @@ equations:
 - That an edge is found and its rule applied, that a drive beyond it adds up, that the step that
   arrives is only excused its own error, and which time is blamed for leaving.
 - That a step takes the nearest root, and that an overshoot into another resting state is found.
+- That a stiff start isn't said to have no solution, and that a real blow-up is.
+- That a kernel that's brief, rings or has a delay gives the right answer or a failure.
 - That a failure such as `:no_solution` is only reported once no shorter step is within the budget.
 - That later forcing changes no bit of an earlier value, in the same batch or over a whole call, and
   nor does a later switch or reading.

@@ -1,9 +1,10 @@
 // Halves the step until two passes agree, or the budget runs out.
 
 import ./agreement { Estimate, compare, estimate_at, settle }
-import ./breaks
+import ./breaks { Break }
 import ./cycles
 import ./doubt
+import ./layer { Layer }
 import ./march { Pass }
 import ./memory { Memory, Origin }
 import ./mesh { Mesh }
@@ -13,6 +14,7 @@ import ./schedule { Schedule, check_readings, is_shown }
 import ./singularity
 import ./slip { Slip }
 import ./solution { Reading, Solution, Switch }
+import ./sway
 import ./weights { time_of }
 
 // An estimate can be a few times too small by chance. But if the last pass is more than this many
@@ -87,15 +89,8 @@ fn halve(
   var steps = first_steps(options)
   var memory = Memory.new(until, options.kernel_accuracy, origin)
 
-  var echoed = List<breaks.Break>()
-  if origin is :caller and not options.switches.is_empty() {
-    echoed = breaks.find(kernel, until, steps, options.kernel_accuracy)
-  }
-
   // This is always the coarse pass's schedule.
-  var schedule = Schedule.new(
-    kernel, options.switches, options.readings, until, steps, options.intervals, echoed,
-  )
+  var schedule = first_schedule(forcing, kernel, response, until, steps, options, origin)
 
   // The first pass is short, and finds most bad forcings at once.
   spec first = schedule
@@ -146,6 +141,42 @@ fn halve(
     coarse = fine
     schedule.halve()
   }
+}
+
+// The package's own kernel has no break, and its memory is never brief.
+fn first_schedule(
+  forcing: fn(F64) -> F64,
+  kernel: fn(F64) -> F64,
+  response: fn(F64, F64) -> F64,
+  until: F64,
+  steps: Size,
+  options: Options,
+  origin: Origin,
+) -> Schedule {
+  require 1 <= options.intervals <= steps, steps % options.intervals == 0
+
+  claim result.mesh.clock.ticks == steps and result.is_for(options)
+  claim any Schedule.new(until: _) returned made { identical(made, result) }
+
+  var echoed = List<Break>(), layer: Layer? = none
+  if origin is :caller {
+    layer = Layer.find(kernel, until, time_of(1, steps, until), options.kernel_accuracy)
+    if not options.switches.is_empty() {
+      echoed = breaks.find(kernel, until, steps, options.kernel_accuracy)
+    }
+  }
+
+  Schedule.new(
+    kernel,
+    options.switches,
+    options.readings,
+    until,
+    steps,
+    options.intervals,
+    echoed,
+    layer,
+    time => layer is some(found) and found.is_kept(forcing, response, time),
+  )
 }
 
 // Settles all that two passes agree on, taking them as far as that needs.
@@ -245,7 +276,7 @@ fn settle_trusted(
   check_can_go_on(coarse)
   check_can_go_on(fine)
 
-  cycles.find_slips(
+  find_slips(
     forcing,
     kernel,
     response,
@@ -263,6 +294,42 @@ fn settle_trusted(
   )
   settle_passes(edit settled, coarse, fine, schedule, doubtful?.at else agreed, options)
   doubtful is some(found) and found.blames_fit
+}
+
+// Adds the slips that both passes may have made at the marks numbered `start..end`, which they
+// have.
+fn find_slips(
+  forcing: fn(F64) -> F64,
+  kernel: fn(F64) -> F64,
+  response: fn(F64, F64) -> F64,
+  memory: Memory,
+  coarse: Pass,
+  edit fine: Pass,
+  schedule: Schedule,
+  start: Size,
+  end: Size,
+  options: Options,
+) {
+  require end <= schedule.marks.size
+
+  claim march.continues(fine, old fine) and fine.values.size == old fine.values.size
+
+  if sway.find_slip(kernel, response, fine, schedule, start, end, options) is some(found) {
+    fine.add_slip(found)
+  }
+
+  cycles.find_slips(
+    forcing,
+    kernel,
+    response,
+    memory,
+    coarse,
+    edit fine,
+    schedule,
+    start,
+    end,
+    options,
+  )
 }
 
 // Either all the values are settled, or these passes can't settle the next.
@@ -349,7 +416,7 @@ fn finish_pair(
   // The values that aren't settled have their errors shown too.
   found = min(coarse.values.size, fine.values.size.ceil_div(2))
   both_found = schedule.marks.partition_point(step => step < found)
-  cycles.find_slips(
+  find_slips(
     forcing,
     kernel,
     response,

@@ -191,6 +191,17 @@ pub fn Mesh.legs_ending_between(self, after: Int, before: Int) -> [Leg] {
   @legs[first..][..@legs[first..].partition_point(leg => leg.first + leg.steps < before)]
 }
 
+// The longest step of the legs that are under way between two times.
+pub fn Mesh.longest_step(self, from: F64, to: F64) -> F64 {
+  var longest = 0.0
+  for leg in @legs[@legs.partition_point(one => one.end <= from)..] {
+    if leg.start >= to { break }
+    longest = max(longest, leg.duration())
+  }
+
+  longest
+}
+
 pub fn Mesh.time_at(self, step: Int) -> F64 {
   (leg, taken) = @leg_into(step)
   if taken == leg.steps { leg.end } else { leg.clock.time_at(leg.offset + taken) }

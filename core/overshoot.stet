@@ -5,7 +5,10 @@
 // was carried over a barrier, it comes to rest on the other side, and a pass with half the step can
 // do just the same. So their agreement means nothing from there on. It may also be thrown to where
 // it runs away, or out of the response's domain, and then the pass's stopping means nothing either.
+//
+// Only a jolt can be an overshoot, so the jolts that begin a layer are looked for here too.
 
+import ./leap { slope_at }
 import ./slip { Slip }
 import ./step { Step, move_parts }
 import ./weights { Weights, time_of }
@@ -30,6 +33,9 @@ const endless = 1e30
 // A first step that throws y onto the edge may be held there, and stop any of this many steps.
 const aftermath = 8
 
+// A step keeps a layer if it passes on the last value to within this share.
+const keeping_margin = 0.125
+
 // Steps are screened this many at a time, side by side.
 const screen_size = 64
 
@@ -42,8 +48,8 @@ pub fn Ends.of(weights: Weights) -> Ends {
 
 // Adds the overshoots among a pass's values from `start` on. Each that's added is at least twice
 // the last, so there are never many. Whether a step is added doesn't depend on any later one.
-// If the values are one leg's, the pass has `offset` steps before them. If it `has_stopped`, the
-// step that has no value is looked at too.
+// If the values are one leg's, the pass has `offset` steps before them, in which y was last moving
+// by `lead` in one of these steps. If it `has_stopped`, the step with no value is looked at too.
 pub fn Ends.find_overshoots(
   self,
   response: fn(F64, F64) -> F64,
@@ -54,6 +60,7 @@ pub fn Ends.find_overshoots(
   has_stopped: Bool,
   edit found: List<Slip>,
   offset: Int = 0,
+  lead: F64 = 0.0,
 ) {
   require start >= 1
 
@@ -72,6 +79,12 @@ pub fn Ends.find_overshoots(
       }
 
       time = time_of(step, steps, until)
+      change = ((value - before) - if step == 1 { lead } else { before - values[step - 2] }).abs()
+      if change > largest and @keeps_layers(slope_at(y => response(time, y), value)) {
+        found.push(Slip { step: offset + step, size: 2.0 * change })
+        continue
+      }
+
       earlier_response = response(time_of(step - 1, steps, until), before)
       size = @barrier_crossed(y => response(time, y), earlier_response, before, value) else continue
       if size > largest {
@@ -109,6 +122,12 @@ fn Ends.throw(
   // it.
   is_inside = response(time, rest.value + way / F64(move_parts)).is_finite()
   if 0.0 < way / move <= 1.0 and (is_inside or step == 1) { move.abs() } else { none }
+}
+
+// Whether the whole memory lies within the step, and a response with this slope feeds it all back.
+// Then a jolt that wasn't listed starts a layer (layer.stet), which has no legs of its own.
+fn Ends.keeps_layers(self, slope: F64) -> Bool {
+  (slope * @earlier / (1.0 - slope * @latest) - 1.0).abs() <= keeping_margin
 }
 
 // Whether the last move is far from the one before, which it isn't where the step is short enough.

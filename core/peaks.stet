@@ -36,7 +36,7 @@ pub fn are_followed(
     if at < 1 { continue }
 
     (rise, next_rise) = (values[at] - values[at - 1], values[at + 1] - values[at])
-    if not (rise > 0.0 >= next_rise or rise < 0.0 <= next_rise) { continue }
+    if not ((rise >= 0.0 and next_rise < 0.0) or (rise <= 0.0 and next_rise > 0.0)) { continue }
 
     // A peak that's followed goes on falling away beyond the first step, even if it's a corner.
     height = height_of(values, at, places)
@@ -60,7 +60,7 @@ simd fn sample(kernel: fn(F64) -> F64, start: Int, end: Int, spacing: F64) -> Li
 
 // How far a peak or a trough stands out on both sides, within this many places.
 fn height_of(values: [F64], at: Int, width: Int) -> F64 {
-  (top, sign) = (values[at], 1.0.copysign(values[at] - values[at - 1]))
+  (top, sign) = (values[at], 1.0.copysign(values[at] - values[at + 1]))
   var before = 0.0, after = 0.0
   for value in values[max(at - width, 0)..at] { before = max(before, sign * (top - value)) }
   for value in values[at + 1..=at + width] { after = max(after, sign * (top - value)) }

@@ -250,6 +250,12 @@ fn Relay.run_lap(
   values.extend(@lap.values[start..])
   @lap.add_doubts(start, @progress.record, @route.steps_per_doubt(), edit doubts)
   if @progress.purpose is :compared {
+    var lead = 0.0
+    if leg.first > 0 and leg.pause == 0 {
+      last_step = @route.mesh.legs[@lap.number - 1].duration()
+      lead = (values[leg.first] - values[leg.first - 1]) * (leg.duration() / last_step)
+    }
+
     @progress.ends.find_overshoots(
       (number, y) => response(leg.asked_time(leg.reading(step_near(number, leg))), y),
       @lap.values,
@@ -259,6 +265,7 @@ fn Relay.run_lap(
       stopped_by is not none,
       edit slips,
       leg.first,
+      lead,
     )
   }
 

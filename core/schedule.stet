@@ -2,6 +2,7 @@
 // values are returned. Nothing that's laid out before a mark depends on a later switch or reading.
 
 import ./breaks { Break }
+import ./layer { Layer }
 import ./mesh { Leg, Mesh, Stretch }
 import ./options { Options }
 import ./problem { Problem }
@@ -40,6 +41,9 @@ pub type Schedule {
 
   // The number of each reading's mark, in the caller's order.
   pub readonly readings: List<Int> = [],
+
+  // The kernel has one if its memory is briefer than the first step.
+  pub readonly layer: Layer? = none,
 }
   claim every step in @marks { step >= 0 }
   claim @marks.is_sorted()
@@ -57,13 +61,14 @@ pub spec fn is_shown(number: Int, returned: [Int], switches: [Marked], readings:
     or any one in readings { one == number }
 }
 
-// Its last mark is its last step. If no switch or reading was listed, then the returned times are
-// its only marks, and divide its steps equally.
+// Its last mark is its last step. If no switch or reading was listed and it has no layer, then the
+// returned times are its only marks, and divide its steps equally.
 pub spec fn Schedule.is_for(self, options: Options) -> Bool {
   @ends_at_mark()
     and @readings.size == options.readings.size
     and (not options.switches.is_empty()
       or not options.readings.is_empty()
+      or @layer is not none
       or @is_plain(options.intervals))
 }
 
@@ -87,8 +92,9 @@ pub fn check_readings(readings: [F64], until: F64) fails Problem {
   }
 }
 
-// The first pass has this many equal steps, with a whole number in each interval. `breaks` are the
-// kernel's.
+// The first pass has this many equal steps, with a whole number in each interval. `breaks` and
+// `layer` are the kernel's, and `is_kept` says whether a layer that began at some time would be
+// kept.
 pub fn Schedule.new(
   kernel: fn(F64) -> F64,
   times: [F64],
@@ -96,21 +102,25 @@ pub fn Schedule.new(
   until: F64,
   steps: Size,
   intervals: Int,
-  breaks: [Break] = [],
+  breaks: [Break],
+  layer: Layer?,
+  is_kept: fn(F64) -> Bool,
 ) -> Schedule {
   require 1 <= intervals <= steps, steps % intervals == 0
 
   claim result.mesh.clock.ticks == steps and result.ends_at_mark()
-  claim result.readings.size == readings.size
-  claim if times.is_empty() and readings.is_empty() { result.is_plain(intervals) }
+  claim result.readings.size == readings.size and identical(result.layer, layer)
+  claim if times.is_empty() and readings.is_empty() and layer is none { result.is_plain(intervals) }
 
   stride = steps / intervals
   instants = instants_among(times).filter(instant => instant.is_by(until))
-  if readings.is_empty() and (times.is_empty() or instants.is_empty()) {
+  is_cut = instants.is_empty() and layer is not none and is_kept(0.0)
+  if readings.is_empty() and (times.is_empty() or instants.is_empty()) and not is_cut {
     return Schedule {
       mesh: Mesh.plain(until, steps),
       marks: List.filled_by(intervals + 1, at => at * stride),
       returned: List.filled_by(intervals + 1, at => at),
+      layer,
     }
   }
 
@@ -121,6 +131,7 @@ pub fn Schedule.new(
       marks: [0],
       returned: [0],
       readings: List.filled(readings.size, unmarked),
+      layer,
     },
     stride,
     stops: List
@@ -134,7 +145,10 @@ pub fn Schedule.new(
   for instant in instants {
     if walk.here.step == steps { break }
 
-    if instant.first > 0.0 { walk.cross(kernel, between(last, instant, until), instant) }
+    if instant.first > 0.0 {
+      walk.cross(kernel, is_kept, between(last, instant, until), instant)
+    }
+
     walk.schedule.mark_switch(
       min(instant.first, until),
       instant.first > 0.0 and walk.here.step < steps,
@@ -143,7 +157,7 @@ pub fn Schedule.new(
   }
 
   if walk.here.step < steps {
-    walk.cross(kernel, between(last, none, until), Instant.at(until))
+    walk.cross(kernel, is_kept, between(last, none, until), Instant.at(until))
   }
 
   walk.schedule.share_marks(places)
@@ -156,7 +170,7 @@ pub fn Schedule.halve(edit self) {
   claim @mesh.steps == 2 * old @mesh.steps and @mesh.clock.ticks == 2 * old @mesh.clock.ticks
   claim @marks.size == old @marks.size and every at, step in @marks { step == 2 * (old @marks)[at] }
   claim identical(@returned, old @returned) and identical(@switches, old @switches)
-  claim identical(@readings, old @readings)
+  claim identical(@readings, old @readings) and identical(@layer, old @layer)
   claim every intervals: Int {
     if (old self).is_plain(intervals) { @is_plain(intervals) }
   }
@@ -310,14 +324,26 @@ fn Walk.point_at(self, instant: Instant) -> Point {
 //
 // After a brief pulse, y follows the kernel's shape. If that falls steeply over the first step, as
 // it does from a singularity, then the legs begin on the scale of the pulse and grow from there.
-fn Walk.cross(edit self, kernel: fn(F64) -> F64, stretch: Stretch, end: Instant) {
+// They do the same from well inside a layer that would be kept.
+fn Walk.cross(
+  edit self,
+  kernel: fn(F64) -> F64,
+  is_kept: fn(F64) -> Bool,
+  stretch: Stretch,
+  end: Instant,
+) {
   (start, step) = (copy @here.time, @point_after(1).time)
-  var age = @last_length
+  var kept_from = F64.infinity()
+  if @schedule.layer is some(layer) and is_kept(stretch.low) {
+    kept_from = layer.age / (grading * grading)
+  }
+
+  var age = min(@last_length, kept_from)
   for _ in 0..max_grades {
     age *= grading
     cut = Instant.at(start + age)
     if not (age < step) or end.is_by(cut.first) { break }
-    if kernel(age).abs() > 1.1 * kernel(step).abs() { @echo_up_to(cut, stretch) }
+    if age > kept_from or kernel(age).abs() > 1.1 * kernel(step).abs() { @echo_up_to(cut, stretch) }
   }
 
   @echo_up_to(end, stretch)

@@ -1,6 +1,6 @@
 // The first pass has a step for each unit of time, up to 8, and every other one is returned.
 fn schedule_of(times: [F64], power: F64 = 0.0, readings: [F64] = []) -> Schedule {
-  Schedule.new(age => age.pow(power), times, readings, 8.0, 8, 4)
+  Schedule.new(age => age.pow(power), times, readings, 8.0, 8, 4, [], none, _ => false)
 }
 
 fn Schedule.time_of_mark(self, at: Int) -> F64 { @mesh.time_at(@marks[at]) }
@@ -24,12 +24,26 @@ test "the legs after a brief stretch grow from its length, if the kernel falls s
 
 test "a leg ends at each echo of a switch, but a corner only echoes a brief stretch" {
   found = [Break { age: 2.25, is_jump: true }, Break { age: 4.5 }]
-  brief = Schedule.new(_ => 1.0, [1.0, 1.125], [], 8.0, 8, 4, found)
+  brief = Schedule.new(_ => 1.0, [1.0, 1.125], [], 8.0, 8, 4, found, none, _ => false)
   expect brief.mesh.legs.map(leg => leg.end)
     == [1.0, 1.125, 2.0, 2.25, 3.0, 3.25, 3.375, 4.0, 5.0, 5.5, 5.625, 6.0, 8.0]
   expect brief.marks.size == schedule_of([1.0, 1.125]).marks.size
-  expect Schedule.new(_ => 1.0, [3.0], [], 8.0, 8, 4, found).mesh.legs.map(leg => leg.end)
+  expect Schedule
+      .new(_ => 1.0, [3.0], [], 8.0, 8, 4, found, none, _ => false).mesh.legs
+      .map(leg => leg.end)
     == [3.0, 5.0, 5.25, 6.0, 8.0]
+}
+
+test "the legs after a start grow from inside a layer, if it's kept there" {
+  layer = Layer { age: 1.0 / 8.0, mass: 1.0, magnitude: 1.0, is_convex: true }
+  schedule = Schedule.new(_ => 1.0, [4.0], [], 8.0, 8, 4, [], layer, time => time > 1.0)
+  expect schedule.mesh.legs.map(leg => leg.end) == [4.0, 4.031_25, 4.125, 4.5, 5.0, 8.0]
+  expect Schedule
+      .new(_ => 1.0, [], [], 8.0, 8, 4, [], layer, _ => true).mesh.legs
+      .map(leg => leg.end)
+    == [0.031_25, 0.125, 0.5, 1.0, 8.0]
+  expect Schedule.new(_ => 1.0, [], [], 8.0, 8, 4, [], layer, _ => false).mesh
+    == schedule_of([]).mesh
 }
 
 test "times that are the same moment make one switch, and those beyond the end make none" {
@@ -91,7 +105,8 @@ test "the legs cover the run once, keep clear of each switch, and have a mark at
   readings = read_at.map(draw => draw.time()).filter(time => is_no_later(time, 8.0))
   (power, ages) = (each(0.0, -0.5), each(0, 3))
   found = [0.125, 1e-15, 2.0 - 1e-14][..ages].map(age => Break { age, is_jump: true })
-  schedule = Schedule.new(age => age.pow(power), times, readings, 8.0, 8, 4, found)
+  schedule =
+    Schedule.new(age => age.pow(power), times, readings, 8.0, 8, 4, found, none, _ => false)
   var time = 0.0, step = 0
   for leg in schedule.mesh.halved().legs {
     expect leg.start == time and leg.end > time and leg.first == step + leg.pause

@@ -5,7 +5,7 @@ import volterra { Options, Problem, Solution }
 import ../core/march { Pass }
 import ../core/memory { Memory }
 import ../core/weights { time_of }
-import ./equations { Equation, Forcing, Kernel, Response, Steps, odd_end }
+import ./equations { Equation, Forcing, Kernel, Response, Steps, odd_end, on }
 
 // What's added to the forcing after some time.
 table Shock | size: F64 | rate: F64 {
@@ -114,4 +114,26 @@ test "nor does a later value's doubt, which changes how the history is summed" {
   ) else panic("there are two")
 
   expect is_bit_for_bit(lifted.values[..=last_calm], faded.values[..=last_calm])
+}
+
+// The kernel jumps, so a switch has echoes. In the long run it's brief, so layers get legs too.
+test "nor does a later load on a count of renewals, whether or not it's listed" (place: u8) {
+  (until, is_listed) = (each(2000.0, 20.0), each(false, true))
+  start = until * (F64(place) + 30.0) / 300.0
+  options = Options { intervals: 10, absolute_tolerance: 1e-2, min_steps: 20, max_steps: 1300 }
+  [calm, shocked] = [F64.infinity(), start].map(
+    from => settled(
+      () => volterra.solve(
+        time => min(time, 1.0) + if time > from { 3.0 } else { 0.0 },
+        age => on(age, 0.0, 1.0),
+        (_, y) => y,
+        until,
+        Options { ..options, switches: if is_listed and from < until { [from] } else { [] } },
+      ),
+      options,
+    )
+  ) else panic("there are two")
+
+  count = min((Int(place) + 29) / 30 + 1, shocked.size)
+  expect calm.size == 11 and is_bit_for_bit(shocked[..count], calm[..count])
 }

@@ -98,7 +98,7 @@ fn pass_on(kernel: Kernel, switches: [F64], mesh: Mesh, stage: Int) -> List<F64>
 }
 
 fn mesh_of(switches: [F64], halvings: Int, intervals: Int = 4) -> Mesh {
-  var mesh = Schedule.new(_ => 1.0, switches, [], until, 4, intervals).mesh
+  var mesh = Schedule.new(_ => 1.0, switches, [], until, 4, intervals, [], none, _ => false).mesh
   for _ in 0..halvings { mesh = mesh.halved() }
   mesh
 }

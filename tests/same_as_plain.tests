@@ -1,6 +1,7 @@
 // Compares the solver with its plain version, on equations of many kinds.
 
 import volterra { Options, Problem, Solution }
+import ../core/layer { Layer }
 import ./equations { Equation, Forcing, Kernel, Response, Steps, odd_end }
 import ./plain
 
@@ -145,9 +146,21 @@ test "a generated halving is the plain one" (
   intervals: Intervals,
   digits: Digits,
 ) {
+  // The plain version doesn't look for a sway, so a memory that could start one has to outlast a
+  // step.
+  var min_steps = 20
+  while Layer.find(
+    age => kernel.at(F64(parameter) / 255.0, age),
+    odd_end,
+    odd_end / F64(min_steps),
+    1e-10,
+  ) is some(layer) and not layer.is_convex {
+    min_steps *= 2
+  }
+
   Equation { forcing, kernel, parameter: F64(parameter) / 255.0, response }.expect_same_halving(
     odd_end,
-    Options { intervals, absolute_tolerance: 0.1.powi(digits), min_steps: 20, max_steps: 1300 },
+    Options { intervals, absolute_tolerance: 0.1.powi(digits), min_steps, max_steps: 1300 },
   )
 }
 
