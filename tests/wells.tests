@@ -154,6 +154,22 @@ test "a barrier that's far narrower than the move is found, if the push dips smo
   for value in values { expect value <= 0.861 }
 }
 
+// The step that passes the state is as long as the one before it.
+test "a push that sets in between two steps doesn't carry y on at an even pace" {
+  values = agreed_values(
+    () => solve(
+      _ => -0.73,
+      _ => 1.0,
+      (t, y) => if t < 3.33 { 0.0 } else { -32_757.0 * (y - 0.18) * (y - 0.57) * (y - 0.75) },
+      10.0,
+      Options { max_steps: 13_000 },
+    ),
+    Options {},
+  )
+
+  for value in values { expect value <= 0.181 }
+}
+
 type Memory = lasting | fractional | brief
 
 // From zero, y is pushed to the first of three states. Between that and the second it's pushed
