@@ -89,7 +89,7 @@ There are none.
 - A step overshoots across a barrier if it goes past where it would have come to rest, to where the
   response pushes it onward again. No later value of that pass is agreed, even if y comes back,
   unless the barrier is narrower than the tolerance. A move is sudden if it's the first of a leg, or
-  differs from the last by more than half of itself.
+  differs from the last by more than half of itself, and so are the next two.
 - The budget is blamed for a step with no solution, if that step or an earlier overshoot threw y past
   a state where the response is zero, by more than the tolerance. A real blow-up that comes later
   then goes unreported.

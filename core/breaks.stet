@@ -94,6 +94,7 @@ fn add_rough_parts(
   count = copy parts.size
   if halvings < rough_halvings {
     for half in halves_of(kernel, piece) {
+      // allow(deep-input): it goes only `rough_halvings` deep.
       add_rough_parts(kernel, half, noise, halvings + 1, edit parts)
     }
   }

@@ -6,7 +6,7 @@
 // do just the same. So their agreement means nothing from there on. It may also be thrown to where
 // it runs away, or out of the response's domain, and then the pass's stopping means nothing either.
 //
-// Only a jolt can be an overshoot, so the jolts that begin a layer are looked for here too.
+// An overshoot begins with a jolt, so the jolts that begin a layer are looked for here too.
 
 import ./leap { slope_at }
 import ./slip { Slip }
@@ -35,6 +35,9 @@ const aftermath = 8
 
 // A step keeps a layer if it passes on the last value to within this share.
 const keeping_margin = 0.125
+
+// This many steps are looked at from each jolt on, since one long move can be much like the last.
+const wary_steps = 3
 
 // Steps are screened this many at a time, side by side.
 const screen_size = 64
@@ -68,12 +71,12 @@ pub fn Ends.find_overshoots(
 
   for first in start..values.size by screen_size {
     end = min(first + screen_size, values.size)
-    if first >= 2 and not has_jolt(values[first - 2..end]) { continue }
+    if first >= wary_steps + 1 and not has_jolt(values[first - wary_steps - 1..end]) { continue }
 
     for step in first..end {
       (before, value) = (values[step - 1], values[step])
       largest = found.last()?.size else 0.0
-      if not (is_jolt(values[max(step - 2, 0)], before, value)
+      if not (follows_jolt(values, step)
           and (value - before).abs() > largest) {
         continue
       }
@@ -128,6 +131,14 @@ fn Ends.throw(
 // Then a jolt that wasn't listed starts a layer (layer.stet), which has no legs of its own.
 fn Ends.keeps_layers(self, slope: F64) -> Bool {
   (slope * @earlier / (1.0 - slope * @latest) - 1.0).abs() <= keeping_margin
+}
+
+fn follows_jolt(values: [F64], step: Int) -> Bool {
+  for at in max(step + 1 - wary_steps, 1)..=step {
+    if is_jolt(values[max(at - 2, 0)], values[at - 1], values[at]) { return true }
+  }
+
+  false
 }
 
 // Whether the last move is far from the one before, which it isn't where the step is short enough.
@@ -190,8 +201,10 @@ simd fn wide_barrier(response: fn(F64) -> F64, damped: Step, from: F64, to: F64)
   for at in 0..move_parts {
     (drive, rise) = (drives[at], drives[at + 1] - drives[at] + part.abs())
 
-    // A push that only grows steadily is no barrier, unless it would set y moving again.
-    is_barrier = drive > 0.0 or rise - least_rise >= least_stiffness * part.abs()
+    // If it would set y moving again, it's a barrier. So is one that turns onward after a fall, since
+    // a lasting memory holds y wherever it has got to.
+    is_onward = drives[at + 1] + F64(at + 1) * part.abs() > 0.0
+    is_barrier = drive > 0.0 or (is_onward and rise - least_rise >= least_stiffness * part.abs())
     if has_stopped and rise > least_recovery * part.abs() and is_barrier { width += part.abs() }
     if rise < least_rise { least_rise = rise }
 
