@@ -80,8 +80,9 @@ There are none.
   are too faint to show at `kernel_accuracy`. Until they do, every error in the best solution so far
   is infinite, apart from that at time zero.
 - A memory is brief if the halving of the age that holds most of the kernel is within the first step.
-  It's looked for down to 1e-10 of that step. A start gets extra steps if the kernel's integral times
-  the response's slope is from 0.5 to 2, where y is the forcing.
+  It's looked for down to 1e-10 of that step. A start gets extra steps if the feedback is so nearly
+  whole that its effect would outlast that step. That's judged by the response's slope where y is the
+  forcing.
 - A sway counts until it's below 1e-8 of the jump that began it, whatever the tolerance. An unstable
   loop with a brief memory runs out of budget even if nothing disturbs it.
 - If a step has several solutions, the one beside the previous value is taken. If it has none, or

@@ -5,7 +5,7 @@
 // layer adds is kept for good. Every step that's too long loses the same amount, so passes agree.
 
 import ./leap { slope_at }
-import ./singularity
+import ./weights
 
 // The kernel is looked at from this many steps down, at several ages in each halving of the age.
 const oldest_steps = 8.0
@@ -15,42 +15,52 @@ const ages_per_octave = 8
 const shares: List<F64> =
   List.filled_by(octaves * ages_per_octave, at => 0.5.pow((F64(at) + 0.5) / F64(ages_per_octave)))
 
-// What's fed back keeps a layer if it's within this factor of the whole.
-const keeping_factor = 2.0
+// A layer is forgotten once it has faded by this power of e. One that loses more than this share in
+// each length of the memory is never kept for long enough to matter.
+const forgetting = 20.0
+const max_leak = 0.5
 
 pub data Layer {
   // No halving of the age holds more of the kernel than the one below this.
   age: F64,
 
-  // Roughly the integrals of the kernel and of its absolute value.
+  // The integrals of the kernel and of its absolute value.
   mass: F64,
   magnitude: F64,
+
+  // The layer outlasts the first step if what's fed back is within this share of the whole.
+  leeway: F64,
 
   // The kernel falls away ever more slowly, as an exponential does, so it can't make y sway.
   is_convex: Bool,
 }
 
-// Returns none if the memory lasts for longer than `step`, or if the kernel is too singular.
+// Returns none if the memory lasts for longer than `step`, or if the kernel can't be integrated.
 pub fn Layer.find(kernel: fn(F64) -> F64, until: F64, step: F64, accuracy: F64) -> Layer? {
   oldest = min(oldest_steps * step, until)
   values = sample(kernel, oldest)
 
-  var age = oldest, mass = 0.0, magnitude = 0.0, heaviest = 0.0
+  var age = oldest, heaviest = 0.0
   for octave in 0..octaves {
     var weight = 0.0
     for at in octave * ages_per_octave..(octave + 1) * ages_per_octave {
-      area = values[at] * (oldest * shares[at]) * (2.0.ln() / F64(ages_per_octave))
-      (mass, weight) = (mass + area, weight + area.abs())
+      weight += values[at].abs() * shares[at]
     }
 
-    magnitude += weight
     if weight > heaviest { (age, heaviest) = (oldest * 0.5.powi(octave), weight) }
   }
 
-  if not (age <= step and magnitude.is_finite()) { return none }
+  if age > step { return none }
 
-  _ = singularity.descend(kernel, step, 0.0, accuracy) catch _ { return none }
-  Layer { age, mass, magnitude, is_convex: is_convex(values, mass, accuracy) }
+  young = weights.weigh(kernel, oldest, 1, accuracy) catch _ { return none }
+  mass = young.by_age[0] + young.first[0]
+  Layer {
+    age,
+    mass,
+    magnitude: young.magnitude,
+    leeway: min(forgetting * age / step, max_leak),
+    is_convex: is_convex(values, mass, accuracy),
+  }
 }
 
 simd fn sample(kernel: fn(F64) -> F64, oldest: F64) -> List<F64> {
@@ -81,6 +91,5 @@ pub fn Layer.is_kept(
   time: F64,
 ) -> Bool {
   value = forcing(time)
-  value.is_finite()
-    and 1.0 / keeping_factor <= @mass * slope_at(y => response(time, y), value) <= keeping_factor
+  value.is_finite() and (@mass * slope_at(y => response(time, y), value) - 1.0).abs() <= @leeway
 }

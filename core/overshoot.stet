@@ -33,7 +33,7 @@ const endless = 1e30
 // A first step that throws y onto the edge may be held there, and stop any of this many steps.
 const aftermath = 8
 
-// A step keeps a layer if it passes on the last value to within this share.
+// A step keeps a layer if it passes on the last value, and nothing older, to within this share.
 const keeping_margin = 0.125
 
 // This many steps are looked at from each jolt on, since one long move can be much like the last.
@@ -42,11 +42,13 @@ const wary_steps = 3
 // Steps are screened this many at a time, side by side.
 const screen_size = 64
 
-// How much the responses at a step's end and at its start count, over that step alone.
-pub data Ends { latest: F64, earlier: F64 }
+// How much the responses at a step's end and at its start count, over that step alone. `older` is
+// how much the one at its start counts over the step before.
+pub data Ends { latest: F64, earlier: F64, older: F64 }
 
 pub fn Ends.of(weights: Weights) -> Ends {
-  Ends { latest: weights.by_age[0], earlier: weights.first[0] }
+  earlier = weights.first[0]
+  Ends { latest: weights.by_age[0], earlier, older: (weights.by_age.get(1) else earlier) - earlier }
 }
 
 // Adds the overshoots among a pass's values from `start` on. Each that's added is at least twice
@@ -76,10 +78,7 @@ pub fn Ends.find_overshoots(
     for step in first..end {
       (before, value) = (values[step - 1], values[step])
       largest = found.last()?.size else 0.0
-      if not (follows_jolt(values, step)
-          and (value - before).abs() > largest) {
-        continue
-      }
+      if not (follows_jolt(values, step) and (value - before).abs() > largest) { continue }
 
       time = time_of(step, steps, until)
       change = ((value - before) - if step == 1 { lead } else { before - values[step - 2] }).abs()
@@ -130,7 +129,8 @@ fn Ends.throw(
 // Whether the whole memory lies within the step, and a response with this slope feeds it all back.
 // Then a jolt that wasn't listed starts a layer (layer.stet), which has no legs of its own.
 fn Ends.keeps_layers(self, slope: F64) -> Bool {
-  (slope * @earlier / (1.0 - slope * @latest) - 1.0).abs() <= keeping_margin
+  @older.abs() <= keeping_margin * @earlier.abs()
+    and (slope * @earlier / (1.0 - slope * @latest) - 1.0).abs() <= keeping_margin
 }
 
 fn follows_jolt(values: [F64], step: Int) -> Bool {
@@ -201,8 +201,8 @@ simd fn wide_barrier(response: fn(F64) -> F64, damped: Step, from: F64, to: F64)
   for at in 0..move_parts {
     (drive, rise) = (drives[at], drives[at + 1] - drives[at] + part.abs())
 
-    // If it would set y moving again, it's a barrier. So is one that turns onward after a fall, since
-    // a lasting memory holds y wherever it has got to.
+    // If it would set y moving again, it's a barrier. So is one that turns onward after a fall,
+    // since a lasting memory holds y wherever it has got to.
     is_onward = drives[at + 1] + F64(at + 1) * part.abs() > 0.0
     is_barrier = drive > 0.0 or (is_onward and rise - least_rise >= least_stiffness * part.abs())
     if has_stopped and rise > least_recovery * part.abs() and is_barrier { width += part.abs() }

@@ -35,7 +35,7 @@ test "a leg ends at each echo of a switch, but a corner only echoes a brief stre
 }
 
 test "the legs after a start grow from inside a layer, if it's kept there" {
-  layer = Layer { age: 1.0 / 8.0, mass: 1.0, magnitude: 1.0, is_convex: true }
+  layer = Layer { age: 1.0 / 8.0, mass: 1.0, magnitude: 1.0, leeway: 0.5, is_convex: true }
   schedule = Schedule.new(_ => 1.0, [4.0], [], 8.0, 8, 4, [], layer, time => time > 1.0)
   expect schedule.mesh.legs.map(leg => leg.end) == [4.0, 4.031_25, 4.125, 4.5, 5.0, 8.0]
   expect Schedule
