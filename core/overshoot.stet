@@ -101,7 +101,9 @@ pub fn Ends.find_overshoots(
   for step in [1, values.size] {
     if step == 1 and values.size > aftermath { continue }
     size = @throw(response, values, step, steps, until) else continue
-    found.push(Slip { step: offset + step, size, is_thrown: true })
+
+    // The stop may be due to later forcing, so it mustn't cast doubt on a value.
+    found.push(Slip { step: offset + values.size, size, is_thrown: true })
   }
 }
 
