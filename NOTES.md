@@ -1,7 +1,8 @@
 # Notes
 
 ## Open questions
-There are none.
+- Should a call with a brief memory fail if its loop is unstable, though nothing disturbs it? It
+  does now, since rule 12 comes before keeping every call solved that was right.
 
 ## Rules that must always hold
 1. Every earlier step enters each history sum exactly once, and so does every stretch on either side
@@ -79,21 +80,20 @@ There are none.
 - The steps have to follow the kernel's peaks even if the response feeds nothing back, unless those
   are too faint to show at `kernel_accuracy`. Until they do, every error in the best solution so far
   is infinite, apart from that at time zero.
-- A memory is brief if the halving of the age that holds most of the kernel is within the first step.
-  It's looked for down to 1e-10 of that step. A start gets extra steps if the feedback is so nearly
-  whole that its effect would outlast that step. That's judged by the response's slope where y is the
-  forcing.
-- A sway counts until it's below 1e-8 of the jump that began it, whatever the tolerance. An unstable
-  loop with a brief memory runs out of budget even if nothing disturbs it.
+- A memory is brief if the halving of the age that holds most of the kernel is within the first
+  step. It's looked for down to 1e-10 of that step. A start gets extra steps if the feedback is so
+  nearly whole that its effect would outlast that step. That's judged by the response's slope where
+  y is the forcing.
+- A sway counts until it's below 1e-8 of the jump that began it, whatever the tolerance.
 - If a step has several solutions, the one beside the previous value is taken. If it has none, or
   the kernel swings too fast, the step is halved, and that's reported only when the budget runs out.
 - A step overshoots across a barrier if it goes past where it would have come to rest, to where the
   response pushes it onward again. No later value of that pass is agreed, even if y comes back,
   unless the barrier is narrower than the tolerance. A move is sudden if it's the first of a leg, or
   differs from the last by more than half of itself, and so are the next two.
-- The budget is blamed for a step with no solution, if that step or an earlier overshoot threw y past
-  a state where the response is zero, by more than the tolerance. A real blow-up that comes later
-  then goes unreported.
+- The budget is blamed for a step with no solution, if that step or an earlier overshoot threw y
+  past a state where the response is zero, by more than the tolerance. A real blow-up that comes
+  later then goes unreported.
 - The response's domain ends where it turns NaN, and y(0) has to be inside it. A step that would go
   beyond is held on the last float inside, and counts the response there. The excess stays in the
   history, so it has to be made up before y leaves the edge again.

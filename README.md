@@ -148,20 +148,22 @@ Any other reading is stepped to, and not interpolated, so it costs as much as a 
 
 ## Kernels that are brief, ring or have a delay
 After a start, a jump or a pulse, y takes on the kernel's shape, and the steps have to follow what
-that feeds back. You get the right answer or a failure, with one limit: **a feature of the kernel can
-be missed if it's narrower than a quarter of the first step, or of its own age if that's less.** The
-first step is `until` / 400 by default. If your kernel may have such a feature, raise `min_steps`.
+that feeds back. You get the right answer or a failure, with this limit: **a feature of the kernel
+can be missed if it's narrower than a quarter of the first step, or of its own age if that's less.**
+The first step is `until` / 400 by default. If your kernel may have such a feature, raise
+`min_steps`.
 - No value is agreed until the step is shorter than each of the kernel's peaks and troughs. That's
   about four steps for each cycle of a ring, and with strong feedback it takes far more.
-- A memory that's briefer than the first step usually needs no shorter ones. But if the response
-  feeds y back about whole, as in a count of renewals, then time zero and each switch get extra steps
-  on the memory's own scale. Each costs about as much as five switches. So list the time at which a
-  count starts or changes pace. If you don't, the equal steps have to follow a single life, and a
-  change of less than half the pace can be missed.
-- Feedback can keep a brief ring or delay going for far longer than the memory lasts, or make it grow.
-  A trial pass over 32 lengths of the memory finds how long y sways, from the response's slope at the
-  values that are returned. The steps then have to follow that, so an unstable loop runs out of budget.
-  A sway with more than 256 cycles in one length of the memory is too fast to be found.
+- That leaves out what's over within the first step. If that's the bulk of the kernel, the memory is
+  *brief*, and usually needs no shorter steps. If a lasting part outweighs it, it isn't looked at.
+- If the response feeds y back about whole through a brief memory, as in a count of renewals, then
+  time zero and each switch get extra steps on the memory's own scale. Each costs about as much as
+  five switches. So list the time at which a count starts or changes pace. If you don't, the equal
+  steps have to follow a single life, and a change of less than half the pace can be missed.
+- Feedback can keep a brief ring or delay going for far longer than the memory lasts, or make it
+  grow. A trial pass, which the budget doesn't count, finds how long y *sways* from the response's
+  slope at the returned values. The steps then have to follow that, so an unstable loop runs out of
+  budget. A sway with more than 256 cycles in one length of the memory is too fast to be found.
 
 ## What to watch for
 - An error is an estimate, and not a bound. Passes are only compared at the returned times, the
@@ -204,8 +206,8 @@ first step is `until` / 400 by default. If your kernel may have such a feature, 
   it may fail at any edge.
 - A step that's far too long for a stiff start can throw y past its resting state, to where it blows
   up or leaves the domain. If no step within the budget is short enough, the call fails with
-  `:out_of_budget`, and not `:no_solution`. From there on, `best` just repeats a value, with infinite
-  errors.
+  `:out_of_budget`, and not `:no_solution`. From there on, `best` just repeats a value, with
+  infinite errors.
 - A jump in the forcing or the response that isn't listed converges slowly, and may need a looser
   tolerance. If it's at one of the returned times, let that time keep the old value: write `t <= 5.0`,
   and not `t < 5.0`. `solve_with_steps` takes no switches.
