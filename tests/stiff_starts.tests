@@ -22,6 +22,19 @@ test "a very stiff start isn't said to have no solution" {
   )
 }
 
+test "nor is a knock at a switch" {
+  _ = solve(
+    t => if t <= 5.0 { 1.0 } else { 3.0 },
+    age => age.pow(-0.7) / 0.3.gamma(),
+    (_, y) => 10.0 * (1.0 - y.powi(4)),
+    10.0,
+    Options { switches: [5.0] },
+  ) catch reason {
+    expect reason is :out_of_budget(_)
+    return
+  }
+}
+
 test "a real blow-up still has none" {
   _ = solve_fractional(1.0, [1.0], (_, y) => y * y, 10.0) catch reason {
     expect reason is :no_solution(time) and time.is_near(1.0, 0.001)
