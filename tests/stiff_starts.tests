@@ -81,6 +81,53 @@ test "a response that pushes y back to rest is solved, or the budget is blamed" 
   for value in solution.values { expect 0.99 <= value <= start }
 }
 
+// Each of these rises steeply at some age. But it's the youngest that a stiff response feels.
+type Misleading = spike_then_square | growing | fast_ring
+
+fn Misleading.at(self, age: F64) -> F64 {
+  match self {
+    :spike_then_square => 1e12 * (-1e12 * age).exp() + age * age * (-age).exp()
+    :growing => (3.0 * age).exp()
+    :fast_ring => (-100.0 * age).exp() * (2000.0 * age).cos()
+  }
+}
+
+test "so it is after a knock that isn't listed, whatever the kernel does later" (
+  kernel: Misleading,
+  seed: u32,
+) {
+  var rng = random.new(seed)
+  (rate, size) = (10.0.pow(4.0 + 4.0 * rng.float()), 2.0 + 10.0 * rng.float())
+  knock = 9.0 * rng.float()
+  _ = solve(
+    t => if t < knock { 1.0 } else { size },
+    age => kernel.at(age),
+    (_, y) => rate * (1.0 - y.powi(4)),
+    10.0,
+    options,
+  ) catch reason {
+    expect reason is :out_of_budget(_)
+    return
+  }
+}
+
+// Steps that are too long make it swing ever wider, but the real swings never grow.
+test "a spring of order 2 or less never blows up, however stiff it is" (seed: u32) {
+  var rng = random.new(seed)
+  (order, rate) = (min(1.01 + 1.2 * rng.float(), 2.0), 10.0.pow(14.0 * rng.float()))
+  power = each(1, 3)
+  _ = solve_fractional(
+    order,
+    [3.0, 0.0],
+    (_, y) => -rate * y.powi(power),
+    10.0,
+    options,
+  ) catch reason {
+    expect reason is :out_of_budget(_)
+    return
+  }
+}
+
 // None of these comes to rest, though the push may ease on the way.
 type Runaway = square | uneven | pumped | stiffly_pumped
 
