@@ -3,6 +3,10 @@
 ## Open questions
 - Should a call with a brief memory fail if its loop is unstable, though nothing disturbs it? It
   does now, since rule 12 comes before keeping every call solved that was right.
+- Should the start of a brief memory be followed with the real response, at some cost to calls that
+  are solved now? It isn't, since those have to keep their values and speed, so README.md lists this
+  as a limit. Forcing 10, kernel `1e12 age² exp(-1e4 age)` and response y (1 - y) / 2 blow up at time
+  0.0005, but a run to time 10 returns √10.
 
 ## Rules that must always hold
 1. Every earlier step enters each history sum exactly once, and so does every stretch on either side
@@ -26,6 +30,8 @@
     limit that README.md states.
 12. A kernel that's brief, rings or has a delay gives me the right answer or a failure, within the
     limit that README.md states.
+13. A real blow-up is reported as having no solution, within the limits that README.md states.
+14. A stiff start that only falls toward rest is never reported that way, within the same limits.
 
 ## Other rules
 - There's one unknown, in an equation of the second kind, and derivatives are Caputo's.
@@ -91,9 +97,9 @@
   response pushes it onward again. No later value of that pass is agreed, even if y comes back,
   unless the barrier is narrower than the tolerance. A move is sudden if it's the first of a leg, or
   differs from the last by more than half of itself, and so are the next two.
-- The budget is blamed for a step with no solution, if that step or an earlier overshoot threw y
-  past a state where the response is zero, by more than the tolerance. A real blow-up that comes
-  later then goes unreported.
+- A step has thrown y past a resting state if its earlier response alone would take y past one, and
+  would move it by more than the tolerance. That only counts in the step with no solution, in a
+  start just before it, or in an overshoot across a barrier.
 - The response's domain ends where it turns NaN, and y(0) has to be inside it. A step that would go
   beyond is held on the last float inside, and counts the response there. The excess stays in the
   history, so it has to be made up before y leaves the edge again.

@@ -162,8 +162,30 @@ The first step is `until` / 400 by default. If your kernel may have such a featu
   steps have to follow a single life, and a change of less than half the pace can be missed.
 - Feedback can keep a brief ring or delay going for far longer than the memory lasts, or make it
   grow. A trial pass, which the budget doesn't count, finds how long y *sways* from the response's
-  slope at the returned values. The steps then have to follow that, so an unstable loop runs out of
-  budget. A sway with more than 256 cycles in one length of the memory is too fast to be found.
+  slope at the returned values. The steps then have to follow that, so an unstable loop fails. A
+  sway with more than 256 cycles in one length of the memory is too fast to be found.
+
+## Blow-ups and stiff starts
+A blow-up fails with `:no_solution`, whether y runs off in one direction or swings ever wider. The
+time is that of the step at which the last pass stopped.
+
+A step that's far too long for a stiff start can stop a pass too, by throwing y past its resting
+state, to where it blows up or leaves the domain. That fails with `:out_of_budget`, and from there
+on `best` just repeats a value, with infinite errors. The last steps of a blow-up that swings look
+the same, so one rule decides: **once a step has thrown y past a resting state, the budget is blamed,
+unless the kernel rises from zero faster than the age does.** That means a power of the age above
+1.01, as in `age² exp(-age)`, or an order above 2.01. Through such a kernel, a stiff response really
+does swing y ever wider. The rule has these limits:
+- The rise is judged over the shortest equal step, which is `until` / 1,638,400 by default, or over a
+  longer span if the kernel is only rounding there. A memory that peaks early in that step doesn't
+  count as rising, so its blow-up may run out of budget.
+- With any other kernel, a real blow-up runs out of budget if it comes after a start that's too stiff
+  for the shortest step, or if it runs through resting states faster than that step can follow.
+- A blow-up that swings is reported up to about 600 of those steps late. If the run ends before
+  then, the budget runs out. Values that only outgrow the largest float can count as a blow-up too.
+- With a brief memory, a loop that's stable at rest may still blow up from a large start. The first
+  passes can both step over that, and return the state of rest. If yours could, raise `min_steps`
+  until the first step is no longer than the memory.
 
 ## What to watch for
 - An error is an estimate, and not a bound. Passes are only compared at the returned times, the
@@ -204,10 +226,6 @@ The first step is `until` / 400 by default. If your kernel may have such a featu
   `:no_solution` and the time that it left, which may be that of a switch. That can also happen if
   the tolerance is purely relative and the edge is at zero. `solve_with_steps` has no tolerance, so
   it may fail at any edge.
-- A step that's far too long for a stiff start can throw y past its resting state, to where it blows
-  up or leaves the domain. If no step within the budget is short enough, the call fails with
-  `:out_of_budget`, and not `:no_solution`. From there on, `best` just repeats a value, with
-  infinite errors.
 - A jump in the forcing or the response that isn't listed converges slowly, and may need a looser
   tolerance. If it's at one of the returned times, let that time keep the old value: write `t <= 5.0`,
   and not `t < 5.0`. `solve_with_steps` takes no switches.
@@ -297,7 +315,7 @@ equations:
 - That an edge is found and its rule applied, that a drive beyond it adds up, that the step that
   arrives is only excused its own error, and which time is blamed for leaving.
 - That a step takes the nearest root, and that an overshoot into another resting state is found.
-- That a stiff start isn't said to have no solution, and that a real blow-up is.
+- That a stiff start isn't said to have no solution, and that a real blow-up is, even one that swings.
 - That a kernel that's brief, rings or has a delay gives the right answer or a failure.
 - That a failure such as `:no_solution` is only reported once no shorter step is within the budget.
 - That later forcing changes no bit of an earlier value, in the same batch or over a whole call, and

@@ -10,6 +10,7 @@ import ./memory { Memory, Origin }
 import ./mesh { Mesh }
 import ./options { Options, first_steps }
 import ./problem { Problem }
+import ./runaway
 import ./schedule { Schedule, check_readings, is_shown }
 import ./singularity
 import ./slip { Slip }
@@ -432,7 +433,10 @@ fn finish_pair(
   prove is_done_or_held_up(coarse, fine, schedule, count, options)
   check_can_go_on(coarse)
   check_can_go_on(fine)
-  if fine.stopped_by is some(reason) and not doubt.was_thrown(fine, options) { fail reason }
+  if fine.stopped_by is some(reason)
+      and not is_own_fault(kernel, fine, schedule.mesh.halved(), options) {
+    fail reason
+  }
 
   var latest = compare_passes(coarse, fine, schedule)
   prove count >= latest.size
@@ -445,6 +449,12 @@ fn finish_pair(
   unknown = Estimate { ..latest[latest.size - 1], error: F64.infinity() }
   latest.grow_to(schedule.marks.size, unknown)
   latest
+}
+
+// Whether a pass threw y past a resting state, in a way that the equation itself wouldn't have.
+fn is_own_fault(kernel: fn(F64) -> F64, pass: Pass, mesh: Mesh, options: Options) -> Bool {
+  doubt.was_thrown(pass, options)
+    and not runaway.is_possible(kernel, mesh.clock.time_at(1), mesh.until)
 }
 
 // Returns the solution after the last pass, if the values at all of its marks were settled.

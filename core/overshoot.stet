@@ -108,7 +108,7 @@ pub fn Ends.find_overshoots(
 }
 
 // How far the earlier response alone would take y in this step, if that's past a state where the
-// response is zero. There's none on the way to a real blow-up.
+// response is zero. There's none on the way to a real blow-up, unless it swings (runaway.stet).
 fn Ends.throw(
   self,
   response: fn(F64, F64) -> F64,
