@@ -1,8 +1,6 @@
 # Notes
 
 ## Open questions
-- Should a call with a brief memory fail if its loop is unstable, though nothing disturbs it? It
-  does now, since rule 12 comes before keeping every call solved that was right.
 - Should the start of a brief memory be followed with the real response, at some cost to calls that
   are solved now? It isn't, since those have to keep their values and speed, so README.md lists this
   as a limit. Forcing 10, kernel `1e12 age² exp(-1e4 age)` and response y (1 - y) / 2 blow up at time

@@ -162,8 +162,10 @@ The first step is `until` / 400 by default. If your kernel may have such a featu
   steps have to follow a single life, and a change of less than half the pace can be missed.
 - Feedback can keep a brief ring or delay going for far longer than the memory lasts, or make it
   grow. A trial pass, which the budget doesn't count, finds how long y *sways* from the response's
-  slope at the returned values. The steps then have to follow that, so an unstable loop fails. A
-  sway with more than 256 cycles in one length of the memory is too fast to be found.
+  slope at the returned values. The steps then have to follow that. A sway with more than 256 cycles
+  in one length of the memory is too fast to be found, and a brief blow-up can be missed too (below).
+- So an unstable loop with a brief memory may fail even if nothing disturbs it, as when the forcing is
+  zero and y would stay there.
 
 ## Blow-ups and stiff starts
 A blow-up fails with `:no_solution`, whether y runs off in one direction or swings ever wider. The

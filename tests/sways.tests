@@ -56,6 +56,15 @@ test "a brief loop that's unstable isn't reported as calm" {
   ) fails :out_of_budget(_)
 }
 
+test "it runs out of budget even if nothing disturbs it" {
+  expect solve(
+    _ => 0.0,
+    age => 5e11 * age * age * (-1e4 * age).exp(),
+    (_, y) => -10.0 * y,
+    10.0,
+  ) fails :out_of_budget(_)
+}
+
 test "a sway that has died away by the first value needs no steps" {
   solution =
     solve(_ => 1.0, age => 1e7 * (-1e6 * age).exp() * (1e7 * age).sin(), (_, y) => -y, 10.0)
