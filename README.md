@@ -264,8 +264,9 @@ wrong, and REVIEWS.md has cases in which they do.
   tolerance, at that step and the three coarse steps before. Its error is at least their difference
   at that step. Just after a switch, or where a reading cuts a step, those four steps may span almost
   no time.
-- Without switches, readings or a memory that's briefer than the first step, each value comes from
-  the step at its own time. With them, that's only tested.
+- Without switches or readings, each value comes from the step at its own time, even with a brief
+  memory. That leaves out only a call whose start gets extra steps, because its brief memory was
+  found to feed y back about whole. For that call, and with switches or readings, it's only tested.
 - Each value's *doubt* is within the tolerance too. That's the package's own figure for errors that
   comparing the passes may not show: the kernel's fit, rounding in the sums, and any overshoot,
   misread cycle or unfollowed kernel that it has found.

@@ -159,6 +159,9 @@ fn first_schedule(
   claim result.mesh.clock.ticks == steps and result.is_for(options)
   claim any Schedule.new(until: _) returned made { identical(made, result) }
 
+  // So the only calls that `is_for` leaves out are those whose brief memory keeps its layer.
+  claim if result.has_cut_start { origin is :caller and Layer.is_kept returned true }
+
   var echoed = List<Break>(), layer: Layer? = none
   if origin is :caller {
     layer = Layer.find(kernel, until, time_of(1, steps, until), options.kernel_accuracy)

@@ -44,6 +44,9 @@ pub type Schedule {
 
   // The kernel has one if its memory is briefer than the first step.
   pub readonly layer: Layer? = none,
+
+  // The run has no switch, and its start has extra steps for a layer that would be kept.
+  pub readonly has_cut_start: Bool = false,
 }
   claim every step in @marks { step >= 0 }
   claim @marks.is_sorted()
@@ -61,14 +64,14 @@ pub spec fn is_shown(number: Int, returned: [Int], switches: [Marked], readings:
     or any one in readings { one == number }
 }
 
-// Its last mark is its last step. If no switch or reading was listed and it has no layer, then the
-// returned times are its only marks, and divide its steps equally.
+// Its last mark is its last step. If no switch or reading was listed and its start isn't cut, then
+// it has just the equal steps. The returned times are its only marks, and divide those equally.
 pub spec fn Schedule.is_for(self, options: Options) -> Bool {
   @ends_at_mark()
     and @readings.size == options.readings.size
     and (not options.switches.is_empty()
       or not options.readings.is_empty()
-      or @layer is not none
+      or @has_cut_start
       or @is_plain(options.intervals))
 }
 
@@ -76,6 +79,7 @@ spec fn Schedule.ends_at_mark(self) -> Bool { @marks[@marks.size - 1] == @mesh.s
 
 spec fn Schedule.is_plain(self, intervals: Int) -> Bool {
   @switches.is_empty()
+    and @mesh.steps == @mesh.clock.ticks
     and @marks.size == intervals + 1
     and @returned.size == intervals + 1
     and every at, step in @marks { @returned[at] == at and step * intervals == at * @mesh.steps }
@@ -110,12 +114,15 @@ pub fn Schedule.new(
 
   claim result.mesh.clock.ticks == steps and result.ends_at_mark()
   claim result.readings.size == readings.size and identical(result.layer, layer)
-  claim if times.is_empty() and readings.is_empty() and layer is none { result.is_plain(intervals) }
+  claim if result.has_cut_start { layer is not none }
+  claim if times.is_empty() and readings.is_empty() and not result.has_cut_start {
+    result.is_plain(intervals)
+  }
 
   stride = steps / intervals
   instants = instants_among(times).filter(instant => instant.is_by(until))
-  is_cut = instants.is_empty() and layer is not none and is_kept(0.0)
-  if readings.is_empty() and (times.is_empty() or instants.is_empty()) and not is_cut {
+  has_cut_start = instants.is_empty() and layer is not none and is_kept(0.0)
+  if readings.is_empty() and (times.is_empty() or instants.is_empty()) and not has_cut_start {
     return Schedule {
       mesh: Mesh.plain(until, steps),
       marks: List.filled_by(intervals + 1, at => at * stride),
@@ -132,6 +139,7 @@ pub fn Schedule.new(
       returned: [0],
       readings: List.filled(readings.size, unmarked),
       layer,
+      has_cut_start,
     },
     stride,
     stops: List
@@ -171,6 +179,7 @@ pub fn Schedule.halve(edit self) {
   claim @marks.size == old @marks.size and every at, step in @marks { step == 2 * (old @marks)[at] }
   claim identical(@returned, old @returned) and identical(@switches, old @switches)
   claim identical(@readings, old @readings) and identical(@layer, old @layer)
+  claim @has_cut_start == old @has_cut_start
   claim every intervals: Int {
     if (old self).is_plain(intervals) { @is_plain(intervals) }
   }

@@ -46,6 +46,34 @@ test "the legs after a start grow from inside a layer, if it's kept there" {
     == schedule_of([]).mesh
 }
 
+type Intervals = Int where 1 <= it <= 200
+type Doublings = Int where 0 <= it <= 10
+
+// That each mark is at its own time is proved of the schedules whose start isn't cut.
+test "a start is cut only to give it extra steps, and each mark stays at its own time" (
+  intervals: Intervals,
+  doublings: Doublings,
+  brevity: u8,
+  scale: i8,
+  is_kept: Bool,
+) {
+  (steps, until) = (Size(intervals << doublings), 37.0.powi(Int(scale) - Int(scale) / 16))
+  age = until / F64(steps) * 0.9.powi(Int(brevity))
+  layer = Layer { age, mass: 1.0, magnitude: 1.0, leeway: 0.5, is_convex: true }
+  var schedule = Schedule.new(_ => 1.0, [], [], until, steps, intervals, [], layer, _ => is_kept)
+  for _ in 0..3 {
+    expect schedule.has_cut_start == is_kept
+    expect (schedule.mesh.steps > schedule.mesh.clock.ticks) == is_kept
+    expect schedule.returned == List.filled_by(intervals + 1, at => at)
+    for at in 0..=intervals {
+      time = until * F64(at) / F64(intervals)
+      expect schedule.time_of_mark(at).is_near(time, 1e-15 * time)
+    }
+
+    schedule.halve()
+  }
+}
+
 test "times that are the same moment make one switch, and those beyond the end make none" {
   near = each(0.0, 1e-15, 1e-14)
   schedule =

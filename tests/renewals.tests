@@ -2,7 +2,7 @@
 
 import random
 import volterra { Options, solve }
-import ./equations { is_right, on }
+import ./equations { expect_right, is_right, on }
 
 test "a life that's uniform on 0..1 gives the known count of renewals" {
   solution = solve(t => min(t, 1.0), age => if age < 1.0 { 1.0 } else { 0.0 }, (_, y) => y, 1.9)
@@ -142,4 +142,17 @@ test "any long count is right, wherever it starts" (seed: u32) {
     expect time < start + 30.0
       or solution.values[at].is_near(exact, 3.0 * options.tolerance_at(exact))
   }
+}
+
+type Intervals = Int where 1 <= it <= 40
+
+// The count is a straight line, which any steps get right. So a value from another step would show.
+test "each value of a count whose start has extra steps is from its own time" (
+  intervals: Intervals,
+  brevity: u8,
+) {
+  rate = 100.0 * 1.02.powi(Int(brevity))
+  asked = Options { intervals, min_steps: 40 }
+  solution = solve(_ => 1.0, age => rate * (-rate * age).exp(), (_, y) => y, 10.0, asked)
+  expect_right(solution, t => 1.0 + rate * t, asked)
 }
