@@ -320,6 +320,8 @@ equations:
 - That a step takes the nearest root, and that an overshoot into another resting state is found.
 - That a stiff start isn't said to have no solution, and that a real blow-up is, even one that swings.
 - That a kernel that's brief, rings or has a delay gives the right answer or a failure.
+- That a brief memory is halved just as in the plain version, if y doesn't sway. If it may, each value
+  is that of some plain pass.
 - That a failure such as `:no_solution` is only reported once no shorter step is within the budget.
 - That later forcing changes no bit of an earlier value, in the same batch or over a whole call, and
   nor does a later switch or reading.

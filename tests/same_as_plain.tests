@@ -1,8 +1,10 @@
 // Compares the solver with its plain version, on equations of many kinds.
 
+import random
 import volterra { Options, Problem, Solution }
 import ../core/layer { Layer }
-import ./equations { Equation, Forcing, Kernel, Response, Steps, odd_end }
+import ../core/options { first_steps }
+import ./equations { Equation, Forcing, Kernel, Response, Steps, odd_end, on }
 import ./plain
 
 type Outcome = passed(List<F64>) | solved(Solution) | failed(Problem)
@@ -73,23 +75,33 @@ fn outcome_of(solve: fn() -> Solution fails Problem) -> Outcome {
 }
 
 fn Equation.expect_same_halving(self, until: F64, options: Options) {
+  expect_same_halving(@forcing, age => @kernel.at(@parameter, age), @response, until, options)
+}
+
+fn expect_same_halving(
+  forcing: Forcing,
+  kernel: fn(F64) -> F64,
+  response: Response,
+  until: F64,
+  options: Options,
+) {
   outcome = outcome_of(
     () => volterra.solve(
-      time => @forcing.at(time),
-      age => @kernel.at(@parameter, age),
-      (time, y) => @response.at(time, y),
+      time => forcing.at(time),
+      kernel,
+      (time, y) => response.at(time, y),
       until,
       options,
     )
   )
 
-  @response.expect_same(
+  response.expect_same(
     outcome,
     scale => outcome_of(
       () => plain.solve(
-        time => scale * @forcing.at(time),
-        age => @kernel.at(@parameter, age),
-        (time, y) => @response.at(time, y),
+        time => scale * forcing.at(time),
+        kernel,
+        (time, y) => response.at(time, y),
         until,
         options,
       )
@@ -147,7 +159,7 @@ test "a generated halving is the plain one" (
   digits: Digits,
 ) {
   // The plain version doesn't look for a sway, so a memory that could start one has to outlast a
-  // step.
+  // step. The next two tests have those that don't.
   var min_steps = 20
   while Layer.find(
     age => kernel.at(F64(parameter) / 255.0, age),
@@ -162,6 +174,106 @@ test "a generated halving is the plain one" (
     odd_end,
     Options { intervals, absolute_tolerance: 0.1.powi(digits), min_steps, max_steps: 1300 },
   )
+}
+
+// None of these falls away as an exponential does.
+type Brief = window | ramp | delay | hump | weibull | ring
+
+// Its size is about 1, and so is the age by which it's mostly over.
+fn Brief.at(self, age: F64) -> F64 {
+  match self {
+    :window => on(age, 0.0, 1.0)
+    :ramp => 2.0 * age * on(age, 0.0, 1.0)
+    :delay => 2.0 * on(age, 0.5, 1.0)
+    :hump => 4.0 * age * (-2.0 * age).exp()
+    :weibull => 3.0 * age * age * (-age.powi(3)).exp()
+    :ring => 3.0 * (-2.0 * age).exp() * (6.0 * age).sin()
+  }
+}
+
+// A kernel's size at which the feedback is weak. `share` is from 0 to 1. A jump that held y would
+// make it chatter at any size, so those push it away.
+fn Response.weak_size(self, share: F64) -> F64 {
+  match self {
+    :stiff | :root => 0.002 * (share - 0.5)
+    :friction => -0.025 * share
+    :relay => 0.025 * share
+    :linear | :driven => 0.6 * (share - 0.5)
+    :cubic | :logistic | :sine | :square => 0.05 * (share - 0.5)
+  }
+}
+
+// The feedback is too weak to keep a sway up, and the memory is long over by the first value.
+test "a halving with a brief memory is the plain one, if y doesn't sway" (
+  forcing: Forcing,
+  brief: Brief,
+  response: Response,
+  intervals: Intervals,
+  digits: Digits,
+  seed: u32,
+) {
+  var rng = random.new(seed)
+  options = Options {
+    intervals,
+    absolute_tolerance: 0.1.powi(digits),
+    min_steps: 20 << rng.below(4),
+    max_steps: 1300,
+  }
+
+  longest = odd_end / F64(max(2 * first_steps(options), 100 * intervals))
+  length = longest * 10.0.pow(-6.0 * rng.float().powi(2))
+  size = response.weak_size(rng.float())
+  expect_same_halving(
+    forcing,
+    age => size * brief.at(age / length) / length,
+    response,
+    odd_end,
+    options,
+  )
+}
+
+// It may take more halvings than the plain version would.
+test "if y may sway, each value is still that of a plain pass" (
+  brief: Brief,
+  intervals: Intervals,
+  digits: Digits,
+  seed: u32,
+) {
+  var rng = random.new(seed)
+  options = Options {
+    intervals,
+    absolute_tolerance: 0.1.powi(digits),
+    min_steps: 20,
+    max_steps: 1300,
+  }
+
+  var steps = first_steps(options)
+  (length, gain) = (odd_end / F64(steps) * 10.0.pow(-rng.float()), 1.5 * rng.float())
+  solution = volterra.solve(
+    time => time.cos(),
+    age => brief.at(age / length) / length,
+    (_, y) => -gain * y.sin(),
+    odd_end,
+    options,
+  ) catch :out_of_budget(best) {
+    best
+  }
+
+  var passes = List<List<F64>>()
+  while steps < solution.steps {
+    steps *= 2
+    values = plain.pass(
+      time => time.cos(),
+      age => brief.at(age / length) / length,
+      (_, y) => -gain * y.sin(),
+      odd_end,
+      steps,
+    ).values
+
+    passes.push(List.filled_by(intervals + 1, at => values[at * steps / intervals]))
+  }
+
+  for at, value in solution.values { expect passes.any(pass => value.is_near(pass[at], 1e-10)) }
 }
 
 type Rate = Int where 0 <= it <= 12
